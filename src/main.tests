@@ -1,0 +1,41 @@
+// These tests run the real main on a simulated machine, where waiting takes no time.
+import extra/tui
+import server/scenarios { HostProcess, becomes_true, run_command, start_command, write_file }
+import ./samples { tariff_json }
+
+fn screen(meter: HostProcess) -> Text {
+  var pane = tui.Pane.new(80, 24, 0)
+  _ = pane.push(meter.terminal_output().bytes)
+  pane.frame(0).text()
+}
+
+fn wait_for(meter: HostProcess, expected: Str) {
+  _ = becomes_true(2s, () => screen(meter).contains(expected))
+  expect screen(meter).contains(expected)
+}
+
+test "it shows the tariff until q or Ctrl-C" with scenarios {
+  (key, exit_code) = each(("q", 0), ("\x03", 130))
+  scenarios.run(main, autostart: false, () => {
+    write_file("tariff.json", tariff_json)
+    meter = start_command("tariff.json", has_terminal: true)
+    wait_for(meter, "Every ride begins at 3.00.")
+    meter.type_text(key)
+    expect meter.wait_for_exit(1s) == exit_code
+  })
+}
+
+fn expect_refusal(arguments: Str, message: Str) {
+  outcome = run_command(arguments)
+  expect outcome.exit_code == 1 and outcome.stderr.contains(message)
+}
+
+test "it says why it can't start" with scenarios {
+  scenarios.run(main, autostart: false, () => {
+    expect_refusal("tariff.json", "can't read the tariff")
+    write_file("tariff.json", "[]")
+    expect_refusal("tariff.json", "the tariff isn't valid")
+    write_file("tariff.json", tariff_json)
+    expect_refusal("tariff.json", "can't use the terminal")
+  })
+}
