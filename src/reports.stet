@@ -1,0 +1,25 @@
+// The lines of a positions file, such as `2027-01-07T18:55:00Z,52.5200,13.4050`.
+import time
+import ./geo { Point }
+
+// Milliseconds since 1970, in UTC. The meter's only clock is the times in the reports.
+pub type Instant = Int where time.min_millis <= it <= time.max_millis
+
+// `line` counts from 1.
+pub data Report { line: Int, time: Instant, place: Point }
+
+pub type Entry = report(Report) | remark | unreadable
+
+// Blank lines, comments and the header are remarks. Columns after the third are ignored.
+pub fn parse_line(bytes: [u8], line: Int) -> Entry {
+  text = (bytes.strip_prefix("\u{feff}") else bytes).trim()
+  if text.is_empty() or text.starts_with("#") or text.starts_with("time,") { return :remark }
+  :report(parse_report(text, line) else return :unreadable)
+}
+
+fn parse_report(text: [u8], line: Int) -> Report? {
+  [stamp, latitude, longitude, ..] = text.split(',').list() else return none
+  moment = try time.parse(stamp.trim())
+  place = try Point.from_degrees(try latitude.trim().to_float(), try longitude.trim().to_float())
+  Report { line, time: try Instant.of(moment.ms()), place }
+}
