@@ -1,10 +1,20 @@
 // What the tests of several modules share.
+import time
+import ./geo { Point }
+import ./reports { Instant }
 import ./tariff { Tariff }
 
+// Town begins 1,112 m east of the origin, and ends 2,224 m east of it.
 pub const tariff_json = """
   \{
     "name": "Test Cabs", "currency": "EUR", "time_zone": "UTC", "base_fare": 3.00,
     "evening": \{ "from": "20:00", "until": "06:00" },
+    "zones": [\{
+      "name": "Town",
+      "day": \{ "per_km": 2.00, "per_minute": 0.60 },
+      "evening": \{ "per_km": 3.00, "per_minute": 0.90 },
+      "border": [[-0.01, 0.01], [0.01, 0.01], [0.01, 0.02], [-0.01, 0.02]]
+    }],
     "elsewhere": \{
       "name": "Country",
       "day": \{ "per_km": 1.00, "per_minute": 0.30 },
@@ -20,3 +30,13 @@ pub fn tariff_with(piece: Str, replacement: Str) -> Tariff {
   source = if piece.is_empty() { tariff_json } else { tariff_json.replace(piece, replacement) }
   tariff.parse(source) catch e { panic("{e.message}") }
 }
+
+const meters_per_degree = 111_194.926_645
+
+// The place that's this many meters from where the equator meets the prime meridian.
+pub fn spot(east: Int, north: Int = 0) -> Point {
+  Point.from_degrees(F64(north) / meters_per_degree, F64(east) / meters_per_degree)
+    else panic("that's on the globe")
+}
+
+pub fn instant(stamp: Str) -> Instant { (time.parse(stamp) else panic("that's a time")).ms() }

@@ -4,6 +4,10 @@ import printf
 import time { TimeOfDay }
 import tzdata
 import zone
+import ./geo { Border, Course, Point }
+import ./reports { Instant }
+
+const ms_per_day = 86_400_000
 
 pub type Money = Decimal(2)
 
@@ -15,6 +19,17 @@ pub type Name = Text where is_printable_name(it), "can't be blank or hold a cont
 pub data Rates { per_km: Price, per_minute: Price }
 
 pub data Area { name: Name, day: Rates, evening: Rates }
+
+pub data Zone { area: Area, border: Border }
+
+pub type Period = day | evening
+
+// The prices that apply at one place and time.
+pub data Band { zone: Name, period: Period, rates: Rates }
+
+pub fn Area.band(self, period: Period) -> Band {
+  Band { zone: @name, period, rates: if period is :day { @day } else { @evening } }
+}
 
 // In local time. It includes `from` and not `until`, and may run past midnight.
 pub data Hours { from: TimeOfDay, until: TimeOfDay }
@@ -30,12 +45,16 @@ fn clock_face(at: TimeOfDay) -> Text {
   }
 }
 
+// A corner is [latitude, longitude].
+data ZoneInFile { name: Name, day: Rates, evening: Rates, border: List<(F64, F64)> }
+
 data TariffFile {
   name: Name,
   currency: Name,
   time_zone: Text,
   base_fare: Price,
   evening: Hours,
+  zones: List<ZoneInFile> = [],
   elsewhere: Area,
 }
 
@@ -47,6 +66,7 @@ pub data Tariff {
   clock: zone.Zone,
   base_fare: Price,
   evening: Hours,
+  zones: List<Zone>,
   elsewhere: Area,
 }
 
@@ -62,12 +82,79 @@ pub fn parse(source: [u8]) -> Tariff {
   clock = tzdata.load(file.time_zone)
     else fail Invalid { message: "there's no time zone named {file.time_zone}" }
 
+  // A receipt tells zones apart by their names.
+  var names = Set.of([file.elsewhere.name])
+  for listed in file.zones {
+    if names.has(listed.name) {
+      fail Invalid { message: "two zones are named {listed.name}" }
+    }
+
+    names.add(listed.name)
+  }
+
   Tariff {
     name: file.name,
     currency: file.currency,
     clock,
     base_fare: file.base_fare,
     evening: file.evening,
+    zones: file.zones.map(listed => read_zone(listed)),
     elsewhere: file.elsewhere,
+  }
+}
+
+fn read_zone(listed: ZoneInFile) -> Zone {
+  corners = listed.border.map(((latitude, longitude)) => {
+    Point.from_degrees(latitude, longitude)
+      else fail Invalid { message: "a corner of {listed.name} isn't on the globe" }
+  })
+
+  if corners.size < 3 {
+    fail Invalid { message: "{listed.name} needs at least three corners" }
+  }
+
+  Zone {
+    area: Area { name: listed.name, day: listed.day, evening: listed.evening },
+    border: corners,
+  }
+}
+
+// Where zones overlap, the first one listed applies.
+pub fn Tariff.area_at(self, place: Point) -> read Area {
+  for listed in @zones {
+    if geo.is_inside(place, listed.border) { return listed.area }
+  }
+
+  @elsewhere
+}
+
+pub fn Tariff.border_crossings(self, course: Course) -> List<Int> {
+  @zones.flat_map(listed => course.crossings(listed.border))
+}
+
+fn Tariff.ms_since_midnight(self, at: Instant) -> Int {
+  (at + @clock.offset_at(Moment.from_ms(at)).seconds * 1000).floor_mod(ms_per_day)
+}
+
+pub fn Tariff.period_at(self, at: Instant) -> Period {
+  now = @ms_since_midnight(at)
+  from = @evening.from.ms_since_midnight()
+  until = @evening.until.ms_since_midnight()
+  is_evening = if from < until { from <= now < until } else { now >= from or now < until }
+  if is_evening { :evening } else { :day }
+}
+
+// Returns the first instant between `start` and `end` at which the period changes.
+pub fn Tariff.next_period_change(self, start: Instant, end: Instant) -> Instant? {
+  period = @period_at(start)
+  edge = (if period is :day { @evening.from } else { @evening.until }).ms_since_midnight()
+  var at = start
+  loop {
+    // A change of the clocks can jump over the edge, or put it off.
+    var next = at + (edge - @ms_since_midnight(at)).floor_mod(ms_per_day)
+    if @clock.next_change(Moment.from_ms(at)) is some(change) { next = min(next, change.ms()) }
+    if next >= end { return none }
+    at = next
+    if @period_at(at) != period { return at }
   }
 }

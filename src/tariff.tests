@@ -1,4 +1,4 @@
-import ./samples { tariff_json, test_tariff }
+import ./samples { instant, spot, tariff_json, tariff_with, test_tariff }
 
 fn refusal(piece: Str, replacement: Str) -> Text {
   _ = parse(tariff_json.replace(piece, replacement)) catch e { return "{e.message}" }
@@ -18,4 +18,57 @@ test "a mistake in a tariff is refused, and named" {
   expect refusal("UTC", "Mars/Olympus").contains("no time zone named")
   expect refusal("06:00", "20:00").contains("can't begin and end at the same time")
   expect refusal("Country", `\u001b[2J`).contains("control character")
+  expect refusal("Country", "Town").contains("two zones are named Town")
+  expect refusal("[0.01, 0.02]", "[91, 0.02]").contains("isn't on the globe")
+  expect refusal(", [0.01, 0.02], [-0.01, 0.02]", "").contains("at least three corners")
+}
+
+test "a place is in the first zone that holds it, or else elsewhere" {
+  rates = `{"per_km": 1, "per_minute": 1}`
+  border = "[[-0.01, 0.015], [0.01, 0.015], [0, 0.05]]"
+  port = `{"name": "Port", ` + `"day": ` + rates + `, "evening": ` + rates + `, "border": ` + border
+  tariff = tariff_with("}],", "}, {port}}],")
+  names = [1111, 1113, 2000, 2300].map(east => "{tariff.area_at(spot(east)).name}")
+  expect names == ["Country", "Town", "Town", "Port"]
+}
+
+test "evening includes its first instant and not its last" {
+  tariff = test_tariff()
+  expect tariff.period_at(instant("2027-01-07T19:59:59.999Z")) == :day
+  expect tariff.period_at(instant("2027-01-07T20:00:00Z")) == :evening
+  expect tariff.period_at(instant("2027-01-08T05:59:59.999Z")) == :evening
+  expect tariff.period_at(instant("2027-01-08T06:00:00Z")) == :day
+}
+
+test "an evening may end before midnight" {
+  tariff = tariff_with("06:00", "23:00")
+  periods =
+    ["19", "22", "23", "01"].map(hour => tariff.period_at(instant("2027-01-07T{hour}:00:00Z")))
+  expect periods == [:day, :evening, :day, :day]
+}
+
+test "evening follows the tariff's own clocks, in winter and in summer" {
+  berlin = tariff_with("UTC", "Europe/Berlin")
+  (start, change) = each(
+    ("2027-01-07T12:00:00Z", "2027-01-07T19:00:00Z"),
+    ("2027-07-07T12:00:00Z", "2027-07-07T18:00:00Z"),
+    ("2027-03-27T22:00:00Z", "2027-03-28T04:00:00Z"),
+    ("2027-10-30T22:00:00Z", "2027-10-31T05:00:00Z"),
+  )
+  expect berlin.next_period_change(instant(start), time.max_millis) == instant(change)
+  expect berlin.next_period_change(instant(start), instant(change)) is none
+}
+
+test "an evening whose end the clocks skip ends when they jump" {
+  tariff = parse(tariff_json.replace("UTC", "Europe/Berlin").replace("06:00", "02:30"))
+  expect tariff.next_period_change(instant("2027-03-27T22:00:00Z"), time.max_millis)
+    == instant("2027-03-28T01:00:00Z")
+}
+
+test "the period changes where it's said to, in any year" (start: Instant) {
+  tariff = tariff_with("UTC", "Pacific/Auckland")
+  change = tariff.next_period_change(start, time.max_millis) else return
+  expect start < change <= start + 15 * 3_600_000
+  expect tariff.period_at(change - 1) == tariff.period_at(start)
+  expect tariff.period_at(change) != tariff.period_at(start)
 }

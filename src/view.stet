@@ -22,7 +22,7 @@ fn tariff_panel(tariff: Tariff) {
 
 fn rate_table(tariff: Tariff) -> Text {
   var rows: List<List<Text>> = [["Zone", "Day /km", "Day /min", "Evening /km", "Evening /min"]]
-  for area in [tariff.elsewhere] {
+  for area in tariff.zones.map(zone => zone.area) + [tariff.elsewhere] {
     prices = [area.day.per_km, area.day.per_minute, area.evening.per_km, area.evening.per_minute]
     rows.push([area.name] + prices.map(price => "{price}"))
   }
