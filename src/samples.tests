@@ -1,7 +1,7 @@
 // What the tests of several modules share.
 import time
 import ./geo { Point }
-import ./reports { Instant }
+import ./reports { Instant, Report }
 import ./tariff { Tariff }
 
 // Town begins 1,112 m east of the origin, and ends 2,224 m east of it.
@@ -40,3 +40,16 @@ pub fn spot(east: Int, north: Int = 0) -> Point {
 }
 
 pub fn instant(stamp: Str) -> Instant { (time.parse(stamp) else panic("that's a time")).ms() }
+
+// Makes reports from pairs of seconds after 1970 and meters east of the origin.
+pub fn track(points: [(Int, Int)]) -> List<Report> {
+  List.filled_by(points.size, index => {
+    (second, east) = points[index]
+    Report { line: index + 1, time: second * 1000, place: spot(east) }
+  })
+}
+
+// A point for each second from `start` to `end`, beginning `east` meters from the origin.
+pub fn steady(start: Int, end: Int, east: Int, meters_per_second: Int) -> List<(Int, Int)> {
+  List.filled_by(end - start + 1, index => (start + index, east + index * meters_per_second))
+}

@@ -6,6 +6,7 @@ import tzdata
 import zone
 import ./geo { Border, Course, Point }
 import ./reports { Instant }
+import ./thresholds { Thresholds }
 
 const ms_per_day = 86_400_000
 
@@ -56,6 +57,7 @@ data TariffFile {
   evening: Hours,
   zones: List<ZoneInFile> = [],
   elsewhere: Area,
+  signal: Thresholds = Thresholds {},
 }
 
 TariffFile is Json
@@ -68,6 +70,7 @@ pub data Tariff {
   evening: Hours,
   zones: List<Zone>,
   elsewhere: Area,
+  signal: Thresholds,
 }
 
 pub data Invalid { message: LogLine }
@@ -100,6 +103,7 @@ pub fn parse(source: [u8]) -> Tariff {
     evening: file.evening,
     zones: file.zones.map(listed => read_zone(listed)),
     elsewhere: file.elsewhere,
+    signal: file.signal,
   }
 }
 

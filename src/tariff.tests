@@ -11,6 +11,11 @@ test "a tariff is read exactly" {
   expect tariff.elsewhere.evening == Rates { per_km: 1.50, per_minute: 0.45 }
 }
 
+test "a tariff may change some thresholds, and keep the rest" {
+  tariff = tariff_with(`"base_fare"`, `"signal": {"wander_meters": 30}, "base_fare"`)
+  expect tariff.signal == Thresholds { wander_meters: 30 }
+}
+
 test "a mistake in a tariff is refused, and named" {
   expect refusal("3.00", "-3.00").contains("base_fare")
   expect refusal("0.45", "0.455").contains("elsewhere.evening.per_minute")
