@@ -1,0 +1,78 @@
+import ./samples { spot, steady, track }
+
+fn legs_of(reports: [Report]) -> List<Leg> {
+  var motion = Motion.new(reports[0])
+  reports[1..].flat_map(report => motion.add(report, Thresholds {}))
+}
+
+// Each run of legs of one kind, as its first second, its last second and its meters.
+fn summary(points: [(Int, Int)]) -> List<(Kind, Int, Int, Int)> {
+  var runs = List<(Kind, Int, Int, Int)>()
+  for leg in legs_of(track(points)) {
+    if runs.last()?.0 != leg.kind { runs.push((leg.kind, leg.from.time / 1000, 0, 0)) }
+    edit run = runs[runs.size - 1]
+    run.2 = leg.to.time / 1000
+    run.3 += (leg.distance + 500) / 1000
+  }
+
+  runs
+}
+
+test "a steady drive is all travel" {
+  expect summary(steady(0, 101, 0, 13)) == [(:travel, 0, 100, 1300)]
+}
+
+test "under 12 km/h is waiting, and over it is travel" {
+  expect summary(steady(0, 105, 0, 3)) == [(:waiting, 0, 91, 0)]
+  expect summary(steady(0, 105, 0, 4)) == [(:travel, 0, 104, 416)]
+}
+
+test "a red light is waiting, between two stretches of travel" {
+  points = steady(0, 20, 0, 13) + steady(21, 80, 260, 0) + steady(81, 101, 273, 13)
+  expect summary(points) == [(:travel, 0, 20, 260), (:waiting, 20, 69, 0), (:travel, 69, 100, 260)]
+}
+
+test "wander is never distance, even across gaps" (steps: List<(u8, i8, i8)>) {
+  var reports = track([(0, 0)])
+  for (delay, east, north) in steps {
+    time = reports[reports.size - 1].time + 100 + Int(delay) * 100
+    reports.push(Report { line: reports.size + 1, time, place: spot(east % 18, north % 18) })
+  }
+
+  expect legs_of(reports).all(leg => leg.distance == 0 and leg.kind is :waiting | :gap)
+}
+
+test "one stray report isn't a departure, though a car could have made the trip" {
+  points = [(0, 0), (5, 0), (10, 200), (15, 0), (20, 0), (25, 0), (30, 0)]
+  expect summary(points) == [(:waiting, 0, 20, 0)]
+}
+
+test "a waiting car stays in one place" {
+  points = List.filled_by(100, second => (second, second % 2 * 40))
+  expect Set.of(legs_of(track(points)).flat_map(leg => [leg.from.place, leg.to.place])).size == 1
+}
+
+test "a gap is its straight distance, and never waiting" {
+  points = steady(0, 8, 0, 13) + steady(600, 605, 1104, 13)
+  expect summary(points) == [(:travel, 0, 8, 104), (:gap, 8, 600, 1000), (:travel, 600, 604, 52)]
+}
+
+test "15 seconds without a report isn't a gap, and 16 is" {
+  expect summary([(0, 0), (15, 0)]) == [(:waiting, 0, 15, 0)]
+  expect summary([(0, 0), (16, 0)]) == [(:gap, 0, 16, 0)]
+}
+
+test "a stray report just before a gap adds nothing to it" {
+  expect summary([(0, 0), (5, 200), (100, 0)]) == [(:gap, 5, 100, 0)]
+}
+
+test "a jump that the filter came to believe has no distance" {
+  expect summary([(0, 0), (1, 9000), (2, 9000)]) == [(:jump, 0, 1, 0)]
+}
+
+test "quick reports can't add up to an impossible speed" {
+  reports =
+    List.filled_by(20, index => Report { line: index, time: index * 100, place: spot(index * 40) })
+  legs = legs_of(reports)
+  expect legs.size == 9 and legs.all(leg => leg.kind is :jump and leg.distance == 0)
+}
