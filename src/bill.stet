@@ -1,0 +1,119 @@
+// What a ride has been charged for, and what that comes to.
+import ./reports { Instant }
+import ./tariff { Money, Name, Period, Price }
+
+// Each requested stop has a number, and each estimate has the times of its gap, so that they get
+// lines of their own.
+pub type Charge = travel | estimate(start: Instant, end: Instant) | waiting | stop(Int)
+
+pub fn Charge.is_by_distance(self) -> Bool {
+  match self {
+    :travel | :estimate(_, _) => true
+    :waiting | :stop(_) => false
+  }
+}
+
+// What one line of the bill is for. The price is of a kilometer or of a minute.
+pub data Item { charge: Charge, zone: Name, period: Period, price: Price }
+
+// A part of the ride that's charged as one item. It includes `start` and not `end`.
+pub data Stretch { item: Item, start: Instant, end: Instant, millimeters: Size } where start < end
+
+// In millimeters or in milliseconds.
+pub fn Stretch.quantity(self) -> Size {
+  // A stretch counts as distance or as time, and never as both.
+  claim result == if @item.charge is :waiting | :stop(_) { @end - @start } else { @millimeters }
+
+  if @item.charge.is_by_distance() { @millimeters } else { @end - @start }
+}
+
+// `units` is in whole meters or whole seconds, just as it's printed.
+pub data Line { item: Item, units: Size, amount: Money }
+
+pub type Statement {
+  pub readonly base_fare: Price,
+  pub readonly lines: List<Line>,
+  pub readonly total: Money,
+}
+  // The lines add up exactly to the fare.
+  claim @total.units == @base_fare.units + @lines.sum(line => line.amount.units)
+
+pub type Bill {
+  pub readonly base_fare: Price,
+  pub readonly stretches: List<Stretch> = [],
+  quantities: Map<Item, Size> = Map(),
+}
+  // No moment is in two stretches.
+  claim every later in 0..@stretches.size {
+    every earlier in 0..later { @stretches[earlier].end <= @stretches[later].start }
+  }
+  // Each item's quantity is that of its stretches, and no stretch is left out.
+  claim every item: Item {
+    (@quantities.get(item) else 0) == quantity_of(item, @stretches)
+  }
+
+spec fn quantity_of(item: Item, stretches: [Stretch]) -> Int {
+  stretches.sum(stretch => if stretch.item == item { stretch.quantity() } else { 0 })
+}
+
+// Whether the amount is the quantity times the price, less any fraction of a cent.
+spec fn is_priced_right(line: Line) -> Bool {
+  per = if line.item.charge is :travel | :estimate(_, _) { 1000 } else { 60 }
+  line.amount.units * per <= line.item.price.units * line.units < (line.amount.units + 1) * per
+}
+
+pub fn Bill.new(base_fare: Price) -> Bill { Bill { base_fare } }
+
+pub fn Bill.is_free_from(self, start: Instant) -> Bool {
+  @stretches.is_empty() or @stretches[@stretches.size - 1].end <= start
+}
+
+// A stretch that carries on from the last one is joined to it.
+pub fn Bill.add(edit self, stretch: Stretch) {
+  require @is_free_from(stretch.start)
+  claim every item: Item {
+    quantity_of(item, @stretches)
+      == quantity_of(item, old @stretches) + quantity_of(item, [stretch])
+  }
+
+  @quantities.get_or_insert(stretch.item, 0) += stretch.quantity()
+  if edit @stretches.last() is some(last)
+      and last.item == stretch.item
+      and last.end == stretch.start {
+    last.end = stretch.end
+    last.millimeters += stretch.millimeters
+  } else {
+    @stretches.push(stretch)
+  }
+}
+
+// The lines are in the order that they were first charged for.
+pub fn Bill.statement(self) -> Statement {
+  claim result.base_fare == @base_fare
+  claim every line in result.lines {
+    line.units == quantity_of(line.item, @stretches) / 1000 and is_priced_right(line)
+  }
+
+  // Each item that was charged for has one line.
+  claim every item: Item {
+    if quantity_of(item, @stretches) > 0 { result.lines.any(line => line.item == item) }
+  }
+
+  claim every later in 0..result.lines.size {
+    every earlier in 0..later { result.lines[earlier].item != result.lines[later].item }
+  }
+
+  lines = @quantities.map((item, quantity) => price_line(item, quantity))
+  Statement { base_fare: @base_fare, lines, total: @base_fare + lines.sum(line => line.amount) }
+}
+
+// Everything is rounded down, and just once for each line, so rounding never costs the passenger.
+fn price_line(item: Item, quantity: Size) -> Line {
+  claim result.item == item and result.units == quantity / 1000 and is_priced_right(result)
+
+  units = quantity / 1000
+  units_per_price = if item.charge.is_by_distance() { 1000 } else { 60 }
+  cents = item.price.units.mul_div(units, units_per_price, :floor)
+    else panic("the limits on prices, speed and dates keep an amount within an Int")
+  Line { item, units, amount: Money.units(cents) }
+}
