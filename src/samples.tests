@@ -1,6 +1,7 @@
 // What the tests of several modules share.
 import time
 import ./geo { Point }
+import ./meter { Meter }
 import ./reports { Instant, Report }
 import ./tariff { Tariff }
 
@@ -52,4 +53,16 @@ pub fn track(points: [(Int, Int)]) -> List<Report> {
 // A point for each second from `start` to `end`, beginning `east` meters from the origin.
 pub fn steady(start: Int, end: Int, east: Int, meters_per_second: Int) -> List<(Int, Int)> {
   List.filled_by(end - start + 1, index => (start + index, east + index * meters_per_second))
+}
+
+// The lines of a positions file, from pairs of seconds after 19:00 and meters east of the origin.
+pub fn position_lines(points: [(Int, Int)]) -> List<Text> {
+  points.map(((second, east)) => {
+    stamp = time.format(Moment.from_ms(instant("2027-01-07T19:00:00Z") + second * 1000))
+    "{stamp},0,{(F64(east) / meters_per_degree).to_fixed(7)}"
+  })
+}
+
+pub fn drive(edit meter: Meter, points: [(Int, Int)]) {
+  for line in position_lines(points) { meter.read_line(line) }
 }

@@ -1,0 +1,100 @@
+import ./bill { Charge }
+import ./samples { drive, instant, steady, test_tariff }
+
+fn started() -> Meter {
+  var meter = Meter.new(test_tariff())
+  meter.start()
+  meter
+}
+
+fn ride_on(meter: Meter) -> Ride { meter.ride else panic("there's no ride") }
+
+// Each stretch's charge, and its meters or seconds to the nearest one.
+fn charges(meter: Meter) -> List<(Charge, Int)> {
+  ride_on(meter).bill.stretches.map(part => (part.item.charge, (part.quantity() + 500) / 1000))
+}
+
+test "a ride through two zones is charged at the price of each" {
+  var meter = started()
+  drive(edit meter, steady(0, 101, 0, 20))
+  statement = ride_on(meter).bill.statement()
+  expect statement.lines.map(line => (line.units, line.amount)) == [(1111, 1.11), (868, 1.73)]
+  expect statement.total == 5.84
+}
+
+test "jumps and damaged lines leave the fare as it would have been" {
+  var meter = started()
+  drive(edit meter, steady(0, 9, 0, 13) + [(10, 70_000)])
+  meter.read_line("$GPGGA,?")
+  drive(edit meter, steady(11, 21, 143, 13))
+  expect charges(meter) == [(:travel, 260)] and ride_on(meter).ignored_lines == 2
+}
+
+test "a signal that moves away for minutes and comes back adds no distance" {
+  var meter = started()
+  drive(edit meter, steady(0, 59, 0, 0) + steady(60, 300, 700, 0) + steady(301, 400, 0, 0))
+  expect charges(meter).all(((charge, _)) => charge == :waiting)
+  expect ride_on(meter).jumps.size == 2
+}
+
+test "the way to the passenger is free, even if it was driven without signal" {
+  var meter = Meter.new(test_tariff())
+  drive(edit meter, steady(0, 50, 0, 13) + steady(300, 301, 4000, 13))
+  meter.start()
+  drive(edit meter, steady(302, 311, 4026, 13))
+  expect charges(meter) == [(:travel, 104)]
+  expect ride_on(meter).first?.time == instant("2027-01-07T19:05:02Z")
+}
+
+test "reports that are sent again aren't charged again" {
+  var meter = started()
+  drive(edit meter, steady(0, 60, 0, 13) + steady(0, 81, 0, 13))
+  expect charges(meter) == [(:travel, 1040)]
+}
+
+test "an earlier trip that's sent again isn't charged to this ride" {
+  var meter = Meter.new(test_tariff())
+  drive(edit meter, steady(0, 60, 0, 13))
+  meter.start()
+  drive(edit meter, steady(0, 60, 0, 13))
+  expect charges(meter).is_empty()
+}
+
+test "a requested stop is the waiting between its two keys" {
+  var meter = started()
+  drive(edit meter, steady(0, 20, 0, 0))
+  meter.toggle_stop()
+  drive(edit meter, steady(21, 25, 0, 0))
+  meter.toggle_stop()
+  drive(edit meter, steady(26, 30, 0, 0))
+  meter.toggle_stop()
+  drive(edit meter, steady(31, 100, 0, 0))
+  expect charges(meter) == [(:waiting, 20), (:stop(1), 5), (:waiting, 5), (:stop(2), 56)]
+}
+
+test "a stop may be marked while rolling up, and ends when the car drives off" {
+  var meter = started()
+  meter.toggle_stop()
+  drive(edit meter, steady(0, 20, 0, 13) + steady(21, 80, 260, 0))
+  expect ride_on(meter).is_at_stop()
+  drive(edit meter, steady(81, 100, 273, 13) + steady(101, 130, 520, 0))
+  expect not ride_on(meter).is_at_stop()
+  expect charges(meter) == [(:travel, 260), (:stop(1), 49), (:travel, 260), (:waiting, 16)]
+}
+
+test "a requested stop without signal is free" {
+  var meter = started()
+  meter.toggle_stop()
+  drive(edit meter, steady(0, 5, 0, 0) + steady(900, 905, 20, 0))
+  expect ride_on(meter).bill.statement().total == 3.00
+}
+
+test "starting again during a ride loses nothing, and the next ride starts afresh" {
+  var meter = started()
+  drive(edit meter, steady(0, 21, 0, 13))
+  meter.start()
+  expect charges(meter) == [(:travel, 260)]
+  expect meter.finish()?.end_line == 22 and meter.finish() is none
+  meter.start()
+  expect charges(meter).is_empty()
+}

@@ -1,0 +1,88 @@
+// One ride, from the key that starts it.
+//
+// A key has no time of its own. It's placed by how many lines of the positions file had been read
+// when it was pressed, so the file, the tariff and those numbers are all that a fare depends on.
+import ./bill { Bill }
+import ./motion { Leg, Motion }
+import ./pricing
+import ./reports { Instant, Report }
+import ./tariff { Tariff }
+
+// A requested stop covers the reports after `after_line`, up to and including `last_line`.
+data Stop { after_line: Int, last_line: Int? = none, has_waited: Bool = false }
+
+fn Stop.covers(self, line: Int) -> Bool { @after_line < line <= (@last_line else line) }
+
+pub type Ride {
+  pub readonly start_line: Int,
+  // The time of the last trusted report before the ride.
+  preceding: Instant?,
+  pub readonly bill: Bill,
+  pub readonly first: Report? = none,
+  motion: Motion? = none,
+  pub readonly last_leg: Leg? = none,
+  pub readonly jumps: List<Leg> = [],
+  stops: List<Stop> = [],
+  // The line at which the stop key was pressed, each time.
+  pub readonly stop_keys: List<Int> = [],
+  pub readonly used_lines: Size = 0,
+  pub readonly ignored_lines: Size = 0,
+}
+
+pub fn Ride.new(start_line: Int, preceding: Instant?, tariff: Tariff) -> Ride {
+  Ride { start_line, preceding, bill: Bill.new(tariff.base_fare) }
+}
+
+pub fn Ride.latest(self) -> Report? { @motion?.latest() }
+
+pub fn Ride.stop_count(self) -> Size { @stops.size }
+
+pub fn Ride.is_at_stop(self) -> Bool { @stops.last() is some(stop) and stop.last_line is none }
+
+// Begins a requested stop, or ends the one that's open.
+pub fn Ride.toggle_stop(edit self, line: Int) {
+  @stop_keys.push(line)
+  if @is_at_stop() {
+    @stops[@stops.size - 1].last_line = line
+  } else {
+    @stops.push(Stop { after_line: line })
+  }
+}
+
+// Counts a line that was rejected or couldn't be read.
+pub fn Ride.ignore(edit self, line: Int) {
+  if line > @start_line { @ignored_lines += 1 }
+}
+
+// Takes a trusted report. The filter may have held it since before the ride began, and may have
+// come to believe a clock that went back, but the ride only moves forward.
+pub fn Ride.add(edit self, report: Report, tariff: Tariff) {
+  if report.line <= @start_line { return }
+  if (@latest()?.time else @preceding) is some(time) and report.time <= time {
+    return @ignore(report.line)
+  }
+
+  @used_lines += 1
+  edit moving = @motion else {
+    @first = report
+    @motion = Motion.new(report)
+    return
+  }
+
+  for leg in moving.add(report, tariff.signal) {
+    stop = track_stops(edit @stops, leg)
+    for stretch in pricing.price(leg, stop, tariff) { @bill.add(stretch) }
+    if leg.kind is :jump { @jumps.push(leg) }
+    @last_leg = leg
+  }
+}
+
+// Returns the number of the stop that the leg is in. A stop ends by itself when the car drives off
+// from it, so that a forgotten key doesn't blame the passenger for the next red light.
+fn track_stops(edit stops: List<Stop>, leg: Leg) -> Int? {
+  index = try stops.find_last_where(stop => stop.covers(leg.to.line))
+  edit stop = stops[index]
+  if leg.kind is :waiting { stop.has_waited = true }
+  if leg.distance > 0 and stop.has_waited { stop.last_line = leg.from.line }
+  index + 1
+}
