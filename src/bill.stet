@@ -64,13 +64,24 @@ spec fn is_priced_right(line: Line) -> Bool {
 
 pub fn Bill.new(base_fare: Price) -> Bill { Bill { base_fare } }
 
-pub fn Bill.is_free_from(self, start: Instant) -> Bool {
+pub spec fn Bill.lies_within(self, start: Int, end: Int) -> Bool {
+  every stretch in @stretches { start <= stretch.start and stretch.end <= end }
+}
+
+pub spec fn Bill.is_free_from(self, start: Instant) -> Bool {
   @stretches.is_empty() or @stretches[@stretches.size - 1].end <= start
 }
 
 // A stretch that carries on from the last one is joined to it.
 pub fn Bill.add(edit self, stretch: Stretch) {
-  require @is_free_from(stretch.start)
+  proved require @is_free_from(stretch.start)
+  claim @stretches.last()?.end == stretch.end
+  claim every since: Instant {
+    if since <= stretch.start and (old self).lies_within(since, stretch.start) {
+      @lies_within(since, stretch.end)
+    }
+  }
+
   claim every item: Item {
     quantity_of(item, @stretches)
       == quantity_of(item, old @stretches) + quantity_of(item, [stretch])

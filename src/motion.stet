@@ -13,6 +13,7 @@ pub data Leg { kind: Kind, from: Report, to: Report, distance: Millimeters = 0 }
   where from.time < to.time
 
 pub type Motion {
+  pub readonly limits: Thresholds,
   // The anchor, and then the reports since that stayed near it.
   nearby: List<Report>,
   // The latest report, if it left the anchor. It may be a stray, so it waits for the next one.
@@ -20,10 +21,38 @@ pub type Motion {
   // Where the car is waiting. This holds still, so that wander can't carry it over a zone's border.
   resting_place: Point? = none,
 } where nearby.size > 0
+  claim every later in 0..@nearby.size {
+    every earlier in 0..later { @nearby[earlier].time < @nearby[later].time }
+  }
+  claim if @departure is some(away) {
+    away.time > @nearby[@nearby.size - 1].time
+      and not @limits.is_wander(geo.distance(@nearby[0].place, away.place))
+  }
 
-pub fn Motion.new(first: Report) -> Motion { Motion { nearby: [first] } }
+// Whether the legs are in order, don't overlap, and keep to the time from `start` to `end`.
+pub spec fn are_in_order(legs: [Leg], start: Int, end: Int) -> Bool {
+  start <= end
+    and (every leg in legs { start <= leg.from.time and leg.to.time <= end })
+    and every later in 1..legs.size { legs[later - 1].to.time <= legs[later].from.time }
+}
 
-fn Motion.anchor(self) -> Report { @nearby[0] }
+// A leg that has a distance is travel or a gap. The distance is no more than the straight one, no
+// less than a parked car's signal could explain, and possible at the top speed.
+spec fn has_fair_distance(leg: Leg, limits: Thresholds) -> Bool {
+  ms_per_hour = 3_600_000
+  if leg.distance > 0 {
+    (leg.kind is :travel | :gap)
+      and limits.wander_meters * 1000 <= leg.distance <= geo.distance(leg.from.place, leg.to.place)
+      and leg.distance * ms_per_hour
+        <= limits.top_speed_kmh * 1_000_000 * (leg.to.time - leg.from.time)
+  }
+}
+
+pub fn Motion.new(first: Report, limits: Thresholds) -> Motion {
+  Motion { limits, nearby: [first] }
+}
+
+pub fn Motion.anchor(self) -> Report { @nearby[0] }
 
 fn Motion.last_nearby(self) -> Report { @nearby[@nearby.size - 1] }
 
@@ -31,24 +60,36 @@ pub fn Motion.latest(self) -> Report { @departure else @last_nearby() }
 
 // Returns the legs that this report settles. What's still unsettled at a gap or a jump is in no
 // leg, and so is free.
-pub fn Motion.add(edit self, report: Report, limits: Thresholds) -> List<Leg> {
+pub fn Motion.add(edit self, report: Report) -> List<Leg> {
   require report.time > @latest().time
+  claim @latest() == report and @limits == old @limits
+  claim are_in_order(result, (old self).anchor().time, @anchor().time)
+  claim every leg in result { has_fair_distance(leg, @limits) }
+
+  // The time without signal is one gap or jump, and no other leg can take any of it, now or later.
+  claim if report.time - (old self).latest().time > @limits.gap_after_seconds * 1000 {
+    @anchor() == report
+      and result.last() is some(last)
+      and (last.kind is :gap | :jump)
+      and last.from == (old self).latest()
+      and last.to == report
+  }
 
   previous = @latest()
-  if not limits.can_follow(previous, report) {
-    self = Motion.new(report)
+  if not @limits.can_follow(previous, report) {
+    self = Motion.new(report, @limits)
     return [Leg { kind: :jump, from: previous, to: report }]
   }
 
   var legs = List<Leg>()
-  if @settle_departure(report, limits) is some(leg) { legs.push(leg) }
+  if @settle_departure(report) is some(leg) { legs.push(leg) }
 
-  if limits.is_gap(previous, report) {
-    legs.push(gap_leg(previous, @last_nearby(), report, limits))
-    self = Motion.new(report)
-  } else if limits.is_wander(geo.distance(@anchor().place, report.place)) {
+  if @limits.is_gap(previous, report) {
+    legs.push(gap_leg(previous, @last_nearby(), report, @limits))
+    self = Motion.new(report, @limits)
+  } else if @limits.is_wander(geo.distance(@anchor().place, report.place)) {
     @nearby.push(report)
-    while @settle_waiting(limits) is some(leg) { legs.push(leg) }
+    while @settle_waiting() is some(leg) { legs.push(leg) }
   } else {
     @departure = report
   }
@@ -57,24 +98,26 @@ pub fn Motion.add(edit self, report: Report, limits: Thresholds) -> List<Leg> {
 }
 
 // A departure was real if the next report is no nearer to the anchor.
-fn Motion.settle_departure(edit self, next: Report, limits: Thresholds) -> Leg? {
+fn Motion.settle_departure(edit self, next: Report) -> Leg? {
   to = try @departure.take()
   from = @anchor()
   distance = geo.distance(from.place, to.place)
   if geo.distance(from.place, next.place) < distance { return none }
 
-  self = Motion.new(to)
-  if not limits.is_drivable(distance, from, to) { return Leg { kind: :jump, from, to } }
+  self = Motion.new(to, @limits)
+  if not @limits.is_drivable(distance, from, to) { return Leg { kind: :jump, from, to } }
   Leg { kind: :travel, from, to, distance }
 }
 
-fn Motion.settle_waiting(edit self, limits: Thresholds) -> Leg? {
+fn Motion.settle_waiting(edit self) -> Leg? {
+  require @departure is none
+
   from = @anchor()
   now = @last_nearby()
-  if now.time - from.time < limits.waiting_after_seconds * 1000 { return none }
+  if now.time - from.time < @limits.waiting_after_seconds * 1000 { return none }
 
   place = match @resting_place {
-    some(rest) if limits.is_wander(geo.distance(rest, now.place)) => rest
+    some(rest) if @limits.is_wander(geo.distance(rest, now.place)) => rest
     else => now.place
   }
 

@@ -1,8 +1,8 @@
 import ./samples { spot, steady, track }
 
 fn legs_of(reports: [Report]) -> List<Leg> {
-  var motion = Motion.new(reports[0])
-  reports[1..].flat_map(report => motion.add(report, Thresholds {}))
+  var motion = Motion.new(reports[0], Thresholds {})
+  reports[1..].flat_map(report => motion.add(report))
 }
 
 // Each run of legs of one kind, as its first second, its last second and its meters.

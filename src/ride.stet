@@ -28,6 +28,15 @@ pub type Ride {
   pub readonly used_lines: Size = 0,
   pub readonly ignored_lines: Size = 0,
 }
+  // All that's charged comes after a report that was read once the ride had started, and lies in
+  // time that's already settled.
+  claim match (@first, @motion) {
+    (some(first), some(moving)) => first.line > @start_line
+      and first.time <= moving.anchor().time
+      and @bill.lies_within(first.time, moving.anchor().time)
+    (none, none) => @bill.stretches.is_empty()
+    else => false
+  }
 
 pub fn Ride.new(start_line: Int, preceding: Instant?, tariff: Tariff) -> Ride {
   Ride { start_line, preceding, bill: Bill.new(tariff.base_fare) }
@@ -65,15 +74,44 @@ pub fn Ride.add(edit self, report: Report, tariff: Tariff) {
   @used_lines += 1
   edit moving = @motion else {
     @first = report
-    @motion = Motion.new(report)
+    @motion = Motion.new(report, tariff.signal)
     return
   }
 
-  for leg in moving.add(report, tariff.signal) {
-    stop = track_stops(edit @stops, leg)
-    for stretch in pricing.price(leg, stop, tariff) { @bill.add(stretch) }
+  spec settled = moving.anchor().time
+  legs = moving.add(report)
+  for index, leg in legs {
+    invariant @first is some(first)
+      and @bill.lies_within(first.time, if index == 0 { settled } else { legs[index - 1].to.time })
+
+    charge(edit @bill, leg, track_stops(edit @stops, leg), tariff)
     if leg.kind is :jump { @jumps.push(leg) }
     @last_leg = leg
+  }
+}
+
+fn charge(edit charged: Bill, leg: Leg, stop: Int?, tariff: Tariff) {
+  proved require every stretch in charged.stretches { stretch.end <= leg.from.time }
+  claim every since: Instant {
+    if since <= leg.from.time and (old charged).lies_within(since, leg.from.time) {
+      charged.lies_within(since, leg.to.time)
+    }
+  }
+
+  stretches = pricing.price(leg, stop, tariff)
+  for index, stretch in stretches {
+    invariant every since: Instant {
+      if since <= leg.from.time and (old charged).lies_within(since, leg.from.time) {
+        charged.lies_within(
+          since,
+          if index == 0 { leg.from.time } else { stretches[index - 1].end },
+        )
+      }
+    }
+
+    invariant index == stretches.size or charged.is_free_from(stretches[index].start)
+
+    charged.add(stretch)
   }
 }
 
