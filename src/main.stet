@@ -1,20 +1,27 @@
-// fare-meter TARIFF
+// fare-meter TARIFF POSITIONS [--check KEYS]
 //
-// Shows a tariff on the terminal until the user quits.
+// Runs the meter on the terminal, or prints a past ride's receipt again.
 import cli
 import io
 import screen_io { ScreenIo }
 import terminal
 import extra/term_ui as ui
+import ./keys { Keys }
+import ./meter
+import ./receipt
 import ./tariff { Tariff }
 import ./view
 
 // A taxi meter that shows how every part of the price arose.
 data Options {
-  tariff: cli.File,  // the prices, as JSON
+  tariff: cli.File,     // the prices, as JSON
+  positions: cli.File,  // a line for each report: time,latitude,longitude
+  check: Keys?,         // work out a past ride's receipt again, from the numbers at its foot
 }
 
-Options is cli.Cli { tariff as "TARIFF" }
+Options is cli.Cli {
+  tariff as "TARIFF", positions as "POSITIONS", check as "--check KEYS"
+}
 
 // How long the program has to finish after a signal such as SIGTERM.
 const time_to_stop = 5s
@@ -26,6 +33,16 @@ fn load_tariff(path: Path) -> Tariff {
   tariff.parse(source) catch e {
     fail Failure { message: "the tariff isn't valid: {e.message}" }
   }
+}
+
+fn read_positions(path: Path) -> List<u8> {
+  io.read(path) catch e { fail Failure { message: "can't read the positions: {e}" } }
+}
+
+fn check_ride(path: Path, pressed: Keys, prices: Tariff) {
+  finished = meter.meter_again(read_positions(path), pressed, prices)
+    else fail Failure { message: "the positions end before line {pressed.finish}" }
+  Console.print(receipt.write(finished, prices).join("\n"))
 }
 
 // Takes over the terminal, runs the view until it ends, and then puts the terminal back.
@@ -42,7 +59,13 @@ fn run_on_screen(prices: Tariff) -> ui.Ending {
 }
 
 fn run(options: Options) -> u8 {
-  match run_on_screen(load_tariff(options.tariff.path())) {
+  prices = load_tariff(options.tariff.path())
+  if options.check is some(pressed) {
+    check_ride(options.positions.path(), pressed, prices)
+    return 0
+  }
+
+  match run_on_screen(prices) {
     :quit => 0
     :interrupted => 130  // as a shell reports Ctrl-C
   }

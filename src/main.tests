@@ -1,7 +1,7 @@
 // These tests run the real main on a simulated machine, where waiting takes no time.
 import extra/tui
 import server/scenarios { HostProcess, becomes_true, run_command, start_command, write_file }
-import ./samples { tariff_json }
+import ./samples { position_lines, steady, tariff_json }
 
 fn screen(meter: HostProcess) -> Text {
   var pane = tui.Pane.new(80, 24, 0)
@@ -18,7 +18,7 @@ test "it shows the tariff until q or Ctrl-C" with scenarios {
   (key, exit_code) = each(("q", 0), ("\x03", 130))
   scenarios.run(main, autostart: false, () => {
     write_file("tariff.json", tariff_json)
-    meter = start_command("tariff.json", has_terminal: true)
+    meter = start_command("tariff.json gps.csv", has_terminal: true)
     wait_for(meter, "Every ride begins at 3.00.")
     meter.type_text(key)
     expect meter.wait_for_exit(1s) == exit_code
@@ -32,10 +32,23 @@ fn expect_refusal(arguments: Str, message: Str) {
 
 test "it says why it can't start" with scenarios {
   scenarios.run(main, autostart: false, () => {
-    expect_refusal("tariff.json", "can't read the tariff")
+    expect_refusal("tariff.json gps.csv", "can't read the tariff")
     write_file("tariff.json", "[]")
-    expect_refusal("tariff.json", "the tariff isn't valid")
+    expect_refusal("tariff.json gps.csv", "the tariff isn't valid")
     write_file("tariff.json", tariff_json)
-    expect_refusal("tariff.json", "can't use the terminal")
+    expect_refusal("tariff.json gps.csv", "can't use the terminal")
+  })
+}
+
+test "--check meters just the ride's lines" with scenarios {
+  scenarios.run(main, autostart: false, () => {
+    write_file("tariff.json", tariff_json)
+    expect_refusal("tariff.json gps.csv --check 10,32", "can't read the positions")
+    write_file("gps.csv", position_lines(steady(0, 49, 0, 13)).join("\n"))
+    outcome = run_command("tariff.json gps.csv --check 10,32")
+    expect outcome.exit_code == 0 and outcome.stdout.contains("0.260 km  × 1.00/km  0.26")
+    expect run_command("tariff.json gps.csv --check 10,50").exit_code == 0
+    expect_refusal("tariff.json gps.csv --check 10,51", "the positions end before line 51")
+    expect run_command("tariff.json gps.csv --check 32,10").exit_code == 2
   })
 }

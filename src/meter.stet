@@ -1,5 +1,6 @@
 // The meter: lines of a positions file go in, and a ride's bill grows.
 import ./filter { Filter }
+import ./keys { Keys }
 import ./reports
 import ./ride { Ride }
 import ./tariff { Tariff }
@@ -15,7 +16,11 @@ pub type Meter {
   pub readonly ride: Ride? = none,
 }
 
-pub data FinishedRide { ride: Ride, end_line: Int }
+pub data FinishedRide { ride: Ride, end_line: Size }
+
+pub fn FinishedRide.keys(self) -> Keys {
+  Keys { start: @ride.start_line, stops: @ride.stop_keys, finish: @end_line }
+}
 
 pub fn Meter.new(take tariff: Tariff) -> Meter { Meter { tariff } }
 
@@ -56,4 +61,25 @@ pub fn Meter.finish(edit self) -> FinishedRide? {
   claim identical(result?.ride, old @ride)
 
   FinishedRide { ride: try @ride.take(), end_line: @lines_read }
+}
+
+// Meters a past ride again. Returns none if the file ends before the ride does.
+pub fn meter_again(positions: [u8], pressed: Keys, tariff: Tariff) -> FinishedRide? {
+  lines = reports.lines_of(positions)
+  if lines.size < pressed.finish { return none }
+
+  var meter = Meter.new(tariff)
+  meter.read_up_to(pressed.start, lines)
+  meter.start()
+  for line in pressed.stops {
+    meter.read_up_to(line, lines)
+    meter.toggle_stop()
+  }
+
+  meter.read_up_to(pressed.finish, lines)
+  meter.finish()
+}
+
+fn Meter.read_up_to(edit self, count: Size, lines: [[u8]]) {
+  while @lines_read < count { @read_line(lines[@lines_read]) }
 }

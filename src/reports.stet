@@ -10,6 +10,11 @@ pub data Report { line: Int, time: Instant, place: Point }
 
 pub type Entry = report(Report) | remark | unreadable
 
+// The lines of a file that's complete, so the last one needn't end in a line break.
+pub fn lines_of(file: [u8]) -> List<[u8]> {
+  if file.is_empty() { [] } else { (file.strip_suffix("\n") else file).split('\n').list() }
+}
+
 // Blank lines, comments and the header are remarks. Columns after the third are ignored.
 pub fn parse_line(bytes: [u8], line: Int) -> Entry {
   text = (bytes.strip_prefix("\u{feff}") else bytes).trim()

@@ -14,7 +14,7 @@ data Stop { after_line: Int, last_line: Int? = none, has_waited: Bool = false }
 fn Stop.covers(self, line: Int) -> Bool { @after_line < line <= (@last_line else line) }
 
 pub type Ride {
-  pub readonly start_line: Int,
+  pub readonly start_line: Size,
   // The time of the last trusted report before the ride.
   preceding: Instant?,
   pub readonly bill: Bill,
@@ -24,7 +24,7 @@ pub type Ride {
   pub readonly jumps: List<Leg> = [],
   stops: List<Stop> = [],
   // The line at which the stop key was pressed, each time.
-  pub readonly stop_keys: List<Int> = [],
+  pub readonly stop_keys: List<Size> = [],
   pub readonly used_lines: Size = 0,
   pub readonly ignored_lines: Size = 0,
 }
@@ -38,7 +38,7 @@ pub type Ride {
     else => false
   }
 
-pub fn Ride.new(start_line: Int, preceding: Instant?, tariff: Tariff) -> Ride {
+pub fn Ride.new(start_line: Size, preceding: Instant?, tariff: Tariff) -> Ride {
   Ride { start_line, preceding, bill: Bill.new(tariff.base_fare) }
 }
 
@@ -49,7 +49,7 @@ pub fn Ride.stop_count(self) -> Size { @stops.size }
 pub fn Ride.is_at_stop(self) -> Bool { @stops.last() is some(stop) and stop.last_line is none }
 
 // Begins a requested stop, or ends the one that's open.
-pub fn Ride.toggle_stop(edit self, line: Int) {
+pub fn Ride.toggle_stop(edit self, line: Size) {
   @stop_keys.push(line)
   if @is_at_stop() {
     @stops[@stops.size - 1].last_line = line

@@ -1,0 +1,131 @@
+// The words and figures of a receipt. The running display uses the same ones.
+import unicode
+import ./bill { Bill, Charge, Line, Statement }
+import ./geo
+import ./meter { FinishedRide }
+import ./reports { Instant }
+import ./ride { Ride }
+import ./tariff { Tariff }
+
+pub fn kilometers(meters: Int) -> Text { "{meters / 1000}.{(meters % 1000).zero_pad(3)} km" }
+
+pub fn minutes(seconds: Int) -> Text { "{seconds / 60} min {(seconds % 60).zero_pad(2)} s" }
+
+pub fn clock_time(at: Instant, tariff: Tariff) -> Text {
+  tariff.clock.format("%H:%M:%S", Moment.from_ms(at))
+}
+
+fn date_and_time(at: Instant, tariff: Tariff) -> Text {
+  tariff.clock.format("%-d %b %Y %H:%M:%S %Z", Moment.from_ms(at))
+}
+
+pub fn charge_name(charge: Charge) -> Text {
+  match charge {
+    :travel => "Travel"
+    :estimate(_, _) => "Estimated"
+    :waiting => "Waiting"
+    :stop(number) => "Stop {number}"
+  }
+}
+
+// `units` is in meters or seconds.
+pub fn quantity(charge: Charge, units: Int) -> Text {
+  if charge.is_by_distance() { kilometers(units) } else { minutes(units) }
+}
+
+// A row of text for the base fare, one for each line of the statement, and one for the total.
+pub fn fare_table(statement: Statement, tariff: Tariff) -> List<Text> {
+  var rows: List<List<Text>> = [["Base fare", "", "", "", "", "{statement.base_fare}"]]
+  var estimates = 0
+  for line in statement.lines {
+    var name = charge_name(line.item.charge)
+    if line.item.charge is :estimate(_, _) {
+      estimates += 1
+      name.add(" *{estimates}")
+    }
+
+    rows.push([name] + figures(line))
+  }
+
+  rows.push(["Total {tariff.currency}", "", "", "", "", "{statement.total}"])
+  table_text = unicode.format_table(rows, [:left, :left, :left, :right, :left, :right])
+  table_text.lines().map(row => "{row}")
+}
+
+fn figures(line: Line) -> List<Text> {
+  item = line.item
+  unit = if item.charge.is_by_distance() { "km" } else { "min" }
+  [
+    item.zone,
+    item.period.name,
+    quantity(item.charge, line.units),
+    "× {item.price}/{unit}",
+    "{line.amount}",
+  ]
+}
+
+pub fn write(finished: FinishedRide, tariff: Tariff) -> List<Text> {
+  ride = finished.ride
+  statement = ride.bill.statement()
+  var fares = fare_table(statement, tariff)
+  fares.insert(fares.size - 1, "-".repeat(unicode.display_width(fares[0])))
+
+  sections = [
+    [tariff.name] + heading(ride, tariff),
+    fares,
+    estimate_notes(statement, tariff),
+    jump_notes(ride, tariff),
+    small_print(finished),
+  ]
+  sections.filter(section => not section.is_empty()).join([""])
+}
+
+fn heading(ride: Ride, tariff: Tariff) -> List<Text> {
+  (some(first), some(last)) =
+    (ride.first, ride.latest()) else return ["No position was trusted during this ride."]
+
+  [
+    "First position  {date_and_time(first.time, tariff)}",
+    "Last position   {date_and_time(last.time, tariff)}",
+    "Of {minutes((last.time - first.time) / 1000)} between them, "
+      + "{minutes((last.time - first.time - charged_ms(ride.bill)) / 1000)} went uncharged.",
+  ]
+}
+
+fn charged_ms(charged: Bill) -> Int {
+  charged.stretches.sum(stretch => stretch.end - stretch.start)
+}
+
+fn estimate_notes(statement: Statement, tariff: Tariff) -> List<Text> {
+  var notes = List<Text>()
+  for line in statement.lines {
+    :estimate(start, end) = line.item.charge else continue
+    span = "{clock_time(start, tariff)} to {clock_time(end, tariff)}"
+    outcome = if line.units == 0 {
+      "no movement"
+    } else {
+      "{kilometers(line.units)} in a straight line"
+    }
+
+    notes.push("*{notes.size + 1} No signal from {span}: {outcome}.")
+  }
+
+  if notes.is_empty() { return ["Nothing was estimated."] }
+  notes + ["An estimate is at the lowest rate along its line, with no waiting time."]
+}
+
+fn jump_notes(ride: Ride, tariff: Tariff) -> List<Text> {
+  ride.jumps.map(jump => {
+    meters = geo.distance(jump.from.place, jump.to.place) / 1000
+    "The signal jumped {kilometers(meters)} at {clock_time(jump.to.time, tariff)}. That's not charged."
+  })
+}
+
+fn small_print(finished: FinishedRide) -> List<Text> {
+  ride = finished.ride
+  [
+    "Requested stops: {ride.stop_count()}. Positions used: {ride.used_lines}, rejected: {ride.ignored_lines}.",
+    "Each line is rounded down. To work this receipt out again, run:",
+    "fare-meter TARIFF POSITIONS --check {finished.keys()}",
+  ]
+}

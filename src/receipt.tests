@@ -1,0 +1,50 @@
+import ./meter { Meter }
+import ./samples { drive, steady, test_tariff }
+
+fn receipt_from(edit running: Meter) -> Text {
+  write(running.finish() else panic("there's no ride"), test_tariff()).join("\n")
+}
+
+test "a receipt shows how every part of the price arose" {
+  var running = Meter.new(test_tariff())
+  running.start()
+  drive(edit running, steady(3400, 3500, 0, 13) + steady(3501, 3560, 1300, 0))
+  running.toggle_stop()
+  drive(edit running, steady(3561, 3650, 1300, 0) + [(3651, 50_000)] + steady(3652, 3660, 1300, 0))
+  running.toggle_stop()
+  drive(edit running, steady(3720, 3730, 2100, 0) + steady(3731, 3770, 9000, 0))
+  expect receipt_from(edit running) == """
+    Test Cabs
+    First position  7 Jan 2027 19:56:40 UTC
+    Last position   7 Jan 2027 20:02:50 UTC
+    Of 6 min 10 s between them, 0 min 39 s went uncharged.
+
+    Base fare                                               3.00
+    Travel        Country  day        1.111 km  × 1.00/km   1.11
+    Travel        Town     day        0.188 km  × 2.00/km   0.37
+    Waiting       Town     day      1 min 00 s  × 0.60/min  0.60
+    Stop 1        Town     day      0 min 40 s  × 0.60/min  0.40
+    Stop 1        Town     evening  0 min 46 s  × 0.90/min  0.69
+    Estimated *1  Town     evening    0.800 km  × 3.00/km   2.40
+    Waiting       Country  evening  0 min 25 s  × 0.45/min  0.18
+    ------------------------------------------------------------
+    Total EUR                                               8.75
+
+    *1 No signal from 20:01:00 to 20:02:00: 0.800 km in a straight line.
+    An estimate is at the lowest rate along its line, with no waiting time.
+
+    The signal jumped 6.899 km at 20:02:11. That's not charged.
+
+    Requested stops: 1. Positions used: 311, rejected: 1.
+    Each line is rounded down. To work this receipt out again, run:
+    fare-meter TARIFF POSITIONS --check 0,161,261,312
+    """
+}
+
+test "a ride with no positions costs the base fare" {
+  var running = Meter.new(test_tariff())
+  running.start()
+  text = receipt_from(edit running)
+  expect text.contains("No position was trusted") and text.contains("Nothing was estimated.")
+  expect text.lines().any(line => line.words().list() == ["Total", "EUR", "3.00"])
+}
