@@ -29,7 +29,8 @@ pub fn Feed.read_new_lines(edit self, handle: fn([u8])) {
   var chunk = List<u8>()
   while @offset < details.size and file.read_more(@offset, edit chunk) {
     @offset += chunk.size
-    @recent = copy (@recent + chunk).last_items(remembered_bytes)
+    @recent.extend(chunk.last_items(remembered_bytes))
+    @recent = copy @recent.last_items(remembered_bytes)
     @split_lines(chunk, handle)
     chunk.clear()
   }

@@ -6,8 +6,10 @@ import io
 import screen_io { ScreenIo }
 import terminal
 import extra/term_ui as ui
+import ./app { App }
+import ./feed { Feed }
 import ./keys { Keys }
-import ./meter
+import ./meter { Meter }
 import ./receipt
 import ./tariff { Tariff }
 import ./view
@@ -25,6 +27,8 @@ Options is cli.Cli {
 
 // How long the program has to finish after a signal such as SIGTERM.
 const time_to_stop = 5s
+
+const poll_interval = 100ms
 
 type Failure { message: LogLine }
 
@@ -45,10 +49,45 @@ fn check_ride(path: Path, pressed: Keys, prices: Tariff) {
   Console.print(receipt.write(finished, prices).join("\n"))
 }
 
+// What's already in the file is read before the screen opens, so that no ride can include it.
+fn open_live(path: Path, prices: Tariff) -> (App, Feed) {
+  var source = Feed.new(path), primed = Meter.new(prices)
+  source.read_new_lines(line => primed.read_line(line)) catch e {
+    fail Failure { message: "can't read the positions: {e}" }
+  }
+
+  (App.new(primed), source)
+}
+
+// A ride goes on while the file can't be read, and catches up when it can.
+fn catch_up(edit state: App, edit source: Feed, time_passed: Duration) {
+  state.let_time_pass(time_passed)
+  state.file_notice.clear()
+  source.read_new_lines(line => state.read_line(line)) catch e {
+    state.file_notice = "Can't read the positions: {e}"
+  }
+}
+
 // Takes over the terminal, runs the view until it ends, and then puts the terminal back.
-fn run_on_screen(prices: Tariff) -> ui.Ending {
+fn run_on_screen(edit state: App, edit source: Feed) -> ui.Ending {
+  var polled_at = 0s
   (ending, received) = terminal.full_screen(time_to_stop, screen => with ScreenIo = screen.io() {
-    ui.run_without_undo((edit provider) => with ui.View = edit provider { view.show(prices) })
+    // With the mouse off, the receipt can be selected and copied.
+    options = ui.Options { uses_mouse: false }
+    ui.run_without_undo(options, (edit provider) => with ui.View = edit provider {
+      // A key comes after all the lines that were written before it.
+      ui.intercept_keys(_ => {
+        catch_up(edit state, edit source, 0s)
+        false
+      })
+
+      if ui.every("poll", poll_interval) {
+        now = ui.elapsed()
+        catch_up(edit state, edit source, now - replace(edit polled_at, now))
+      }
+
+      view.show(edit state)
+    })
   }) catch e {
     fail Failure { message: "can't use the terminal: {e}" }
   }
@@ -65,7 +104,14 @@ fn run(options: Options) -> u8 {
     return 0
   }
 
-  match run_on_screen(prices) {
+  var (state, source) = open_live(options.positions.path(), prices)
+  ending = run_on_screen(edit state, edit source)
+
+  // A ride that's cut short by Ctrl-C or a signal still gets its receipt.
+  state.finish()
+  for lines in state.receipts { Console.print(lines.join("\n") + "\n") }
+
+  match ending {
     :quit => 0
     :interrupted => 130  // as a shell reports Ctrl-C
   }

@@ -1,6 +1,9 @@
 // These tests run the real main on a simulated machine, where waiting takes no time.
+import tasks
 import extra/tui
-import server/scenarios { HostProcess, becomes_true, run_command, start_command, write_file }
+import server/scenarios {
+  HostProcess, becomes_true, main_host, run_command, start_command, write_file,
+}
 import ./samples { position_lines, steady, tariff_json }
 
 fn screen(meter: HostProcess) -> Text {
@@ -18,10 +21,64 @@ test "it shows the tariff until q or Ctrl-C" with scenarios {
   (key, exit_code) = each(("q", 0), ("\x03", 130))
   scenarios.run(main, autostart: false, () => {
     write_file("tariff.json", tariff_json)
+    write_file("gps.csv", "")
     meter = start_command("tariff.json gps.csv", has_terminal: true)
     wait_for(meter, "Every ride begins at 3.00.")
     meter.type_text(key)
     expect meter.wait_for_exit(1s) == exit_code
+  })
+}
+
+fn write_positions(points: [(Int, Int)]) {
+  write_file("gps.csv", position_lines(points).join("\n") + "\n")
+}
+
+// Starts a ride after ten seconds of driving, and drives 260 meters more.
+fn begin_ride() -> HostProcess {
+  write_file("tariff.json", tariff_json)
+  write_positions(steady(0, 4, 0, 13))
+  meter = start_command("tariff.json gps.csv", has_terminal: true)
+  wait_for(meter, "For hire")
+  write_positions(steady(0, 9, 0, 13))
+  meter.type_text("s")
+  wait_for(meter, "Base fare")
+  write_positions(steady(0, 31, 0, 13))
+  wait_for(meter, "0.260 km")
+  meter
+}
+
+test "a live ride's receipt is left on the terminal, and --check gives the same one"
+    with scenarios {
+  scenarios.run(main, autostart: false, () => {
+    meter = begin_ride()
+    meter.type_text("fq")
+    expect meter.wait_for_exit(1s) == 0
+    checked = run_command("tariff.json gps.csv --check 10,32").stdout
+    expect checked.contains("3.26")
+    expect meter.terminal_output().replace("\r", "").contains(checked)
+  })
+}
+
+test "a ride that's interrupted still gets its receipt" with scenarios {
+  is_signal = each(false, true)
+  scenarios.run(main, autostart: false, () => {
+    meter = begin_ride()
+    if is_signal { meter.signal(:term) } else { meter.type_text("\x03") }
+    _ = meter.wait_for_exit(1s)
+    wait_for(meter, "--check 10,32")
+  })
+}
+
+test "a ride outlasts a file that goes missing, and time without signal" with scenarios {
+  scenarios.run(main, autostart: false, () => {
+    meter = begin_ride()
+    main_host().edit_disk(disk => { _ = disk.files.swap_remove("gps.csv") })
+    wait_for(meter, "Can't read the positions")
+    write_file("gps.csv", "")
+    _ = tasks.sleep(15s)
+    wait_for(meter, "No trusted position for 0 min 1")
+    write_positions(steady(60, 62, 903, 0))
+    wait_for(meter, "0.499 km")  // Seven decimal places put the two ends 499.999 m apart.
   })
 }
 
@@ -36,6 +93,8 @@ test "it says why it can't start" with scenarios {
     write_file("tariff.json", "[]")
     expect_refusal("tariff.json gps.csv", "the tariff isn't valid")
     write_file("tariff.json", tariff_json)
+    expect_refusal("tariff.json gps.csv", "can't read the positions")
+    write_file("gps.csv", "")
     expect_refusal("tariff.json gps.csv", "can't use the terminal")
   })
 }

@@ -1,7 +1,7 @@
 // The meter: lines of a positions file go in, and a ride's bill grows.
-import ./filter { Filter }
+import ./filter { Filter, Reason }
 import ./keys { Keys }
-import ./reports
+import ./reports { Report }
 import ./ride { Ride }
 import ./tariff { Tariff }
 
@@ -31,11 +31,16 @@ pub fn Meter.read_line(edit self, bytes: [u8]) {
     :unreadable => @reject(@lines_read, "unreadable")
     :report(report) => for verdict in @filter.add(report, @tariff.signal) {
       match verdict {
-        :trusted(trusted) => if edit @ride is some(ride) { ride.add(trusted, @tariff) }
+        :trusted(trusted) => @charge_for(trusted)
         :rejected(rejected, reason) => @reject(rejected.line, reason.phrase)
       }
     }
   }
+}
+
+fn Meter.charge_for(edit self, report: Report) {
+  if @ride?.has_passed(report) == true { return @reject(report.line, Reason.out_of_order.phrase) }
+  if edit @ride is some(ride) { ride.add(report, @tariff) }
 }
 
 fn Meter.reject(edit self, line: Int, reason: Str) {

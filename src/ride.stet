@@ -63,14 +63,16 @@ pub fn Ride.ignore(edit self, line: Int) {
   if line > @start_line { @ignored_lines += 1 }
 }
 
-// Takes a trusted report. The filter may have held it since before the ride began, and may have
-// come to believe a clock that went back, but the ride only moves forward.
-pub fn Ride.add(edit self, report: Report, tariff: Tariff) {
-  if report.line <= @start_line { return }
-  if (@latest()?.time else @preceding) is some(time) and report.time <= time {
-    return @ignore(report.line)
-  }
+// The filter may come to believe a clock that went back, but a ride only moves forward.
+pub fn Ride.has_passed(self, report: Report) -> Bool {
+  (@latest()?.time else @preceding) is some(time) and report.time <= time
+}
 
+// Takes a trusted report, which the filter may have held since before the ride began.
+pub fn Ride.add(edit self, report: Report, tariff: Tariff) {
+  require not @has_passed(report)
+
+  if report.line <= @start_line { return }
   @used_lines += 1
   edit moving = @motion else {
     @first = report

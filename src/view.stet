@@ -1,12 +1,108 @@
 // What the screen shows, and what each key does.
 import unicode
 import extra/term_ui as ui
+import extra/tui { Style }
+import ./app { App }
+import ./receipt
+import ./ride { Ride }
 import ./tariff { Tariff }
 
-pub fn show(tariff: Tariff) {
-  tariff_panel(tariff)
-  if ui.is_pressed(:char('q'), help: "quit") { ui.quit() }
-  ui.key_help()
+const warning = Style { color: :yellow, bold: true }
+
+// This runs again after every key or timer, so it changes the state only inside a handler.
+pub fn show(edit state: App) {
+  tariff = state.meter.tariff
+  ui.column(padding: (1, 0), () => {
+    ui.label(tariff.name, style: Style { bold: true })
+    (activity, style) = activity_of(state)
+    ui.label(activity, style: style)
+  })
+
+  if not state.shows_tariff and state.meter.ride is some(ride) {
+    ride_panels(ride, tariff)
+  } else if not state.shows_tariff and state.receipts.last() is some(lines) {
+    receipt_panel(lines)
+  } else {
+    tariff_panel(tariff)
+  }
+
+  ui.column(padding: (1, 0), () => {
+    signal_line(state)
+    ui.key_help()
+  })
+
+  handle_keys(edit state)
+}
+
+// There's no q during a ride, so that a slip of the finger can't end one.
+fn handle_keys(edit state: App) {
+  if state.meter.ride?.is_at_stop() is some(is_at_stop) {
+    stop_help = if is_at_stop { "end the stop" } else { "requested stop" }
+    if ui.is_pressed(:char('r'), help: stop_help) { state.toggle_stop() }
+    if ui.is_pressed(:char('f'), help: "finish") { state.finish() }
+  } else {
+    if ui.is_pressed(:char('s'), help: "start a ride") { state.start() }
+    if ui.is_pressed(:char('q'), help: "quit") { ui.quit() }
+  }
+
+  if state.is_riding() or not state.receipts.is_empty() {
+    tariff_help = if state.shows_tariff { "back" } else { "tariff" }
+    if ui.is_pressed(:char('t'), help: tariff_help) { state.shows_tariff = not state.shows_tariff }
+  }
+}
+
+fn activity_of(state: App) -> (Text, Style) {
+  ride = state.meter.ride
+    else return (
+      if state.last_ride is none { "For hire" } else { "Ride finished" },
+      Style { bold: true },
+    )
+
+  if ride.is_at_stop() {
+    return ("Requested stop {ride.stop_count()}", Style { color: :magenta, bold: true })
+  }
+
+  if ride.first is none or has_lost_signal(state) { return ("Hired, with no position", warning) }
+  match ride.last_leg?.kind {
+    some(:travel) => ("Traveling", Style { color: :green, bold: true })
+    some(:waiting) => ("Waiting", Style { color: :cyan, bold: true })
+    some(:gap | :jump) | none => ("Hired", Style { bold: true })
+  }
+}
+
+fn has_lost_signal(state: App) -> Bool {
+  state.silence is some(silence) and silence > 1s * state.meter.tariff.signal.gap_after_seconds
+}
+
+fn signal_line(state: App) {
+  if not state.file_notice.is_empty() { return ui.label(state.file_notice, style: warning) }
+  silence = state.silence else return ui.label("No new position yet.", style: warning)
+  if has_lost_signal(state) {
+    lost_for = receipt.minutes(silence.seconds())
+    return ui.label("No trusted position for {lost_for}. That time isn't charged.", style: warning)
+  }
+
+  var text = if state.meter.filter.is_in_doubt() { "Signal in doubt." } else { "Signal good." }
+  if state.meter.last_rejection is some(rejection) {
+    text.add(" Last rejected: line {rejection.line}, {rejection.reason}.")
+  }
+
+  ui.label(text, style: Style { dim: true })
+}
+
+fn ride_panels(ride: Ride, tariff: Tariff) {
+  rows = receipt.fare_table(ride.bill.statement(), tariff)
+  ui.panel("Fare", height: :fill, padding: (1, 0), () => {
+    ui.scroll_list("fare", rows.size, follows_end: true, index => {
+      ui.label(rows[index], style: Style { bold: index == rows.size - 1 })
+    })
+  })
+}
+
+fn receipt_panel(lines: [Text]) {
+  ui.panel("Receipt", height: :fill, padding: (1, 0), () => {
+    ui.scroll_list("receipt", lines.size, index => ui.label(lines[index]))
+  })
 }
 
 fn tariff_panel(tariff: Tariff) {

@@ -1,11 +1,67 @@
 // A Session runs the view with no terminal.
-import ./samples { test_tariff }
+import ./meter { Meter }
+import ./samples { position_lines, steady, test_tariff }
 
-test "the screen shows the tariff and the keys" {
-  var session = ui.Session.new((80, 24))
-  screen = session.render((edit provider) => with ui.View = edit provider { show(test_tariff()) })
-  expect screen.text().contains("Every ride begins at 3.00.")
-  expect screen.text().contains("Evening is from 20:00 until 06:00.")
-  expect screen.text().contains("Country     1.00      0.30         1.50          0.45")
-  expect screen.text().contains("quit")
+type Screen { state: App, session: ui.Session }
+
+fn Screen.new() -> Screen {
+  Screen { state: App.new(Meter.new(test_tariff())), session: ui.Session.new((80, 24)) }
+}
+
+// Returns the text on the screen after these keys.
+fn Screen.press(edit self, keys: Str) -> Text {
+  @session.send_keys(keys)
+  @session.render((edit provider) => with ui.View = edit provider { show(edit @state) }).text()
+}
+
+fn Screen.drive(edit self, points: [(Int, Int)]) -> Text {
+  for line in position_lines(points) { @state.read_line(line) }
+  @press("")
+}
+
+test "before a ride, the screen shows the tariff and the keys" {
+  var screen = Screen.new()
+  text = screen.press("rf")
+  expect text.contains("For hire") and text.contains("s start a ride")
+  expect text.contains("Every ride begins at 3.00.")
+  expect text.contains("Evening is from 20:00 until 06:00.")
+  expect text.contains("Country     1.00      0.30         1.50          0.45")
+}
+
+test "the keys start a ride, mark a stop and finish with a receipt" {
+  var screen = Screen.new()
+  expect screen.press("s").contains("Hired, with no position")
+  moving = screen.drive(steady(0, 21, 0, 13))
+  expect moving.contains("Traveling") and moving.contains("0.259 km  × 1.00/km  0.25")
+  expect screen.drive(steady(22, 60, 273, 0)).contains("Waiting")
+  expect screen.press("r").contains("Requested stop 1")
+  expect screen.drive(steady(61, 100, 273, 0)).contains("Stop 1")
+  expect not screen.press("r").contains("Requested stop 1")
+  expect screen.press("f").contains("--check 0,61,101,101")
+  expect screen.press("t").contains("Every ride begins at")
+  expect not screen.press("s").contains("Stop 1")
+}
+
+test "q doesn't end a ride" {
+  var screen = Screen.new()
+  _ = screen.press("sq")
+  expect not screen.session.has_quit()
+  _ = screen.press("fq")
+  expect screen.session.has_quit()
+}
+
+test "the screen says what's wrong with the signal" {
+  var screen = Screen.new()
+  expect screen.press("s").contains("No new position yet.")
+  expect screen.drive(steady(0, 5, 0, 0) + [(6, 9000)]).contains("Signal in doubt.")
+  expect screen.drive([(7, 0)]).contains("Signal good. Last rejected: line 7, an impossible jump.")
+  screen.state.let_time_pass(75s)
+  expect screen.press("").contains("No trusted position for 1 min 15 s.")
+}
+
+test "reports from before the ride's latest are said to be rejected" {
+  var screen = Screen.new()
+  _ = screen.press("s")
+  _ = screen.drive(steady(100, 105, 0, 0))
+  expect screen.drive(steady(0, 40, 0, 0)).contains("line 47, repeated or out of order.")
 }

@@ -1,0 +1,43 @@
+// The state behind the screen. There are no ports here, so the caller says when time passes.
+import ./meter { FinishedRide, Meter }
+import ./receipt
+
+pub type App {
+  pub readonly meter: Meter,
+  // How long it's been since a position was trusted, or none if none has been since the program
+  // started. This only informs the display, and never the fare.
+  pub readonly silence: Duration? = none,
+  pub readonly last_ride: FinishedRide? = none,
+  pub readonly receipts: List<List<Text>> = [],
+  // What's the matter with the positions file, if anything.
+  pub file_notice: Text = "",
+  pub shows_tariff: Bool = false,
+}
+
+pub fn App.new(take meter: Meter) -> App { App { meter } }
+
+pub fn App.is_riding(self) -> Bool { @meter.ride is not none }
+
+pub fn App.let_time_pass(edit self, time: Duration) {
+  @silence = @silence.map(so_far => so_far + time)
+}
+
+pub fn App.read_line(edit self, line: [u8]) {
+  trusted = @meter.filter.trusted
+  @meter.read_line(line)
+  if @meter.filter.trusted != trusted { @silence = 0s }
+}
+
+pub fn App.start(edit self) {
+  @meter.start()
+  @shows_tariff = false
+}
+
+pub fn App.toggle_stop(edit self) { @meter.toggle_stop() }
+
+pub fn App.finish(edit self) {
+  finished = @meter.finish() else return
+  @receipts.push(receipt.write(finished, @meter.tariff))
+  @last_ride = finished
+  @shows_tariff = false
+}
