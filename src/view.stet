@@ -3,25 +3,22 @@ import unicode
 import extra/term_ui as ui
 import extra/tui { Style }
 import ./app { App }
+import ./bill { Stretch }
+import ./digits
 import ./receipt
 import ./ride { Ride }
-import ./tariff { Tariff }
+import ./tariff { Money, Tariff }
 
 const warning = Style { color: :yellow, bold: true }
 
 // This runs again after every key or timer, so it changes the state only inside a handler.
 pub fn show(edit state: App) {
   tariff = state.meter.tariff
-  ui.column(padding: (1, 0), () => {
-    ui.label(tariff.name, style: Style { bold: true })
-    (activity, style) = activity_of(state)
-    ui.label(activity, style: style)
-  })
-
+  header(state)
   if not state.shows_tariff and state.meter.ride is some(ride) {
     ride_panels(ride, tariff)
-  } else if not state.shows_tariff and state.receipts.last() is some(lines) {
-    receipt_panel(lines)
+  } else if not state.shows_tariff and state.last_ride is some(finished) {
+    receipt_panel(state.receipts[state.receipts.size - 1], finished.ride, tariff)
   } else {
     tariff_panel(tariff)
   }
@@ -49,6 +46,40 @@ fn handle_keys(edit state: App) {
     tariff_help = if state.shows_tariff { "back" } else { "tariff" }
     if ui.is_pressed(:char('t'), help: tariff_help) { state.shows_tariff = not state.shows_tariff }
   }
+}
+
+fn header(state: App) {
+  tariff = state.meter.tariff
+  ui.row(gap: 2, padding: (1, 0), () => {
+    ui.column(width: :fill, () => {
+      ui.label(tariff.name, style: Style { bold: true })
+      (activity, style) = activity_of(state)
+      ui.label(activity, style: style)
+      ui.label(current_rates(state))
+    })
+
+    rows = digits.enlarge("{fare_to_show(state)}")
+    ui.column(width: :fit, () => {
+      for index, row in rows {
+        currency = if index == rows.size - 1 { " {tariff.currency}" } else { "" }
+        ui.label(row + currency, style: Style { color: :green, bold: true })
+      }
+    })
+  })
+}
+
+fn fare_to_show(state: App) -> Money {
+  if state.meter.ride is some(ride) { return ride.bill.statement().total }
+  if state.last_ride is some(finished) { return finished.ride.bill.statement().total }
+  0
+}
+
+fn current_rates(state: App) -> Text {
+  tariff = state.meter.tariff
+  here = state.meter.filter.trusted else return ""
+  band = tariff.area_at(here.place).band(tariff.period_at(here.time))
+  rates = "{band.rates.per_km}/km or {band.rates.per_minute}/min"
+  "{receipt.clock_time(here.time, tariff)}  {band.zone}, {band.period.name}: {rates}"
 }
 
 fn activity_of(state: App) -> (Text, Style) {
@@ -90,19 +121,47 @@ fn signal_line(state: App) {
   ui.label(text, style: Style { dim: true })
 }
 
+// The fare takes the room that it needs, but leaves some for the latest stretches.
 fn ride_panels(ride: Ride, tariff: Tariff) {
   rows = receipt.fare_table(ride.bill.statement(), tariff)
-  ui.panel("Fare", height: :fill, padding: (1, 0), () => {
-    ui.scroll_list("fare", rows.size, follows_end: true, index => {
-      ui.label(rows[index], style: Style { bold: index == rows.size - 1 })
+  stretches = ride.bill.stretches
+  ui.with_size((_, height) => ui.column(() => {
+    ui.panel("Fare", height: :fixed(min(rows.size + 2, height * 3 / 4)), padding: (1, 0), () => {
+      ui.scroll_list("fare", rows.size, follows_end: true, index => {
+        ui.label(rows[index], style: Style { bold: index == rows.size - 1 })
+      })
+    })
+
+    ui.panel("Stretch by stretch", height: :fill, padding: (1, 0), () => {
+      ui.scroll_list("stretches", stretches.size, follows_end: true, index => {
+        stretch_row(stretches[index], tariff)
+      })
+    })
+  }))
+}
+
+fn receipt_panel(lines: [Text], ride: Ride, tariff: Tariff) {
+  stretches = ride.bill.stretches
+  ui.panel("Receipt (↑ ↓ to scroll)", height: :fill, padding: (1, 0), () => {
+    ui.scroll_list("receipt", lines.size + 1 + stretches.size, index => {
+      if index < lines.size {
+        ui.label(lines[index])
+      } else if index == lines.size {
+        ui.separator()
+      } else {
+        stretch_row(stretches[index - lines.size - 1], tariff)
+      }
     })
   })
 }
 
-fn receipt_panel(lines: [Text]) {
-  ui.panel("Receipt", height: :fill, padding: (1, 0), () => {
-    ui.scroll_list("receipt", lines.size, index => ui.label(lines[index]))
-  })
+fn stretch_row(stretch: Stretch, tariff: Tariff) {
+  item = stretch.item
+  span = "{receipt.clock_time(stretch.start, tariff)} to {receipt.clock_time(stretch.end, tariff)}"
+  name = receipt.charge_name(item.charge).pad_end(9)
+  quantity = receipt.quantity(item.charge, stretch.quantity() / 1000).pad_start(11)
+  style = if item.charge is :estimate(_, _) { warning } else { Style {} }
+  ui.label("{span}  {name} {quantity}  {item.zone}, {item.period.name}", style: style)
 }
 
 fn tariff_panel(tariff: Tariff) {

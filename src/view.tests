@@ -65,3 +65,30 @@ test "reports from before the ride's latest are said to be rejected" {
   _ = screen.drive(steady(100, 105, 0, 0))
   expect screen.drive(steady(0, 40, 0, 0)).contains("line 47, repeated or out of order.")
 }
+
+test "the fare is shown large, with the rates in force and each stretch" {
+  var screen = Screen.new()
+  _ = screen.press("s")
+  text = screen.drive(steady(0, 101, 0, 20) + steady(161, 163, 2120, 0))
+  expect text.contains("Total EUR") and text.contains("6.03")
+  expect digits.enlarge("6.03").all(row => text.contains(row))
+  expect text.contains("19:02:43  Town, day: 2.00/km or 0.60/min")
+  expect text.contains("19:00:00 to 19:00:55  Travel       1.111 km  Country, day")
+  expect text.contains("19:01:41 to 19:02:41  Estimated    0.099 km  Town, day")
+
+  _ = screen.press("f")
+  scrolled = screen.press("\x1b[F")
+  expect digits.enlarge("6.03").all(row => scrolled.contains(row))
+  expect scrolled.contains("19:01:41 to 19:02:41  Estimated")
+}
+
+test "each screen can be drawn at any size" {
+  var screen = Screen.new()
+  screen.session.resize(each((0, 0), (1, 1), (20, 5), (300, 100)))
+  for keys in ["", "s", "r", "t", "t", "f"] {
+    _ = screen.press(keys)
+    _ = screen.drive(steady(0, 21, 0, 13))
+  }
+
+  expect screen.state.receipts.size == 1
+}
