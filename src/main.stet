@@ -1,4 +1,4 @@
-// fare-meter TARIFF POSITIONS [--check KEYS]
+// fare-meter TARIFF POSITIONS [--replay SPEED | --check KEYS]
 //
 // Runs the meter on the terminal, or prints a past ride's receipt again.
 import cli
@@ -11,18 +11,20 @@ import ./feed { Feed }
 import ./keys { Keys }
 import ./meter { Meter }
 import ./receipt
+import ./replay { Replay }
 import ./tariff { Tariff }
 import ./view
 
 // A taxi meter that shows how every part of the price arose.
 data Options {
-  tariff: cli.File,     // the prices, as JSON
-  positions: cli.File,  // a line for each report: time,latitude,longitude
-  check: Keys?,         // work out a past ride's receipt again, from the numbers at its foot
-}
+  tariff: cli.File,       // the prices, as JSON
+  positions: cli.File,    // a line for each report: time,latitude,longitude
+  replay: replay.Speed?,  // play a recorded file, at this many times its real speed
+  check: Keys?,           // work out a past ride's receipt again, from the numbers at its foot
+} where replay is none or check is none, "--replay and --check don't go together"
 
 Options is cli.Cli {
-  tariff as "TARIFF", positions as "POSITIONS", check as "--check KEYS"
+  tariff as "TARIFF", positions as "POSITIONS", replay as "--replay SPEED", check as "--check KEYS"
 }
 
 // How long the program has to finish after a signal such as SIGTERM.
@@ -31,6 +33,8 @@ const time_to_stop = 5s
 const poll_interval = 100ms
 
 type Failure { message: LogLine }
+
+type Source = live(Feed) | recording(Replay)
 
 fn load_tariff(path: Path) -> Tariff {
   source = io.read(path) catch e { fail Failure { message: "can't read the tariff: {e}" } }
@@ -49,27 +53,52 @@ fn check_ride(path: Path, pressed: Keys, prices: Tariff) {
   Console.print(receipt.write(finished, prices).join("\n"))
 }
 
-// What's already in the file is read before the screen opens, so that no ride can include it.
-fn open_live(path: Path, prices: Tariff) -> (App, Feed) {
-  var source = Feed.new(path), primed = Meter.new(prices)
-  source.read_new_lines(line => primed.read_line(line)) catch e {
+// What's already in a live file is read before the screen opens, so that no ride can include it.
+fn open_source(path: Path, speed: replay.Speed?, edit primed: Meter) -> Source {
+  if speed is some(times) { return :recording(Replay.new(read_positions(path), times)) }
+
+  var live = Feed.new(path)
+  live.read_new_lines(line => primed.read_line(line)) catch e {
     fail Failure { message: "can't read the positions: {e}" }
   }
 
-  (App.new(primed), source)
+  :live(live)
+}
+
+fn catch_up(edit state: App, edit source: Source, time_passed: Duration) {
+  match edit source {
+    :live(live) => follow(edit state, edit live, time_passed)
+    :recording(recording) => play(edit state, edit recording, time_passed * recording.speed)
+  }
 }
 
 // A ride goes on while the file can't be read, and catches up when it can.
-fn catch_up(edit state: App, edit source: Feed, time_passed: Duration) {
+fn follow(edit state: App, edit live: Feed, time_passed: Duration) {
   state.let_time_pass(time_passed)
   state.file_notice.clear()
-  source.read_new_lines(line => state.read_line(line)) catch e {
+  live.read_new_lines(line => state.read_line(line)) catch e {
     state.file_notice = "Can't read the positions: {e}"
   }
 }
 
+// A recording only plays during a ride, so that the first ride gets all of it.
+fn play(edit state: App, edit recording: Replay, time_passed: Duration) {
+  if state.is_riding() {
+    state.let_time_pass(time_passed)
+    recording.play(time_passed, line => state.read_line(line))
+  }
+
+  state.file_notice = if recording.has_ended() {
+    "The recording has ended."
+  } else if state.is_riding() {
+    ""
+  } else {
+    "The recording plays while a ride is running."
+  }
+}
+
 // Takes over the terminal, runs the view until it ends, and then puts the terminal back.
-fn run_on_screen(edit state: App, edit source: Feed) -> ui.Ending {
+fn run_on_screen(edit state: App, edit source: Source) -> ui.Ending {
   var polled_at = 0s
   (ending, received) = terminal.full_screen(time_to_stop, screen => with ScreenIo = screen.io() {
     // With the mouse off, the receipt can be selected and copied.
@@ -104,7 +133,9 @@ fn run(options: Options) -> u8 {
     return 0
   }
 
-  var (state, source) = open_live(options.positions.path(), prices)
+  var primed = Meter.new(prices)
+  var source = open_source(options.positions.path(), options.replay, edit primed)
+  var state = App.new(primed)
   ending = run_on_screen(edit state, edit source)
 
   // A ride that's cut short by Ctrl-C or a signal still gets its receipt.

@@ -38,7 +38,7 @@ fn begin_ride() -> HostProcess {
   write_file("tariff.json", tariff_json)
   write_positions(steady(0, 4, 0, 13))
   meter = start_command("tariff.json gps.csv", has_terminal: true)
-  wait_for(meter, "For hire")
+  wait_for(meter, "To play a recorded file, use --replay.")
   write_positions(steady(0, 9, 0, 13))
   meter.type_text("s")
   wait_for(meter, "Base fare")
@@ -79,6 +79,23 @@ test "a ride outlasts a file that goes missing, and time without signal" with sc
     wait_for(meter, "No trusted position for 0 min 1")
     write_positions(steady(60, 62, 903, 0))
     wait_for(meter, "0.499 km")  // Seven decimal places put the two ends 499.999 m apart.
+  })
+}
+
+test "a recording waits for the ride, and plays at the speed that's asked for" with scenarios {
+  scenarios.run(main, autostart: false, () => {
+    write_file("tariff.json", tariff_json)
+    write_positions(steady(0, 61, 0, 13))
+    meter = start_command("tariff.json gps.csv --replay 10", has_terminal: true)
+    _ = tasks.sleep(20s)
+    wait_for(meter, "The recording plays while")
+    meter.type_text("s")
+    _ = tasks.sleep(5s)
+    expect not screen(meter).contains("ended")
+    wait_for(meter, "The recording has ended.")
+    meter.type_text("f")
+    wait_for(meter, "--check 0,62")
+    expect run_command("tariff.json gps.csv --replay 10 --check 0,62").exit_code == 2
   })
 }
 

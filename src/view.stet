@@ -107,7 +107,12 @@ fn has_lost_signal(state: App) -> Bool {
 
 fn signal_line(state: App) {
   if not state.file_notice.is_empty() { return ui.label(state.file_notice, style: warning) }
-  silence = state.silence else return ui.label("No new position yet.", style: warning)
+  silence = state.silence else {
+    is_stale = state.meter.filter.trusted is not none
+    hint = if is_stale { " To play a recorded file, use --replay." } else { "" }
+    return ui.label("No new position yet.{hint}", style: warning)
+  }
+
   if has_lost_signal(state) {
     lost_for = receipt.minutes(silence.seconds())
     return ui.label("No trusted position for {lost_for}. That time isn't charged.", style: warning)
