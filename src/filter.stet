@@ -22,12 +22,18 @@ table Opening | min_reports: Int | min_ms: Int {
 pub table Reason | phrase: Str {
   jump           | "an impossible jump"
   out_of_order   | "repeated or out of order"
-  unconfirmed    | "contradicted by the next report"
+  unconfirmed    | "contradicted by later reports"
 }
 
 pub type Verdict = trusted(Report) | rejected(Report, Reason)
 
-pub type Filter { pub readonly trusted: Report? = none, doubtful: List<Report> = [] }
+pub type Filter {
+  pub readonly trusted: Report? = none,
+  doubtful: List<Report> = [],
+  // The run that the latest report broke. It may go on with the next one, or else a receiver that
+  // stumbled on every third report would never be believed.
+  interrupted: List<Report> = [],
+}
 
 pub fn Filter.new() -> Filter { Filter {} }
 
@@ -40,19 +46,23 @@ pub fn Filter.add(edit self, report: Report, limits: Thresholds) -> List<Verdict
     return [:rejected(report, :out_of_order)]
   }
 
-  var verdicts = List<Verdict>()
-  if not @continues_run(report, limits) {
-    for doubted in @doubtful { verdicts.push(:rejected(doubted, @reason(doubted, limits))) }
-    @doubtful.clear()
+  beaten = if @continues(@doubtful, report, limits) {
+    replace(edit @interrupted, [])
+  } else if @continues(@interrupted, report, limits) {
+    replace(edit @doubtful, replace(edit @interrupted, []))
+  } else {
+    replace(edit @interrupted, replace(edit @doubtful, []))
   }
+
+  var verdicts = @rejections(beaten, limits)
 
   @doubtful.push(report)
   first = @doubtful[0]
   opening = @opening(first, limits)
   if @doubtful.size >= opening.min_reports and report.time - first.time >= opening.min_ms {
+    verdicts.append(@rejections(@interrupted, limits))
     for confirmed in @doubtful { verdicts.push(:trusted(confirmed)) }
-    @doubtful.clear()
-    @trusted = report
+    self = Filter { trusted: report }
   }
 
   verdicts
@@ -65,13 +75,11 @@ fn Filter.opening(self, first: Report, limits: Thresholds) -> Opening {
   if limits.is_gap(trusted, first) { :gap } else { :unbroken }
 }
 
-fn Filter.continues_run(self, report: Report, limits: Thresholds) -> Bool {
-  doubted = @doubtful.last() else return false
+fn Filter.continues(self, run: [Report], report: Report, limits: Thresholds) -> Bool {
+  doubted = run.last() else return false
   if not limits.can_follow(doubted, report) { return false }
   trusted = @trusted else return true
-  if @opening(@doubtful[0], limits) is not :jump or not limits.can_follow(trusted, report) {
-    return true
-  }
+  if @opening(run[0], limits) is not :jump or not limits.can_follow(trusted, report) { return true }
 
   // Given time, the car could have reached any place that the signal jumped to. So a report that
   // fits both goes with the one that it's nearer to.
@@ -79,7 +87,15 @@ fn Filter.continues_run(self, report: Report, limits: Thresholds) -> Bool {
     and geo.distance(doubted.place, report.place) < geo.distance(trusted.place, report.place)
 }
 
-fn Filter.reason(self, report: Report, limits: Thresholds) -> Reason {
-  if @trusted is some(trusted) and report.time <= trusted.time { return :out_of_order }
-  if @opening(@doubtful[0], limits) is :jump { :jump } else { :unconfirmed }
+fn Filter.rejections(self, run: [Report], limits: Thresholds) -> List<Verdict> {
+  first = run.first() else return []
+  reason: Reason = if @trusted is some(trusted) and first.time <= trusted.time {
+    :out_of_order
+  } else if @opening(first, limits) is :jump {
+    :jump
+  } else {
+    :unconfirmed
+  }
+
+  run.map(report => Verdict.rejected(report, reason))
 }

@@ -34,6 +34,16 @@ test "a bad first report doesn't shut out the good ones" {
   expect rejections(points) == [(1, :unconfirmed)] and trusted_lines(points) == [2, 3, 4]
 }
 
+test "a receiver that stumbles on every other report is still believed" {
+  points = [(0, 0), (1, 70_000), (2, 20), (3, -50_000), (4, 40), (5, 90_000), (6, 60)]
+  expect trusted_lines(points) == [1, 3, 5, 7]
+}
+
+test "a stumble in the middle of a lasting jump doesn't make it true" {
+  points = steady(0, 2, 0, 0) + steady(3, 9, 200, 0) + [(10, 70_000)] + steady(11, 14, 200, 0)
+  expect trusted_lines(points) == [1, 2, 3]
+}
+
 test "a bad report after a gap is rejected, though there was time to get there" {
   expect rejections(steady(0, 2, 0, 0) + [(100, 3000)] + steady(101, 103, 0, 0))
     == [(4, :unconfirmed)]
@@ -77,6 +87,6 @@ test "each report gets one verdict, or is still in doubt" (steps: List<(i8, u8)>
     }
   }
 
-  lines.extend(filter.doubtful.map(report => report.line))
+  lines.extend((filter.doubtful + filter.interrupted).map(report => report.line))
   expect lines.sorted() == List.filled_by(steps.size, index => index + 1)
 }
