@@ -16,7 +16,7 @@ pub type Meter {
   pub readonly ride: Ride? = none,
 }
 
-pub data FinishedRide { ride: Ride, end_line: Size }
+pub data FinishedRide { ride: Ride, end_line: Size, ended_in_doubt: Bool }
 
 pub fn FinishedRide.keys(self) -> Keys {
   Keys { start: @ride.start_line, stops: @ride.stop_keys, finish: @end_line }
@@ -65,7 +65,11 @@ pub fn Meter.finish(edit self) -> FinishedRide? {
   claim @ride is none
   claim identical(result?.ride, old @ride)
 
-  FinishedRide { ride: try @ride.take(), end_line: @lines_read }
+  FinishedRide {
+    ride: try @ride.take(),
+    end_line: @lines_read,
+    ended_in_doubt: @filter.is_in_doubt(),
+  }
 }
 
 // Meters a past ride again. Returns none if the file ends before the ride does.

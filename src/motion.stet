@@ -97,12 +97,15 @@ pub fn Motion.add(edit self, report: Report) -> List<Leg> {
   legs
 }
 
-// A departure was real if the next report is no nearer to the anchor.
+// A departure was real if the next report is away from the anchor too, and hasn't come further
+// back toward it than a signal wanders.
 fn Motion.settle_departure(edit self, next: Report) -> Leg? {
   to = try @departure.take()
   from = @anchor()
   distance = geo.distance(from.place, to.place)
-  if geo.distance(from.place, next.place) < distance { return none }
+  remaining = geo.distance(from.place, next.place)
+  has_come_back = remaining < distance and not @limits.is_wander(distance - remaining)
+  if @limits.is_wander(remaining) or has_come_back { return none }
 
   self = Motion.new(to, @limits)
   if not @limits.is_drivable(distance, from, to) { return Leg { kind: :jump, from, to } }

@@ -47,6 +47,16 @@ test "one stray report isn't a departure, though a car could have made the trip"
   expect summary(points) == [(:waiting, 0, 20, 0)]
 }
 
+test "a stray report while driving is left out" {
+  points = [(0, 0), (5, 60), (10, 320), (15, 180), (20, 240)]
+  expect summary(points) == [(:travel, 0, 15, 180)]
+}
+
+test "a car that has pulled up is waiting, even if its signal drifts back the way it came" {
+  points = [(0, 0), (5, 120), (10, 115), (15, 110), (20, 105), (25, 100), (30, 95)]
+  expect summary(points) == [(:travel, 0, 5, 120), (:waiting, 5, 20, 0)]
+}
+
 test "a waiting car stays in one place" {
   points = List.filled_by(100, second => (second, second % 2 * 40))
   expect Set.of(legs_of(track(points)).flat_map(leg => [leg.from.place, leg.to.place])).size == 1

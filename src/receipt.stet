@@ -74,7 +74,7 @@ pub fn write(finished: FinishedRide, tariff: Tariff) -> List<Text> {
     [tariff.name] + heading(ride, tariff),
     fares,
     estimate_notes(statement, tariff),
-    jump_notes(ride, tariff),
+    jump_notes(ride, tariff) + doubt_note(finished),
     small_print(finished),
   ]
   sections.filter(section => not section.is_empty()).join([""])
@@ -119,6 +119,11 @@ fn jump_notes(ride: Ride, tariff: Tariff) -> List<Text> {
     meters = geo.distance(jump.from.place, jump.to.place) / 1000
     "The signal jumped {kilometers(meters)} at {clock_time(jump.to.time, tariff)}. That's not charged."
   })
+}
+
+fn doubt_note(finished: FinishedRide) -> List<Text> {
+  if not finished.ended_in_doubt { return [] }
+  ["The final reports were still in doubt, so the way to them isn't charged."]
 }
 
 fn small_print(finished: FinishedRide) -> List<Text> {

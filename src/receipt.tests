@@ -48,3 +48,11 @@ test "a ride with no positions costs the base fare" {
   expect text.contains("No position was trusted") and text.contains("Nothing was estimated.")
   expect text.lines().any(line => line.words().list() == ["Total", "EUR", "3.00"])
 }
+
+test "a ride that ends before a gap's far side is confirmed says so" {
+  var running = Meter.new(test_tariff())
+  running.start()
+  drive(edit running, steady(0, 5, 0, 0) + steady(100, 101, 900, 0))
+  text = receipt_from(edit running)
+  expect text.contains("still in doubt") and not text.contains("Estimated")
+}

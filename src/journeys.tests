@@ -1,0 +1,192 @@
+// Whole rides, from the lines of a file to the printed receipt. The journeys are made up here, so
+// what really happened is known, and the receipt is judged by that and by its own figures.
+import random
+import time
+import ./geo
+import ./reports
+import ./meter { Meter }
+import ./receipt
+import ./samples { drive, position_lines, test_tariff }
+
+type Seconds = Int where 40 <= it <= 150
+type MetersPerSecond = Int where 8 <= it <= 30
+type Interval = Int where 1 <= it <= 5
+
+type Episode = moving(Seconds, MetersPerSecond) | tunnel(Seconds, MetersPerSecond) | parked(Seconds)
+
+// A row of the printed fare table, as its words.
+fn fare_rows(lines: [Text]) -> List<List<Text>> {
+  lines.filter(line => line.contains("×")).map(line => line.words().map(word => "{word}"))
+}
+
+// Reads 12.34 as 1234, and 1.500 as 1500.
+fn digits_of(word: Str) -> Int {
+  word.cut('/').0.replace(".", "").to_int() else panic("{word}")
+}
+
+// A row's meters or seconds. It ends in `1.500 km × 2.00/km 3.00` or `1 min 30 s × 0.60/min 0.90`.
+fn units_of(row: [Text]) -> Int {
+  if row.has("km") { return digits_of(row[row.size - 5]) }
+  digits_of(row[row.size - 7]) * 60 + digits_of(row[row.size - 5])
+}
+
+fn units_where(lines: [Text], words: [Text]) -> Int {
+  fare_rows(lines).filter(row => words.all(word => row.has(word))).sum(row => units_of(row))
+}
+
+// What a passenger would do with a calculator.
+fn check_arithmetic(lines: [Text]) {
+  var cents = 300
+  for row in fare_rows(lines) {
+    amount = digits_of(row[row.size - 1])
+    expect amount
+      == units_of(row) * digits_of(row[row.size - 2]) / (if row.has("km") { 1000 } else { 60 })
+    cents += amount
+  }
+
+  total = lines.first_where(line => line.starts_with("Total")) else panic("there's no total")
+  expect digits_of(total.words().list()[2]) == cents
+}
+
+fn receipt_of(edit running: Meter) -> List<Text> {
+  receipt.write(running.finish() else panic("there's no ride"), running.tariff)
+}
+
+// What really happened on a drive due east that begins at 19:57, and what the receiver said.
+type Journey {
+  second: Int = 3420,
+  east: Int = 0,
+  parked_seconds: Int = 0,
+  tunnel_meters: Int = 0,
+  reports: List<(Int, Int)> = [],
+}
+
+// The signal is off by up to 20 m while the car is parked, and now and then by 80 km or more.
+fn Journey.live(edit self, episode: Episode, interval: Interval, edit rng: random.Rng) {
+  (seconds, speed) = match episode {
+    :moving(seconds, speed) | :tunnel(seconds, speed) => (seconds, Int(speed))
+    :parked(seconds) => (seconds, 0)
+  }
+
+  for elapsed in 0..seconds {
+    @second += 1
+    @east += speed
+    if speed == 0 { @parked_seconds += 1 }
+    if episode is :tunnel(_, _) and 15 <= elapsed < seconds - 15 {
+      @tunnel_meters += speed
+    } else if @second % interval == 0 {
+      wander = if speed == 0 { rng.below(41) - 20 } else { 0 }
+      jump = if elapsed / interval == 6 and rng.below(2) == 0 {
+        80_000 + rng.below(900_000)
+      } else {
+        0
+      }
+
+      @reports.push((@second, @east + wander + jump))
+    }
+  }
+}
+
+test "a receipt is close to what really happened" (
+  episodes: List<Episode>,
+  interval: Interval,
+  seed: u64,
+) {
+  var journey = Journey {}, rng = random.new(seed), running = Meter.new(test_tariff())
+  taken = episodes.first_items(6)
+  for episode in taken { journey.live(episode, interval, edit rng) }
+  running.start()
+  drive(edit running, journey.reports)
+  lines = receipt_of(edit running)
+  check_arithmetic(lines)
+
+  // At each end of the ride, up to an interval goes unreported, and the last report, which may
+  // follow a rejected one, is never confirmed. Before each stop or gap, up to 50 m isn't settled as
+  // travel.
+  var unmeasured = 4 * interval * 30 + 50 * (taken.size + 1)
+  var tunnels = taken.count(episode => episode is :tunnel(seconds, _) and seconds > 45)
+  if taken.last() is some(:tunnel(length, speed)) and lines.any(line => line.contains("in doubt")) {
+    unmeasured += length * speed
+    tunnels -= 1
+  }
+
+  // Travel to and from a stop is measured between reports that may each be 20 m out.
+  stops = taken.count(episode => episode is :parked(_))
+  mismeasured = 40 * stops
+  meters = units_where(lines, ["km"])
+  expect journey.east - unmeasured <= meters <= journey.east + mismeasured
+
+  // Braking may count as waiting. Up to 15 s at each end of a stop may count as travel, or be
+  // unsettled, and so may two reports more.
+  waited = units_where(lines, ["Waiting"])
+  expect journey.parked_seconds - (30 + 4 * interval) * stops
+    <= waited
+    <= journey.parked_seconds + 10 * stops
+
+  // Town is 1,112 m across, and the evening begins after three minutes.
+  expect units_where(lines, ["Town", "km"]) <= 1112 + mismeasured
+  expect units_where(lines, ["Waiting", "day"]) <= 180
+  expect units_where(lines, ["Waiting", "evening"]) <= max(journey.second - 3600, 0)
+
+  expect fare_rows(lines).count(row => row.has("Estimated")) >= tunnels
+  expect units_where(lines, ["Estimated"])
+    <= journey.tunnel_meters + 450 * taken.count(episode => episode is :tunnel(_, _))
+}
+
+type Event =
+  | reports(count: u8, seconds_apart: Interval, meters_apart: i8)
+  | leap(seconds: i16, meters: i16)
+  | damaged_line
+  | start_key
+  | stop_key
+
+test "whatever happens, the fare never falls, adds up, and can be worked out again" (
+  events: List<Event>,
+) {
+  var running = Meter.new(test_tariff()), file = "", second = 3500, east = 1000, fare = 0
+  for event in events.first_items(20) {
+    var lines = List<Text>()
+    match event {
+      :reports(count, seconds_apart, meters_apart) => for _ in 0..count % 40 {
+        (second, east) = (second + seconds_apart, east + meters_apart)
+        lines.append(position_lines([(second, east)]))
+      }
+      :leap(seconds, meters) => (second, east) = (second + seconds, east + meters)
+      :damaged_line => lines.push("2027-01-")
+      :start_key => running.start()
+      :stop_key => running.toggle_stop()
+    }
+
+    for line in lines {
+      file.add("{line}\n")
+      running.read_line(line)
+    }
+
+    if running.ride is some(ride) {
+      expect ride.bill.statement().total.units >= fare
+      fare = ride.bill.statement().total.units
+    }
+  }
+
+  running.start()
+  finished = running.finish() else panic("there's no ride")
+  printed = receipt.write(finished, running.tariff)
+  check_arithmetic(printed)
+  again = meter.meter_again(file, finished.keys(), running.tariff) else panic("it's the same file")
+  expect receipt.write(again, running.tariff) == printed
+}
+
+test "reports from anywhere, at any date, make a receipt that adds up" (
+  visits: List<(reports.Instant, geo.Point)>,
+) {
+  var running = Meter.new(samples.tariff_with("UTC", "Pacific/Kiritimati"))
+  running.start()
+  for (at, place) in visits.first_items(8) {
+    for later in [0, 15_000, 30_000] {
+      stamp = time.format(Moment.from_ms(min(at + later, time.max_millis)))
+      running.read_line("{stamp},{F64(place.latitude) / 1e7},{F64(place.longitude) / 1e7}")
+    }
+  }
+
+  check_arithmetic(receipt_of(edit running))
+}
