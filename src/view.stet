@@ -115,7 +115,10 @@ fn signal_line(state: App) {
 
   if has_lost_signal(state) {
     lost_for = receipt.minutes(silence.seconds())
-    return ui.label("No trusted position for {lost_for}. That time isn't charged.", style: warning)
+    return ui.label(
+      "No trusted position for {lost_for}. A gap costs only its straight distance.",
+      style: warning,
+    )
   }
 
   var text = if state.meter.filter.is_in_doubt() { "Signal in doubt." } else { "Signal good." }
@@ -130,10 +133,13 @@ fn signal_line(state: App) {
 fn ride_panels(ride: Ride, tariff: Tariff) {
   rows = receipt.fare_table(ride.bill.statement(), tariff)
   stretches = ride.bill.stretches
-  ui.with_size((_, height) => ui.column(() => {
-    ui.panel("Fare", height: :fixed(min(rows.size + 2, height * 3 / 4)), padding: (1, 0), () => {
+  ui.with_size((width, height) => ui.column(() => {
+    // A row that's too long wraps, since its amount is at the end.
+    inner_width = max(width - 4, 1)
+    needed = rows.sum(row => tui.wrap([tui.Run { text: row }], inner_width).size) + 2
+    ui.panel("Fare", height: :fixed(min(needed, height * 3 / 4)), padding: (1, 0), () => {
       ui.scroll_list("fare", rows.size, follows_end: true, index => {
-        ui.label(rows[index], style: Style { bold: index == rows.size - 1 })
+        ui.text(rows[index], style: Style { bold: index == rows.size - 1 })
       })
     })
 
@@ -150,7 +156,7 @@ fn receipt_panel(lines: [Text], ride: Ride, tariff: Tariff) {
   ui.panel("Receipt (↑ ↓ to scroll)", height: :fill, padding: (1, 0), () => {
     ui.scroll_list("receipt", lines.size + 1 + stretches.size, index => {
       if index < lines.size {
-        ui.label(lines[index])
+        ui.text(lines[index])
       } else if index == lines.size {
         ui.separator()
       } else {

@@ -82,6 +82,17 @@ test "the fare is shown large, with the rates in force and each stretch" {
   expect scrolled.contains("19:01:41 to 19:02:41  Estimated")
 }
 
+test "a narrow screen hides no amount" {
+  var screen = Screen.new()
+  screen.session.resize((44, 40))
+  _ = screen.press("s")
+  _ = screen.drive(steady(0, 21, 0, 13))
+  for keys in ["", "f"] {
+    text = screen.press(keys)
+    expect ["3.00", "0.25 ", "3.25"].all(amount => text.contains(amount))
+  }
+}
+
 test "each screen can be drawn at any size" {
   var screen = Screen.new()
   screen.session.resize(each((0, 0), (1, 1), (20, 5), (300, 100)))
