@@ -1,0 +1,66 @@
+#!/usr/bin/env python3
+"""Meters a week of reports, one a second, with the built program, $PROGRAM, and checks the receipt.
+
+Every ten minutes the car drives 3 km, loses its signal for 500 m, drives 1 km and parks.
+"""
+import datetime
+import json
+import math
+import os
+import random
+import subprocess
+from decimal import Decimal
+
+CYCLES = 7 * 24 * 6
+METERS_PER_DEGREE = 6_371_000 * math.pi / 180
+
+
+def area(name, per_km):
+    return {
+        "name": name,
+        "day": {"per_km": per_km, "per_minute": 0.5},
+        "evening": {"per_km": per_km + 1, "per_minute": 0.75},
+    }
+
+
+def ring(corners, meters):
+    radius = meters / METERS_PER_DEGREE
+    angles = (2 * math.pi * corner / corners for corner in range(corners))
+    return [[radius * math.sin(angle), radius * math.cos(angle)] for angle in angles]
+
+
+with open("tariff.json", "w") as file:
+    json.dump({
+        "name": "Test Cabs", "currency": "EUR", "time_zone": "Europe/Berlin", "base_fare": 3,
+        "evening": {"from": "20:00", "until": "06:00"},
+        "zones": [{**area("Town", 3), "border": ring(500, 1000)}],
+        "elsewhere": area("Country", 2),
+    }, file)
+
+random.seed(1)
+now, east, lines = datetime.datetime(2027, 3, 25), 0, 0
+with open("gps.csv", "w") as file:
+    for cycle in range(CYCLES):
+        for second in range(600):
+            now += datetime.timedelta(seconds=1)
+            is_moving = second < 450
+            east += (10 if cycle % 2 == 0 else -10) * is_moving
+            error = 90_000 if second == 100 else 0 if is_moving else random.uniform(-15, 15)
+            if not 300 <= second < 349:
+                file.write(f"{now.isoformat()}Z,{error / METERS_PER_DEGREE:.7f},{east / METERS_PER_DEGREE:.7f}\n")
+                lines += 1
+
+command = [os.environ["PROGRAM"], "tariff.json", "gps.csv", "--check", f"0,{lines}"]
+receipt = subprocess.check_output(command, text=True)
+rows = [line.split() for line in receipt.splitlines()]
+charges = [row for row in rows if "×" in row]
+total = next(Decimal(row[-1]) for row in rows if row[:1] == ["Total"])
+assert total == 3 + sum(Decimal(row[-1]) for row in charges)
+
+estimates = [Decimal(row[-5]) for row in charges if row[0] == "Estimated"]
+assert len(estimates) == CYCLES and all(Decimal("0.499") <= km <= Decimal("0.5") for km in estimates)
+kilometers = sum(Decimal(row[-5]) for row in charges if "km" in row) / CYCLES
+assert 4.4 <= kilometers <= 4.5, kilometers
+waited = sum(int(row[-7]) * 60 + int(row[-5]) for row in charges if row[0] == "Waiting") / CYCLES
+assert 135 <= waited <= 150, waited
+assert f"rejected: {CYCLES}." in receipt
