@@ -13,3 +13,30 @@
 5. I never pay for distance while the car is parked and only its signal wanders.
 6. I pay nothing for what happened before the ride started or after it finished.
 7. Each part of the ride is charged at the rate of the zone and the hour that it was in.
+
+## Other rules
+**Time**
+- The reports' own times are the meter's only clock. A key takes effect after the lines that were in the file when it was pressed, so the logger has to write each line at once.
+- A ride runs from the first trusted report after `s` to the last one before `f`. The base fare is due even if there's none.
+- What isn't yet settled as travel or waiting at the finish, a gap or a jump is free. That's up to 15 s of waiting, or 50 m and one report of travel.
+- A report that's no later than the ride's latest, or than the last one before the ride, is rejected.
+
+**Trust**
+- At first, and after a gap, three reports have to agree before they're trusted. So a gap isn't charged if the ride finishes before that.
+- After a jump, a clock that went back or over an hour of silence, they have to agree for 30 s too. The meter then goes on from there, and the jump is free.
+- Leaving a place takes two reports in a row that are 50 m away. A signal that strays that far for that long, at a possible speed, can't be told from driving.
+
+**Price**
+- Travel is measured in straight hops of 50 m or more on a spherical Earth, so corners are cut a little.
+- A hop that crosses a border or the evening's edge is split there, as if driven at a steady speed.
+- A gap is charged at the lowest price per kilometer of the zones on its line and the periods that it touches. One of under 50 m is free, but still listed.
+- A waiting car stays in the zone where it came to rest, until it's 50 m from there.
+- A requested stop ends by itself when the car has waited and then drives off. Travel is always charged as travel.
+- Where zones overlap, the first listed applies. A zone can't span the 180th meridian.
+- Prices have two decimal places, and go up to 1,000,000.
+
+**Files**
+- If the positions file can't be read during a ride, the screen says so, and the meter catches up later.
+- If it's emptied or replaced, it's read from its top. Line numbers go on counting, so `--check` then needs the old and new files joined.
+- A recording plays only during a ride, and shortens any silence to two minutes. That changes no fare.
+- The exit code is 1 if a file or the terminal can't be used, 2 for a wrong command line, and 130 after Ctrl-C.
