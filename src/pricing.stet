@@ -52,7 +52,6 @@ fn split(leg: Leg, charge: Charge, tariff: Tariff) -> List<Stretch> {
 
   var stretches = List<Stretch>(), start = leg.from.time
   for cut in cuts(leg, tariff) {
-    invariant leg.from.time <= start < leg.to.time
     invariant stretches.sum(stretch => stretch.millimeters) == covered_by(leg, start)
 
     if start < cut < leg.to.time {

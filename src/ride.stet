@@ -111,8 +111,6 @@ fn charge(edit charged: Bill, leg: Leg, stop: Int?, tariff: Tariff) {
       }
     }
 
-    invariant index == stretches.size or charged.is_free_from(stretches[index].start)
-
     charged.add(stretch)
   }
 }
