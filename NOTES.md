@@ -1,10 +1,5 @@
 # Notes
 
-## Open questions
-- **Is time without signal ever waiting time?** The spec caps a gap at its straight distance, so no: a requested stop in a garage with no signal is free.
-- **When is a car waiting?** The spec gives no speed. It's waiting when it takes over 15 s to get 50 m away (12 km/h). A tariff may change both numbers.
-- **Does a requested stop have its own price?** The spec only says to mark it. It gets its own lines on the receipt, at the waiting rate.
-
 ## Rules that must always hold
 1. No moment is charged as both travel and waiting, or twice in any other way.
 2. A gap in the signal is charged at no more than the straight distance across it, and the receipt marks it as estimated.
@@ -13,6 +8,7 @@
 5. I never pay for distance while the car is parked and only its signal wanders.
 6. I pay nothing for what happened before the ride started or after it finished.
 7. Each part of the ride is charged at the rate of the zone and the hour that it was in.
+8. Time without signal is never charged as waiting, even at a requested stop.
 
 ## Other rules
 **Time**
@@ -27,6 +23,8 @@
 - Leaving a place takes two reports in a row that are 50 m away. A signal that strays that far for that long, at a possible speed, can't be told from driving.
 
 **Price**
+- A car is waiting when it takes over 15 s to get 50 m away, which is under 12 km/h. A tariff may change both numbers.
+- A requested stop costs the waiting rate, and gets its own lines on the receipt.
 - Travel is measured in straight hops of 50 m or more on a spherical Earth, so corners are cut a little.
 - A hop that crosses a border or the evening's edge is split there, as if driven at a steady speed.
 - A gap is charged at the lowest price per kilometer of the zones on its line and the periods that it touches. One of under 50 m is free, but still listed.
