@@ -1,0 +1,79 @@
+// Rides in which a report is far from where the car is.
+import time
+import ./keys { Keys }
+import ./meter
+import ./receipt
+import ./samples { instant }
+import ./tariff
+
+const demo_tariff: [u8] = embed "../demo/tariff.json"
+
+// A point every 5 s from `start` to `end`. Each has its seconds after 11:00, and its
+// ten-thousandths of a degree north of 52°, which are 11.1 m each.
+fn every_5s(start: Int, end: Int, north: Int, step: Int = 0) -> List<(Int, Int)> {
+  List.filled_by((end - start) / 5 + 1, index => (start + index * 5, north + index * step))
+}
+
+// The receipt under the demo tariff, with one space between words.
+fn receipt_for(points: [(Int, Int)], start: Size = 0) -> List<Text> {
+  lines = points.map(((second, north)) => {
+    stamp = time.format(Moment.from_ms(instant("2027-01-07T11:00:00Z") + second * 1000))
+    "{stamp},{(52.0 + F64(north) / 10_000.0).to_fixed(4)},13.0"
+  })
+
+  prices = tariff.parse(demo_tariff) catch e { panic("{e.message}") }
+  pressed = Keys { start, stops: [], finish: points.size }
+  finished = meter.meter_again(lines.join("\n"), pressed, prices) else panic("it's the whole file")
+  receipt.write(finished, prices).map(line => line.words().list().join(" "))
+}
+
+fn fare_of(lines: [Text]) -> List<Text> {
+  lines.filter(line => line.contains("×") or line.starts_with("Total"))
+}
+
+test "a parked car's stray report after a gap is left out" {
+  lines = receipt_for(every_5s(0, 55, 0) + [(120, 20)] + every_5s(125, 175, 0))
+  expect fare_of(lines) == [
+    "Waiting Suburbs day 1 min 25 s × 0.40/min 0.56",
+    "Estimated *1 Suburbs day 0.000 km × 1.80/km 0.00",
+    "Total EUR 4.46",
+  ]
+  expect lines.has("*1 No signal from 12:00:55 to 12:02:05: no movement.")
+}
+
+fn wait_with_stray() -> List<(Int, Int)> { every_5s(0, 55, 0) + [(60, 20)] + every_5s(65, 115, 0) }
+
+test "a ride doesn't begin at a stray report" {
+  lines = receipt_for(wait_with_stray(), start: 12)
+  expect fare_of(lines) == ["Waiting Suburbs day 0 min 40 s × 0.40/min 0.26", "Total EUR 4.16"]
+  expect lines.has("First position 7 Jan 2027 12:01:05 CET")
+}
+
+test "a stray report in the middle of a wait costs nothing" {
+  expect fare_of(receipt_for(wait_with_stray()))
+    == ["Waiting Suburbs day 1 min 45 s × 0.40/min 0.70", "Total EUR 4.60"]
+}
+
+test "a moving car's stray report after a gap adds no distance and no waiting" {
+  expect fare_of(receipt_for(every_5s(0, 30, 0, 5) + [(90, 110)] + every_5s(95, 120, 95, 5))) == [
+    "Travel Suburbs day 0.555 km × 1.80/km 0.99",
+    "Estimated *1 Suburbs day 0.722 km × 1.80/km 1.29",
+    "Total EUR 6.18",
+  ]
+}
+
+test "a good report after a gap is kept" {
+  expect fare_of(receipt_for(every_5s(0, 30, 0, 5) + every_5s(90, 120, 90, 5))) == [
+    "Travel Suburbs day 0.611 km × 1.80/km 1.09",
+    "Estimated *1 Suburbs day 0.667 km × 1.80/km 1.20",
+    "Total EUR 6.19",
+  ]
+}
+
+test "a car that turns back after a gap loses only one report" {
+  expect fare_of(receipt_for(every_5s(0, 30, 0, 5) + every_5s(90, 120, 90, -5))) == [
+    "Travel Suburbs day 0.555 km × 1.80/km 0.99",
+    "Estimated *1 Suburbs day 0.611 km × 1.80/km 1.09",
+    "Total EUR 5.98",
+  ]
+}
