@@ -1,9 +1,10 @@
 // Rides in which a report is far from where the car is.
+import math { tau }
 import time
 import ./keys { Keys }
-import ./meter
+import ./meter { Meter }
 import ./receipt
-import ./samples { instant }
+import ./samples { instant, spot, test_tariff }
 import ./tariff
 
 const demo_tariff: [u8] = embed "../demo/tariff.json"
@@ -76,4 +77,68 @@ test "a car that turns back after a gap loses only one report" {
     "Estimated *1 Suburbs day 0.611 km × 1.80/km 1.09",
     "Total EUR 5.98",
   ]
+}
+
+// The time from one report to the next.
+table Pause | seconds: Int {
+  quick     | 1
+  usual     | 5
+  slow      | 15
+  short_gap | 16
+  gap       | 60
+  long_gap  | 4000
+}
+
+// A parked car's good reports are under 50 m from each other, and a stray is further from them all.
+type Wander = Int where -17 <= it <= 17
+type StrayMeters = Int where 75 <= it <= 1000
+type Bearing = Int where 0 <= it < 8
+type GoodReports = List<(Pause, Wander, Wander)> where 2 <= it.size <= 8
+
+fn line_at(second: Int, east: Int, north: Int) -> Text {
+  place = spot(east, north)
+  stamp = time.format(Moment.from_ms(second * 1000))
+  "{stamp},{F64(place.latitude) / 1e7},{F64(place.longitude) / 1e7}"
+}
+
+fn millimeters_if_finished(take running: Meter) -> Int {
+  finished = running.finish() else panic("there's no ride")
+  finished.ride.bill.stretches.sum(stretch => stretch.millimeters)
+}
+
+// The stray takes each place between two good reports, and the ride starts at each line. It may
+// finish at any line once a report after the stray is trusted.
+fn expect_no_distance(ready: Meter, good: GoodReports, stray: (Pause, Int, Int)) {
+  for stray_index in 1..good.size {
+    var steps = good.map(((pause, east, north)) => (pause, Int(east), Int(north))), second = 0
+    steps.insert(stray_index, stray)
+    lines = steps.map(((pause, east, north)) => {
+      second += pause.seconds
+      line_at(second, east, north)
+    })
+
+    for start in 0..lines.size {
+      var running = copy ready
+      for index, line in lines {
+        if index == start { running.start() }
+        running.read_line(line)
+        stray_line = ready.lines_read + stray_index + 1
+        if index >= start and running.filter.trusted is some(last) and last.line > stray_line {
+          expect millimeters_if_finished(running) == 0
+        }
+      }
+    }
+  }
+}
+
+test "one stray between good reports never makes a parked car pay for distance" (
+  good: GoodReports,
+  pause: Pause,
+  meters: StrayMeters,
+  bearing: Bearing,
+) {
+  angle = tau * F64(bearing) / 8.0
+  east = (F64(meters) * angle.cos()).round().to_int() else never
+  north = (F64(meters) * angle.sin()).round().to_int() else never
+  expect_no_distance(Meter.new(test_tariff()), good, (pause, east, north))
 }
