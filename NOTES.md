@@ -9,11 +9,12 @@
 6. I pay nothing for what happened before the ride started or after it finished.
 7. Each part of the ride is charged at the rate of the zone and the hour that it was in.
 8. Time without signal is never charged as waiting, even at a requested stop.
+9. One stray report never makes me pay for distance while the car is parked, so long as there's a good report on each side of it.
 
 ## Other rules
 **Time**
 - The reports' own times are the meter's only clock. A key takes effect after the lines that were in the file when it was pressed, so the logger has to write each line at once.
-- A ride runs from the first trusted report after `s` to the last one before `f`. The base fare is due even if there's none.
+- A ride runs from the first trusted report after `s`, unless that's a stray, to the last one before `f`. The base fare is due even if there's none.
 - What isn't yet settled as travel or waiting at the finish, a gap or a jump is free. That's up to 15 s of waiting, or 50 m and one report of travel.
 - A report that's no later than the ride's latest, or than the last one before the ride, is rejected.
 
@@ -21,6 +22,12 @@
 - At first, and after a gap, three reports have to agree before they're trusted. So a gap isn't charged if the ride finishes before that.
 - After a jump, a clock that went back or over an hour of silence, they have to agree for 30 s too. The meter then goes on from there, and the jump is free.
 - Leaving a place takes two reports in a row that are 50 m away. A signal that strays that far for that long, at a possible speed, can't be told from driving.
+
+**Strays**
+- A trusted report that ends a gap or begins a ride is measured from the last trusted report before it. It's a stray if it's 50 m or more away, and the next trusted report is either under 50 m away or nearer by 50 m or more. 50 m stands for the tariff's `wander_meters`.
+- A stray is left out: the gap runs on to the next report, or the ride begins there. Only that one report is left out, even if the car really has turned back. With no earlier or no next report, nothing is left out.
+- The display shows what the ride would cost if it finished now. So an estimate is taken back, and the fare may fall, if a later report shows that it ended at a stray.
+- The receipt counts a stray among the positions used, as it does one in the middle of a wait.
 
 **Price**
 - A car is waiting when it takes over 15 s to get 50 m away, which is under 12 km/h. A tariff may change both numbers.

@@ -2,6 +2,7 @@
 // what really happened is known, and the receipt is judged by that and by its own figures.
 import random
 import time
+import ./bill { Item, Statement }
 import ./geo
 import ./reports
 import ./meter { Meter }
@@ -140,10 +141,15 @@ type Event =
   | start_key
   | stop_key
 
-test "whatever happens, the fare never falls, adds up, and can be worked out again" (
+fn estimates_in(statement: Statement) -> Set<Item> {
+  Set.of(statement.lines.map(line => line.item).filter(item => item.charge is :estimate(_, _)))
+}
+
+test "whatever happens, the settled fare never falls, adds up, and can be worked out again" (
   events: List<Event>,
 ) {
   var running = Meter.new(test_tariff()), file = "", second = 3500, east = 1000, fare = 0
+  var shown: Statement? = none
   for event in events.first_items(20) {
     var lines = List<Text>()
     match event {
@@ -166,6 +172,14 @@ test "whatever happens, the fare never falls, adds up, and can be worked out aga
       expect ride.bill.statement().total.units >= fare
       fare = ride.bill.statement().total.units
     }
+
+    // The fare on the display only falls when an estimate is taken back.
+    now = running.ride_so_far()?.bill.statement()
+    if (shown, now) is (some(earlier), some(later)) and later.total < earlier.total {
+      expect not estimates_in(later).has_all(estimates_in(earlier))
+    }
+
+    shown = now
   }
 
   running.start()

@@ -50,23 +50,24 @@ fn Meter.reject(edit self, line: Int, reason: Str) {
 
 // Does nothing during a ride.
 pub fn Meter.start(edit self) {
-  if @ride is none {
-    @ride = Ride.new(@lines_read, @filter.trusted?.time, @tariff)
-  }
+  if @ride is none { @ride = Ride.new(@lines_read, @filter.trusted, @tariff) }
 }
 
 pub fn Meter.toggle_stop(edit self) {
-  if edit @ride is some(ride) { ride.toggle_stop(@lines_read) }
+  if edit @ride is some(ride) { ride.toggle_stop(@lines_read, @tariff) }
 }
+
+// What the display shows.
+pub fn Meter.ride_so_far(self) -> Ride? { @ride.map(ride => ride.so_far(@tariff)) }
 
 // The last few meters or seconds, which aren't yet settled as travel or waiting, are free.
 pub fn Meter.finish(edit self) -> FinishedRide? {
   // Finishing adds nothing to the fare on the display, and nothing can be added later.
   claim @ride is none
-  claim identical(result?.ride, old @ride)
+  claim identical(result?.ride, (old self).ride_so_far())
 
   FinishedRide {
-    ride: try @ride.take(),
+    ride: (try @ride.take()).so_far(@tariff),
     end_line: @lines_read,
     ended_in_doubt: @filter.is_in_doubt(),
   }

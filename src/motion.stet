@@ -103,9 +103,7 @@ fn Motion.settle_departure(edit self, next: Report) -> Leg? {
   to = try @departure.take()
   from = @anchor()
   distance = geo.distance(from.place, to.place)
-  remaining = geo.distance(from.place, next.place)
-  has_come_back = remaining < distance and not @limits.is_wander(distance - remaining)
-  if @limits.is_wander(remaining) or has_come_back { return none }
+  if @limits.has_come_back(distance, geo.distance(from.place, next.place)) { return none }
 
   self = Motion.new(to, @limits)
   if not @limits.is_drivable(distance, from, to) { return Leg { kind: :jump, from, to } }

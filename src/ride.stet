@@ -6,6 +6,7 @@ import ./bill { Bill }
 import ./motion { Leg, Motion }
 import ./pricing
 import ./reports { Instant, Report }
+import ./strays { Sieve }
 import ./tariff { Tariff }
 
 // A requested stop covers the reports after `after_line`, up to and including `last_line`.
@@ -15,8 +16,8 @@ fn Stop.covers(self, line: Int) -> Bool { @after_line < line <= (@last_line else
 
 pub type Ride {
   pub readonly start_line: Size,
-  // The time of the last trusted report before the ride.
-  preceding: Instant?,
+  // The fields below leave out the reports that this still holds, which `so_far` meters too.
+  sieve: Sieve,
   pub readonly bill: Bill,
   pub readonly first: Report? = none,
   motion: Motion? = none,
@@ -38,8 +39,14 @@ pub type Ride {
     else => false
   }
 
-pub fn Ride.new(start_line: Size, preceding: Instant?, tariff: Tariff) -> Ride {
-  Ride { start_line, preceding, bill: Bill.new(tariff.base_fare) }
+pub fn Ride.new(start_line: Size, preceding: Report?, tariff: Tariff) -> Ride {
+  Ride { start_line, sieve: Sieve.new(preceding, tariff.signal), bill: Bill.new(tariff.base_fare) }
+}
+
+// The ride as it would be if it finished now.
+pub fn Ride.so_far(take self, tariff: Tariff) -> Ride {
+  while @sieve.next(is_final: true) is some(kept) { @move_to(kept, tariff) }
+  self
 }
 
 pub fn Ride.latest(self) -> Report? { @motion?.latest() }
@@ -49,13 +56,12 @@ pub fn Ride.stop_count(self) -> Size { @stops.size }
 pub fn Ride.is_at_stop(self) -> Bool { @stops.last() is some(stop) and stop.last_line is none }
 
 // Begins a requested stop, or ends the one that's open.
-pub fn Ride.toggle_stop(edit self, line: Size) {
+pub fn Ride.toggle_stop(edit self, line: Size, tariff: Tariff) {
+  // A report that's still held may have ended the stop on the display, and the key goes by that.
+  begins_stop = not @is_at_stop() or not @so_far(tariff).is_at_stop()
   @stop_keys.push(line)
-  if @is_at_stop() {
-    @stops[@stops.size - 1].last_line = line
-  } else {
-    @stops.push(Stop { after_line: line })
-  }
+  if @is_at_stop() { @stops[@stops.size - 1].last_line = line }
+  if begins_stop { @stops.push(Stop { after_line: line }) }
 }
 
 // Counts a line that was rejected or couldn't be read.
@@ -65,15 +71,26 @@ pub fn Ride.ignore(edit self, line: Int) {
 
 // The filter may come to believe a clock that went back, but a ride only moves forward.
 pub fn Ride.has_passed(self, report: Report) -> Bool {
-  (@latest()?.time else @preceding) is some(time) and report.time <= time
+  @sieve.latest() is some(latest) and report.time <= latest.time
 }
 
 // Takes a trusted report, which the filter may have held since before the ride began.
 pub fn Ride.add(edit self, report: Report, tariff: Tariff) {
   require not @has_passed(report)
 
-  if report.line <= @start_line { return }
+  if report.line <= @start_line {
+    @sieve = Sieve.new(report, tariff.signal)
+    return
+  }
+
   @used_lines += 1
+  @sieve.add(report)
+  while @sieve.next(is_final: false) is some(kept) { @move_to(kept, tariff) }
+}
+
+fn Ride.move_to(edit self, report: Report, tariff: Tariff) {
+  require report.line > @start_line
+
   edit moving = @motion else {
     @first = report
     @motion = Motion.new(report, tariff.signal)

@@ -4,7 +4,7 @@ import time
 import ./keys { Keys }
 import ./meter { Meter }
 import ./receipt
-import ./samples { instant, spot, test_tariff }
+import ./samples { instant, spot, test_tariff, track }
 import ./tariff
 
 const demo_tariff: [u8] = embed "../demo/tariff.json"
@@ -77,6 +77,52 @@ test "a car that turns back after a gap loses only one report" {
     "Estimated *1 Suburbs day 0.611 km × 1.80/km 1.09",
     "Total EUR 5.98",
   ]
+}
+
+test "with no earlier report, nothing is left out" {
+  expect receipt_for([(0, 20)] + every_5s(5, 20, 0)).has("First position 7 Jan 2027 12:00:00 CET")
+}
+
+test "with no next report, nothing is left out" {
+  lines = receipt_for(every_5s(0, 10, 0) + every_5s(70, 75, 0) + [(135, 20)])
+  expect lines.has("*2 No signal from 12:01:15 to 12:02:15: 0.222 km in a straight line.")
+  expect receipt_for(every_5s(0, 10, 0) + [(15, 20)], start: 3)
+    .has("First position 7 Jan 2027 12:00:15 CET")
+}
+
+test "a ride's first report is judged from one that was still in doubt at the start key" {
+  lines = receipt_for(every_5s(0, 10, 0) + [(70, 90), (75, 75)] + every_5s(80, 90, 90), start: 4)
+  expect lines.has("First position 7 Jan 2027 12:01:20 CET")
+}
+
+// The first point is from before the ride.
+fn lines_left_out(points: [(Int, Int)]) -> List<Int> {
+  reports = track(points)
+  var sieve = Sieve.new(reports[0], Thresholds {}), kept = List<Report>()
+  for report in reports[1..] {
+    sieve.add(report)
+    while sieve.next(is_final: false) is some(next) { kept.push(next) }
+  }
+
+  while sieve.next(is_final: true) is some(next) { kept.push(next) }
+  reports[1..].filter(report => not kept.has(report)).map(report => report.line)
+}
+
+test lines_left_out {
+  // A stray is 50 m away, and the next report is under 50 m away or 50 m nearer.
+  [(0, 0), (5, 49), (10, 0)]                              => []
+  [(0, 0), (5, 51), (10, 49)]                             => [2]
+  [(0, 0), (5, 60), (10, 51)]                             => []
+  [(0, 0), (5, 300), (10, 251)]                           => []
+  [(0, 0), (5, 300), (10, -249)]                          => [2]
+
+  // After the ride's first report, only one that ends a gap is judged.
+  [(0, 0), (5, 0), (20, 200), (25, 0)]                    => []
+  [(0, 0), (5, 0), (21, 200), (25, 0)]                    => [3]
+
+  // One report is left out of each gap, even if another silence follows it.
+  [(0, 0), (60, 900), (120, 600), (180, 300), (185, 300)] => [2]
+  [(0, 0), (60, 200), (120, 0), (180, 200), (240, 0)]     => [2, 4]
 }
 
 // The time from one report to the next.

@@ -22,6 +22,12 @@ pub fn Thresholds.is_wander(self, distance: Millimeters) -> Bool {
   distance < @wander_meters * 1000
 }
 
+// Whether a signal that was `distance` from a place, and is now `remaining` from it, is back there
+// or has come nearer than wander could explain.
+pub fn Thresholds.has_come_back(self, distance: Millimeters, remaining: Millimeters) -> Bool {
+  @is_wander(remaining) or (remaining < distance and not @is_wander(distance - remaining))
+}
+
 pub fn Thresholds.is_gap(self, from: Report, to: Report) -> Bool {
   to.time - from.time > @gap_after_seconds * 1000
 }

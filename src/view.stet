@@ -14,8 +14,9 @@ const warning = Style { color: :yellow, bold: true }
 // This runs again after every key or timer, so it changes the state only inside a handler.
 pub fn show(edit state: App) {
   tariff = state.meter.tariff
-  header(state)
-  if not state.shows_tariff and state.meter.ride is some(ride) {
+  current = state.meter.ride_so_far()
+  header(state, current)
+  if not state.shows_tariff and current is some(ride) {
     ride_panels(ride, tariff)
   } else if not state.shows_tariff and state.last_ride is some(finished) {
     receipt_panel(state.receipts[state.receipts.size - 1], finished.ride, tariff)
@@ -28,12 +29,12 @@ pub fn show(edit state: App) {
     ui.key_help()
   })
 
-  handle_keys(edit state)
+  handle_keys(edit state, current)
 }
 
 // There's no q during a ride, so that a slip of the finger can't end one.
-fn handle_keys(edit state: App) {
-  if state.meter.ride?.is_at_stop() is some(is_at_stop) {
+fn handle_keys(edit state: App, current: Ride?) {
+  if current?.is_at_stop() is some(is_at_stop) {
     stop_help = if is_at_stop { "end the stop" } else { "requested stop" }
     if ui.is_pressed(:char('r'), help: stop_help) { state.toggle_stop() }
     if ui.is_pressed(:char('f'), help: "finish") { state.finish() }
@@ -48,17 +49,17 @@ fn handle_keys(edit state: App) {
   }
 }
 
-fn header(state: App) {
+fn header(state: App, current: Ride?) {
   tariff = state.meter.tariff
   ui.row(gap: 2, padding: (1, 0), () => {
     ui.column(width: :fill, () => {
       ui.label(tariff.name, style: Style { bold: true })
-      (activity, style) = activity_of(state)
+      (activity, style) = activity_of(state, current)
       ui.label(activity, style: style)
       ui.label(current_rates(state))
     })
 
-    rows = digits.enlarge("{fare_to_show(state)}")
+    rows = digits.enlarge("{fare_to_show(state, current)}")
     ui.column(width: :fit, () => {
       for index, row in rows {
         currency = if index == rows.size - 1 { " {tariff.currency}" } else { "" }
@@ -68,8 +69,8 @@ fn header(state: App) {
   })
 }
 
-fn fare_to_show(state: App) -> Money {
-  if state.meter.ride is some(ride) { return ride.bill.statement().total }
+fn fare_to_show(state: App, current: Ride?) -> Money {
+  if current is some(ride) { return ride.bill.statement().total }
   if state.last_ride is some(finished) { return finished.ride.bill.statement().total }
   0
 }
@@ -82,8 +83,8 @@ fn current_rates(state: App) -> Text {
   "{receipt.clock_time(here.time, tariff)}  {band.zone}, {band.period.name}: {rates}"
 }
 
-fn activity_of(state: App) -> (Text, Style) {
-  ride = state.meter.ride
+fn activity_of(state: App, current: Ride?) -> (Text, Style) {
+  ride = current
     else return (
       if state.last_ride is none { "For hire" } else { "Ride finished" },
       Style { bold: true },
