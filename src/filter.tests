@@ -39,6 +39,13 @@ test "a receiver that stumbles on every other report is still believed" {
   expect trusted_lines(points) == [1, 3, 5, 7]
 }
 
+test "a stray doesn't take a good report's place because the next one comes late" {
+  // The third report could follow either of the first two, and is where the first is.
+  expect trusted_lines([(0, 0), (1, 200), (6, 0), (7, 0), (8, 0)]) == [1, 3, 4, 5]
+  expect rejections(steady(0, 2, 0, 0) + [(60, 900), (61, 1100)] + steady(120, 122, 900, 0))
+    == [(5, :unconfirmed)]
+}
+
 test "a stumble in the middle of a lasting jump doesn't make it true" {
   points = steady(0, 2, 0, 0) + steady(3, 9, 200, 0) + [(10, 70_000)] + steady(11, 14, 200, 0)
   expect trusted_lines(points) == [1, 2, 3]
