@@ -46,7 +46,7 @@ pub fn Filter.add(edit self, report: Report, limits: Thresholds) -> List<Verdict
     return [:rejected(report, :out_of_order)]
   }
 
-  beaten = if @continues(@doubtful, report, limits) {
+  beaten = if @continues(@doubtful, report, limits) and not @undoes_stumble(report, limits) {
     replace(edit @interrupted, [])
   } else if @continues(@interrupted, report, limits) {
     replace(edit @doubtful, replace(edit @interrupted, []))
@@ -85,6 +85,16 @@ fn Filter.continues(self, run: [Report], report: Report, limits: Thresholds) -> 
   // fits both goes with the one that it's nearer to.
   doubted.time > trusted.time
     and geo.distance(doubted.place, report.place) < geo.distance(trusted.place, report.place)
+}
+
+// Whether the report is back where the interrupted run was, and away from the one report that broke
+// that run. If it comes late enough, it could follow from that one too.
+fn Filter.undoes_stumble(self, report: Report, limits: Thresholds) -> Bool {
+  [stumble] = @doubtful else return false
+  interrupted = @interrupted.last() else return false
+  @continues(@interrupted, report, limits)
+    and limits.is_wander(geo.distance(interrupted.place, report.place))
+    and not limits.is_wander(geo.distance(stumble.place, report.place))
 }
 
 fn Filter.rejections(self, run: [Report], limits: Thresholds) -> List<Verdict> {
