@@ -137,6 +137,7 @@ test "a receipt is close to what really happened" (
 type Event =
   | reports(count: u8, seconds_apart: Interval, meters_apart: i8)
   | leap(seconds: i16, meters: i16)
+  | lone_report(meters_off: i8)
   | damaged_line
   | start_key
   | stop_key
@@ -158,6 +159,10 @@ test "whatever happens, the settled fare never falls, adds up, and can be worked
         lines.append(position_lines([(second, east)]))
       }
       :leap(seconds, meters) => (second, east) = (second + seconds, east + meters)
+      :lone_report(meters_off) => {
+        second += 20
+        lines.append(position_lines([(second, east + Int(meters_off) * 3)]))
+      }
       :damaged_line => lines.push("2027-01-")
       :start_key => running.start()
       :stop_key => running.toggle_stop()
