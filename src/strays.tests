@@ -95,6 +95,18 @@ test "a ride's first report is judged from one that was still in doubt at the st
   expect lines.has("First position 7 Jan 2027 12:01:20 CET")
 }
 
+test "a parked car's good report isn't left out for a stray that follows it" {
+  // The car comes 1 km without signal, and its second report there is 222 m short.
+  points = every_5s(0, 10, 0) + [(70, 90), (75, 70)] + every_5s(80, 110, 90)
+  expect fare_of(receipt_for(points, start: 3))
+    == ["Waiting Suburbs day 0 min 30 s × 0.40/min 0.20", "Total EUR 4.10"]
+  expect fare_of(receipt_for(points)) == [
+    "Estimated *1 Suburbs day 1.000 km × 1.80/km 1.80",
+    "Waiting Suburbs day 0 min 30 s × 0.40/min 0.20",
+    "Total EUR 5.90",
+  ]
+}
+
 // The first point is from before the ride.
 fn lines_left_out(points: [(Int, Int)]) -> List<Int> {
   reports = track(points)
