@@ -150,6 +150,7 @@ table Pause | seconds: Int {
 // A parked car's good reports are under 50 m from each other, and a stray is further from them all.
 type Wander = Int where -17 <= it <= 17
 type StrayMeters = Int where 75 <= it <= 1000
+type ApproachMeters = Int where 0 <= it <= 2000
 type Bearing = Int where 0 <= it < 8
 type GoodReports = List<(Pause, Wander, Wander)> where 2 <= it.size <= 8
 
@@ -189,7 +190,15 @@ fn expect_no_distance(ready: Meter, good: GoodReports, stray: (Pause, Int, Int))
   }
 }
 
+// A meter that last saw the car this far to the west, in time for it to arrive by second 0.
+fn seen_arriving(meters: ApproachMeters) -> Meter {
+  var running = Meter.new(test_tariff())
+  for second in -2..=0 { running.read_line(line_at(second - meters / 40, -meters, 0)) }
+  running
+}
+
 test "one stray between good reports never makes a parked car pay for distance" (
+  approach: ApproachMeters,
   good: GoodReports,
   pause: Pause,
   meters: StrayMeters,
@@ -199,4 +208,5 @@ test "one stray between good reports never makes a parked car pay for distance" 
   east = (F64(meters) * angle.cos()).round().to_int() else never
   north = (F64(meters) * angle.sin()).round().to_int() else never
   expect_no_distance(Meter.new(test_tariff()), good, (pause, east, north))
+  expect_no_distance(seen_arriving(approach), good, (pause, east, north))
 }
