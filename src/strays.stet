@@ -6,6 +6,9 @@ import ./geo
 import ./reports { Report }
 import ./thresholds { Thresholds }
 
+// A report is judged by up to three that follow it.
+const most_needed = 4
+
 // Trusted reports go in by `add`, and those to be metered come out by `next`.
 pub type Sieve {
   limits: Thresholds,
@@ -28,10 +31,11 @@ pub fn Sieve.add(edit self, report: Report) { @held.push(report) }
 pub fn Sieve.next(edit self, is_final: Bool) -> Report? {
   report = try @held.first()
   if @previous is some(before) and (not @has_begun or @limits.is_gap(before, report)) {
-    if @held.size < 2 and not is_final { return none }
+    is_suspect = looks_stray(before, @held, @limits)
+    if not is_final and @held.size < (if is_suspect { most_needed } else { 2 }) { return none }
 
     // The report after a stray comes out unjudged, so that only one is ever left out.
-    if is_stray(before, @held, @limits) { _ = @held.remove(0) }
+    if is_suspect and not is_parked_at_first(@held, @limits) { _ = @held.remove(0) }
   }
 
   @has_begun = true
@@ -40,9 +44,26 @@ pub fn Sieve.next(edit self, is_final: Bool) -> Report? {
 }
 
 // Whether the first of `held` is away from `before`, and the next one comes back.
-fn is_stray(before: Report, held: [Report], limits: Thresholds) -> Bool {
+fn looks_stray(before: Report, held: [Report], limits: Thresholds) -> Bool {
   [report, next, ..] = held else return false
   distance = geo.distance(before.place, report.place)
   not limits.is_wander(distance)
     and limits.has_come_back(distance, geo.distance(before.place, next.place))
+}
+
+// Whether the car is parked at the first of `held`, so that it's the second that strayed. Leaving
+// out the first would then charge for the way back from the second.
+fn is_parked_at_first(held: [Report], limits: Thresholds) -> Bool {
+  [first, second, third, ..] = held else return false
+  if are_near(second, first, limits) or are_near(second, third, limits) { return false }
+  if not are_near(first, third, limits) { return false }
+
+  // A moving car may just be passing the first. Until a fourth report tells, the way back could
+  // only be charged as a gap.
+  fourth = held.get(3) else return limits.is_gap(second, third)
+  are_near(first, fourth, limits) and are_near(third, fourth, limits)
+}
+
+fn are_near(a: Report, b: Report, limits: Thresholds) -> Bool {
+  limits.is_wander(geo.distance(a.place, b.place))
 }

@@ -135,6 +135,14 @@ test lines_left_out {
   // One report is left out of each gap, even if another silence follows it.
   [(0, 0), (60, 900), (120, 600), (180, 300), (185, 300)] => [2]
   [(0, 0), (60, 200), (120, 0), (180, 200), (240, 0)]     => [2, 4]
+
+  // A report is kept if the car stays there, but not if it only passes or the signal only wandered.
+  [(0, 0), (60, 900), (65, 840), (70, 900), (75, 900)]    => []
+  [(0, 0), (60, 900), (65, 840), (70, 900), (75, 960)]    => [2]
+  [(0, 0), (60, 900), (65, 840), (70, 870), (75, 930)]    => [2]
+  [(0, 0), (60, 900), (65, 840), (70, 900)]               => [2]
+  [(0, 0), (60, 900), (65, 840), (90, 900)]               => []
+  [(0, 0), (60, 55), (65, 45), (70, 55), (75, 55)]        => [2]
 }
 
 // The time from one report to the next.
@@ -193,7 +201,10 @@ fn expect_no_distance(ready: Meter, good: GoodReports, stray: (Pause, Int, Int))
 // A meter that last saw the car this far to the west, in time for it to arrive by second 0.
 fn seen_arriving(meters: ApproachMeters) -> Meter {
   var running = Meter.new(test_tariff())
-  for second in -2..=0 { running.read_line(line_at(second - meters / 40, -meters, 0)) }
+  for second in -2..=0 {
+    running.read_line(line_at(second - meters.ceil_div(40), -meters, 0))
+  }
+
   running
 }
 
