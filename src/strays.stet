@@ -29,6 +29,18 @@ pub fn Sieve.add(edit self, report: Report) { @held.push(report) }
 // Returns none if nothing is held, or if it can't be judged yet. With `is_final`, no more reports
 // will come, so it's judged by those that there are.
 pub fn Sieve.next(edit self, is_final: Bool) -> Report? {
+  claim if result is none { @held == old @held and (@held.is_empty() or not is_final) }
+
+  // At most one report is left out. It ends a gap or begins the ride, and has one on each side.
+  claim if result is some(kept) {
+    @previous == kept
+      and @has_begun
+      and (old @held == [kept] + @held
+        or (old @previous is some(before)
+          and (old @held)[1..] == [kept] + @held
+          and (not old @has_begun or @limits.is_gap(before, (old @held)[0]))))
+  }
+
   report = try @held.first()
   if @previous is some(before) and (not @has_begun or @limits.is_gap(before, report)) {
     is_suspect = looks_stray(before, @held, @limits)
