@@ -1,5 +1,9 @@
 # Notes
 
+## Open questions
+- **Should rule 9 outrank the rule for strays?** If a car has just parked, its first report is good and its second strays back the way it came, the rule alone would leave out the good one and charge the way back from the stray. So the good one is kept. The exact exception is under Strays.
+- **How far does rule 9 reach?** It's taken to mean a stray that's 50 m from all of the car's good reports, with a trusted one on each side, while the car is at rest. A nearer stray, or one just as the car pulls up or drives off, can still add distance. Stopping that would change fares in the middle of a ride. README.md lists these strays.
+
 ## Rules that must always hold
 1. No moment is charged as both travel and waiting, or twice in any other way.
 2. A gap in the signal is charged at no more than the straight distance across it, and the receipt marks it as estimated.
