@@ -41,6 +41,7 @@
 - Travel is measured in straight hops of 50 m or more on a spherical Earth, so corners are cut a little.
 - A hop that crosses a border or the evening's edge is split there, as if driven at a steady speed.
 - A gap is charged at the lowest price per kilometer of the zones on its line and the periods that it touches. One of under 50 m is free, but still listed.
+- A border is placed to about a centimeter, or a millisecond of driving. A thinner sliver of a zone may be missed, by a hop or by a gap.
 - A waiting car stays in the zone where it came to rest, until it's 50 m from there.
 - A requested stop ends by itself when the car has waited and then drives off. Travel is always charged as travel.
 - Where zones overlap, the first listed applies. A zone can't span the 180th meridian.

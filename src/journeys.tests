@@ -6,6 +6,7 @@ import ./bill { Item, Statement }
 import ./geo
 import ./reports
 import ./meter { Meter }
+import ./printout { check_arithmetic, fare_rows, receipt_of, units_where }
 import ./receipt
 import ./samples { drive, position_lines, test_tariff }
 
@@ -14,44 +15,6 @@ type MetersPerSecond = Int where 8 <= it <= 30
 type Interval = Int where 1 <= it <= 5
 
 type Episode = moving(Seconds, MetersPerSecond) | tunnel(Seconds, MetersPerSecond) | parked(Seconds)
-
-// A row of the printed fare table, as its words.
-fn fare_rows(lines: [Text]) -> List<List<Text>> {
-  lines.filter(line => line.contains("×")).map(line => line.words().map(word => "{word}"))
-}
-
-// Reads 12.34 as 1234, and 1.500 as 1500.
-fn digits_of(word: Str) -> Int {
-  word.cut('/').0.replace(".", "").to_int() else panic("{word}")
-}
-
-// A row's meters or seconds. It ends in `1.500 km × 2.00/km 3.00` or `1 min 30 s × 0.60/min 0.90`.
-fn units_of(row: [Text]) -> Int {
-  if row.has("km") { return digits_of(row[row.size - 5]) }
-  digits_of(row[row.size - 7]) * 60 + digits_of(row[row.size - 5])
-}
-
-fn units_where(lines: [Text], words: [Text]) -> Int {
-  fare_rows(lines).filter(row => words.all(word => row.has(word))).sum(row => units_of(row))
-}
-
-// What a passenger would do with a calculator.
-fn check_arithmetic(lines: [Text]) {
-  var cents = 300
-  for row in fare_rows(lines) {
-    amount = digits_of(row[row.size - 1])
-    expect amount
-      == units_of(row) * digits_of(row[row.size - 2]) / (if row.has("km") { 1000 } else { 60 })
-    cents += amount
-  }
-
-  total = lines.first_where(line => line.starts_with("Total")) else panic("there's no total")
-  expect digits_of(total.words().list()[2]) == cents
-}
-
-fn receipt_of(edit running: Meter) -> List<Text> {
-  receipt.write(running.finish() else panic("there's no ride"), running.tariff)
-}
 
 // What really happened on a drive due east that begins at 19:57, and what the receiver said.
 type Journey {

@@ -55,3 +55,25 @@ test "a gap never costs more than driving straight" (start: i16, seconds: u16, f
   expect cost(leg(:gap, start, Int(seconds) + 1, Int(from) * 20, Int(to) * 20))
     <= cost(leg(:travel, start, Int(seconds) + 1, Int(from) * 20, Int(to) * 20))
 }
+
+fn grid_point(index: Int) -> geo.Point {
+  geo.Point { latitude: index / 5 * 100_000, longitude: index % 5 * 100_000 }
+}
+
+test "a leg that meets a corner or runs along a border is in each stretch's zone throughout" {
+  // Town has a notch in its north side, and its corners are on the same grid as the legs' ends.
+  prices = samples.tariff_with(
+    "[-0.01, 0.01], [0.01, 0.01], [0.01, 0.02], [-0.01, 0.02]",
+    "[0.01, 0.01], [0.03, 0.01], [0.02, 0.02], [0.03, 0.03], [0.01, 0.03]",
+  )
+  for ends in 0..25 * 25 {
+    from = Report { line: 1, time: 0, place: grid_point(ends / 25) }
+    to = Report { line: 2, time: 100_000, place: grid_point(ends % 25) }
+    driven = Leg { kind: :travel, from, to }
+    for stretch in price(driven, none, prices) {
+      for step in [stretch.start + 2, (stretch.start * 2 + stretch.end) / 3, stretch.end - 2] {
+        expect prices.area_at(course_of(driven).point_at(step)).name == stretch.item.zone
+      }
+    }
+  }
+}
