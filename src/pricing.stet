@@ -12,6 +12,32 @@ pub spec fn fit_within(stretches: [Stretch], leg: Leg) -> Bool {
   }) and every later in 1..stretches.size { stretches[later - 1].end <= stretches[later].start }
 }
 
+// Whether the item has the area's name, and the price that the area lists for its period.
+spec fn is_listed_in(area: Area, item: Item) -> Bool {
+  rates = if item.period is :evening { area.evening } else { area.day }
+  item.zone == area.name
+    and item.price
+      == if item.charge is :waiting | :stop(_) { rates.per_minute } else { rates.per_km }
+}
+
+// Whether all of the stretch is in its period, and it's priced by the zone that its middle is in.
+spec fn has_own_rate(stretch: Stretch, leg: Leg, tariff: Tariff) -> Bool {
+  leg.from.time <= stretch.start
+    and stretch.end <= leg.to.time
+    and tariff.is_all_in(stretch.item.period, stretch.start, stretch.end)
+    and is_listed_in(tariff.area_at(middle_of(stretch, leg)), stretch.item)
+}
+
+spec fn middle_of(stretch: Stretch, leg: Leg) -> geo.Point {
+  require leg.from.time <= stretch.start and stretch.end <= leg.to.time
+
+  Course {
+    from: leg.from.place,
+    to: leg.to.place,
+    steps: (leg.to.time - leg.from.time) * 2,
+  }.point_at(stretch.start + stretch.end - 2 * leg.from.time)
+}
+
 // `stop` is the number of the requested stop that the leg is in, if any.
 pub fn price(leg: Leg, stop: Int?, tariff: Tariff) -> List<Stretch> {
   claim fit_within(result, leg)
@@ -24,6 +50,17 @@ pub fn price(leg: Leg, stop: Int?, tariff: Tariff) -> List<Stretch> {
   claim every stretch in result {
     (stretch.item.charge is :waiting | :stop(_)) == (leg.kind is :waiting)
       and (stretch.item.charge is :estimate(_, _)) == (leg.kind is :gap)
+  }
+
+  claim if leg.kind is not :gap {
+    every stretch in result { has_own_rate(stretch, leg, tariff) }
+  }
+
+  // A gap gets one of the prices along it, and none of them is lower.
+  claim if leg.kind is :gap {
+    result is [stretch]
+      and (any band in bands_across(leg, tariff) { stretch.item.price == band.rates.per_km })
+      and every band in bands_across(leg, tariff) { stretch.item.price <= band.rates.per_km }
   }
 
   match leg.kind {
@@ -49,26 +86,46 @@ fn split(leg: Leg, charge: Charge, tariff: Tariff) -> List<Stretch> {
   claim fit_within(result, leg)
   claim result.sum(stretch => stretch.millimeters) == leg.distance
   claim every stretch in result { stretch.item.charge == charge }
+  claim every stretch in result { has_own_rate(stretch, leg, tariff) }
 
   var stretches = List<Stretch>(), start = leg.from.time
-  for cut in cuts(leg, tariff) {
+  instants = cuts(leg, tariff)
+  for index, cut in instants {
+    invariant every stretch in stretches { has_own_rate(stretch, leg, tariff) }
+    invariant every done in 0..index { instants[done] <= start or instants[done] >= leg.to.time }
     invariant stretches.sum(stretch => stretch.millimeters) == covered_by(leg, start)
 
     if start < cut < leg.to.time {
+      proof is_one_period(tariff, start, cut)
       stretches.push(part_of(leg, start, cut, charge, tariff))
       start = cut
     }
   }
 
+  proof is_one_period(tariff, start, leg.to.time)
   stretches.push(part_of(leg, start, leg.to.time, charge, tariff))
   stretches
 }
 
+spec fn changes_period(tariff: Tariff, at: Instant) -> Bool {
+  opaque
+  Instant.of(at - 1) is some(before) and tariff.period_at(before) != tariff.period_at(at)
+}
+
 // In order. They may repeat, or be at an end of the leg.
 fn cuts(leg: Leg, tariff: Tariff) -> List<Int> {
+  claim result.is_sorted()
+  claim every at in leg.from.time + 1..leg.to.time {
+    if changes_period(tariff, at) { result.has(at) }
+  }
+
   var instants = tariff.border_crossings(course_of(leg)).map(step => leg.from.time + step)
   var since = leg.from.time
   while tariff.next_period_change(since, leg.to.time) is some(change) {
+    invariant every at in leg.from.time + 1..=since {
+      if changes_period(tariff, at) { instants.has(at) }
+    }
+
     instants.push(change)
     since = change
   }
@@ -78,6 +135,8 @@ fn cuts(leg: Leg, tariff: Tariff) -> List<Int> {
 
 fn part_of(leg: Leg, start: Instant, end: Instant, charge: Charge, tariff: Tariff) -> Stretch {
   require leg.from.time <= start < end <= leg.to.time
+  proved require tariff.is_all_in(tariff.period_at(start), start, end)
+  claim has_own_rate(result, leg, tariff)
 
   zone = area_between(course_of(leg), start - leg.from.time, end - leg.from.time, tariff)
   item = item_in(zone.band(tariff.period_at(start)), charge)
@@ -125,5 +184,16 @@ fn estimate(leg: Leg, bands: [Band]) -> Stretch {
     start: leg.from.time,
     end: leg.to.time,
     millimeters: leg.distance,
+  }
+}
+
+proof fn is_one_period(tariff: Tariff, start: Instant, end: Instant) {
+  require every at in start + 1..end { not changes_period(tariff, at) }
+  claim tariff.is_all_in(tariff.period_at(start), start, end)
+  decreases end - start
+
+  if start + 1 < end {
+    is_one_period(tariff, start, end - 1)
+    prove not changes_period(tariff, end - 1)
   }
 }

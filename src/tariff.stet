@@ -125,6 +125,11 @@ fn read_zone(listed: ZoneInFile) -> Zone {
 
 // Where zones overlap, the first one listed applies.
 pub fn Tariff.area_at(self, place: Point) -> read Area {
+  claim result == match @zones.find_where(listed => geo.is_inside(place, listed.border)) {
+    some(index) => @zones[index].area
+    none => @elsewhere
+  }
+
   for listed in @zones {
     if geo.is_inside(place, listed.border) { return listed.area }
   }
@@ -140,7 +145,15 @@ fn Tariff.ms_since_midnight(self, at: Instant) -> Int {
   (at + @clock.offset_at(Moment.from_ms(at)).seconds * 1000).floor_mod(ms_per_day)
 }
 
+spec fn Tariff.ms_past(self, hour: TimeOfDay, at: Instant) -> Int {
+  local = at + @clock.offset_at(Moment.from_ms(at)).seconds * 1000
+  (local - hour.ms_since_midnight()).floor_mod(ms_per_day)
+}
+
 pub fn Tariff.period_at(self, at: Instant) -> Period {
+  // It's evening if the local clock has passed `from` more recently than `until`.
+  claim (result is :evening) == (@ms_past(@evening.from, at) < @ms_past(@evening.until, at))
+
   now = @ms_since_midnight(at)
   from = @evening.from.ms_since_midnight()
   until = @evening.until.ms_since_midnight()
@@ -148,17 +161,47 @@ pub fn Tariff.period_at(self, at: Instant) -> Period {
   if is_evening { :evening } else { :day }
 }
 
+pub spec fn Tariff.is_all_in(self, period: Period, start: Instant, end: Instant) -> Bool {
+  every at in start..end { @period_at(at) == period }
+}
+
 // Returns the first instant between `start` and `end` at which the period changes.
 pub fn Tariff.next_period_change(self, start: Instant, end: Instant) -> Instant? {
+  claim @is_all_in(@period_at(start), start, result else end)
+  claim if result is some(change) {
+    start < change < end and @period_at(change) != @period_at(start)
+  }
+
   period = @period_at(start)
   edge = (if period is :day { @evening.from } else { @evening.until }).ms_since_midnight()
   var at = start
   loop {
+    invariant start <= at and @period_at(at) == period and @is_all_in(period, start, at)
+
     // A change of the clocks can jump over the edge, or put it off.
     var next = at + (edge - @ms_since_midnight(at)).floor_mod(ms_per_day)
     if @clock.next_change(Moment.from_ms(at)) is some(change) { next = min(next, change.ms()) }
+    prove every later in at..min(next, end) { @period_at(later) == period } by {
+      period_lasts_to_its_edge(self, at, later, edge)
+    }
+
     if next >= end { return none }
     at = next
     if @period_at(at) != period { return at }
   }
+}
+
+// While the clocks aren't changed, a period lasts until the time of day reaches its `edge`.
+proof fn period_lasts_to_its_edge(prices: Tariff, at: Instant, later: Instant, edge: Int) {
+  spec hour = if prices.period_at(at) is :day { prices.evening.from } else { prices.evening.until }
+
+  require edge == hour.ms_since_midnight()
+  require at <= later < at + (edge - prices.ms_since_midnight(at)).floor_mod(ms_per_day)
+  require prices.clock.offset_at(Moment.from_ms(later))
+    == prices.clock.offset_at(Moment.from_ms(at))
+
+  claim prices.period_at(later) == prices.period_at(at)
+
+  prove prices.ms_since_midnight(later)
+    == (prices.ms_since_midnight(at) + later - at).floor_mod(ms_per_day)
 }
