@@ -28,6 +28,7 @@ pub table Reason | phrase: Str {
 pub type Verdict = trusted(Report) | rejected(Report, Reason)
 
 pub type Filter {
+  pub readonly limits: Thresholds,
   pub readonly trusted: Report? = none,
   doubtful: List<Report> = [],
   // The run that the latest report broke. It may go on with the next one, or else a receiver that
@@ -35,51 +36,51 @@ pub type Filter {
   interrupted: List<Report> = [],
 }
 
-pub fn Filter.new() -> Filter { Filter {} }
+pub fn Filter.new(limits: Thresholds) -> Filter { Filter { limits } }
 
 pub fn Filter.is_in_doubt(self) -> Bool { not @doubtful.is_empty() }
 
 // Returns the verdicts that this report settles. Every report gets one, sooner or later.
-pub fn Filter.add(edit self, report: Report, limits: Thresholds) -> List<Verdict> {
+pub fn Filter.add(edit self, report: Report) -> List<Verdict> {
   // Some receivers say everything twice, and that mustn't break a run.
   if @trusted?.time == report.time or @doubtful.last()?.time == report.time {
     return [:rejected(report, :out_of_order)]
   }
 
-  beaten = if @continues(@doubtful, report, limits) and not @undoes_stumble(report, limits) {
+  beaten = if @continues(@doubtful, report) and not @undoes_stumble(report) {
     replace(edit @interrupted, [])
-  } else if @continues(@interrupted, report, limits) {
+  } else if @continues(@interrupted, report) {
     replace(edit @doubtful, replace(edit @interrupted, []))
   } else {
     replace(edit @interrupted, replace(edit @doubtful, []))
   }
 
-  var verdicts = @rejections(beaten, limits)
+  var verdicts = @rejections(beaten)
 
   @doubtful.push(report)
   first = @doubtful[0]
-  opening = @opening(first, limits)
+  opening = @opening(first)
   if @doubtful.size >= opening.min_reports and report.time - first.time >= opening.min_ms {
-    verdicts.append(@rejections(@interrupted, limits))
+    verdicts.append(@rejections(@interrupted))
     for confirmed in @doubtful { verdicts.push(:trusted(confirmed)) }
-    self = Filter { trusted: report }
+    self = Filter { limits: @limits, trusted: report }
   }
 
   verdicts
 }
 
-fn Filter.opening(self, first: Report, limits: Thresholds) -> Opening {
+fn Filter.opening(self, first: Report) -> Opening {
   trusted = @trusted else return :first
-  if not limits.can_follow(trusted, first) { return :jump }
+  if not @limits.can_follow(trusted, first) { return :jump }
   if first.time - trusted.time > long_gap_ms { return :long_gap }
-  if limits.is_gap(trusted, first) { :gap } else { :unbroken }
+  if @limits.is_gap(trusted, first) { :gap } else { :unbroken }
 }
 
-fn Filter.continues(self, run: [Report], report: Report, limits: Thresholds) -> Bool {
+fn Filter.continues(self, run: [Report], report: Report) -> Bool {
   doubted = run.last() else return false
-  if not limits.can_follow(doubted, report) { return false }
+  if not @limits.can_follow(doubted, report) { return false }
   trusted = @trusted else return true
-  if @opening(run[0], limits) is not :jump or not limits.can_follow(trusted, report) { return true }
+  if @opening(run[0]) is not :jump or not @limits.can_follow(trusted, report) { return true }
 
   // Given time, the car could have reached any place that the signal jumped to. So a report that
   // fits both goes with the one that it's nearer to.
@@ -89,19 +90,19 @@ fn Filter.continues(self, run: [Report], report: Report, limits: Thresholds) -> 
 
 // Whether the report is back where the interrupted run was, and away from the one report that broke
 // that run. If it comes late enough, it could follow from that one too.
-fn Filter.undoes_stumble(self, report: Report, limits: Thresholds) -> Bool {
+fn Filter.undoes_stumble(self, report: Report) -> Bool {
   [stumble] = @doubtful else return false
   interrupted = @interrupted.last() else return false
-  @continues(@interrupted, report, limits)
-    and limits.is_wander(geo.distance(interrupted.place, report.place))
-    and not limits.is_wander(geo.distance(stumble.place, report.place))
+  @continues(@interrupted, report)
+    and @limits.is_wander(geo.distance(interrupted.place, report.place))
+    and not @limits.is_wander(geo.distance(stumble.place, report.place))
 }
 
-fn Filter.rejections(self, run: [Report], limits: Thresholds) -> List<Verdict> {
+fn Filter.rejections(self, run: [Report]) -> List<Verdict> {
   first = run.first() else return []
   reason: Reason = if @trusted is some(trusted) and first.time <= trusted.time {
     :out_of_order
-  } else if @opening(first, limits) is :jump {
+  } else if @opening(first) is :jump {
     :jump
   } else {
     :unconfirmed

@@ -1,8 +1,8 @@
 import ./samples { steady, track }
 
 fn verdicts_on(points: [(Int, Int)]) -> List<Verdict> {
-  var filter = Filter.new()
-  track(points).flat_map(report => filter.add(report, Thresholds {}))
+  var filter = Filter.new(Thresholds {})
+  track(points).flat_map(report => filter.add(report))
 }
 
 fn trusted_lines(points: [(Int, Int)]) -> List<Int> {
@@ -82,13 +82,13 @@ test "repeated and late reports are dropped without harm" {
 }
 
 test "each report gets one verdict, or is still in doubt" (steps: List<(i8, u8)>) {
-  var filter = Filter.new(), lines = List<Int>(), second = 0
+  var filter = Filter.new(Thresholds {}), lines = List<Int>(), second = 0
   points = steps.map(((delay, east)) => {
     second += delay
     (second, Int(east) * 3)
   })
 
-  for verdict in track(points).flat_map(report => filter.add(report, Thresholds {})) {
+  for verdict in track(points).flat_map(report => filter.add(report)) {
     match verdict {
       :trusted(report) | :rejected(report, _) => lines.push(report.line)
     }

@@ -10,7 +10,7 @@ pub data Rejection { line: Int, reason: Text }
 // The filter runs between rides too, so that a ride begins with a signal that's already trusted.
 pub type Meter {
   pub readonly tariff: Tariff,
-  pub readonly filter: Filter = Filter.new(),
+  pub readonly filter: Filter,
   pub readonly lines_read: Size = 0,
   pub readonly last_rejection: Rejection? = none,
   pub readonly ride: Ride? = none,
@@ -22,14 +22,16 @@ pub fn FinishedRide.keys(self) -> Keys {
   Keys { start: @ride.start_line, stops: @ride.stop_keys, finish: @end_line }
 }
 
-pub fn Meter.new(take tariff: Tariff) -> Meter { Meter { tariff } }
+pub fn Meter.new(take tariff: Tariff) -> Meter {
+  Meter { filter: Filter.new(tariff.signal), tariff }
+}
 
 pub fn Meter.read_line(edit self, bytes: [u8]) {
   @lines_read += 1
   match reports.parse_line(bytes, @lines_read) {
     :remark => {}
     :unreadable => @reject(@lines_read, "unreadable")
-    :report(report) => for verdict in @filter.add(report, @tariff.signal) {
+    :report(report) => for verdict in @filter.add(report) {
       match verdict {
         :trusted(trusted) => @charge_for(trusted)
         :rejected(rejected, reason) => @reject(rejected.line, reason.phrase)
