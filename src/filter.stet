@@ -35,6 +35,50 @@ pub type Filter {
   // stumbled on every third report would never be believed.
   interrupted: List<Report> = [],
 }
+  claim has_no_jump(@doubtful, @limits) and has_no_jump(@interrupted, @limits)
+  claim if @doubtful.is_empty() { @interrupted.is_empty() }
+
+// Whether the clock didn't move on, or neither wander nor the top speed explains the move.
+spec fn is_jump(from: Report, to: Report, limits: Thresholds) -> Bool {
+  ms_per_hour = 3_600_000
+  distance = geo.distance(from.place, to.place)
+  to.time <= from.time
+    or (distance >= limits.wander_meters * 1000
+      and distance * ms_per_hour > limits.top_speed_kmh * 1_000_000 * (to.time - from.time))
+}
+
+spec fn has_no_jump(run: [Report], limits: Thresholds) -> Bool {
+  every later in 1..run.size { not is_jump(run[later - 1], run[later], limits) }
+}
+
+pub spec fn trusted_in(verdicts: [Verdict]) -> [Report] {
+  verdicts.filter(verdict => verdict is :trusted(_)).map(verdict => verdict.report())
+}
+
+pub spec fn Verdict.report(self) -> Report {
+  match self {
+    :trusted(report) | :rejected(report, _) => report
+  }
+}
+
+spec fn Filter.in_doubt(self) -> [Report] { @doubtful + @interrupted }
+
+// Whether the report follows the last trusted one with neither a jump nor a gap.
+spec fn Filter.is_on_track(self, report: Report) -> Bool {
+  @trusted is some(last)
+    and not is_jump(last, report, @limits)
+    and report.time - last.time <= @limits.gap_after_seconds * 1000
+}
+
+// Whether the only run in doubt jumped away from the track, and the report is nearer to that run.
+spec fn Filter.stays_with_jump(self, report: Report) -> Bool {
+  (some(last), some(doubted)) = (@trusted, @doubtful.last()) else return false
+  @interrupted.is_empty()
+    and last.time < doubted.time
+    and is_jump(last, @doubtful[0], @limits)
+    and not is_jump(doubted, report, @limits)
+    and geo.distance(doubted.place, report.place) < geo.distance(last.place, report.place)
+}
 
 pub fn Filter.new(limits: Thresholds) -> Filter { Filter { limits } }
 
@@ -42,6 +86,45 @@ pub fn Filter.is_in_doubt(self) -> Bool { not @doubtful.is_empty() }
 
 // Returns the verdicts that this report settles. Every report gets one, sooner or later.
 pub fn Filter.add(edit self, report: Report) -> List<Verdict> {
+  spec believed = trusted_in(result)
+  claim has_no_jump(believed, @limits)
+  claim if believed.is_empty() {
+    @trusted == old @trusted
+  } else {
+    @trusted == report and believed.last() == report
+  }
+
+  // It takes three reports to leave the track. After a jump or an hour's silence, it takes 30 s
+  // too.
+  claim if believed.first() is some(first) and not (old self).is_on_track(first) {
+    believed.size >= 3
+  }
+
+  claim if believed.first() is some(first) and old @trusted is some(last) {
+    if is_jump(last, first, @limits) or first.time - last.time > 3_600_000 {
+      report.time - first.time >= 30_000
+    }
+  }
+
+  // A report that's on the track is trusted at once, unless it bears out a run that's in doubt. All
+  // those in doubt are then rejected.
+  claim if (old self).is_on_track(report) and every doubted in (old self).in_doubt() {
+    doubted.time != report.time and is_jump(doubted, report, @limits)
+  } {
+    believed == [report] and @in_doubt().is_empty()
+  }
+
+  // A jump doesn't become true just by lasting until the car could have got there.
+  claim if (old self).stays_with_jump(report) and report.time - (old @doubtful)[0].time < 30_000 {
+    believed.is_empty()
+  }
+
+  // No report is lost, made up or judged twice.
+  claim is_permutation(
+    result.map(verdict => verdict.report()) + @in_doubt(),
+    (old self).in_doubt() + [report],
+  )
+
   // Some receivers say everything twice, and that mustn't break a run.
   if @trusted?.time == report.time or @doubtful.last()?.time == report.time {
     return [:rejected(report, :out_of_order)]
@@ -55,14 +138,14 @@ pub fn Filter.add(edit self, report: Report) -> List<Verdict> {
     replace(edit @interrupted, replace(edit @doubtful, []))
   }
 
+  @doubtful.push(report)
   var verdicts = @rejections(beaten)
 
-  @doubtful.push(report)
   first = @doubtful[0]
   opening = @opening(first)
   if @doubtful.size >= opening.min_reports and report.time - first.time >= opening.min_ms {
     verdicts.append(@rejections(@interrupted))
-    for confirmed in @doubtful { verdicts.push(:trusted(confirmed)) }
+    verdicts.append(confirmations(@doubtful))
     self = Filter { limits: @limits, trusted: report }
   }
 
@@ -98,7 +181,15 @@ fn Filter.undoes_stumble(self, report: Report) -> Bool {
     and not @limits.is_wander(geo.distance(stumble.place, report.place))
 }
 
+fn confirmations(run: [Report]) -> List<Verdict> {
+  claim result.map(verdict => verdict.report()) == run and trusted_in(result) == run
+
+  run.map(report => Verdict.trusted(report))
+}
+
 fn Filter.rejections(self, run: [Report]) -> List<Verdict> {
+  claim result.map(verdict => verdict.report()) == run and trusted_in(result).is_empty()
+
   first = run.first() else return []
   reason: Reason = if @trusted is some(trusted) and first.time <= trusted.time {
     :out_of_order
