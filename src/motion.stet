@@ -20,6 +20,8 @@ pub type Motion {
   departure: Report? = none,
   // Where the car is waiting. This holds still, so that wander can't carry it over a zone's border.
   resting_place: Point? = none,
+  // Every report that it has been given.
+  pub readonly track: ProofOnly<List<Report>>,
 } where nearby.size > 0
   claim every later in 0..@nearby.size {
     every earlier in 0..later { @nearby[earlier].time < @nearby[later].time }
@@ -49,7 +51,11 @@ spec fn has_fair_distance(leg: Leg, limits: Thresholds) -> Bool {
 }
 
 pub fn Motion.new(first: Report, limits: Thresholds) -> Motion {
-  Motion { limits, nearby: [first] }
+  Motion { limits, nearby: [first], track: proof_only([first]) }
+}
+
+fn Motion.anchor_at(edit self, report: Report) {
+  self = Motion { limits: @limits, nearby: [report], track: @track }
 }
 
 pub fn Motion.anchor(self) -> Report { @nearby[0] }
@@ -62,7 +68,7 @@ pub fn Motion.latest(self) -> Report { @departure else @last_nearby() }
 // leg, and so is free.
 pub fn Motion.add(edit self, report: Report) -> List<Leg> {
   require report.time > @latest().time
-  claim @latest() == report and @limits == old @limits
+  claim @latest() == report and @track == old @track + [report] and @limits == old @limits
   claim are_in_order(result, (old self).anchor().time, @anchor().time)
   claim every leg in result { has_fair_distance(leg, @limits) }
 
@@ -75,9 +81,10 @@ pub fn Motion.add(edit self, report: Report) -> List<Leg> {
       and last.to == report
   }
 
+  @track = proof_only(@track + [report])
   previous = @latest()
   if not @limits.can_follow(previous, report) {
-    self = Motion.new(report, @limits)
+    @anchor_at(report)
     return [Leg { kind: :jump, from: previous, to: report }]
   }
 
@@ -86,7 +93,7 @@ pub fn Motion.add(edit self, report: Report) -> List<Leg> {
 
   if @limits.is_gap(previous, report) {
     legs.push(gap_leg(previous, @last_nearby(), report, @limits))
-    self = Motion.new(report, @limits)
+    @anchor_at(report)
   } else if @limits.is_wander(geo.distance(@anchor().place, report.place)) {
     @nearby.push(report)
     while @settle_waiting() is some(leg) { legs.push(leg) }
@@ -105,7 +112,7 @@ fn Motion.settle_departure(edit self, next: Report) -> Leg? {
   distance = geo.distance(from.place, to.place)
   if @limits.has_come_back(distance, geo.distance(from.place, next.place)) { return none }
 
-  self = Motion.new(to, @limits)
+  @anchor_at(to)
   if not @limits.is_drivable(distance, from, to) { return Leg { kind: :jump, from, to } }
   Leg { kind: :travel, from, to, distance }
 }

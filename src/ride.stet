@@ -38,6 +38,15 @@ pub type Ride {
     (none, none) => @bill.stretches.is_empty()
     else => false
   }
+  // The ride meters all that the sieve keeps, in order, and nothing else.
+  claim match @motion {
+    some(moving) => moving.track == @sieve.kept
+      and @first == @sieve.kept.first()
+      and moving.latest() == @sieve.kept.last()
+    none => @sieve.kept.is_empty()
+  }
+  claim @used_lines == @sieve.given.size
+  claim every report in @sieve.given { report.line > @start_line }
 
 pub fn Ride.new(start_line: Size, preceding: Report?, tariff: Tariff) -> Ride {
   Ride { start_line, sieve: Sieve.new(preceding, tariff.signal), bill: Bill.new(tariff.base_fare) }
@@ -45,7 +54,7 @@ pub fn Ride.new(start_line: Size, preceding: Report?, tariff: Tariff) -> Ride {
 
 // The ride as it would be if it finished now.
 pub fn Ride.so_far(take self, tariff: Tariff) -> Ride {
-  while @sieve.next(is_final: true) is some(kept) { @move_to(kept, tariff) }
+  while @move_to_next(tariff, is_final: true) {}
   self
 }
 
@@ -77,6 +86,7 @@ pub fn Ride.has_passed(self, report: Report) -> Bool {
 // Takes a trusted report, which the filter may have held since before the ride began.
 pub fn Ride.add(edit self, report: Report, tariff: Tariff) {
   require not @has_passed(report)
+  require report.line > @start_line or @used_lines == 0
 
   if report.line <= @start_line {
     @sieve = Sieve.new(report, tariff.signal)
@@ -85,16 +95,16 @@ pub fn Ride.add(edit self, report: Report, tariff: Tariff) {
 
   @used_lines += 1
   @sieve.add(report)
-  while @sieve.next(is_final: false) is some(kept) { @move_to(kept, tariff) }
+  while @move_to_next(tariff, is_final: false) {}
 }
 
-fn Ride.move_to(edit self, report: Report, tariff: Tariff) {
-  require report.line > @start_line
-
+// Meters the next report that the sieve keeps. Returns false if it has none ready.
+fn Ride.move_to_next(edit self, tariff: Tariff, is_final: Bool) -> Bool {
+  report = @sieve.next(is_final) else return false
   edit moving = @motion else {
     @first = report
     @motion = Motion.new(report, tariff.signal)
-    return
+    return true
   }
 
   spec settled = moving.anchor().time
@@ -107,6 +117,8 @@ fn Ride.move_to(edit self, report: Report, tariff: Tariff) {
     if leg.kind is :jump { @jumps.push(leg) }
     @last_leg = leg
   }
+
+  true
 }
 
 fn charge(edit charged: Bill, leg: Leg, stop: Int?, tariff: Tariff) {

@@ -16,7 +16,13 @@ pub type Sieve {
   previous: Report?,
   has_begun: Bool = false,
   held: List<Report> = [],
+  // All that has gone in, and all that has come out.
+  pub readonly given: ProofOnly<List<Report>> = proof_only([]),
+  pub readonly kept: ProofOnly<List<Report>> = proof_only([]),
 }
+  // No report is made up, and the latest is never left out.
+  claim every report in @kept + @held { @given.has(report) }
+  claim (@kept + @held).last() == @given.last()
 
 pub fn Sieve.new(preceding: Report?, limits: Thresholds) -> Sieve {
   Sieve { limits, previous: preceding }
@@ -24,11 +30,17 @@ pub fn Sieve.new(preceding: Report?, limits: Thresholds) -> Sieve {
 
 pub fn Sieve.latest(self) -> Report? { @held.last() else @previous }
 
-pub fn Sieve.add(edit self, report: Report) { @held.push(report) }
+pub fn Sieve.add(edit self, report: Report) {
+  claim @held == old @held + [report] and @given == old @given + [report] and @kept == old @kept
+
+  @held.push(report)
+  @given = proof_only(@given + [report])
+}
 
 // Returns none if nothing is held, or if it can't be judged yet. With `is_final`, no more reports
 // will come, so it's judged by those that there are.
 pub fn Sieve.next(edit self, is_final: Bool) -> Report? {
+  claim @kept == if result is some(kept) { old @kept + [kept] } else { old @kept }
   claim if result is none { @held == old @held and (@held.is_empty() or not is_final) }
 
   // At most one report is left out. It ends a gap or begins the ride, and has one on each side.
@@ -51,8 +63,10 @@ pub fn Sieve.next(edit self, is_final: Bool) -> Report? {
   }
 
   @has_begun = true
-  @previous = @held.remove(0)
-  @previous
+  kept = @held.remove(0)
+  @previous = kept
+  @kept = proof_only(@kept + [kept])
+  kept
 }
 
 // Whether the first of `held` is away from `before`, and the next one comes back.
