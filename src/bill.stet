@@ -1,4 +1,5 @@
 // What a ride has been charged for, and what that comes to.
+import ./motion { Kind }
 import ./reports { Instant }
 import ./tariff { Money, Name, Period, Price }
 
@@ -52,8 +53,21 @@ pub type Bill {
     (@quantities.get(item) else 0) == quantity_of(item, @stretches)
   }
 
-spec fn quantity_of(item: Item, stretches: [Stretch]) -> Int {
+pub spec fn quantity_of(item: Item, stretches: [Stretch]) -> Int {
   stretches.sum(stretch => if stretch.item == item { stretch.quantity() } else { 0 })
+}
+
+pub spec fn Charge.kind(self) -> Kind {
+  match self {
+    :travel => :travel
+    :estimate(_, _) => :gap
+    :waiting | :stop(_) => :waiting
+  }
+}
+
+// The millimeters or milliseconds that are charged for one kind of leg.
+pub spec fn billed_as(kind: Kind, stretches: [Stretch]) -> Int {
+  stretches.sum(stretch => if stretch.item.charge.kind() == kind { stretch.quantity() } else { 0 })
 }
 
 // Whether the amount is the quantity times the price, less any fraction of a cent.
@@ -85,6 +99,10 @@ pub fn Bill.add(edit self, stretch: Stretch) {
   claim every item: Item {
     quantity_of(item, @stretches)
       == quantity_of(item, old @stretches) + quantity_of(item, [stretch])
+  }
+
+  claim every kind: Kind {
+    billed_as(kind, @stretches) == billed_as(kind, old @stretches) + billed_as(kind, [stretch])
   }
 
   @quantities.get_or_insert(stretch.item, 0) += stretch.quantity()

@@ -20,8 +20,9 @@ pub type Motion {
   departure: Report? = none,
   // Where the car is waiting. This holds still, so that wander can't carry it over a zone's border.
   resting_place: Point? = none,
-  // Every report that it has been given.
+  // Every report that it has been given, and every leg that it has returned.
   pub readonly track: ProofOnly<List<Report>>,
+  pub readonly legs: ProofOnly<List<Leg>> = proof_only([]),
 } where nearby.size > 0
   claim every later in 0..@nearby.size {
     every earlier in 0..later { @nearby[earlier].time < @nearby[later].time }
@@ -30,6 +31,9 @@ pub type Motion {
     away.time > @nearby[@nearby.size - 1].time
       and not @limits.is_wander(geo.distance(@nearby[0].place, away.place))
   }
+  claim every report in @nearby { @track.has(report) }
+  claim if @departure is some(away) { @track.has(away) }
+  claim every leg in @legs { is_fair_on(@track, leg, @limits) }
 
 // Whether the legs are in order, don't overlap, and keep to the time from `start` to `end`.
 pub spec fn are_in_order(legs: [Leg], start: Int, end: Int) -> Bool {
@@ -50,12 +54,28 @@ spec fn has_fair_distance(leg: Leg, limits: Thresholds) -> Bool {
   }
 }
 
+spec fn is_fair_on(track: [Report], leg: Leg, limits: Thresholds) -> Bool {
+  has_fair_distance(leg, limits)
+    and if leg.distance > 0 { track.has(leg.from) and track.has(leg.to) }
+}
+
+// The milliseconds of the waiting legs, or the millimeters of those of another kind.
+pub spec fn measured_as(kind: Kind, legs: [Leg]) -> Int {
+  legs.sum(leg => if leg.kind == kind { leg.quantity() } else { 0 })
+}
+
+spec fn Leg.quantity(self) -> Int {
+  if @kind is :waiting { @to.time - @from.time } else { @distance }
+}
+
 pub fn Motion.new(first: Report, limits: Thresholds) -> Motion {
   Motion { limits, nearby: [first], track: proof_only([first]) }
 }
 
 fn Motion.anchor_at(edit self, report: Report) {
-  self = Motion { limits: @limits, nearby: [report], track: @track }
+  proved require @track.has(report)
+
+  self = Motion { limits: @limits, nearby: [report], track: @track, legs: @legs }
 }
 
 pub fn Motion.anchor(self) -> Report { @nearby[0] }
@@ -69,6 +89,7 @@ pub fn Motion.latest(self) -> Report { @departure else @last_nearby() }
 pub fn Motion.add(edit self, report: Report) -> List<Leg> {
   require report.time > @latest().time
   claim @latest() == report and @track == old @track + [report] and @limits == old @limits
+  claim @legs == old @legs + result
   claim are_in_order(result, (old self).anchor().time, @anchor().time)
   claim every leg in result { has_fair_distance(leg, @limits) }
 
@@ -84,8 +105,10 @@ pub fn Motion.add(edit self, report: Report) -> List<Leg> {
   @track = proof_only(@track + [report])
   previous = @latest()
   if not @limits.can_follow(previous, report) {
+    jump = Leg { kind: :jump, from: previous, to: report }
     @anchor_at(report)
-    return [Leg { kind: :jump, from: previous, to: report }]
+    @legs = proof_only(@legs + [jump])
+    return [jump]
   }
 
   var legs = List<Leg>()
@@ -93,20 +116,34 @@ pub fn Motion.add(edit self, report: Report) -> List<Leg> {
 
   if @limits.is_gap(previous, report) {
     legs.push(gap_leg(previous, @last_nearby(), report, @limits))
+    prove @track.has(previous) and @track.has(report)
+    prove is_fair_on(@track, legs[legs.size - 1], @limits)
     @anchor_at(report)
   } else if @limits.is_wander(geo.distance(@anchor().place, report.place)) {
     @nearby.push(report)
-    while @settle_waiting() is some(leg) { legs.push(leg) }
+    while @settle_waiting() is some(leg) {
+      invariant every settled in legs { is_fair_on(@track, settled, @limits) }
+      invariant @latest() == report and @track == old @track + [report] and @legs == old @legs
+      invariant are_in_order(legs, (old self).anchor().time, @anchor().time)
+
+      legs.push(leg)
+    }
   } else {
     @departure = report
   }
 
+  prove every leg in legs { is_fair_on(@track, leg, @limits) }
+
+  @legs = proof_only(@legs + legs)
   legs
 }
 
 // A departure was real if the next report is away from the anchor too, and hasn't come further
 // back toward it than a signal wanders.
 fn Motion.settle_departure(edit self, next: Report) -> Leg? {
+  claim if result is some(leg) { is_fair_on(@track, leg, @limits) }
+  claim @track == old @track and @legs == old @legs and @limits == old @limits
+
   to = try @departure.take()
   from = @anchor()
   distance = geo.distance(from.place, to.place)
@@ -119,6 +156,8 @@ fn Motion.settle_departure(edit self, next: Report) -> Leg? {
 
 fn Motion.settle_waiting(edit self) -> Leg? {
   require @departure is none
+  claim if result is some(leg) { leg.kind is :waiting and leg.distance == 0 }
+  claim @track == old @track and @legs == old @legs and @limits == old @limits
 
   from = @anchor()
   now = @last_nearby()

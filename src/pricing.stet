@@ -1,7 +1,7 @@
 // Finds the prices that apply to a leg.
-import ./bill { Charge, Item, Stretch }
+import ./bill { Charge, Item, Stretch, billed_as }
 import ./geo { Course }
-import ./motion { Leg }
+import ./motion { Kind, Leg, measured_as }
 import ./reports { Instant }
 import ./tariff { Area, Band, Period, Tariff }
 
@@ -43,8 +43,11 @@ pub fn price(leg: Leg, stop: Int?, tariff: Tariff) -> List<Stretch> {
   claim fit_within(result, leg)
   claim if leg.kind is :jump { result.is_empty() }
 
-  // Cutting a leg up neither adds distance nor loses any.
+  // Cutting a leg up neither adds distance or time nor loses any.
   claim if leg.kind is not :jump { result.sum(stretch => stretch.millimeters) == leg.distance }
+  claim every kind: Kind {
+    if kind is not :jump { billed_as(kind, result) == measured_as(kind, [leg]) }
+  }
 
   // Only waiting is charged by time, and all of a gap is marked as an estimate.
   claim every stretch in result {
@@ -85,6 +88,7 @@ fn item_in(band: Band, charge: Charge) -> Item {
 fn split(leg: Leg, charge: Charge, tariff: Tariff) -> List<Stretch> {
   claim fit_within(result, leg)
   claim result.sum(stretch => stretch.millimeters) == leg.distance
+  claim result.sum(stretch => stretch.end - stretch.start) == leg.to.time - leg.from.time
   claim every stretch in result { stretch.item.charge == charge }
   claim every stretch in result { has_own_rate(stretch, leg, tariff) }
 
@@ -94,6 +98,8 @@ fn split(leg: Leg, charge: Charge, tariff: Tariff) -> List<Stretch> {
     invariant every stretch in stretches { has_own_rate(stretch, leg, tariff) }
     invariant every done in 0..index { instants[done] <= start or instants[done] >= leg.to.time }
     invariant stretches.sum(stretch => stretch.millimeters) == covered_by(leg, start)
+    invariant stretches.sum(stretch => stretch.end - stretch.start) == start - leg.from.time
+    invariant fit_within(stretches, leg) and every stretch in stretches { stretch.end <= start }
 
     if start < cut < leg.to.time {
       proof is_one_period(tariff, start, cut)

@@ -2,8 +2,9 @@
 //
 // A key has no time of its own. It's placed by how many lines of the positions file had been read
 // when it was pressed, so the file, the tariff and those numbers are all that a fare depends on.
-import ./bill { Bill }
-import ./motion { Leg, Motion }
+import ./bill { Bill, billed_as, quantity_of }
+import ./geo
+import ./motion { Kind, Leg, Motion, measured_as }
 import ./pricing
 import ./reports { Instant, Report }
 import ./strays { Sieve }
@@ -47,6 +48,29 @@ pub type Ride {
   }
   claim @used_lines == @sieve.given.size
   claim every report in @sieve.given { report.line > @start_line }
+  claim if @motion is some(moving) { moving.limits == @sieve.limits }
+  // The bill has exactly the travel, the waiting and the gaps' distance that were measured.
+  claim if @motion is some(moving) {
+    every kind: Kind {
+      billed_as(kind, @bill.stretches) == measured_as(kind, moving.legs)
+    }
+  }
+
+// Nobody pays for distance while all of the ride's reports are within wander of each other.
+pub proof fn wander_is_free(ride: Ride) {
+  require every a in ride.sieve.given {
+    every b in ride.sieve.given {
+      geo.distance(a.place, b.place) < ride.sieve.limits.wander_meters * 1000
+    }
+  }
+
+  claim billed_as(:travel, ride.bill.stretches) == 0 and billed_as(:gap, ride.bill.stretches) == 0
+
+  if ride.motion is some(moving) {
+    prove every report in moving.track { ride.sieve.given.has(report) }
+    prove every leg in moving.legs { leg.distance == 0 }
+  }
+}
 
 pub fn Ride.new(start_line: Size, preceding: Report?, tariff: Tariff) -> Ride {
   Ride { start_line, sieve: Sieve.new(preceding, tariff.signal), bill: Bill.new(tariff.base_fare) }
@@ -89,7 +113,7 @@ pub fn Ride.add(edit self, report: Report, tariff: Tariff) {
   require report.line > @start_line or @used_lines == 0
 
   if report.line <= @start_line {
-    @sieve = Sieve.new(report, tariff.signal)
+    @sieve = Sieve.new(report, @sieve.limits)
     return
   }
 
@@ -103,13 +127,18 @@ fn Ride.move_to_next(edit self, tariff: Tariff, is_final: Bool) -> Bool {
   report = @sieve.next(is_final) else return false
   edit moving = @motion else {
     @first = report
-    @motion = Motion.new(report, tariff.signal)
+    @motion = Motion.new(report, @sieve.limits)
     return true
   }
 
   spec settled = moving.anchor().time
   legs = moving.add(report)
   for index, leg in legs {
+    invariant every kind: Kind {
+      billed_as(kind, @bill.stretches)
+        == billed_as(kind, old @bill.stretches) + measured_as(kind, legs[..index])
+    }
+
     invariant @first is some(first)
       and @bill.lies_within(first.time, if index == 0 { settled } else { legs[index - 1].to.time })
 
@@ -123,10 +152,24 @@ fn Ride.move_to_next(edit self, tariff: Tariff, is_final: Bool) -> Bool {
 
 fn charge(edit charged: Bill, leg: Leg, stop: Int?, tariff: Tariff) {
   proved require every stretch in charged.stretches { stretch.end <= leg.from.time }
+  proved require if leg.kind is :jump { leg.distance == 0 }
   claim every since: Instant {
     if since <= leg.from.time and (old charged).lies_within(since, leg.from.time) {
       charged.lies_within(since, leg.to.time)
     }
+  }
+
+  // The bill grows by the leg's own distance or time, as its own kind, and at the prices found for
+  // it.
+  claim every kind: Kind {
+    billed_as(kind, charged.stretches)
+      == billed_as(kind, old charged.stretches) + measured_as(kind, [leg])
+  }
+
+  claim every item: bill.Item {
+    quantity_of(item, charged.stretches)
+      == quantity_of(item, old charged.stretches)
+        + quantity_of(item, pricing.price(leg, stop, tariff))
   }
 
   stretches = pricing.price(leg, stop, tariff)
@@ -138,6 +181,16 @@ fn charge(edit charged: Bill, leg: Leg, stop: Int?, tariff: Tariff) {
           if index == 0 { leg.from.time } else { stretches[index - 1].end },
         )
       }
+    }
+
+    invariant every kind: Kind {
+      billed_as(kind, charged.stretches)
+        == billed_as(kind, old charged.stretches) + billed_as(kind, stretches[..index])
+    }
+
+    invariant every item: bill.Item {
+      quantity_of(item, charged.stretches)
+        == quantity_of(item, old charged.stretches) + quantity_of(item, stretches[..index])
     }
 
     charged.add(stretch)

@@ -11,7 +11,7 @@ const most_needed = 4
 
 // Trusted reports go in by `add`, and those to be metered come out by `next`.
 pub type Sieve {
-  limits: Thresholds,
+  pub readonly limits: Thresholds,
   // The last report that came out, or at first the last trusted one before the ride.
   previous: Report?,
   has_begun: Bool = false,
