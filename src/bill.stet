@@ -1,6 +1,7 @@
 // What a ride has been charged for, and what that comes to.
+import ./geo
 import ./motion { Kind }
-import ./reports { Instant }
+import ./reports { Instant, Report }
 import ./tariff { Money, Name, Period, Price }
 
 // Each requested stop has a number, and each estimate has the times of its gap, so that they get
@@ -28,6 +29,11 @@ pub fn Stretch.quantity(self) -> Size {
   if @item.charge.is_by_distance() { @millimeters } else { @end - @start }
 }
 
+// An estimate covers just the gap that it names.
+pub spec fn Stretch.is_named_right(self) -> Bool {
+  if @item.charge is :estimate(start, end) { start == @start and end == @end }
+}
+
 // `units` is in whole meters or whole seconds, just as it's printed.
 pub data Line { item: Item, units: Size, amount: Money }
 
@@ -48,6 +54,7 @@ pub type Bill {
   claim every later in 0..@stretches.size {
     every earlier in 0..later { @stretches[earlier].end <= @stretches[later].start }
   }
+  claim every stretch in @stretches { stretch.is_named_right() }
   // Each item's quantity is that of its stretches, and no stretch is left out.
   claim every item: Item {
     (@quantities.get(item) else 0) == quantity_of(item, @stretches)
@@ -86,9 +93,22 @@ pub spec fn Bill.is_free_from(self, start: Instant) -> Bool {
   @stretches.is_empty() or @stretches[@stretches.size - 1].end <= start
 }
 
+// Whether the time between two reports is free, or is all one estimate that's no longer than the
+// straight line between them.
+pub spec fn Bill.at_most_estimates(self, from: Report, to: Report) -> Bool {
+  from.time < to.time and every stretch in @stretches {
+    if from.time < stretch.end and stretch.start < to.time { stretch.estimates(from, to) }
+  }
+}
+
+pub spec fn Stretch.estimates(self, from: Report, to: Report) -> Bool {
+  @item.charge == :estimate(from.time, to.time)
+    and @millimeters <= geo.distance(from.place, to.place)
+}
+
 // A stretch that carries on from the last one is joined to it.
 pub fn Bill.add(edit self, stretch: Stretch) {
-  proved require @is_free_from(stretch.start)
+  proved require @is_free_from(stretch.start) and stretch.is_named_right()
   claim @stretches.last()?.end == stretch.end
   claim every since: Instant {
     if since <= stretch.start and (old self).lies_within(since, stretch.start) {
@@ -103,6 +123,15 @@ pub fn Bill.add(edit self, stretch: Stretch) {
 
   claim every kind: Kind {
     billed_as(kind, @stretches) == billed_as(kind, old @stretches) + billed_as(kind, [stretch])
+  }
+
+  claim every from: Report {
+    every to: Report {
+      if (old self).at_most_estimates(from, to)
+          and (to.time <= stretch.start or stretch.estimates(from, to)) {
+        @at_most_estimates(from, to)
+      }
+    }
   }
 
   @quantities.get_or_insert(stretch.item, 0) += stretch.quantity()

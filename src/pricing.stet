@@ -53,6 +53,7 @@ pub fn price(leg: Leg, stop: Int?, tariff: Tariff) -> List<Stretch> {
   claim every stretch in result {
     (stretch.item.charge is :waiting | :stop(_)) == (leg.kind is :waiting)
       and (stretch.item.charge is :estimate(_, _)) == (leg.kind is :gap)
+      and stretch.is_named_right()
   }
 
   claim if leg.kind is not :gap {

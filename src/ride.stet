@@ -55,6 +55,34 @@ pub type Ride {
       billed_as(kind, @bill.stretches) == measured_as(kind, moving.legs)
     }
   }
+  // Each gap between the reports is free, or an estimate of no more than its straight distance.
+  claim every later in 1..@sieve.kept.size {
+    if ends_gap(@sieve, later) {
+      @motion is some(moving)
+        and @sieve.kept[later].time <= moving.anchor().time
+        and @bill.at_most_estimates(@sieve.kept[later - 1], @sieve.kept[later])
+    }
+  }
+
+spec fn ends_gap(sieve: Sieve, later: Int) -> Bool {
+  1 <= later < sieve.kept.size
+    and sieve.kept[later].time - sieve.kept[later - 1].time > sieve.limits.gap_after_seconds * 1000
+}
+
+// A long enough time with no trusted report in it is never charged as waiting, a stop or travel.
+pub proof fn silence_is_only_estimated(ride: Ride, start: Instant, end: Instant) {
+  require end - start > ride.sieve.limits.gap_after_seconds * 1000
+  require every report in ride.sieve.given { report.time <= start or end <= report.time }
+  claim every stretch in ride.bill.stretches {
+    if start < stretch.end and stretch.start < end { stretch.item.charge is :estimate(_, _) }
+  }
+
+  kept = ride.sieve.kept
+  prove every report in kept { report.time <= start or end <= report.time }
+  if kept.find_where(report => report.time > start) is some(later) and later > 0 {
+    prove ends_gap(ride.sieve, later)
+  }
+}
 
 // Nobody pays for distance while all of the ride's reports are within wander of each other.
 pub proof fn wander_is_free(ride: Ride) {
@@ -134,6 +162,12 @@ fn Ride.move_to_next(edit self, tariff: Tariff, is_final: Bool) -> Bool {
   spec settled = moving.anchor().time
   legs = moving.add(report)
   for index, leg in legs {
+    invariant every later in 1..@sieve.kept.size {
+      if ends_gap(@sieve, later) and (later < @sieve.kept.size - 1 or index == legs.size) {
+        @bill.at_most_estimates(@sieve.kept[later - 1], @sieve.kept[later])
+      }
+    }
+
     invariant every kind: Kind {
       billed_as(kind, @bill.stretches)
         == billed_as(kind, old @bill.stretches) + measured_as(kind, legs[..index])
@@ -172,6 +206,9 @@ fn charge(edit charged: Bill, leg: Leg, stop: Int?, tariff: Tariff) {
         + quantity_of(item, pricing.price(leg, stop, tariff))
   }
 
+  claim if leg.kind is :jump { identical(charged, old charged) }
+  claim keeps_gaps_fair(old charged, charged, leg)
+
   stretches = pricing.price(leg, stop, tariff)
   for index, stretch in stretches {
     invariant every since: Instant {
@@ -193,8 +230,29 @@ fn charge(edit charged: Bill, leg: Leg, stop: Int?, tariff: Tariff) {
         == quantity_of(item, old charged.stretches) + quantity_of(item, stretches[..index])
     }
 
+    invariant keeps_gaps_fair(old charged, charged, leg)
+
     charged.add(stretch)
   }
+}
+
+// Whether charging for the leg overcharged no earlier gap, nor the gap that the leg is.
+spec fn keeps_gaps_fair(before: Bill, after: Bill, leg: Leg) -> Bool {
+  every from: Report {
+    every to: Report {
+      if before.at_most_estimates(from, to)
+          and (to.time <= leg.from.time or is_straight_gap(leg, from, to)) {
+        after.at_most_estimates(from, to)
+      }
+    }
+  }
+}
+
+spec fn is_straight_gap(leg: Leg, from: Report, to: Report) -> Bool {
+  leg.kind is :gap
+    and leg.from == from
+    and leg.to == to
+    and leg.distance <= geo.distance(from.place, to.place)
 }
 
 // Returns the number of the stop that the leg is in. A stop ends by itself when the car drives off
