@@ -93,6 +93,26 @@ pub spec fn Bill.is_free_from(self, start: Instant) -> Bool {
   @stretches.is_empty() or @stretches[@stretches.size - 1].end <= start
 }
 
+// Whether this has all of the earlier bill, and nothing else from before `since`. The earlier
+// bill's last stretch may have been carried on.
+pub spec fn Bill.extends(self, earlier: Bill, since: Int) -> Bool {
+  @base_fare == earlier.base_fare
+    and @stretches.size >= earlier.stretches.size
+    and every index, stretch in @stretches {
+      match earlier.stretches.get(index) {
+        some(before) => stretch == before or (before.end >= since and stretch.carries_on(before))
+        none => stretch.start >= since
+      }
+    }
+}
+
+spec fn Stretch.carries_on(self, before: Stretch) -> Bool {
+  @item == before.item
+    and @start == before.start
+    and @end > before.end
+    and @millimeters >= before.millimeters
+}
+
 // Whether the time between two reports is free, or is all one estimate that's no longer than the
 // straight line between them.
 pub spec fn Bill.at_most_estimates(self, from: Report, to: Report) -> Bool {
@@ -109,7 +129,7 @@ pub spec fn Stretch.estimates(self, from: Report, to: Report) -> Bool {
 // A stretch that carries on from the last one is joined to it.
 pub fn Bill.add(edit self, stretch: Stretch) {
   proved require @is_free_from(stretch.start) and stretch.is_named_right()
-  claim @stretches.last()?.end == stretch.end
+  claim @stretches.last()?.end == stretch.end and @extends(old self, stretch.start)
   claim every since: Instant {
     if since <= stretch.start and (old self).lies_within(since, stretch.start) {
       @lies_within(since, stretch.end)

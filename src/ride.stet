@@ -2,6 +2,7 @@
 //
 // A key has no time of its own. It's placed by how many lines of the positions file had been read
 // when it was pressed, so the file, the tariff and those numbers are all that a fare depends on.
+import time
 import ./bill { Bill, billed_as, quantity_of }
 import ./geo
 import ./motion { Kind, Leg, Motion, measured_as }
@@ -100,13 +101,37 @@ pub proof fn wander_is_free(ride: Ride) {
   }
 }
 
+// Whether the bill has all that the earlier one had, and adds only what wasn't yet settled.
+spec fn Ride.goes_on_from(self, earlier: Ride) -> Bool {
+  @start_line == earlier.start_line
+    and @sieve.limits == earlier.sieve.limits
+    and @settled_until() >= earlier.settled_until()
+    and @bill.extends(earlier.bill, earlier.settled_until())
+}
+
+spec fn Ride.settled_until(self) -> Int { @motion?.anchor().time else time.min_millis }
+
 pub fn Ride.new(start_line: Size, preceding: Report?, tariff: Tariff) -> Ride {
   Ride { start_line, sieve: Sieve.new(preceding, tariff.signal), bill: Bill.new(tariff.base_fare) }
 }
 
 // The ride as it would be if it finished now.
 pub fn Ride.so_far(take self, tariff: Tariff) -> Ride {
-  while @move_to_next(tariff, is_final: true) {}
+  // It meters no reports but those that are held, and ends at the last trusted one.
+  claim result.goes_on_from(old self)
+  claim every report in result.sieve.kept { (old @sieve.kept + old @sieve.held).has(report) }
+  claim result.sieve.given == old @sieve.given and result.latest() == result.sieve.given.last()
+  claim if (old @sieve.held).is_empty() { identical(result, old self) }
+
+  while @move_to_next(tariff, is_final: true) {
+    invariant @goes_on_from(old self)
+    invariant every report in @sieve.kept + @sieve.held {
+      (old @sieve.kept + old @sieve.held).has(report)
+    }
+
+    invariant if (old @sieve.held).is_empty() { identical(self, old self) }
+  }
+
   self
 }
 
@@ -139,6 +164,9 @@ pub fn Ride.has_passed(self, report: Report) -> Bool {
 pub fn Ride.add(edit self, report: Report, tariff: Tariff) {
   require not @has_passed(report)
   require report.line > @start_line or @used_lines == 0
+  claim @goes_on_from(old self) and @sieve.held.size <= 3
+  claim @sieve.given
+    == if report.line > @start_line { old @sieve.given + [report] } else { old @sieve.given }
 
   if report.line <= @start_line {
     @sieve = Sieve.new(report, @sieve.limits)
@@ -147,11 +175,24 @@ pub fn Ride.add(edit self, report: Report, tariff: Tariff) {
 
   @used_lines += 1
   @sieve.add(report)
-  while @move_to_next(tariff, is_final: false) {}
+  while @move_to_next(tariff, is_final: false) {
+    invariant @goes_on_from(old self)
+  }
 }
 
 // Meters the next report that the sieve keeps. Returns false if it has none ready.
 fn Ride.move_to_next(edit self, tariff: Tariff, is_final: Bool) -> Bool {
+  claim @goes_on_from(old self) and @sieve.given == old @sieve.given
+  claim every report in @sieve.kept + @sieve.held {
+    (old @sieve.kept + old @sieve.held).has(report)
+  }
+
+  claim if result {
+    not (old @sieve.held).is_empty()
+  } else {
+    identical(self, old self) and @sieve.held.size <= if is_final { 0 } else { 3 }
+  }
+
   report = @sieve.next(is_final) else return false
   edit moving = @motion else {
     @first = report
@@ -162,6 +203,7 @@ fn Ride.move_to_next(edit self, tariff: Tariff, is_final: Bool) -> Bool {
   spec settled = moving.anchor().time
   legs = moving.add(report)
   for index, leg in legs {
+    invariant @bill.extends(old @bill, settled)
     invariant every later in 1..@sieve.kept.size {
       if ends_gap(@sieve, later) and (later < @sieve.kept.size - 1 or index == legs.size) {
         @bill.at_most_estimates(@sieve.kept[later - 1], @sieve.kept[later])
@@ -208,6 +250,7 @@ fn charge(edit charged: Bill, leg: Leg, stop: Int?, tariff: Tariff) {
 
   claim if leg.kind is :jump { identical(charged, old charged) }
   claim keeps_gaps_fair(old charged, charged, leg)
+  claim charged.extends(old charged, leg.from.time)
 
   stretches = pricing.price(leg, stop, tariff)
   for index, stretch in stretches {
@@ -231,6 +274,7 @@ fn charge(edit charged: Bill, leg: Leg, stop: Int?, tariff: Tariff) {
     }
 
     invariant keeps_gaps_fair(old charged, charged, leg)
+    invariant charged.extends(old charged, leg.from.time)
 
     charged.add(stretch)
   }

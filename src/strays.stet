@@ -15,7 +15,7 @@ pub type Sieve {
   // The last report that came out, or at first the last trusted one before the ride.
   previous: Report?,
   has_begun: Bool = false,
-  held: List<Report> = [],
+  pub readonly held: List<Report> = [],
   // All that has gone in, and all that has come out.
   pub readonly given: ProofOnly<List<Report>> = proof_only([]),
   pub readonly kept: ProofOnly<List<Report>> = proof_only([]),
@@ -41,7 +41,9 @@ pub fn Sieve.add(edit self, report: Report) {
 // will come, so it's judged by those that there are.
 pub fn Sieve.next(edit self, is_final: Bool) -> Report? {
   claim @kept == if result is some(kept) { old @kept + [kept] } else { old @kept }
-  claim if result is none { @held == old @held and (@held.is_empty() or not is_final) }
+  claim if result is none {
+    identical(self, old self) and @held.size <= if is_final { 0 } else { 3 }
+  }
 
   // At most one report is left out. It ends a gap or begins the ride, and has one on each side.
   claim if result is some(kept) {
