@@ -34,6 +34,8 @@ pub type Filter {
   // The run that the latest report broke. It may go on with the next one, or else a receiver that
   // stumbled on every third report would never be believed.
   interrupted: List<Report> = [],
+  // Every report that it has trusted.
+  pub readonly track: ProofOnly<List<Report>> = proof_only([]),
 }
   claim has_no_jump(@doubtful, @limits) and has_no_jump(@interrupted, @limits)
   claim if @doubtful.is_empty() { @interrupted.is_empty() }
@@ -61,7 +63,7 @@ pub spec fn Verdict.report(self) -> Report {
   }
 }
 
-spec fn Filter.in_doubt(self) -> [Report] { @doubtful + @interrupted }
+pub spec fn Filter.in_doubt(self) -> [Report] { @doubtful + @interrupted }
 
 // Whether the report follows the last trusted one with neither a jump nor a gap.
 spec fn Filter.is_on_track(self, report: Report) -> Bool {
@@ -87,6 +89,7 @@ pub fn Filter.is_in_doubt(self) -> Bool { not @doubtful.is_empty() }
 // Returns the verdicts that this report settles. Every report gets one, sooner or later.
 pub fn Filter.add(edit self, report: Report) -> List<Verdict> {
   spec believed = trusted_in(result)
+  claim @track == old @track + believed and @limits == old @limits
   claim has_no_jump(believed, @limits)
   claim if believed.is_empty() {
     @trusted == old @trusted
@@ -125,6 +128,8 @@ pub fn Filter.add(edit self, report: Report) -> List<Verdict> {
     (old self).in_doubt() + [report],
   )
 
+  claim every held in believed + @in_doubt() { held == report or (old self).in_doubt().has(held) }
+
   // Some receivers say everything twice, and that mustn't break a run.
   if @trusted?.time == report.time or @doubtful.last()?.time == report.time {
     return [:rejected(report, :out_of_order)]
@@ -139,6 +144,7 @@ pub fn Filter.add(edit self, report: Report) -> List<Verdict> {
   }
 
   @doubtful.push(report)
+  prove is_permutation(beaten + @interrupted + @doubtful, (old self).in_doubt() + [report])
   var verdicts = @rejections(beaten)
 
   first = @doubtful[0]
@@ -146,7 +152,8 @@ pub fn Filter.add(edit self, report: Report) -> List<Verdict> {
   if @doubtful.size >= opening.min_reports and report.time - first.time >= opening.min_ms {
     verdicts.append(@rejections(@interrupted))
     verdicts.append(confirmations(@doubtful))
-    self = Filter { limits: @limits, trusted: report }
+    prove verdicts.map(verdict => verdict.report()) == beaten + @interrupted + @doubtful
+    self = Filter { limits: @limits, trusted: report, track: proof_only(@track + @doubtful) }
   }
 
   verdicts

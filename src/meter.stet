@@ -15,6 +15,15 @@ pub type Meter {
   pub readonly last_rejection: Rejection? = none,
   pub readonly ride: Ride? = none,
 }
+  claim @filter.limits == @tariff.signal
+  claim every report in @filter.track + @filter.in_doubt() { report.line <= @lines_read }
+  claim if @ride is some(ride) {
+    ride.sieve.limits == @tariff.signal and ride.bill.base_fare == @tariff.base_fare
+  }
+  // A ride gets no report but those that the filter trusted, and holds back at most three.
+  claim if @ride is some(ride) {
+    ride.sieve.held.size <= 3 and every report in ride.sieve.given { @filter.track.has(report) }
+  }
 
 pub data FinishedRide { ride: Ride, end_line: Size, ended_in_doubt: Bool }
 
@@ -41,6 +50,13 @@ pub fn Meter.read_line(edit self, bytes: [u8]) {
 }
 
 fn Meter.charge_for(edit self, report: Report) {
+  proved require @filter.track.has(report)
+  claim if old @ride is some(ride)
+      and report.line > ride.start_line
+      and not ride.has_passed(report) {
+    @ride is some(after) and after.sieve.given == ride.sieve.given + [report]
+  }
+
   if @ride?.has_passed(report) == true { return @reject(report.line, Reason.out_of_order.phrase) }
   if edit @ride is some(ride) { ride.add(report, @tariff) }
 }
@@ -67,6 +83,13 @@ pub fn Meter.finish(edit self) -> FinishedRide? {
   // Finishing adds nothing to the fare on the display, and nothing can be added later.
   claim @ride is none
   claim identical(result?.ride, (old self).ride_so_far())
+
+  // All that's charged lies between two trusted reports that were read between the two keys.
+  claim if result?.ride is some(ride) {
+    ride.is_between_reports() and every report in ride.sieve.given {
+      @filter.track.has(report) and ride.start_line < report.line <= @lines_read
+    }
+  }
 
   FinishedRide {
     ride: (try @ride.take()).so_far(@tariff),

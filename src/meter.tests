@@ -98,3 +98,30 @@ test "starting again during a ride loses nothing, and the next ride starts afres
   meter.start()
   expect charges(meter).is_empty()
 }
+
+type MetersPerSecond = Int where -40 <= it <= 40
+type JumpMeters = Int where 700 <= it <= 5_000_000
+
+// The car's speed for 5 s, and how far off each false report is that comes in that time.
+type Burst = List<(JumpMeters, Bool)> where it.size <= 4
+
+test "a burst of jumps between two good reports changes no charge" (
+  steps: List<(MetersPerSecond, Burst)>,
+) {
+  var clean = started(), second = 2, east = 1000
+  drive(edit clean, steady(0, second, east, 0))
+  var noisy = copy clean
+  for (speed, burst) in steps {
+    for index, (meters, is_west) in burst {
+      drive(edit noisy, [(second + index + 1, if is_west { east - meters } else { east + meters })])
+    }
+
+    (second, east) = (second + 5, east + speed * 5)
+    drive(edit clean, [(second, east)])
+    drive(edit noisy, [(second, east)])
+    expect ride_on(noisy).bill.stretches == ride_on(clean).bill.stretches
+  }
+
+  expect ride_on(noisy).ignored_lines == steps.sum(((_, burst)) => burst.size)
+  expect ride_on(noisy).used_lines == 3 + steps.size
+}

@@ -19,7 +19,7 @@ fn Stop.covers(self, line: Int) -> Bool { @after_line < line <= (@last_line else
 pub type Ride {
   pub readonly start_line: Size,
   // The fields below leave out the reports that this still holds, which `so_far` meters too.
-  sieve: Sieve,
+  pub readonly sieve: Sieve,
   pub readonly bill: Bill,
   pub readonly first: Report? = none,
   motion: Motion? = none,
@@ -68,6 +68,15 @@ pub type Ride {
 spec fn ends_gap(sieve: Sieve, later: Int) -> Bool {
   1 <= later < sieve.kept.size
     and sieve.kept[later].time - sieve.kept[later - 1].time > sieve.limits.gap_after_seconds * 1000
+}
+
+// All that's charged lies between two of the reports that the ride was given.
+pub spec fn Ride.is_between_reports(self) -> Bool {
+  @bill.stretches.is_empty()
+    or ((@first, @latest()) is (some(first), some(last))
+      and @sieve.given.has(first)
+      and @sieve.given.has(last)
+      and @bill.lies_within(first.time, last.time))
 }
 
 // A long enough time with no trusted report in it is never charged as waiting, a stop or travel.
