@@ -1,6 +1,7 @@
 // The words and figures of a receipt. The running display uses the same ones.
 import unicode
 import ./bill { Bill, Charge, Line, Statement }
+import ./columns { Row }
 import ./geo
 import ./meter { FinishedRide }
 import ./reports { Instant }
@@ -35,33 +36,30 @@ pub fn quantity(charge: Charge, units: Int) -> Text {
 
 // A row of text for the base fare, one for each line of the statement, and one for the total.
 pub fn fare_table(statement: Statement, tariff: Tariff) -> List<Text> {
-  var rows: List<List<Text>> = [["Base fare", "", "", "", "", "{statement.base_fare}"]]
+  var rows: List<Row> = [Row { name: "Base fare", amount: statement.base_fare }]
   var estimates = 0
   for line in statement.lines {
-    var name = charge_name(line.item.charge)
-    if line.item.charge is :estimate(_, _) {
-      estimates += 1
-      name.add(" *{estimates}")
-    }
-
-    rows.push([name] + figures(line))
+    if line.item.charge is :estimate(_, _) { estimates += 1 }
+    rows.push(row_for(line, estimates))
   }
 
-  rows.push(["Total {tariff.currency}", "", "", "", "", "{statement.total}"])
-  table_text = unicode.format_table(rows, [:left, :left, :left, :right, :left, :right])
-  table_text.lines().map(row => "{row}")
+  rows.push(Row { name: "Total {tariff.currency}", amount: statement.total })
+  columns.line_up(rows)
 }
 
-fn figures(line: Line) -> List<Text> {
+// An estimate is marked with the number of its note.
+fn row_for(line: Line, note: Int) -> Row {
   item = line.item
+  mark = if item.charge is :estimate(_, _) { " *{note}" } else { "" }
   unit = if item.charge.is_by_distance() { "km" } else { "min" }
-  [
-    item.zone,
-    item.period.name,
-    quantity(item.charge, line.units),
-    "× {item.price}/{unit}",
-    "{line.amount}",
-  ]
+  Row {
+    name: charge_name(item.charge) + mark,
+    zone: item.zone,
+    period: item.period.name,
+    quantity: quantity(item.charge, line.units),
+    rate: "× {item.price}/{unit}",
+    amount: line.amount,
+  }
 }
 
 pub fn write(finished: FinishedRide, tariff: Tariff) -> List<Text> {

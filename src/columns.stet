@@ -1,0 +1,43 @@
+// Lines up the fare table. `unicode.format_table` gives the same text, but makes no claims, so
+// nothing could be proved of the printed figures.
+import unicode
+import ./tariff { Money }
+
+pub data Row {
+  name: Text,
+  zone: Text = "",
+  period: Text = "",
+  quantity: Text = "",
+  rate: Text = "",
+  amount: Money,
+}
+
+data Widths { name: Int, zone: Int, period: Int, quantity: Int, rate: Int, amount: Int }
+
+pub fn line_up(rows: [Row]) -> List<Text> {
+  widths = Widths {
+    name: widest(rows, row => row.name),
+    zone: widest(rows, row => row.zone),
+    period: widest(rows, row => row.period),
+    quantity: widest(rows, row => row.quantity),
+    rate: widest(rows, row => row.rate),
+    amount: widest(rows, row => "{row.amount}"),
+  }
+
+  rows.map(row => row.lay_out(widths))
+}
+
+fn widest(rows: [Row], cell: fn(Row) -> Text) -> Int {
+  rows.map(row => unicode.display_width(cell(row))).max() else 0
+}
+
+fn Row.lay_out(self, widths: Widths) -> Text {
+  amount = "{@amount}"
+  after_name = padding(@name, widths.name)
+    + "  {unicode.pad_end(@zone, widths.zone)}  {unicode.pad_end(@period, widths.period)}"
+    + padding(@quantity, widths.quantity)
+  before_amount = padding(@rate, widths.rate) + padding(amount, widths.amount)
+  "{@name}{after_name}  {@quantity}  {@rate}{before_amount}  {amount}"
+}
+
+fn padding(cell: Str, width: Int) -> Text { " ".repeat(width - unicode.display_width(cell)) }
