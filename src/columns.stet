@@ -14,7 +14,18 @@ pub data Row {
 
 data Widths { name: Int, zone: Int, period: Int, quantity: Int, rate: Int, amount: Int }
 
+// What a reader makes of the last word of a line.
+pub spec fn cents_on(text: Str) -> Int? { Money.read(try text.cut_last(' ').1)?.units }
+
+pub spec fn Row.is_shown_by(self, text: Str) -> Bool {
+  text.starts_with(@name)
+    and text.contains(" " + @quantity + "  " + @rate)
+    and cents_on(text) == @amount.units
+}
+
 pub fn line_up(rows: [Row]) -> List<Text> {
+  claim result.size == rows.size and every index, row in rows { row.is_shown_by(result[index]) }
+
   widths = Widths {
     name: widest(rows, row => row.name),
     zone: widest(rows, row => row.zone),
@@ -32,6 +43,8 @@ fn widest(rows: [Row], cell: fn(Row) -> Text) -> Int {
 }
 
 fn Row.lay_out(self, widths: Widths) -> Text {
+  claim @is_shown_by(result)
+
   amount = "{@amount}"
   after_name = padding(@name, widths.name)
     + "  {unicode.pad_end(@zone, widths.zone)}  {unicode.pad_end(@period, widths.period)}"

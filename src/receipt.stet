@@ -1,7 +1,7 @@
 // The words and figures of a receipt. The running display uses the same ones.
 import unicode
 import ./bill { Bill, Charge, Line, Statement }
-import ./columns { Row }
+import ./columns { Row, cents_on }
 import ./geo
 import ./meter { FinishedRide }
 import ./reports { Instant }
@@ -34,21 +34,68 @@ pub fn quantity(charge: Charge, units: Int) -> Text {
   if charge.is_by_distance() { kilometers(units) } else { minutes(units) }
 }
 
+// Whether the row has the line's own quantity, price and amount, and says if it's an estimate.
+spec fn shows(row: Str, line: Line) -> Bool {
+  row.contains(" " + quantity_text(line) + "  " + rate_text(line))
+    and cents_on(row) == line.amount.units
+    and if line.item.charge is :estimate(_, _) { row.starts_with("Estimated") }
+}
+
+spec fn quantity_text(line: Line) -> [u8] {
+  if line.item.charge is :waiting | :stop(_) {
+    decimal(line.units / 60) + " min " + zero_padded(line.units % 60, 2) + " s"
+  } else {
+    fixed_point_text(line.units, 3) + " km"
+  }
+}
+
+spec fn rate_text(line: Line) -> [u8] {
+  "× "
+    + fixed_point_text(line.item.price.units, 2)
+    + if line.item.charge is :waiting | :stop(_) { "/min" } else { "/km" }
+}
+
 // A row of text for the base fare, one for each line of the statement, and one for the total.
 pub fn fare_table(statement: Statement, tariff: Tariff) -> List<Text> {
+  claim result.size == statement.lines.size + 2
+  claim cents_on(result[0]) == statement.base_fare.units
+  claim every index, line in statement.lines { shows(result[index + 1], line) }
+  claim cents_on(result[result.size - 1]) == statement.total.units
+
+  // The amounts as they're printed add up to the total as it's printed.
+  claim cents_on(result[result.size - 1])
+    == result[..result.size - 1].sum(row => cents_on(row) else 0)
+
   var rows: List<Row> = [Row { name: "Base fare", amount: statement.base_fare }]
   var estimates = 0
-  for line in statement.lines {
+  for done, line in statement.lines {
+    invariant rows.size == done + 1 and rows[0].amount == statement.base_fare
+    invariant every index in 0..done { is_row_for(statement.lines[index], rows[index + 1]) }
+
     if line.item.charge is :estimate(_, _) { estimates += 1 }
     rows.push(row_for(line, estimates))
   }
 
   rows.push(Row { name: "Total {tariff.currency}", amount: statement.total })
-  columns.line_up(rows)
+  printed = columns.line_up(rows)
+  spec amounts = printed[..printed.size - 1].map(row => cents_on(row) else 0)
+  prove every index in 1..amounts.size { amounts[index] == statement.lines[index - 1].amount.units }
+  prove amounts == [statement.base_fare.units] + statement.lines.map(line => line.amount.units)
+  prove amounts.sum() == statement.total.units
+  printed
+}
+
+spec fn is_row_for(line: Line, row: Row) -> Bool {
+  row.quantity == quantity_text(line)
+    and row.rate == rate_text(line)
+    and row.amount == line.amount
+    and if line.item.charge is :estimate(_, _) { row.name.starts_with("Estimated") }
 }
 
 // An estimate is marked with the number of its note.
 fn row_for(line: Line, note: Int) -> Row {
+  claim is_row_for(line, result)
+
   item = line.item
   mark = if item.charge is :estimate(_, _) { " *{note}" } else { "" }
   unit = if item.charge.is_by_distance() { "km" } else { "min" }
@@ -63,19 +110,29 @@ fn row_for(line: Line, note: Int) -> Row {
 }
 
 pub fn write(finished: FinishedRide, tariff: Tariff) -> List<Text> {
+  // The receipt has the whole table of this ride's bill, with a rule above the total.
+  spec rows = fare_table(finished.ride.bill.statement(), tariff)
+  claim any top in 0..result.size { has_table_at(result, top, rows) }
+
   ride = finished.ride
   statement = ride.bill.statement()
   var fares = fare_table(statement, tariff)
   fares.insert(fares.size - 1, "-".repeat(unicode.display_width(fares[0])))
 
-  sections = [
-    [tariff.name] + heading(ride, tariff),
-    fares,
+  above = [tariff.name] + heading(ride, tariff) + [""]
+  spec table_top = above.size
+  notes = [
     estimate_notes(statement, tariff),
     jump_notes(ride, tariff) + doubt_note(finished),
     small_print(finished),
   ]
-  sections.filter(section => not section.is_empty()).join([""])
+  lines = above + fares + [""] + notes.filter(section => not section.is_empty()).join([""])
+  prove has_table_at(lines, table_top, rows)
+  lines
+}
+
+spec fn has_table_at(lines: [Text], top: Int, rows: [Text]) -> Bool {
+  every index, row in rows { lines.get(top + index + Int(index == rows.size - 1)) == row }
 }
 
 fn heading(ride: Ride, tariff: Tariff) -> List<Text> {
