@@ -199,8 +199,5 @@ proof fn is_one_period(tariff: Tariff, start: Instant, end: Instant) {
   claim tariff.is_all_in(tariff.period_at(start), start, end)
   decreases end - start
 
-  if start + 1 < end {
-    is_one_period(tariff, start, end - 1)
-    prove not changes_period(tariff, end - 1)
-  }
+  if start + 1 < end { is_one_period(tariff, start, end - 1) }
 }

@@ -79,7 +79,6 @@ pub fn fare_table(statement: Statement, tariff: Tariff) -> List<Text> {
   rows.push(Row { name: "Total {tariff.currency}", amount: statement.total })
   printed = columns.line_up(rows)
   spec amounts = printed[..printed.size - 1].map(row => cents_on(row) else 0)
-  prove every index in 1..amounts.size { amounts[index] == statement.lines[index - 1].amount.units }
   prove amounts == [statement.base_fare.units] + statement.lines.map(line => line.amount.units)
   prove amounts.sum() == statement.total.units
   printed

@@ -133,12 +133,9 @@ pub fn Ride.so_far(take self, tariff: Tariff) -> Ride {
   claim if (old @sieve.held).is_empty() { identical(result, old self) }
 
   while @move_to_next(tariff, is_final: true) {
-    invariant @goes_on_from(old self)
     invariant every report in @sieve.kept + @sieve.held {
       (old @sieve.kept + old @sieve.held).has(report)
     }
-
-    invariant if (old @sieve.held).is_empty() { identical(self, old self) }
   }
 
   self
@@ -184,9 +181,7 @@ pub fn Ride.add(edit self, report: Report, tariff: Tariff) {
 
   @used_lines += 1
   @sieve.add(report)
-  while @move_to_next(tariff, is_final: false) {
-    invariant @goes_on_from(old self)
-  }
+  while @move_to_next(tariff, is_final: false) {}
 }
 
 // Meters the next report that the sieve keeps. Returns false if it has none ready.

@@ -201,7 +201,4 @@ proof fn period_lasts_to_its_edge(prices: Tariff, at: Instant, later: Instant, e
     == prices.clock.offset_at(Moment.from_ms(at))
 
   claim prices.period_at(later) == prices.period_at(at)
-
-  prove prices.ms_since_midnight(later)
-    == (prices.ms_since_midnight(at) + later - at).floor_mod(ms_per_day)
 }
