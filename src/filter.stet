@@ -97,8 +97,7 @@ pub fn Filter.add(edit self, report: Report) -> List<Verdict> {
     @trusted == report and believed.last() == report
   }
 
-  // It takes three reports to leave the track. After a jump or an hour's silence, it takes 30 s
-  // too.
+  // It takes three reports to leave the track. A jump or an hour's silence takes 30 s too.
   claim if believed.first() is some(first) and not (old self).is_on_track(first) {
     believed.size >= 3
   }
