@@ -46,6 +46,11 @@ test "a stray doesn't take a good report's place because the next one comes late
     == [(5, :unconfirmed)]
 }
 
+test "a report that broke a run is only rejected if the next is near the run and not near it" {
+  east = each(40, 140)
+  expect trusted_lines([(0, 0), (1, 80), (6, east), (7, east)]) == [2, 3, 4]
+}
+
 test "a stumble in the middle of a lasting jump doesn't make it true" {
   points = steady(0, 2, 0, 0) + steady(3, 9, 200, 0) + [(10, 70_000)] + steady(11, 14, 200, 0)
   expect trusted_lines(points) == [1, 2, 3]

@@ -59,6 +59,19 @@ test "a live ride's receipt is left on the terminal, and --check gives the same 
   })
 }
 
+test "a second ride shows its own receipt, and both are left on the terminal" with scenarios {
+  scenarios.run(main, autostart: false, () => {
+    meter = begin_ride()
+    meter.type_text("fsf")
+    wait_for(meter, "--check 32,32")
+    meter.type_text("q")
+    expect meter.wait_for_exit(1s) == 0
+    first = run_command("tariff.json gps.csv --check 10,32").stdout
+    second = run_command("tariff.json gps.csv --check 32,32").stdout
+    expect meter.terminal_output().replace("\r", "").contains("{first}\n{second}")
+  })
+}
+
 test "a ride that's interrupted still gets its receipt" with scenarios {
   is_signal = each(false, true)
   scenarios.run(main, autostart: false, () => {

@@ -22,6 +22,27 @@ test "a ride through two zones is charged at the price of each" {
   expect statement.total == 5.84
 }
 
+// Each stretch of waiting, as its zone and its seconds.
+fn waits(meter: Meter) -> List<Text> {
+  ride_on(meter).bill.stretches
+    .filter(part => part.item.charge is :waiting)
+    .map(part => "{part.item.zone} {part.quantity() / 1000}")
+}
+
+test "a car that creeps over a border waits at the new zone's price" {
+  var meter = started()
+  drive(edit meter, steady(0, 100, 1000, 3))
+
+  // It crosses after 37 s, and the place where it waits moves up 51 m at a time.
+  expect waits(meter) == ["Country 34", "Town 52"]
+}
+
+test "a car that pulls up just past a border waits in that zone" {
+  var meter = started()
+  drive(edit meter, steady(0, 8, 896, 26) + steady(9, 68, 1122, 0))
+  expect waits(meter) == ["Town 46"]
+}
+
 test "jumps and damaged lines leave the fare as it would have been" {
   var meter = started()
   drive(edit meter, steady(0, 9, 0, 13) + [(10, 70_000)])

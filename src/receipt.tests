@@ -41,6 +41,19 @@ test "a receipt shows how every part of the price arose" {
     """
 }
 
+test "each estimate's row has the number of its own note" {
+  var running = Meter.new(test_tariff())
+  running.start()
+  drive(edit running, steady(0, 2, 0, 0) + steady(60, 62, 0, 0) + steady(120, 122, 500, 0))
+  lines = receipt_from(edit running).lines().map(line => line.words().list().join(" "))
+  expect lines.filter(line => line.contains("*")) == [
+    "Estimated *1 Country day 0.000 km × 1.00/km 0.00",
+    "Estimated *2 Country day 0.499 km × 1.00/km 0.49",
+    "*1 No signal from 19:00:02 to 19:01:00: no movement.",
+    "*2 No signal from 19:01:02 to 19:02:00: 0.499 km in a straight line.",
+  ]
+}
+
 test "a ride with no positions costs the base fare" {
   var running = Meter.new(test_tariff())
   running.start()
