@@ -1,6 +1,7 @@
 # Notes
 
 ## Open questions
+- **Is rule 7 met when a car drives off just as the period changes?** The hop that leaves a wait takes in the wait's last few seconds, under 15, and is split as if driven steadily through them too. So under the demo tariff, a car that stands until 06:00:00 and then drives 60 m in 5 s pays the evening price for 40 m of it. At 20:00 it works for the passenger. It's left so, since a change would alter what `--check` gives for past receipts.
 - **Should rule 9 outrank the rule for strays?** If a car has just parked, its first report is good and its second strays back the way it came, the rule alone would leave out the good one and charge the way back from the stray. So the good one is kept. The exact exception is under Strays.
 - **How far does rule 9 reach?** It's taken to mean a stray that's 50 m from all of the car's good reports, with a trusted one on each side, while the car is at rest. A nearer stray, or one just as the car pulls up or drives off, can still add distance. Stopping that would change fares in the middle of a ride. README.md lists these strays.
 
