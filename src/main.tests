@@ -33,6 +33,10 @@ fn write_positions(points: [(Int, Int)]) {
   write_file("gps.csv", position_lines(points).join("\n") + "\n")
 }
 
+fn remove_positions() {
+  main_host().edit_disk(disk => { _ = disk.files.swap_remove("gps.csv") })
+}
+
 // Starts a ride after ten seconds of driving, and drives 260 meters more.
 fn begin_ride() -> HostProcess {
   write_file("tariff.json", tariff_json)
@@ -85,13 +89,31 @@ test "a ride that's interrupted still gets its receipt" with scenarios {
 test "a ride outlasts a file that goes missing, and time without signal" with scenarios {
   scenarios.run(main, autostart: false, () => {
     meter = begin_ride()
-    main_host().edit_disk(disk => { _ = disk.files.swap_remove("gps.csv") })
+    remove_positions()
     wait_for(meter, "Can't read the positions")
     write_file("gps.csv", "")
     _ = tasks.sleep(15s)
     wait_for(meter, "No trusted position for 0 min 1")
     write_positions(steady(60, 62, 903, 0))
     wait_for(meter, "0.499 km")  // Seven decimal places put the two ends 499.999 m apart.
+  })
+}
+
+test "a ride that starts while the file can't be read doesn't pay for the way to the passenger"
+    with scenarios {
+  scenarios.run(main, autostart: false, () => {
+    meter = begin_ride()
+    meter.type_text("f")
+    wait_for(meter, "Receipt")
+    remove_positions()
+    meter.type_text("s")
+    wait_for(meter, "Stretch by stretch")
+
+    // The logger wrote all of these before the key was pressed.
+    write_positions(steady(0, 80, 0, 13))
+    wait_for(meter, "19:01:20")
+    meter.type_text("f")
+    wait_for(meter, "--check 81,81")
   })
 }
 
