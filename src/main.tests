@@ -117,6 +117,35 @@ test "a ride that starts while the file can't be read doesn't pay for the way to
   })
 }
 
+// In each round the logger writes ten lines, and then the driver presses a key.
+test "whenever the file is out of reach, a ride gets just the lines known to be between its keys"
+    with scenarios {
+  keys = ["t", "s", "r", "t", "f", "q"]
+  outages = each(0..32)
+  readable = List.filled_by(keys.size, round => round).filter(round => (outages >> round) % 2 == 0)
+  scenarios.run(main, autostart: false, () => {
+    write_file("tariff.json", tariff_json)
+    write_file("gps.csv", "")
+    meter = start_command("tariff.json gps.csv", has_terminal: true)
+    wait_for(meter, "For hire")
+    for round, key in keys {
+      write_positions(steady(0, round * 10 + 9, 0, 13))
+      if not readable.has(round) { remove_positions() }
+      meter.type_text(key)
+      _ = tasks.sleep(300ms)
+    }
+
+    expect meter.wait_for_exit(1s) == 0
+    printed = meter.terminal_output().replace("\r", "")
+    seen = readable.filter(round => 1 <= round <= 4)
+    used = ((seen.last() else 0) - (seen.first() else 0)) * 10
+    pressed = printed.words().list().last() else panic("nothing was printed")
+    checked = run_command("tariff.json gps.csv --check {pressed}").stdout
+    expect checked.contains("Requested stops: 1. Positions used: {used},")
+    expect printed.contains(checked)
+  })
+}
+
 test "a recording waits for the ride, and plays at the speed that's asked for" with scenarios {
   scenarios.run(main, autostart: false, () => {
     write_file("tariff.json", tariff_json)
