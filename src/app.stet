@@ -2,6 +2,9 @@
 import ./meter { FinishedRide, Meter }
 import ./receipt
 
+// Whether the positions file may have lines that couldn't be read yet.
+type Backlog = empty | unread | from_before_ride
+
 pub type App {
   pub readonly meter: Meter,
   // How long it's been since a position was trusted, or none if none has been since the program
@@ -9,6 +12,7 @@ pub type App {
   pub readonly silence: Duration? = none,
   pub readonly last_ride: FinishedRide? = none,
   pub readonly receipts: List<List<Text>> = [],
+  backlog: Backlog = :empty,
   // What's the matter with the positions file, if anything.
   pub file_notice: Text = "",
   pub shows_tariff: Bool = false,
@@ -26,9 +30,18 @@ pub fn App.read_line(edit self, line: [u8]) {
   trusted = @meter.filter.trusted
   @meter.read_line(line)
   if @meter.filter.trusted != trusted { @silence = 0s }
+  if @backlog is :from_before_ride { @meter.start_again() }
 }
 
+pub fn App.fall_behind(edit self) {
+  if @backlog is :empty { @backlog = :unread }
+}
+
+pub fn App.mark_caught_up(edit self) { @backlog = :empty }
+
+// Any line of a backlog may be older than the key, so the ride begins after all of them.
 pub fn App.start(edit self) {
+  if not @is_riding() and @backlog is :unread { @backlog = :from_before_ride }
   @meter.start()
   @shows_tariff = false
 }

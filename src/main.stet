@@ -78,7 +78,10 @@ fn follow(edit state: App, edit live: Feed, time_passed: Duration) {
   state.file_notice.clear()
   live.read_new_lines(line => state.read_line(line)) catch e {
     state.file_notice = "Can't read the positions: {e}"
+    return state.fall_behind()
   }
+
+  state.mark_caught_up()
 }
 
 // A recording only plays during a ride, so that the first ride gets all of it.

@@ -71,6 +71,13 @@ pub fn Meter.start(edit self) {
   if @ride is none { @ride = Ride.new(@lines_read, @filter.trusted, @tariff) }
 }
 
+// Moves the ride's keys up to the last line that was read. Does nothing between rides.
+pub fn Meter.start_again(edit self) {
+  abandoned = @ride.take() else return
+  @start()
+  for _ in abandoned.stop_keys { @toggle_stop() }
+}
+
 pub fn Meter.toggle_stop(edit self) {
   if edit @ride is some(ride) { ride.toggle_stop(@lines_read, @tariff) }
 }
