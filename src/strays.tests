@@ -107,6 +107,16 @@ test "a parked car's good report isn't left out for a stray that follows it" {
   ]
 }
 
+test "a stray isn't charged for while the good reports after it are still in doubt" {
+  // The stray is the third report since a gap, so it's trusted, and the way back from it is a jump.
+  points = every_5s(0, 60, 0) + every_5s(120, 125, 0) + [(240, 270)] + every_5s(245, 270, 0)
+  expect fare_of(receipt_for(points)) == [
+    "Waiting Suburbs day 0 min 50 s × 0.40/min 0.33",
+    "Estimated *1 Suburbs day 0.000 km × 1.80/km 0.00",
+    "Total EUR 4.23",
+  ]
+}
+
 // The first point is from before the ride.
 fn lines_left_out(points: [(Int, Int)]) -> List<Int> {
   reports = track(points)
