@@ -184,7 +184,7 @@ fn millimeters_if_finished(take running: Meter) -> Int {
 }
 
 // The stray takes each place between two good reports, and the ride starts at each line. It may
-// finish at any line once a report after the stray is trusted.
+// finish at any line after the stray.
 fn expect_no_distance(ready: Meter, good: GoodReports, stray: (Pause, Int, Int)) {
   for stray_index in 1..good.size {
     var steps = good.map(((pause, east, north)) => (pause, Int(east), Int(north))), second = 0
@@ -199,10 +199,7 @@ fn expect_no_distance(ready: Meter, good: GoodReports, stray: (Pause, Int, Int))
       for index, line in lines {
         if index == start { running.start() }
         running.read_line(line)
-        stray_line = ready.lines_read + stray_index + 1
-        if index >= start and running.filter.trusted is some(last) and last.line > stray_line {
-          expect millimeters_if_finished(running) == 0
-        }
+        if index >= start and index > stray_index { expect millimeters_if_finished(running) == 0 }
       }
     }
   }
