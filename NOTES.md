@@ -33,6 +33,7 @@
 - A trusted report that ends a gap or begins a ride is measured from the last trusted report before it. It's a stray if it's 50 m or more away, and the next trusted report is either under 50 m away or nearer by 50 m or more. 50 m stands for the tariff's `wander_meters`.
 - A stray is left out: the gap runs on to the next report, or the ride begins there. Only that one report is left out, even if the car really has turned back. With no earlier or no next report, nothing is left out.
 - Rule 9 outranks that. A report is kept if the next one is 50 m or more from it and from the one after, and the two after that are within 50 m of it and of each other. If the ride has only one of those two, it has to end a gap.
+- If the last trusted report ends a gap, one that's still in doubt can make it a stray too. A ride that finishes then isn't charged for that gap, nor for the way to the one or two reports before it, if they were still waiting to be judged.
 - The display shows what the ride would cost if it finished now. So an estimate is taken back, and the fare may fall, if a later report shows that it ended at a stray.
 - The receipt counts a stray among the positions used, as it does one in the middle of a wait.
 

@@ -86,6 +86,9 @@ pub fn Filter.new(limits: Thresholds) -> Filter { Filter { limits } }
 
 pub fn Filter.is_in_doubt(self) -> Bool { not @doubtful.is_empty() }
 
+// The reports that the next one could bear out.
+pub fn Filter.candidates(self) -> List<Report> { @doubtful + @interrupted }
+
 // Returns the verdicts that this report settles. Every report gets one, sooner or later.
 pub fn Filter.add(edit self, report: Report) -> List<Verdict> {
   spec believed = trusted_in(result)

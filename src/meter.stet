@@ -79,11 +79,17 @@ pub fn Meter.start_again(edit self) {
 }
 
 pub fn Meter.toggle_stop(edit self) {
-  if edit @ride is some(ride) { ride.toggle_stop(@lines_read, @tariff) }
+  // A report that's still held may have ended the stop on the display, and the key goes by that.
+  begins_stop = @ride_so_far()?.is_at_stop() == false
+  if edit @ride is some(ride) { ride.press_stop_key(@lines_read, begins_stop) }
 }
 
-// What the display shows.
-pub fn Meter.ride_so_far(self) -> Ride? { @ride.map(ride => ride.so_far(@tariff)) }
+// What the display shows. The good reports after a stray may be in doubt for 30 s, since the way
+// back from it is a jump, and the way to it mustn't be charged meanwhile.
+pub fn Meter.ride_so_far(self) -> Ride? {
+  ride = try @ride
+  if ride.sieve.may_end_in_stray(@filter.candidates()) { ride } else { ride.so_far(@tariff) }
+}
 
 // The last few meters or seconds, which aren't yet settled as travel or waiting, are free.
 pub fn Meter.finish(edit self) -> FinishedRide? {
@@ -98,11 +104,14 @@ pub fn Meter.finish(edit self) -> FinishedRide? {
     }
   }
 
-  FinishedRide {
-    ride: (try @ride.take()).so_far(@tariff),
-    end_line: @lines_read,
-    ended_in_doubt: @filter.is_in_doubt(),
+  // With no report in doubt, it's metered right up to the last one.
+  claim if result is some(finished) and not finished.ended_in_doubt {
+    finished.ride.latest() == finished.ride.sieve.given.last()
   }
+
+  shown = @ride_so_far()
+  @ride = none
+  FinishedRide { ride: try shown, end_line: @lines_read, ended_in_doubt: @filter.is_in_doubt() }
 }
 
 // Meters a past ride again. Returns none if the file ends before the ride does.

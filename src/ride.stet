@@ -71,7 +71,7 @@ pub fn Ride.new(start_line: Size, preceding: Report?, tariff: Tariff) -> Ride {
   Ride { start_line, sieve: Sieve.new(preceding, tariff.signal), bill: Bill.new(tariff.base_fare) }
 }
 
-// The ride as it would be if it finished now.
+// The ride as it would be if no more reports came.
 pub fn Ride.so_far(take self, tariff: Tariff) -> Ride {
   // It meters no reports but those that are held, and ends at the last trusted one.
   claim result.goes_on_from(old self)
@@ -94,10 +94,8 @@ pub fn Ride.stop_count(self) -> Size { @stops.size }
 
 pub fn Ride.is_at_stop(self) -> Bool { @stops.last() is some(stop) and stop.last_line is none }
 
-// Begins a requested stop, or ends the one that's open.
-pub fn Ride.toggle_stop(edit self, line: Size, tariff: Tariff) {
-  // A report that's still held may have ended the stop on the display, and the key goes by that.
-  begins_stop = not @is_at_stop() or not @so_far(tariff).is_at_stop()
+// Ends the requested stop that's open, if any, and may begin another.
+pub fn Ride.press_stop_key(edit self, line: Size, begins_stop: Bool) {
   @stop_keys.push(line)
   if @is_at_stop() { @stops[@stops.size - 1].last_line = line }
   if begins_stop { @stops.push(Stop { after_line: line }) }

@@ -71,6 +71,13 @@ pub fn Sieve.next(edit self, is_final: Bool) -> Report? {
   kept
 }
 
+// Whether the latest report ends a gap, and would be a stray if one of `doubted` came next.
+pub fn Sieve.may_end_in_stray(self, doubted: [Report]) -> Bool {
+  last = @held.last() else return false
+  before = @held.get(@held.size - 2) else @previous else return false
+  @limits.is_gap(before, last) and doubted.any(next => looks_stray(before, [last, next], @limits))
+}
+
 // Whether the first of `held` is away from `before`, and the next one comes back.
 fn looks_stray(before: Report, held: [Report], limits: Thresholds) -> Bool {
   [report, next, ..] = held else return false
