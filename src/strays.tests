@@ -117,6 +117,15 @@ test "a stray isn't charged for while the good reports after it are still in dou
   ]
 }
 
+test "a parked car's stray just before a gap isn't borne out by where the car went later" {
+  points = every_5s(0, 60, 0) + [(65, -22)] + every_5s(600, 660, 90)
+  expect fare_of(receipt_for(points)) == [
+    "Waiting Suburbs day 1 min 40 s × 0.40/min 0.66",
+    "Estimated *1 Suburbs day 1.000 km × 1.80/km 1.80",
+    "Total EUR 6.36",
+  ]
+}
+
 // The first point is from before the ride.
 fn lines_left_out(points: [(Int, Int)]) -> List<Int> {
   reports = track(points)
