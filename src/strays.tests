@@ -224,6 +224,13 @@ fn seen_arriving(meters: ApproachMeters) -> Meter {
   running
 }
 
+fn offset(meters: Int, bearing: Bearing) -> (Int, Int) {
+  angle = tau * F64(bearing) / 8.0
+  east = (F64(meters) * angle.cos()).round().to_int() else never
+  north = (F64(meters) * angle.sin()).round().to_int() else never
+  (east, north)
+}
+
 test "one stray between good reports never makes a parked car pay for distance" (
   approach: ApproachMeters,
   good: GoodReports,
@@ -231,9 +238,34 @@ test "one stray between good reports never makes a parked car pay for distance" 
   meters: StrayMeters,
   bearing: Bearing,
 ) {
-  angle = tau * F64(bearing) / 8.0
-  east = (F64(meters) * angle.cos()).round().to_int() else never
-  north = (F64(meters) * angle.sin()).round().to_int() else never
+  (east, north) = offset(meters, bearing)
   expect_no_distance(Meter.new(test_tariff()), good, (pause, east, north))
   expect_no_distance(seen_arriving(approach), good, (pause, east, north))
+}
+
+test "a parked car's stray adds nothing to the way that it goes later without signal" (
+  good: GoodReports,
+  pause: Pause,
+  stray: (StrayMeters, Bearing),
+  trip: (ApproachMeters, Bearing),
+) {
+  (stray_east, stray_north) = offset(stray.0, stray.1)
+  (far_east, far_north) = offset(trip.0, trip.1)
+  var steps = good.map(((delay, east, north)) => (delay.seconds, Int(east), Int(north)))
+  steps.insert(each(0..=good.size), (pause.seconds, stray_east, stray_north))
+
+  // The signal is unbroken until the car leaves.
+  var running = seen_arriving(0), second = 0
+  running.start()
+  for (seconds, east, north) in steps {
+    second += min(seconds, 15)
+    running.read_line(line_at(second, east, north))
+  }
+
+  for later in 600..640 {
+    running.read_line(line_at(second + later, far_east, far_north))
+  }
+
+  // The gap begins at a good report, which is under 25 m from the car.
+  expect millimeters_if_finished(running) <= (trip.0 + 25) * 1000
 }
