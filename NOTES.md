@@ -27,7 +27,7 @@
 - At first, and after a gap, three reports have to agree before they're trusted. So a gap isn't charged if the ride finishes before that.
 - If one report contradicts those that are in doubt, and the next is back within 50 m of them and not of it, it's that one that's rejected.
 - After a jump, a clock that went back or over an hour of silence, they have to agree for 30 s too. The meter then goes on from there, and the jump is free.
-- Leaving a place takes two reports in a row that are 50 m away. A signal that strays that far for that long, at a possible speed, can't be told from driving.
+- Leaving a place takes two reports in a row that are 50 m away, with no gap between them unless the car was already under way. A signal that strays that far for that long, at a possible speed, can't be told from driving.
 
 **Strays**
 - A trusted report that ends a gap or begins a ride is measured from the last trusted report before it. It's a stray if it's 50 m or more away, and the next trusted report is either under 50 m away or nearer by 50 m or more. 50 m stands for the tariff's `wander_meters`.

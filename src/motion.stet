@@ -20,6 +20,8 @@ pub type Motion {
   departure: Report? = none,
   // Where the car is waiting. This holds still, so that wander can't carry it over a zone's border.
   resting_place: Point? = none,
+  // Whether the latest leg had a distance.
+  is_under_way: Bool = false,
   // Every report that it has been given, and every leg that it has returned.
   pub readonly track: ProofOnly<List<Report>>,
   pub readonly legs: ProofOnly<List<Leg>> = proof_only([]),
@@ -111,6 +113,9 @@ pub fn Motion.add(edit self, report: Report) -> List<Leg> {
     return [jump]
   }
 
+  // A car can go anywhere in a gap, so the far side can't show that it had set off before it.
+  if @limits.is_gap(previous, report) and not @is_under_way { @departure = none }
+
   var legs = List<Leg>()
   if @settle_departure(report) is some(leg) { legs.push(leg) }
 
@@ -134,6 +139,7 @@ pub fn Motion.add(edit self, report: Report) -> List<Leg> {
 
   prove every leg in legs { is_fair_on(@track, leg, @limits) }
 
+  if legs.last() is some(last) { @is_under_way = last.distance > 0 }
   @legs = proof_only(@legs + legs)
   legs
 }

@@ -188,8 +188,16 @@ fn Route.follow(edit self, moves: [Move]) {
     // The car halts before it turns back, or the report at the turn would pass for a stray.
     turns_back = moves.get(index - 1) is some(last)
       and (last.east * move.east < 0 or last.north * move.north < 0)
+    arrival = @second
     settled = @stand(max(move.rests, Int(turns_back)))
-    @hop(move, settled)
+
+    // A single report between standing and a tunnel could be a stray, so the way to it is free.
+    if move.has_tunnel and (index == 0 or settled > arrival) {
+      @report_after(5, move.east, move.north)
+    } else {
+      @hop(move, settled)
+    }
+
     if move.has_tunnel { @pass_tunnel(move) }
   }
 
