@@ -58,6 +58,15 @@ test "a signal that moves away for minutes and comes back adds no distance" {
   expect ride_on(meter).jumps.size == 2
 }
 
+test "a jump isn't paid for because other bad reports interrupt it" {
+  interruption = each([(41, 70_000), (42, 70_000)], [(41, 1060), (42, 1030)])
+  var meter = started()
+  drive(edit meter, steady(0, 20, 0, 0) + steady(21, 40, 1000, 0))
+  drive(edit meter, interruption)
+  drive(edit meter, steady(43, 46, 1000, 0) + steady(47, 120, 0, 0))
+  expect ride_on(meter).bill.stretches.sum(part => part.millimeters) == 0
+}
+
 test "the way to the passenger is free, even if it was driven without signal" {
   var meter = Meter.new(test_tariff())
   drive(edit meter, steady(0, 50, 0, 13) + steady(300, 301, 4000, 13))
