@@ -155,3 +155,30 @@ test "a burst of jumps between two good reports changes no charge" (
   expect ride_on(noisy).ignored_lines == steps.sum(((_, burst)) => burst.size)
   expect ride_on(noisy).used_lines == 3 + steps.size
 }
+
+type NearJumpMeters = Int where 300 <= it <= 1500
+type Scatter = Int where -100 <= it <= 100
+type Repeats = Int where 1 <= it <= 9
+
+// Where a false report is: around the place that the signal jumped to, or 100 km away or more.
+type FalsePlace = around(Scatter) | far_away(u16)
+
+test "a parked car pays nothing for a jump of under 30 s, however its signal scatters there" (
+  meters: NearJumpMeters,
+  steps: List<(FalsePlace, Repeats)>,
+) {
+  places = steps.flat_map(((place, repeats)) => List.filled(repeats, match place {
+    :around(scatter) => meters + scatter
+    :far_away(further) => 100_000 + Int(further)
+  }))
+
+  var points = steady(0, 2, 0, 0) + [(3, Int(meters))], meter = started()
+  for east in places.first_items(29) { points.push((points.size, east)) }
+  for point in points + steady(points.size, points.size + 2, 0, 0) {
+    drive(edit meter, [point])
+    expect meter.ride_so_far()?.bill.stretches.sum(part => part.millimeters) == 0
+  }
+
+  // The signal is trusted again when it comes back.
+  expect ride_on(meter).used_lines == 6 and ride_on(meter).ignored_lines == points.size - 3
+}
