@@ -27,6 +27,7 @@
 - At first, and after a gap, three reports have to agree before they're trusted. So a gap isn't charged if the ride finishes before that.
 - If one report contradicts those that are in doubt, and the next is back within 50 m of them and not of it, it's that one that's rejected.
 - After a jump, a clock that went back or over an hour of silence, they have to agree for 30 s too. The meter then goes on from there, and the jump is free.
+- A report that the car could have driven to is still part of a jump if it fits a place that the signal has jumped to since the last trusted report, and is nearer to that. Only the first 300 contradicted reports are remembered for this.
 - Leaving a place takes two reports in a row that are 50 m away, with no gap between them unless the car was already under way. A signal that strays that far for that long, at a possible speed, can't be told from driving.
 
 **Strays**

@@ -10,6 +10,9 @@ import ./thresholds { Thresholds }
 // After a silence this long, the report's date may be what's wrong.
 const long_gap_ms = 3_600_000
 
+// That's 30 s of reports at ten a second. It limits the work for each later one.
+const most_set_aside = 300
+
 // How a run begins, and so how much it takes to be believed.
 table Opening | min_reports: Int | min_ms: Int {
   unbroken    | 1                | 0
@@ -34,11 +37,14 @@ pub type Filter {
   // The run that the latest report broke. It may go on with the next one, or else a receiver that
   // stumbled on every third report would never be believed.
   interrupted: List<Report> = [],
+  // The reports of earlier runs. They're kept until one is trusted, in case the signal returns to a
+  // place that it jumped to, by when the car could have driven there.
+  set_aside: List<Report> = [],
   // Every report that it has trusted.
   pub readonly track: ProofOnly<List<Report>> = proof_only([]),
 }
   claim has_no_jump(@doubtful, @limits) and has_no_jump(@interrupted, @limits)
-  claim if @doubtful.is_empty() { @interrupted.is_empty() }
+  claim if @doubtful.is_empty() { @interrupted.is_empty() and @set_aside.is_empty() }
 
 // Whether the clock didn't move on, or neither wander nor the top speed explains the move.
 spec fn is_jump(from: Report, to: Report, limits: Thresholds) -> Bool {
@@ -63,7 +69,7 @@ pub spec fn Verdict.report(self) -> Report {
   }
 }
 
-pub spec fn Filter.in_doubt(self) -> [Report] { @doubtful + @interrupted }
+pub spec fn Filter.in_doubt(self) -> [Report] { @set_aside + @interrupted + @doubtful }
 
 // Whether the report follows the last trusted one with neither a jump nor a gap.
 spec fn Filter.is_on_track(self, report: Report) -> Bool {
@@ -86,7 +92,7 @@ pub fn Filter.new(limits: Thresholds) -> Filter { Filter { limits } }
 
 pub fn Filter.is_in_doubt(self) -> Bool { not @doubtful.is_empty() }
 
-// The reports that the next one could bear out.
+// The runs that the next report could go on with.
 pub fn Filter.candidates(self) -> List<Report> { @doubtful + @interrupted }
 
 // Returns the verdicts that this report settles. Every report gets one, sooner or later.
@@ -137,28 +143,68 @@ pub fn Filter.add(edit self, report: Report) -> List<Verdict> {
     return [:rejected(report, :out_of_order)]
   }
 
-  beaten = if @continues(@doubtful, report) and not @undoes_stumble(report) {
-    replace(edit @interrupted, [])
+  @choose_run(report)
+  first = @doubtful[0]
+  opening = @opening(first)
+  if @doubtful.size < opening.min_reports or report.time - first.time < opening.min_ms {
+    return @reject_excess()
+  }
+
+  verdicts = @rejections(@set_aside + @interrupted) + confirmations(@doubtful)
+  prove verdicts.map(verdict => verdict.report()) == @in_doubt()
+  self = Filter { limits: @limits, trusted: report, track: proof_only(@track + @doubtful) }
+  verdicts
+}
+
+// Puts the report at the end of the run that it belongs to, which becomes the doubtful one.
+fn Filter.choose_run(edit self, report: Report) {
+  claim is_permutation(@in_doubt(), (old self).in_doubt() + [report])
+
+  if @continues(@doubtful, report) and not @undoes_stumble(report) {
+    @set_aside.append(replace(edit @interrupted, []))
   } else if @continues(@interrupted, report) {
-    replace(edit @doubtful, replace(edit @interrupted, []))
+    @set_aside.append(replace(edit @doubtful, replace(edit @interrupted, [])))
   } else {
-    replace(edit @interrupted, replace(edit @doubtful, []))
+    earlier = @set_aside + @interrupted + @doubtful
+    landing = @find_landing(earlier, report)
+    @set_aside.append(replace(edit @interrupted, replace(edit @doubtful, [])))
+    if landing is some(index) {
+      if index >= @set_aside.size { @set_aside.append(replace(edit @interrupted, [])) }
+      @doubtful.push(@set_aside.remove(index))
+    }
   }
 
   @doubtful.push(report)
-  prove is_permutation(beaten + @interrupted + @doubtful, (old self).in_doubt() + [report])
-  var verdicts = @rejections(beaten)
+}
 
-  first = @doubtful[0]
-  opening = @opening(first)
-  if @doubtful.size >= opening.min_reports and report.time - first.time >= opening.min_ms {
-    verdicts.append(@rejections(@interrupted))
-    verdicts.append(confirmations(@doubtful))
-    prove verdicts.map(verdict => verdict.report()) == beaten + @interrupted + @doubtful
-    self = Filter { limits: @limits, trusted: report, track: proof_only(@track + @doubtful) }
+// A report that the car could have driven to may still be part of a jump. This finds the nearest
+// report that the signal jumped to, that it can follow, and that it's nearer to than to the track.
+fn Filter.find_landing(self, earlier: [Report], report: Report) -> Int? {
+  claim if result is some(index) {
+    0 <= index < earlier.size and @limits.can_follow(earlier[index], report)
   }
 
-  verdicts
+  trusted = try @trusted
+  if not @limits.can_follow(trusted, report) { return none }
+
+  var landing: Int? = none, nearest = geo.distance(trusted.place, report.place)
+  for index, doubted in earlier {
+    distance = geo.distance(doubted.place, report.place)
+    has_jumped = doubted.time > trusted.time and not @limits.can_follow(trusted, doubted)
+    if distance < nearest and has_jumped and @limits.can_follow(doubted, report) {
+      (landing, nearest) = (index, distance)
+    }
+  }
+
+  landing
+}
+
+fn Filter.reject_excess(edit self) -> List<Verdict> {
+  claim is_permutation(result.map(verdict => verdict.report()) + @in_doubt(), (old self).in_doubt())
+
+  excess = @set_aside.split_off(min(@set_aside.size, most_set_aside))
+  prove @set_aside + excess == old @set_aside
+  @rejections(excess)
 }
 
 fn Filter.opening(self, first: Report) -> Opening {
@@ -196,17 +242,13 @@ fn confirmations(run: [Report]) -> List<Verdict> {
   run.map(report => Verdict.trusted(report))
 }
 
-fn Filter.rejections(self, run: [Report]) -> List<Verdict> {
-  claim result.map(verdict => verdict.report()) == run and trusted_in(result).is_empty()
+fn Filter.rejections(self, beaten: [Report]) -> List<Verdict> {
+  claim result.map(verdict => verdict.report()) == beaten and trusted_in(result).is_empty()
 
-  first = run.first() else return []
-  reason: Reason = if @trusted is some(trusted) and first.time <= trusted.time {
-    :out_of_order
-  } else if @opening(first) is :jump {
-    :jump
-  } else {
-    :unconfirmed
-  }
+  beaten.map(report => Verdict.rejected(report, @reason_against(report)))
+}
 
-  run.map(report => Verdict.rejected(report, reason))
+fn Filter.reason_against(self, report: Report) -> Reason {
+  if @trusted is some(trusted) and report.time <= trusted.time { return :out_of_order }
+  if @opening(report) is :jump { :jump } else { :unconfirmed }
 }
