@@ -27,6 +27,10 @@ test "under 12 km/h is waiting, and over it is travel" {
   expect summary(steady(0, 105, 0, 4)) == [(:travel, 0, 104, 416)]
 }
 
+test "under 12 km/h is waiting with a report every 10 s, too" {
+  expect summary(List.filled_by(11, index => (index * 10, index * 26))) == [(:waiting, 0, 90, 0)]
+}
+
 test "a red light is waiting, between two stretches of travel" {
   points = steady(0, 20, 0, 13) + steady(21, 80, 260, 0) + steady(81, 101, 273, 13)
   expect summary(points) == [(:travel, 0, 20, 260), (:waiting, 20, 69, 0), (:travel, 69, 100, 260)]
