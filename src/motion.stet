@@ -45,7 +45,8 @@ pub spec fn are_in_order(legs: [Leg], start: Int, end: Int) -> Bool {
 }
 
 // A leg that has a distance is travel or a gap. The distance is no more than the straight one, no
-// less than a parked car's signal could explain, and possible at the top speed.
+// less than a parked car's signal could explain, and possible at the top speed. Travel is at least
+// as fast as the speed below which a car is waiting.
 spec fn has_fair_distance(leg: Leg, limits: Thresholds) -> Bool {
   ms_per_hour = 3_600_000
   if leg.distance > 0 {
@@ -53,6 +54,10 @@ spec fn has_fair_distance(leg: Leg, limits: Thresholds) -> Bool {
       and limits.wander_meters * 1000 <= leg.distance <= geo.distance(leg.from.place, leg.to.place)
       and leg.distance * ms_per_hour
         <= limits.top_speed_kmh * 1_000_000 * (leg.to.time - leg.from.time)
+      and if leg.kind is :travel {
+        leg.distance * limits.waiting_after_seconds
+          >= limits.wander_meters * (leg.to.time - leg.from.time)
+      }
   }
 }
 

@@ -31,6 +31,24 @@ test "under 12 km/h is waiting with a report every 10 s, too" {
   expect summary(List.filled_by(11, index => (index * 10, index * 26))) == [(:waiting, 0, 90, 0)]
 }
 
+type Delay = Int where 1 <= it <= 60
+type MetersPerSecond = Int where 0 <= it <= 8
+
+test "a steady speed is waiting or travel by the 12 km/h rule, whenever its reports come" (
+  speed: MetersPerSecond,
+  delays: List<Delay>,
+) {
+  seconds = List.filled_by(delays.size + 1, count => delays[..count].sum(delay => Int(delay)))
+  reports = track(seconds.map(second => (second, second * speed)))
+  var motion = Motion.new(reports[0], Thresholds { gap_after_seconds: 60 })
+  legs = reports[1..].flat_map(report => motion.add(report))
+  expect legs.all(leg => leg.kind == if speed * 36 < 120 { Kind.waiting } else { Kind.travel })
+
+  // Only the last report, and under 15 s before it, may be unsettled.
+  settled = legs.sum(leg => leg.to.time - leg.from.time) / 1000
+  expect settled > (seconds.get(seconds.size - 2) else 0) - 15
+}
+
 test "a red light is waiting, between two stretches of travel" {
   points = steady(0, 20, 0, 13) + steady(21, 80, 260, 0) + steady(81, 101, 273, 13)
   expect summary(points) == [(:travel, 0, 20, 260), (:waiting, 20, 69, 0), (:travel, 69, 100, 260)]
