@@ -129,23 +129,38 @@ pub fn Motion.add(edit self, report: Report) -> List<Leg> {
     prove @track.has(previous) and @track.has(report)
     prove is_fair_on(@track, legs[legs.size - 1], @limits)
     @anchor_at(report)
-  } else if @limits.is_wander(geo.distance(@anchor().place, report.place)) {
-    @nearby.push(report)
-    while @settle_waiting() is some(leg) {
-      invariant every settled in legs { is_fair_on(@track, settled, @limits) }
-      invariant @latest() == report and @track == old @track + [report] and @legs == old @legs
-      invariant are_in_order(legs, (old self).anchor().time, @anchor().time)
-
-      legs.push(leg)
-    }
   } else {
-    @departure = report
+    legs.append(@follow(report))
   }
 
   prove every leg in legs { is_fair_on(@track, leg, @limits) }
 
   if legs.last() is some(last) { @is_under_way = last.distance > 0 }
   @legs = proof_only(@legs + legs)
+  legs
+}
+
+// Settles all that was waiting, by a report with no gap before it. The report then is either near
+// the anchor, or the departure.
+fn Motion.follow(edit self, report: Report) -> List<Leg> {
+  proved require @departure is none and report.time > @last_nearby().time and @track.has(report)
+  claim @latest() == report and are_in_order(result, (old self).anchor().time, @anchor().time)
+  claim every leg in result { leg.kind is :waiting and leg.distance == 0 }
+  claim @track == old @track and @legs == old @legs and @limits == old @limits
+
+  var legs = List<Leg>()
+  loop {
+    invariant every leg in legs { leg.kind is :waiting and leg.distance == 0 }
+    invariant @track == old @track and @legs == old @legs and @limits == old @limits
+    invariant @departure is none and (@last_nearby() == report or @last_nearby().time < report.time)
+    invariant are_in_order(legs, (old self).anchor().time, @anchor().time)
+
+    is_near = @limits.is_wander(geo.distance(@anchor().place, report.place))
+    if is_near and @last_nearby() != report { @nearby.push(report) }
+    legs.push(@settle_waiting(report) else break)
+  }
+
+  if @last_nearby() != report { @departure = report }
   legs
 }
 
@@ -160,19 +175,25 @@ fn Motion.settle_departure(edit self, next: Report) -> Leg? {
   distance = geo.distance(from.place, to.place)
   if @limits.has_come_back(distance, geo.distance(from.place, next.place)) { return none }
 
+  // Reports that are far apart in time can each be away from the last, even at a crawl.
+  if @limits.is_waiting(from, to) {
+    @nearby.push(to)
+    return @settle_waiting(to)
+  }
+
   @anchor_at(to)
   if not @limits.is_drivable(distance, from, to) { return Leg { kind: :jump, from, to } }
   Leg { kind: :travel, from, to, distance }
 }
 
-fn Motion.settle_waiting(edit self) -> Leg? {
+fn Motion.settle_waiting(edit self, latest: Report) -> Leg? {
   require @departure is none
   claim if result is some(leg) { leg.kind is :waiting and leg.distance == 0 }
   claim @track == old @track and @legs == old @legs and @limits == old @limits
 
   from = @anchor()
   now = @last_nearby()
-  if now.time - from.time < @limits.waiting_after_seconds * 1000 { return none }
+  if @nearby.size < 2 or not @limits.is_waiting(from, latest) { return none }
 
   place = match @resting_place {
     some(rest) if @limits.is_wander(geo.distance(rest, now.place)) => rest

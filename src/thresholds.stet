@@ -32,6 +32,13 @@ pub fn Thresholds.is_gap(self, from: Report, to: Report) -> Bool {
   to.time - from.time > @gap_after_seconds * 1000
 }
 
+// Whether there's been time to tell that the car is too slow to be traveling.
+pub fn Thresholds.is_waiting(self, from: Report, to: Report) -> Bool {
+  elapsed = to.time - from.time
+  elapsed >= @waiting_after_seconds * 1000
+    and geo.distance(from.place, to.place) * @waiting_after_seconds < @wander_meters * elapsed
+}
+
 // A millimeter a millisecond is 3.6 km/h.
 pub fn Thresholds.is_drivable(self, distance: Millimeters, from: Report, to: Report) -> Bool {
   distance * 36 <= @top_speed_kmh * 10 * (to.time - from.time)
