@@ -108,3 +108,13 @@ test "quick reports can't add up to an impossible speed" {
   legs = legs_of(reports)
   expect legs.size == 9 and legs.all(leg => leg.kind is :jump and leg.distance == 0)
 }
+
+// A report every 100 ms, from these meters east of the origin.
+fn quick_track(places: [Int]) -> List<Report> {
+  List.filled_by(places.size, line => Report { line, time: line * 100, place: spot(places[line]) })
+}
+
+test "a parked car's signal that slides 90 m in 0.2 s isn't travel" {
+  legs = legs_of(quick_track(List.filled(200, 0) + [45, 90, 90, 45, 0, 0]))
+  expect legs.sum(leg => leg.distance) == 0
+}
