@@ -118,3 +118,16 @@ test "a parked car's signal that slides 90 m in 0.2 s isn't travel" {
   legs = legs_of(quick_track(List.filled(200, 0) + [45, 90, 90, 45, 0, 0]))
   expect legs.sum(leg => leg.distance) == 0
 }
+
+// In 100 ms, that's over the top speed and under wander.
+type Slide = Int where 6 <= it <= 49
+
+test "however long a car has stood, a signal that slides away too fast is no distance" (
+  standing: u8,
+  slides: List<Slide>,
+) {
+  var places = List.filled(Int(standing) + 1, 0)
+  for meters in slides { places.push(places[places.size - 1] + meters) }
+  places.grow_by(200, places[places.size - 1])
+  expect legs_of(quick_track(places)).sum(leg => leg.distance) == 0
+}
