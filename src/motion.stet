@@ -181,8 +181,10 @@ fn Motion.settle_departure(edit self, next: Report) -> Leg? {
     return @settle_waiting(to)
   }
 
+  // The anchor may be from long before the car left.
+  is_possible = @nearby.all(report => @limits.can_follow(report, to))
   @anchor_at(to)
-  if not @limits.is_drivable(distance, from, to) { return Leg { kind: :jump, from, to } }
+  if not is_possible { return Leg { kind: :jump, from, to } }
   Leg { kind: :travel, from, to, distance }
 }
 
