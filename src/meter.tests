@@ -43,6 +43,13 @@ test "a car that pulls up just past a border waits in that zone" {
   expect waits(meter) == ["Town 46"]
 }
 
+test "a gap doesn't let wander carry a waiting car over a border" {
+  var meter = started()
+  drive(edit meter, steady(0, 60, 1102, 0) + steady(90, 104, 1102, 0))
+  drive(edit meter, [(105, 1122)] + steady(106, 200, 1102, 0))
+  expect waits(meter) == ["Country 46", "Country 96"]
+}
+
 test "jumps and damaged lines leave the fare as it would have been" {
   var meter = started()
   drive(edit meter, steady(0, 9, 0, 13) + [(10, 70_000)])
