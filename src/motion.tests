@@ -54,14 +54,19 @@ test "a red light is waiting, between two stretches of travel" {
   expect summary(points) == [(:travel, 0, 20, 260), (:waiting, 20, 69, 0), (:travel, 69, 100, 260)]
 }
 
-test "wander is never distance, even across gaps" (steps: List<(u8, i8, i8)>) {
+test "wander is never distance and never moves a waiting car, even across gaps" (
+  steps: List<(u8, i8, i8)>,
+) {
   var reports = track([(0, 0)])
   for (delay, east, north) in steps {
     time = reports[reports.size - 1].time + 100 + Int(delay) * 100
     reports.push(Report { line: reports.size + 1, time, place: spot(east % 18, north % 18) })
   }
 
-  expect legs_of(reports).all(leg => leg.distance == 0 and leg.kind is :waiting | :gap)
+  legs = legs_of(reports)
+  expect legs.all(leg => leg.distance == 0 and leg.kind is :waiting | :gap)
+  waits = legs.filter(leg => leg.kind is :waiting)
+  expect Set.of(waits.flat_map(leg => [leg.from.place, leg.to.place])).size <= 1
 }
 
 test "one stray report isn't a departure, though a car could have made the trip" {
