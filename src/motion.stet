@@ -82,7 +82,13 @@ pub fn Motion.new(first: Report, limits: Thresholds) -> Motion {
 fn Motion.anchor_at(edit self, report: Report) {
   proved require @track.has(report)
 
-  self = Motion { limits: @limits, nearby: [report], track: @track, legs: @legs }
+  resting_place = @resting_place_near(report)
+  self = Motion { limits: @limits, nearby: [report], resting_place, track: @track, legs: @legs }
+}
+
+fn Motion.resting_place_near(self, report: Report) -> Point? {
+  rest = try @resting_place
+  if @limits.is_wander(geo.distance(rest, report.place)) { rest } else { none }
 }
 
 pub fn Motion.anchor(self) -> Report { @nearby[0] }
@@ -197,11 +203,7 @@ fn Motion.settle_waiting(edit self, latest: Report) -> Leg? {
   now = @last_nearby()
   if @nearby.size < 2 or not @limits.is_waiting(from, latest) { return none }
 
-  place = match @resting_place {
-    some(rest) if @limits.is_wander(geo.distance(rest, now.place)) => rest
-    else => now.place
-  }
-
+  place = @resting_place_near(now) else now.place
   @resting_place = place
   _ = @nearby.remove(0)
   Leg { kind: :waiting, from: Report { ..from, place }, to: Report { ..@anchor(), place } }
