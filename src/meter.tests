@@ -126,6 +126,13 @@ test "a requested stop without signal is free" {
   expect ride_on(meter).bill.statement().total == 3.00
 }
 
+test "a stop without signal ends when the car drives off" {
+  var meter = started()
+  meter.toggle_stop()
+  drive(edit meter, steady(0, 5, 0, 0) + steady(900, 920, 0, 13) + steady(921, 980, 260, 0))
+  expect charges(meter)[1..] == [(:travel, 260), (:waiting, 46)]
+}
+
 test "starting again during a ride loses nothing, and the next ride starts afresh" {
   var meter = started()
   drive(edit meter, steady(0, 21, 0, 13))
