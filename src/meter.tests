@@ -133,6 +133,24 @@ test "a stop without signal ends when the car drives off" {
   expect charges(meter)[1..] == [(:travel, 260), (:waiting, 46)]
 }
 
+type StopSeconds = Int where 60 <= it <= 200
+
+test "whatever part of a stop has no signal, the next red light isn't part of it" (
+  length: StopSeconds,
+  silence: (u8, u8),
+) {
+  stop = steady(5, length, 52, 0).filter(((second, _)) => not (silence.0 <= second <= silence.1))
+  var meter = started()
+  meter.toggle_stop()
+  drive(edit meter, steady(0, 4, 0, 13) + stop)
+  expect ride_on(meter).is_at_stop()
+  drive(
+    edit meter,
+    steady(length + 1, length + 20, 65, 13) + steady(length + 21, length + 80, 312, 0),
+  )
+  expect not ride_on(meter).is_at_stop() and charges(meter).last()?.0 == :waiting
+}
+
 test "starting again during a ride loses nothing, and the next ride starts afresh" {
   var meter = started()
   drive(edit meter, steady(0, 21, 0, 13))
