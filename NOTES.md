@@ -46,7 +46,7 @@
 - A gap is charged at the lowest price per kilometer of the zones on its line and the periods that it touches. One of under 50 m is free, but still listed.
 - A border is placed to about a centimeter, or a millisecond of driving. A thinner sliver of a zone may be missed, by a hop or by a gap.
 - A waiting car stays in the zone where it came to rest, until it's 50 m from there.
-- A requested stop ends by itself when the car has waited and then drives off. Travel is always charged as travel.
+- A requested stop ends by itself when the car has waited and then drives off. For that alone, a gap that's crossed at under 12 km/h counts as a wait. Travel is always charged as travel.
 - Where zones overlap, the first listed applies. A zone can't span the 180th meridian.
 - Prices have two decimal places, and go up to 1,000,000.
 

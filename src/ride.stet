@@ -168,7 +168,7 @@ fn Ride.move_to_next(edit self, tariff: Tariff, is_final: Bool) -> Bool {
     invariant @first is some(first)
       and @bill.lies_within(first.time, if index == 0 { settled } else { legs[index - 1].to.time })
 
-    charge(edit @bill, leg, track_stops(edit @stops, leg), tariff)
+    charge(edit @bill, leg, track_stops(edit @stops, leg, tariff), tariff)
     if leg.kind is :jump { @jumps.push(leg) }
     @last_leg = leg
   }
@@ -231,10 +231,11 @@ fn charge(edit charged: Bill, leg: Leg, stop: Int?, tariff: Tariff) {
 
 // Returns the number of the stop that the leg is in. A stop ends by itself when the car drives off
 // from it, so that a forgotten key doesn't blame the passenger for the next red light.
-fn track_stops(edit stops: List<Stop>, leg: Leg) -> Int? {
+fn track_stops(edit stops: List<Stop>, leg: Leg, tariff: Tariff) -> Int? {
   index = try stops.find_last_where(stop => stop.covers(leg.to.line))
   edit stop = stops[index]
-  if leg.kind is :waiting { stop.has_waited = true }
   if leg.distance > 0 and stop.has_waited { stop.last_line = leg.from.line }
+  is_slow_gap = leg.kind is :gap and tariff.signal.is_waiting(leg.from, leg.to)
+  if leg.kind is :waiting or is_slow_gap { stop.has_waited = true }
   index + 1
 }
