@@ -69,3 +69,10 @@ test "a ride that ends before a gap's far side is confirmed says so" {
   text = receipt_from(edit running)
   expect text.contains("still in doubt") and not text.contains("Estimated")
 }
+
+test "a gap that's free counts as uncharged time" {
+  var running = Meter.new(test_tariff())
+  running.start()
+  drive(edit running, steady(0, 5, 0, 0) + steady(900, 905, 0, 0))
+  expect receipt_from(edit running).contains("15 min 05 s went uncharged")
+}
