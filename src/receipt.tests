@@ -1,4 +1,5 @@
 import ./meter { Meter }
+import ./printout { receipt_of, units_where }
 import ./samples { drive, steady, test_tariff }
 
 fn receipt_from(edit running: Meter) -> Text {
@@ -75,4 +76,22 @@ test "a gap that's free counts as uncharged time" {
   running.start()
   drive(edit running, steady(0, 5, 0, 0) + steady(900, 905, 0, 0))
   expect receipt_from(edit running).contains("15 min 05 s went uncharged")
+}
+
+type Delay = Int where 1 <= it <= 30
+
+test "all of a parked car's time is either in the row for waiting or uncharged" (
+  delays: List<Delay>,
+) {
+  var running = Meter.new(test_tariff()), second = 2
+  running.start()
+  drive(edit running, steady(0, second, 0, 0))
+  for delay in delays + [1, 1] {
+    second += delay
+    drive(edit running, [(second, 0)])
+  }
+
+  lines = receipt_of(edit running)
+  uncharged = second - units_where(lines, ["Waiting"])
+  expect lines.has("Of {minutes(second)} between them, {minutes(uncharged)} went uncharged.")
 }
