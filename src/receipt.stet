@@ -146,8 +146,13 @@ fn heading(ride: Ride, tariff: Tariff) -> List<Text> {
   ]
 }
 
+// A gap with no movement is on the bill, but it's free.
 fn charged_ms(charged: Bill) -> Int {
-  charged.stretches.sum(stretch => stretch.end - stretch.start)
+  charged.stretches.sum(stretch => if stretch.quantity() > 0 {
+    stretch.end - stretch.start
+  } else {
+    0
+  })
 }
 
 fn estimate_notes(statement: Statement, tariff: Tariff) -> List<Text> {
