@@ -28,6 +28,13 @@ test "a mistake in a tariff is refused, and named" {
   expect refusal(", [0.01, 0.02], [-0.01, 0.02]", "").contains("at least three corners")
 }
 
+test "a zone that spans the 180th meridian is refused" {
+  town = "[-0.01, 0.01], [0.01, 0.01], [0.01, 0.02], [-0.01, 0.02]"
+  expect refusal(town, "[-17, 179.9], [-16, 179.9], [-16, -179.9], [-17, -179.9]")
+    .contains("Town crosses the 180th meridian")
+  expect refusal(town, "[-17, 179.9], [-16, 179.9], [-16, 180], [-17, 180]") == "accepted"
+}
+
 test "a place is in the first zone that holds it, or else elsewhere" {
   rates = `{"per_km": 1, "per_minute": 1}`
   border = "[[-0.01, 0.015], [0.01, 0.015], [0, 0.05]]"
