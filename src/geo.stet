@@ -62,7 +62,17 @@ pub fn Course.point_at(self, step: Int) -> Point {
 }
 
 // The corners of a polygon, in order. Its edges are straight on the map.
-pub type Border = List<Point> where it.size >= 3
+pub type Border = List<Point> where it.size >= 3 and not crosses_180th_meridian(it)
+
+// Whether the short way from some corner to the next goes off the side of the map.
+pub fn crosses_180th_meridian(corners: [Point]) -> Bool {
+  for index, corner in corners {
+    next = corners[(index + 1) % corners.size]
+    if (next.longitude - corner.longitude).abs() > half_turn { return true }
+  }
+
+  false
+}
 
 // Returns the steps at which the course meets the border, in no order, and maybe more than once.
 pub fn Course.crossings(self, border: Border) -> List<Int> {
