@@ -47,7 +47,7 @@
 - A border is placed to about a centimeter, or a millisecond of driving. A thinner sliver of a zone may be missed, by a hop or by a gap.
 - A waiting car stays in the zone where it came to rest, until it's 50 m from there.
 - A requested stop ends by itself when the car has waited and then drives off. For that alone, a gap that's crossed at under 12 km/h counts as a wait. Travel is always charged as travel.
-- Where zones overlap, the first listed applies. A zone can't span the 180th meridian.
+- Where zones overlap, the first listed applies. A tariff is refused if a zone spans the 180th meridian, which is taken to mean an edge of over 180° of longitude.
 - Prices have two decimal places, and go up to 1,000,000.
 
 **Files**

@@ -117,6 +117,10 @@ fn read_zone(listed: ZoneInFile) -> Zone {
     fail Invalid { message: "{listed.name} needs at least three corners" }
   }
 
+  if geo.crosses_180th_meridian(corners) {
+    fail Invalid { message: "{listed.name} crosses the 180th meridian, so make it two zones" }
+  }
+
   Zone {
     area: Area { name: listed.name, day: listed.day, evening: listed.evening },
     border: corners,

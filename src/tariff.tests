@@ -31,7 +31,7 @@ test "a mistake in a tariff is refused, and named" {
 test "a zone that spans the 180th meridian is refused" {
   town = "[-0.01, 0.01], [0.01, 0.01], [0.01, 0.02], [-0.01, 0.02]"
   expect refusal(town, "[-17, 179.9], [-16, 179.9], [-16, -179.9], [-17, -179.9]")
-    .contains("Town crosses the 180th meridian")
+    .contains(`"Town" crosses the 180th meridian`)
   expect refusal(town, "[-17, 179.9], [-16, 179.9], [-16, 180], [-17, 180]") == "accepted"
 }
 
