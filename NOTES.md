@@ -1,9 +1,13 @@
 # Notes
 
 ## Open questions
-- **Is rule 7 met when a car drives off just as the period changes?** The hop that leaves a wait takes in the wait's last few seconds, under 15, and is split as if driven steadily through them too. So under the demo tariff, a car that stands until 06:00:00 and then drives 60 m in 5 s pays the evening price for 40 m of it. At 20:00 it works for the passenger. It's left so, since a change would alter what `--check` gives for past receipts.
+- **Should a gap be taken back if the signal jumps home right after it?** A parked car whose first three reports after ten silent minutes are 20 km off pays 35.99 for that gap under the demo tariff, though the next report is back at the car. Three reports that agree are believed, and the rule for strays leaves out only one. The alternative is to have a gap's far side last for 30 s, as a jump must. A ride that finishes sooner after a tunnel would then get the tunnel free.
+- **Should the way back from a jump be free?** A parked car's signal that jumps 400 m and glides back in 40 s is charged 370 m for the glide, which looks just like driving from a corrected position. The alternative is to charge nothing for heading back toward where a jump began, which would cost the driver when the jump was right.
+- **What should a wrong clock cost the driver?** Three reports that are stamped 50 minutes ahead are believed. All the good ones are then rejected until that time, so the rest of the ride is free, and the screen still says "Signal good" beside the last rejection. The alternative is to go on from the corrected clock, but then reports that are sent again could be charged twice.
+- **Is 0,0 a position?** Some loggers write it, or repeat their last place, when they have no fix. If that lasts, it's believed and charged as waiting, so two minutes of 0,0 in a tunnel cost 0.69 and no distance. Rule 8 needs the logger to write no position then. The alternative is to treat 0,0 as unreadable.
+- **Is rule 7 met when a car drives off just as the period changes?** The hop that leaves a wait takes in the wait's last few seconds, under 15, and is split as if driven steadily through them too. So under the demo tariff, a car that stands until 06:00:00 and then drives 60 m in 5 s pays the evening price for 40 m of it. That's under 2 cents, and at 20:00 it works for the passenger. The alternative is to price such a hop at the lower of the two rates, as a gap is.
 - **Should rule 9 outrank the rule for strays?** If a car has just parked, its first report is good and its second strays back the way it came, the rule alone would leave out the good one and charge the way back from the stray. So the good one is kept. The exact exception is under Strays.
-- **How far does rule 9 reach?** It's taken to mean a stray that's 50 m from all of the car's good reports, with a trusted one on each side, while the car is at rest. A nearer stray, or one just as the car pulls up or drives off, can still add distance. Stopping that would change fares in the middle of a ride. README.md lists these strays.
+- **How far does rule 9 reach?** It's taken to mean a stray that's 50 m from all of the car's good reports, with a trusted one before it and a good one after, while the car is at rest. A nearer stray, or one just as the car pulls up or drives off, can still add distance. So can one that the rule for strays keeps: if a car parks during a gap, and its first report there is 250 m to one side, it pays for those 250 m. The alternative is to leave out more reports, which would also shorten real rides. README.md lists these strays.
 
 ## Rules that must always hold
 1. No moment is charged as both travel and waiting, or twice in any other way.
