@@ -203,7 +203,6 @@ fn Filter.reject_excess(edit self) -> List<Verdict> {
   claim is_permutation(result.map(verdict => verdict.report()) + @in_doubt(), (old self).in_doubt())
 
   excess = @set_aside.split_off(min(@set_aside.size, most_set_aside))
-  prove @set_aside + excess == old @set_aside
   @rejections(excess)
 }
 

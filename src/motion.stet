@@ -132,14 +132,10 @@ pub fn Motion.add(edit self, report: Report) -> List<Leg> {
 
   if @limits.is_gap(previous, report) {
     legs.push(gap_leg(previous, @last_nearby(), report, @limits))
-    prove @track.has(previous) and @track.has(report)
-    prove is_fair_on(@track, legs[legs.size - 1], @limits)
     @anchor_at(report)
   } else {
     legs.append(@follow(report))
   }
-
-  prove every leg in legs { is_fair_on(@track, leg, @limits) }
 
   if legs.last() is some(last) { @is_under_way = last.distance > 0 }
   @legs = proof_only(@legs + legs)

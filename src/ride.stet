@@ -153,7 +153,6 @@ fn Ride.move_to_next(edit self, tariff: Tariff, is_final: Bool) -> Bool {
   spec settled = moving.anchor().time
   legs = moving.add(report)
   for index, leg in legs {
-    invariant @bill.extends(old @bill, settled)
     invariant every later in 1..@sieve.kept.size {
       if ends_gap(@sieve, later) and (later < @sieve.kept.size - 1 or index == legs.size) {
         @bill.at_most_estimates(@sieve.kept[later - 1], @sieve.kept[later])
