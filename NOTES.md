@@ -2,7 +2,7 @@
 
 ## Open questions
 - **Should a gap be taken back if the signal jumps home right after it?** A parked car whose first three reports after ten silent minutes are 20 km off pays 35.99 for that gap under the demo tariff, though the next report is back at the car. Three reports that agree are believed, and the rule for strays leaves out only one. The alternative is to have a gap's far side last for 30 s, as a jump must. A ride that finishes sooner after a tunnel would then get the tunnel free.
-- **Should the way back from a jump be free?** A parked car's signal that jumps 400 m and glides back in 40 s is charged 370 m for the glide, which looks just like driving from a corrected position. The alternative is to charge nothing for heading back toward where a jump began, which would cost the driver when the jump was right.
+- **Should the way back from a jump be free?** A parked car's signal that jumps 400 m and glides back in 40 s is charged 370 m for the glide, which looks just like driving from a corrected position. The alternative is to charge nothing for heading back toward where a jump began, which would cost the driver when the jump was right. Likewise, a signal that scatters over hundreds of meters, above all for more than 30 s, can have three reports that agree by chance, and the way to them may be charged.
 - **What should a wrong clock cost the driver?** Three reports that are stamped 50 minutes ahead are believed. All the good ones are then rejected until that time, so the rest of the ride is free, and the screen still says "Signal good" beside the last rejection. The alternative is to go on from the corrected clock, but then reports that are sent again could be charged twice.
 - **Is 0,0 a position?** Some loggers write it, or repeat their last place, when they have no fix. If that lasts, it's believed and charged as waiting, so two minutes of 0,0 in a tunnel cost 0.69 and no distance. Rule 8 needs the logger to write no position then. The alternative is to treat 0,0 as unreadable.
 - **Is rule 7 met when a car drives off just as the period changes?** The hop that leaves a wait takes in the wait's last few seconds, under 15, and is split as if driven steadily through them too. So under the demo tariff, a car that stands until 06:00:00 and then drives 60 m in 5 s pays the evening price for 40 m of it. That's under 2 cents, and at 20:00 it works for the passenger. The alternative is to price such a hop at the lower of the two rates, as a gap is.

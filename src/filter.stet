@@ -169,6 +169,7 @@ fn Filter.choose_run(edit self, report: Report) {
     landing = @find_landing(earlier, report)
     @set_aside.append(replace(edit @interrupted, replace(edit @doubtful, [])))
     if landing is some(index) {
+      // The new run begins at the landing, so the run that had it can't go on.
       if index >= @set_aside.size { @set_aside.append(replace(edit @interrupted, [])) }
       @doubtful.push(@set_aside.remove(index))
     }
