@@ -1,36 +1,9 @@
 // Rides in which a report is far from where the car is.
 import math { tau }
 import time
-import ./keys { Keys }
 import ./meter { Meter }
-import ./receipt
-import ./samples { instant, spot, test_tariff, track }
-import ./tariff
-
-const demo_tariff: [u8] = embed "../demo/tariff.json"
-
-// A point every 5 s from `start` to `end`. Each has its seconds after 11:00, and its
-// ten-thousandths of a degree north of 52°, which are 11.1 m each.
-fn every_5s(start: Int, end: Int, north: Int, step: Int = 0) -> List<(Int, Int)> {
-  List.filled_by((end - start) / 5 + 1, index => (start + index * 5, north + index * step))
-}
-
-// The receipt under the demo tariff, with one space between words.
-fn receipt_for(points: [(Int, Int)], start: Size = 0) -> List<Text> {
-  lines = points.map(((second, north)) => {
-    stamp = time.format(Moment.from_ms(instant("2027-01-07T11:00:00Z") + second * 1000))
-    "{stamp},{(52.0 + F64(north) / 10_000.0).to_fixed(4)},13.0"
-  })
-
-  prices = tariff.parse(demo_tariff) catch e { panic("{e.message}") }
-  pressed = Keys { start, stops: [], finish: points.size }
-  finished = meter.meter_again(lines.join("\n"), pressed, prices) else panic("it's the whole file")
-  receipt.write(finished, prices).map(line => line.words().list().join(" "))
-}
-
-fn fare_of(lines: [Text]) -> List<Text> {
-  lines.filter(line => line.contains("×") or line.starts_with("Total"))
-}
+import ./samples { spot, test_tariff, track }
+import ./suburbs { every_5s, fare_of, receipt_for }
 
 test "a parked car's stray report after a gap is left out" {
   lines = receipt_for(every_5s(0, 55, 0) + [(120, 20)] + every_5s(125, 175, 0))

@@ -1,0 +1,42 @@
+// Rides through the demo tariff's suburbs by day, for the tests of several modules.
+import time
+import ./keys { Keys }
+import ./meter
+import ./receipt
+import ./samples { instant }
+import ./tariff { Tariff }
+
+const demo_json: [u8] = embed "../demo/tariff.json"
+
+pub fn demo_tariff() -> Tariff {
+  tariff.parse(demo_json) catch e { panic("{e.message}") }
+}
+
+// A point every 5 s from `start` to `end`. Each has its seconds after 11:00, and its
+// ten-thousandths of a degree north of 52°, which are 11.1 m each.
+pub fn every_5s(start: Int, end: Int, north: Int, step: Int = 0) -> List<(Int, Int)> {
+  List.filled_by((end - start) / 5 + 1, index => (start + index * 5, north + index * step))
+}
+
+pub fn lines_for(points: [(Int, Int)]) -> List<Text> {
+  points.map(((second, north)) => {
+    stamp = time.format(Moment.from_ms(instant("2027-01-07T11:00:00Z") + second * 1000))
+    "{stamp},{(52.0 + F64(north) / 10_000.0).to_fixed(4)},13.0"
+  })
+}
+
+pub fn receipt_for(points: [(Int, Int)], start: Size = 0) -> List<Text> {
+  receipt_for_lines(lines_for(points), start)
+}
+
+// The receipt that --check prints, with one space between words.
+pub fn receipt_for_lines(lines: [Text], start: Size = 0) -> List<Text> {
+  prices = demo_tariff()
+  pressed = Keys { start, stops: [], finish: lines.size }
+  finished = meter.meter_again(lines.join("\n"), pressed, prices) else panic("it's the whole file")
+  receipt.write(finished, prices).map(line => line.words().list().join(" "))
+}
+
+pub fn fare_of(lines: [Text]) -> List<Text> {
+  lines.filter(line => line.contains("×") or line.starts_with("Total"))
+}
