@@ -1,4 +1,7 @@
 // Rides in which a gap ends at a place where the car isn't, and the signal then jumps back.
+import ./bill { Stretch }
+import ./meter { Meter }
+import ./samples { drive, steady, test_tariff }
 import ./suburbs { every_5s, fare_of, receipt_for }
 
 // A parked car's signal comes back 20 km off after ten minutes, and stays there up to `last`.
@@ -56,4 +59,79 @@ test "a jump back that's rejected changes nothing" {
     "Estimated *1 Suburbs day 0.667 km × 1.80/km 1.20",
     "Total EUR 6.80",
   ]
+}
+
+type MetersPerSecond = Int where -20 <= it <= 20
+type GapSeconds = Int where 200 <= it <= 3000
+
+// A delay of over 15 s is another gap.
+type Delay = Int where 1 <= it <= 20
+
+// Reports that last under 30 s from `start`.
+fn brief_run(start: Int, east: Int, speed: MetersPerSecond, delays: [Delay]) -> List<(Int, Int)> {
+  var points: List<(Int, Int)> = [(start, east)], elapsed = 0
+  for delay in delays {
+    elapsed = min(elapsed + delay, 29)
+    points.push_unique((start + elapsed, east + elapsed * speed))
+  }
+
+  points
+}
+
+fn stretches_if_finished(take running: Meter) -> List<Stretch> {
+  (running.finish() else panic("there's no ride")).ride.bill.stretches
+}
+
+test "from the jump back on, a false place costs the same as if the signal had stayed away" (
+  speed: MetersPerSecond,
+  gap: GapSeconds,
+  drift: MetersPerSecond,
+  delays: List<Delay>,
+  jump_delay: Delay,
+  starts_in_gap: Bool,
+  stumbles: Bool,
+) {
+  var clean = Meter.new(test_tariff())
+  if not starts_in_gap { clean.start() }
+  drive(edit clean, steady(-30, 0, -30 * speed, speed))
+  clean.start()
+  before_gap = stretches_if_finished(clean)
+
+  var misled = copy clean
+  false_place = brief_run(gap, gap * 40, drift, delays)
+  drive(edit misled, false_place)
+
+  landed = false_place[false_place.size - 1].0 + jump_delay
+  var rest = steady(landed, landed + 40, landed * speed, speed)
+  if stumbles { (rest[1].1, rest[2].1) = (900_000, -900_000) }
+  for point in rest {
+    drive(edit clean, [point])
+    drive(edit misled, [point])
+    due = if misled.filter.is_in_doubt() { before_gap } else { stretches_if_finished(clean) }
+    expect stretches_if_finished(misled) == due
+  }
+
+  expect not misled.filter.is_in_doubt()
+}
+
+test "a tunnel is paid for, whatever jump back is rejected after it" (
+  gap: GapSeconds,
+  speed: MetersPerSecond,
+  delays: List<Delay>,
+) {
+  var clean = Meter.new(test_tariff())
+  clean.start()
+  after = brief_run(gap + 2, gap * 20, speed, delays.filter(delay => delay <= 15))
+  drive(edit clean, steady(-2, 0, 0, 0) + steady(gap, gap + 1, gap * 20, 0) + after)
+  expect stretches_if_finished(clean).first() is some(tunnel)
+    and (tunnel.millimeters + 500) / 1000 == gap * 20
+
+  var noisy = copy clean
+  (second, east) = after[after.size - 1]
+  drive(edit noisy, steady(second + 1, second + each(1, 14), 0, 0))
+  for point in steady(second + 15, second + 50, east, speed) {
+    drive(edit clean, [point])
+    drive(edit noisy, [point])
+    expect stretches_if_finished(noisy) == stretches_if_finished(clean)
+  }
 }
