@@ -1,7 +1,6 @@
 # Notes
 
 ## Open questions
-- **Should a gap be taken back if the signal jumps home right after it?** A parked car whose first three reports after ten silent minutes are 20 km off pays 35.99 for that gap under the demo tariff, though the next report is back at the car. Three reports that agree are believed, and the rule for strays leaves out only one. The alternative is to have a gap's far side last for 30 s, as a jump must. A ride that finishes sooner after a tunnel would then get the tunnel free.
 - **Should the way back from a jump be free?** A parked car's signal that jumps 400 m and glides back in 40 s is charged 370 m for the glide, which looks just like driving from a corrected position. The alternative is to charge nothing for heading back toward where a jump began, which would cost the driver when the jump was right. Likewise, a signal that scatters over hundreds of meters, above all for more than 30 s, can have three reports that agree by chance, and the way to them may be charged.
 - **What should a wrong clock cost the driver?** Three reports that are stamped 50 minutes ahead are believed. All the good ones are then rejected until that time, so the rest of the ride is free, and the screen still says "Signal good" beside the last rejection. The alternative is to go on from the corrected clock, but then reports that are sent again could be charged twice.
 - **Is 0,0 a position?** Some loggers write it, or repeat their last place, when they have no fix. If that lasts, it's believed and charged as waiting, so two minutes of 0,0 in a tunnel cost 0.69 and no distance. Rule 8 needs the logger to write no position then. The alternative is to treat 0,0 as unreadable.
@@ -19,11 +18,12 @@
 7. Each part of the ride is charged at the rate of the zone and the hour that it was in.
 8. Time without signal is never charged as waiting, even at a requested stop.
 9. One stray report never makes me pay for distance while the car is parked, so long as there's a good report on each side of it.
+10. I never pay for the way to a false place that ends a gap, if it lasts under 30 s and the signal jumps back from it.
 
 ## Other rules
 **Time**
 - The reports' own times are the meter's only clock. A key takes effect after the lines that were in the file when it was pressed, so the logger has to write each line at once.
-- A ride runs from the first trusted report after `s`, unless that's a stray, to the last one before `f`. The base fare is due even if there's none.
+- A ride runs from the first trusted report after `s`, unless that's a stray or a false place, to the last one before `f`. The base fare is due even if there's none.
 - What isn't yet settled as travel or waiting at the finish, a gap or a jump is free. That's up to 15 s of waiting, or 50 m and one report of travel.
 - A report that's no later than the ride's latest, or than the last one before the ride, is rejected.
 
@@ -39,8 +39,15 @@
 - A stray is left out: the gap runs on to the next report, or the ride begins there. Only that one report is left out, even if the car really has turned back. With no earlier or no next report, nothing is left out.
 - Rule 9 outranks that. A report is kept if the next one is 50 m or more from it and from the one after, and the two after that are within 50 m of it and of each other. If the ride has only one of those two, it has to end a gap.
 - If the last trusted report ends a gap, one that's still in doubt can make it a stray too. A ride that finishes then isn't charged for that gap, nor for the way to the one or two reports before it, if they were still waiting to be judged.
-- The display shows what the ride would cost if it finished now. So an estimate is taken back, and the fare may fall, if a later report shows that it ended at a stray.
+- The display shows what the ride would cost if it finished now. So an estimate is taken back, and the fare may fall, if a later report shows that it ended at a stray or a false place.
 - The receipt counts a stray among the positions used, as it does one in the middle of a wait.
+
+**False places**
+- They're left out before strays are judged. So a stray at the far end counts toward the 30 s, and the landing, which now ends the gap, can be a stray itself.
+- The 30 s may have another gap in them. If a gap's near end is a stray that ends an earlier gap, "back" is measured from the report before that too.
+- A ride that starts during the gap begins at the landing.
+- A jump back stays in doubt until it's trusted or rejected, even if other bad reports follow it.
+- The receipt counts a false place's reports among the positions used, and has no note for the jump back.
 
 **Price**
 - A car is waiting when it takes over 15 s to get 50 m away, which is under 12 km/h. A tariff may change both numbers.

@@ -61,6 +61,28 @@ test "a jump back that's rejected changes nothing" {
   ]
 }
 
+test "the rule for one stray doesn't cut a false place short" {
+  // The first report is 222 m further out than the rest, and counts toward the 30 s.
+  far = every_5s(0, 60, 0) + [(660, 1820)]
+  expect receipt_for(far + every_5s(665, 685, 1800) + every_5s(690, 735, 0)).has("Total EUR 4.46")
+  expect receipt_for(far + every_5s(665, 690, 1800) + every_5s(695, 735, 0))
+    .has("*1 No signal from 12:01:00 to 12:11:05: 20.015 km in a straight line.")
+}
+
+test "a false place doesn't make a stray of the good report before it" {
+  points = every_5s(0, 60, 0) + [(200, 270)] + every_5s(300, 320, 0) + every_5s(325, 360, 270)
+  expect receipt_for(points).filter(line => line.starts_with("*")) == [
+    "*1 No signal from 12:01:00 to 12:03:20: 3.002 km in a straight line.",
+    "*2 No signal from 12:03:20 to 12:05:25: no movement.",
+  ]
+}
+
+test "a stray on either side of a false place is left out too" {
+  away = each([(600, 1900)] + every_5s(660, 670, 1800), every_5s(660, 670, 1800) + [(675, 20)])
+  expect fare_of(receipt_for(every_5s(0, 60, 0) + away + every_5s(680, 740, 0)))
+    == fare_of(parked_with_false_place(670, 735))
+}
+
 type MetersPerSecond = Int where -20 <= it <= 20
 type GapSeconds = Int where 200 <= it <= 3000
 

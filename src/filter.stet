@@ -95,6 +95,11 @@ pub fn Filter.is_in_doubt(self) -> Bool { not @doubtful.is_empty() }
 // The runs that the next report could go on with.
 pub fn Filter.candidates(self) -> List<Report> { @doubtful + @interrupted }
 
+// The reports in doubt that a trusted run may yet begin with.
+pub fn Filter.landings(self) -> List<Report> {
+  @set_aside + @interrupted.first_items(1) + @doubtful.first_items(1)
+}
+
 // Returns the verdicts that this report settles. Every report gets one, sooner or later.
 pub fn Filter.add(edit self, report: Report) -> List<Verdict> {
   spec believed = trusted_in(result)

@@ -113,7 +113,7 @@ test "whatever happens, the settled fare never falls, adds up, and can be worked
   events: List<Event>,
 ) {
   var running = Meter.new(test_tariff()), file = "", second = 3500, east = 1000, fare = 0
-  var shown: Statement? = none
+  var shown: Statement? = none, began_at: reports.Report? = none
   for event in events.first_items(20) {
     var lines = List<Text>()
     match event {
@@ -141,13 +141,15 @@ test "whatever happens, the settled fare never falls, adds up, and can be worked
       fare = ride.bill.statement().total.units
     }
 
-    // The fare on the display only falls when an estimate is taken back.
+    // The fare on the display only falls when an estimate is taken back, or the false place that
+    // the ride began at.
     now = running.ride_so_far()?.bill.statement()
+    first = running.ride_so_far()?.first
     if (shown, now) is (some(earlier), some(later)) and later.total < earlier.total {
-      expect not estimates_in(later).has_all(estimates_in(earlier))
+      expect not estimates_in(later).has_all(estimates_in(earlier)) or first != began_at
     }
 
-    shown = now
+    (shown, began_at) = (now, first)
   }
 
   running.start()

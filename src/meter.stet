@@ -20,7 +20,7 @@ pub type Meter {
   claim if @ride is some(ride) {
     ride.sieve.limits == @tariff.signal and ride.bill.base_fare == @tariff.base_fare
   }
-  // A ride gets no report but those that the filter trusted, and holds back at most three.
+  // A ride gets no report but those that the filter trusted, and holds at most three as strays.
   claim if @ride is some(ride) {
     ride.sieve.held.size <= 3 and every report in ride.sieve.given { @filter.track.has(report) }
   }
@@ -84,11 +84,10 @@ pub fn Meter.toggle_stop(edit self) {
   if edit @ride is some(ride) { ride.press_stop_key(@lines_read, begins_stop) }
 }
 
-// What the display shows. The good reports after a stray may be in doubt for 30 s, since the way
-// back from it is a jump, and the way to it mustn't be charged meanwhile.
+// What the display shows.
 pub fn Meter.ride_so_far(self) -> Ride? {
   ride = try @ride
-  if ride.sieve.may_end_in_stray(@filter.candidates()) { ride } else { ride.so_far(@tariff) }
+  ride.so_far(@filter, @tariff)
 }
 
 // The last few meters or seconds, which aren't yet settled as travel or waiting, are free.

@@ -4,6 +4,7 @@
 // when it was pressed, so the file, the tariff and those numbers are all that a fare depends on.
 import time
 import ./bill { Bill, billed_as, quantity_of }
+import ./filter { Filter }
 import ./geo
 import ./motion { Kind, Leg, Motion, measured_as }
 import ./pricing
@@ -71,17 +72,21 @@ pub fn Ride.new(start_line: Size, preceding: Report?, tariff: Tariff) -> Ride {
   Ride { start_line, sieve: Sieve.new(preceding, tariff.signal), bill: Bill.new(tariff.base_fare) }
 }
 
-// The ride as it would be if no more reports came.
-pub fn Ride.so_far(take self, tariff: Tariff) -> Ride {
-  // It meters no reports but those that are held, and ends at the last trusted one.
+// The ride as it would be if no more reports came. The way back from a stray or a false place may
+// be in doubt for 30 s, since it's a jump, and the way there mustn't be charged meanwhile.
+pub fn Ride.so_far(take self, signal: Filter, tariff: Tariff) -> Ride {
+  // It meters no reports but those that are held. With none in doubt, it ends at the last of them.
+  spec unmetered = old @sieve.held + old @sieve.on_trial
   claim result.goes_on_from(old self)
-  claim every report in result.sieve.kept { (old @sieve.kept + old @sieve.held).has(report) }
-  claim result.sieve.given == old @sieve.given and result.latest() == result.sieve.given.last()
-  claim if (old @sieve.held).is_empty() { identical(result, old self) }
+  claim every report in result.sieve.kept { (old @sieve.kept + unmetered).has(report) }
+  claim result.sieve.given == old @sieve.given
+  claim if not signal.is_in_doubt() { result.latest() == result.sieve.given.last() }
+  claim if unmetered.is_empty() { identical(result, old self) }
 
-  while @move_to_next(tariff, is_final: true) {
+  is_final = @sieve.close(signal)
+  while @move_to_next(tariff, is_final) {
     invariant every report in @sieve.kept + @sieve.held {
-      (old @sieve.kept + old @sieve.held).has(report)
+      (old @sieve.kept + unmetered).has(report)
     }
   }
 

@@ -108,7 +108,8 @@ fn lines_left_out(points: [(Int, Int)]) -> List<Int> {
     while sieve.next(is_final: false) is some(next) { kept.push(next) }
   }
 
-  while sieve.next(is_final: true) is some(next) { kept.push(next) }
+  is_final = sieve.close(Filter.new(Thresholds {}))
+  while sieve.next(is_final) is some(next) { kept.push(next) }
   reports[1..].filter(report => not kept.has(report)).map(report => report.line)
 }
 
