@@ -26,4 +26,9 @@ test "a damaged line is unreadable" {
   expect parse_line(line, 1) == :unreadable
 }
 
+test "a place is read unless both of its numbers are exactly zero" {
+  place = each("0,13.4", "52.52,-0.0", "0.00000001,0", "0,-1e-30")
+  expect parse_line("2027-01-07T18:55:00Z,{place}", 1) is :report(_)
+}
+
 test "no bytes make the reader panic" (bytes: List<u8>) { _ = parse_line(bytes, 1) }
