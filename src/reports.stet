@@ -25,6 +25,10 @@ pub fn parse_line(bytes: [u8], line: Int) -> Entry {
 fn parse_report(text: [u8], line: Int) -> Report? {
   [stamp, latitude, longitude, ..] = text.split(',').list() else return none
   moment = try time.parse(stamp.trim())
-  place = try Point.from_degrees(try latitude.trim().to_float(), try longitude.trim().to_float())
+  (north, east) = (try latitude.trim().to_float(), try longitude.trim().to_float())
+
+  // Some loggers write 0,0 when they have no fix.
+  if north == 0.0 and east == 0.0 { return none }
+  place = try Point.from_degrees(north, east)
   Report { line, time: try Instant.of(moment.ms()), place }
 }

@@ -56,10 +56,11 @@ pub fn steady(start: Int, end: Int, east: Int, meters_per_second: Int) -> List<(
 }
 
 // The lines of a positions file, from pairs of seconds after 19:00 and meters east of the origin.
+// They're a centimeter north of it, since 0,0 is no position.
 pub fn position_lines(points: [(Int, Int)]) -> List<Text> {
   points.map(((second, east)) => {
     stamp = time.format(Moment.from_ms(instant("2027-01-07T19:00:00Z") + second * 1000))
-    "{stamp},0,{(F64(east) / meters_per_degree).to_fixed(7)}"
+    "{stamp},0.0000001,{(F64(east) / meters_per_degree).to_fixed(7)}"
   })
 }
 

@@ -155,10 +155,11 @@ type ApproachMeters = Int where 0 <= it <= 2000
 type Bearing = Int where 0 <= it < 8
 type GoodReports = List<(Pause, Wander, Wander)> where 2 <= it.size <= 8
 
+// The line is a centimeter further north, since 0,0 is no position.
 fn line_at(second: Int, east: Int, north: Int) -> Text {
   place = spot(east, north)
   stamp = time.format(Moment.from_ms(second * 1000))
-  "{stamp},{F64(place.latitude) / 1e7},{F64(place.longitude) / 1e7}"
+  "{stamp},{F64(place.latitude + 1) / 1e7},{F64(place.longitude) / 1e7}"
 }
 
 fn millimeters_if_finished(take running: Meter) -> Int {

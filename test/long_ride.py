@@ -38,7 +38,8 @@ with open("tariff.json", "w") as file:
     }, file)
 
 random.seed(1)
-now, east, lines = datetime.datetime(2027, 3, 25), 0, 0
+# The car starts a meter east of 0,0, which is no position.
+now, east, lines = datetime.datetime(2027, 3, 25), 1, 0
 with open("gps.csv", "w") as file:
     for cycle in range(CYCLES):
         for second in range(600):
