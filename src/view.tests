@@ -1,6 +1,7 @@
 // A Session runs the view with no terminal.
 import ./meter { Meter }
 import ./samples { position_lines, steady, test_tariff }
+import ./suburbs { demo_tariff, every_5s, lines_for, receipt_for }
 
 type Screen { state: App, session: ui.Session }
 
@@ -64,6 +65,27 @@ test "reports from before the ride's latest are said to be rejected" {
   _ = screen.press("s")
   _ = screen.drive(steady(100, 105, 0, 0))
   expect screen.drive(steady(0, 40, 0, 0)).contains("line 47, repeated or out of order.")
+}
+
+test "the screen and the receipt say that the clock went back" {
+  points = every_5s(0, 30, 0, 5) + every_5s(3035, 3045, 35, 5) + every_5s(50, 300, 50, 5)
+  var screen = Screen { ..Screen.new(), state: App.new(Meter.new(demo_tariff())) }
+  _ = screen.press("s")
+  for index, line in lines_for(points) {
+    screen.state.read_line(line)
+    text = screen.press("")
+    is_behind = 80 <= points[index].0 <= 300
+    expect text.contains("The clock went back. Nothing is charged until 12:50:45.") == is_behind
+    expect not (is_behind and text.contains("Signal good"))
+  }
+
+  expect not screen.press("f").contains("Nothing is charged until")
+  for lines in [screen.state.receipts[0], receipt_for(points)] {
+    expect lines.filter(line => line.contains("clock"))
+      == ["The clock went back after 12:50:45. The repeated time isn't charged."]
+  }
+
+  expect receipt_for(points).has("Total EUR 4.69")
 }
 
 test "the fare is shown large, with the rates in force and each stretch" {
