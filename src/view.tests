@@ -88,6 +88,40 @@ test "the screen and the receipt say that the clock went back" {
   expect receipt_for(points).has("Total EUR 4.69")
 }
 
+// The clock is set back by so many of its 5 s ticks, and then runs so many past where it was.
+type Ticks = Int where 1 <= it <= 15
+type Setbacks = List<(Ticks, Ticks)> where it.size <= 3
+
+test "the screen warns just while a believed clock is behind, and the receipt notes each time" (
+  setbacks: Setbacks,
+  starts_late: Bool,
+) {
+  var screen = Screen.new(), latest = 100, notes = List<Text>()
+  if not starts_late { _ = screen.press("s") }
+  _ = screen.drive(steady(98, latest, 0, 0))
+  _ = screen.press("s")
+  for (behind, ahead) in setbacks {
+    until = "19:{(latest / 60).zero_pad(2)}:{(latest % 60).zero_pad(2)}"
+    for tick in 0..behind {
+      text = screen.drive([(latest - (behind - tick) * 5, 0)])
+      expect not text.contains("Signal good")
+      expect text.contains("Nothing is charged until {until}.") == (tick * 5 >= 30)
+      if tick * 5 == 30 {
+        notes.push("The clock went back after {until}. The repeated time isn't charged.")
+      }
+    }
+
+    for _ in 0..ahead {
+      latest += 5
+      text = screen.drive([(latest, 0)])
+      expect text.contains("Signal good") and not text.contains("clock")
+    }
+  }
+
+  _ = screen.press("f")
+  expect screen.state.receipts[0].filter(line => line.contains("clock")) == notes
+}
+
 test "the fare is shown large, with the rates in force and each stretch" {
   var screen = Screen.new()
   _ = screen.press("s")
