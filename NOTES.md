@@ -2,7 +2,6 @@
 
 ## Open questions
 - **Should the way back from a jump be free?** A parked car's signal that jumps 400 m and glides back in 40 s is charged 370 m for the glide, which looks just like driving from a corrected position. The alternative is to charge nothing for heading back toward where a jump began, which would cost the driver when the jump was right. Likewise, a signal that scatters over hundreds of meters, above all for more than 30 s, can have three reports that agree by chance, and the way to them may be charged.
-- **What should a wrong clock cost the driver?** Three reports that are stamped 50 minutes ahead are believed. All the good ones are then rejected until that time, so the rest of the ride is free, and the screen still says "Signal good" beside the last rejection. The alternative is to go on from the corrected clock, but then reports that are sent again could be charged twice.
 - **Is rule 7 met when a car drives off just as the period changes?** The hop that leaves a wait takes in the wait's last few seconds, under 15, and is split as if driven steadily through them too. So under the demo tariff, a car that stands until 06:00:00 and then drives 60 m in 5 s pays the evening price for 40 m of it. That's under 2 cents, and at 20:00 it works for the passenger. The alternative is to price such a hop at the lower of the two rates, as a gap is.
 - **Should rule 9 outrank the rule for strays?** If a car has just parked, its first report is good and its second strays back the way it came, the rule alone would leave out the good one and charge the way back from the stray. So the good one is kept. The exact exception is under Strays.
 - **How far does rule 9 reach?** It's taken to mean a stray that's 50 m from all of the car's good reports, with a trusted one before it and a good one after, while the car is at rest. A nearer stray, or one just as the car pulls up or drives off, can still add distance. So can one that the rule for strays keeps: if a car parks during a gap, and its first report there is 250 m to one side, it pays for those 250 m. The alternative is to leave out more reports, which would also shorten real rides. README.md lists these strays.
@@ -19,6 +18,7 @@
 9. One stray report never makes me pay for distance while the car is parked, so long as there's a good report on each side of it.
 10. I never pay for the way to a false place that ends a gap, if it lasts under 30 s and the signal jumps back from it.
 11. Lines of 0,0 give the same fare as if the logger had written nothing.
+12. The screen never says "Signal good" while a clock that went back keeps the fare from growing.
 
 ## Other rules
 **Time**
@@ -26,6 +26,8 @@
 - A ride runs from the first trusted report after `s`, unless that's a stray or a false place, to the last one before `f`. The base fare is due even if there's none.
 - What isn't yet settled as travel or waiting at the finish, a gap or a jump is free. That's up to 15 s of waiting, or 50 m and one report of travel.
 - A report that's no later than the ride's latest, or than the last one before the ride, is rejected.
+- The warning about the clock has a line of its own, so it stays beside any other notice. If the ride has no report yet, it gives the time of the last one before the ride.
+- A clock that goes back again before the ride gets a later report has just one note on the receipt.
 
 **Trust**
 - At first, and after a gap, three reports have to agree before they're trusted. So a gap isn't charged if the ride finishes before that.

@@ -57,8 +57,15 @@ fn Meter.charge_for(edit self, report: Report) {
     @ride is some(after) and after.sieve.given == ride.sieve.given + [report]
   }
 
-  if @ride?.has_passed(report) == true { return @reject(report.line, Reason.out_of_order.phrase) }
-  if edit @ride is some(ride) { ride.add(report, @tariff) }
+  // A ride never refuses a trusted report without saying until when.
+  claim if old @ride is some(ride) and report.line > ride.start_line and ride.has_passed(report) {
+    @ride?.paused_until() == ride.sieve.latest()?.time
+  }
+
+  edit ride = @ride else return
+  if not ride.has_passed(report) { return ride.add(report, @tariff) }
+  ride.note_setback(report)
+  @reject(report.line, Reason.out_of_order.phrase)
 }
 
 fn Meter.reject(edit self, line: Int, reason: Str) {

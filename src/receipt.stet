@@ -122,7 +122,7 @@ pub fn write(finished: FinishedRide, tariff: Tariff) -> List<Text> {
   spec table_top = above.size
   notes = [
     estimate_notes(statement, tariff),
-    jump_notes(ride, tariff) + doubt_note(finished),
+    jump_notes(ride, tariff) + clock_notes(ride, tariff) + doubt_note(finished),
     small_print(finished),
   ]
   lines = above + fares + [""] + notes.filter(section => not section.is_empty()).join([""])
@@ -177,6 +177,12 @@ fn jump_notes(ride: Ride, tariff: Tariff) -> List<Text> {
   ride.jumps.map(jump => {
     meters = geo.distance(jump.from.place, jump.to.place) / 1000
     "The signal jumped {kilometers(meters)} at {clock_time(jump.to.time, tariff)}. That's not charged."
+  })
+}
+
+fn clock_notes(ride: Ride, tariff: Tariff) -> List<Text> {
+  ride.setbacks.map(latest => {
+    "The clock went back after {clock_time(latest, tariff)}. The repeated time isn't charged."
   })
 }
 

@@ -28,6 +28,8 @@ pub type Ride {
   motion: Motion? = none,
   pub readonly last_leg: Leg? = none,
   pub readonly jumps: List<Leg> = [],
+  // The time of the latest report, each time that the clock went back from it.
+  pub readonly setbacks: List<Instant> = [],
   stops: List<Stop> = [],
   // The line at which the stop key was pressed, each time.
   pub readonly stop_keys: List<Size> = [],
@@ -114,6 +116,19 @@ pub fn Ride.ignore(edit self, line: Int) {
 // The filter may come to believe a clock that went back, but a ride only moves forward.
 pub fn Ride.has_passed(self, report: Report) -> Bool {
   @sieve.latest() is some(latest) and report.time <= latest.time
+}
+
+// Records that the clock went back, by a trusted report that the ride has passed.
+pub fn Ride.note_setback(edit self, report: Report) {
+  require @has_passed(report)
+
+  latest = @sieve.latest() else never
+  if report.line > @start_line and @paused_until() is none { @setbacks.push(latest.time) }
+}
+
+// After the clock has gone back, nothing is charged until a report is later than this.
+pub fn Ride.paused_until(self) -> Instant? {
+  if @setbacks.last() == @sieve.latest()?.time { @setbacks.last() } else { none }
 }
 
 // Takes a trusted report, which the filter may have held since before the ride began. It trusts

@@ -25,7 +25,7 @@ pub fn show(edit state: App) {
   }
 
   ui.column(padding: (1, 0), () => {
-    signal_line(state)
+    signal_lines(state)
     ui.key_help()
   })
 
@@ -106,7 +106,13 @@ fn has_lost_signal(state: App) -> Bool {
   state.silence is some(silence) and silence > 1s * state.meter.tariff.signal.gap_after_seconds
 }
 
-fn signal_line(state: App) {
+fn signal_lines(state: App) {
+  paused_until = state.meter.ride?.paused_until()
+  if paused_until is some(time) {
+    until = receipt.clock_time(time, state.meter.tariff)
+    ui.text("The clock went back. Nothing is charged until {until}.", style: warning)
+  }
+
   if not state.file_notice.is_empty() { return ui.label(state.file_notice, style: warning) }
   silence = state.silence else {
     is_stale = state.meter.filter.trusted is not none
@@ -122,12 +128,18 @@ fn signal_line(state: App) {
     )
   }
 
-  var text = if state.meter.filter.is_in_doubt() { "Signal in doubt." } else { "Signal good." }
-  if state.meter.last_rejection is some(rejection) {
-    text.add(" Last rejected: line {rejection.line}, {rejection.reason}.")
+  var sentences = List<Text>()
+  if state.meter.filter.is_in_doubt() {
+    sentences.push("Signal in doubt.")
+  } else if paused_until is none {
+    sentences.push("Signal good.")
   }
 
-  ui.label(text, style: Style { dim: true })
+  if state.meter.last_rejection is some(rejection) {
+    sentences.push("Last rejected: line {rejection.line}, {rejection.reason}.")
+  }
+
+  ui.label(sentences.join(" "), style: Style { dim: true })
 }
 
 // The fare takes the room that it needs, but leaves some for the latest stretches.

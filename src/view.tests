@@ -88,6 +88,23 @@ test "the screen and the receipt say that the clock went back" {
   expect receipt_for(points).has("Total EUR 4.69")
 }
 
+test "no other trouble hides the warning about the clock, but a new ride ends it" {
+  var screen = Screen.new()
+  _ = screen.press("s")
+  expected = "The clock went back. Nothing is charged until 19:01:45."
+  expect screen.drive(steady(100, 105, 0, 0) + steady(0, 40, 0, 0) + [(41, 9000)])
+    .contains(expected)
+  screen.state.let_time_pass(75s)
+  expect screen.press("").contains(expected)
+  screen.state.file_notice = "The recording has ended."
+  expect screen.press("").contains(expected)
+
+  screen.state.file_notice = ""
+  _ = screen.press("fs")
+  text = screen.drive(steady(42, 63, 0, 13))
+  expect text.contains("Signal good") and text.contains("0.259 km") and not text.contains("clock")
+}
+
 // The clock is set back by so many of its 5 s ticks, and then runs so many past where it was.
 type Ticks = Int where 1 <= it <= 15
 type Setbacks = List<(Ticks, Ticks)> where it.size <= 3
