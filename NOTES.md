@@ -1,10 +1,7 @@
 # Notes
 
 ## Open questions
-- **Should the way back from a jump be free?** A parked car's signal that jumps 400 m and glides back in 40 s is charged 370 m for the glide, which looks just like driving from a corrected position. The alternative is to charge nothing for heading back toward where a jump began, which would cost the driver when the jump was right. Likewise, a signal that scatters over hundreds of meters, above all for more than 30 s, can have three reports that agree by chance, and the way to them may be charged.
-- **Is rule 7 met when a car drives off just as the period changes?** The hop that leaves a wait takes in the wait's last few seconds, under 15, and is split as if driven steadily through them too. So under the demo tariff, a car that stands until 06:00:00 and then drives 60 m in 5 s pays the evening price for 40 m of it. That's under 2 cents, and at 20:00 it works for the passenger. The alternative is to price such a hop at the lower of the two rates, as a gap is.
-- **Should rule 9 outrank the rule for strays?** If a car has just parked, its first report is good and its second strays back the way it came, the rule alone would leave out the good one and charge the way back from the stray. So the good one is kept. The exact exception is under Strays.
-- **How far does rule 9 reach?** It's taken to mean a stray that's 50 m from all of the car's good reports, with a trusted one before it and a good one after, while the car is at rest. A nearer stray, or one just as the car pulls up or drives off, can still add distance. So can one that the rule for strays keeps: if a car parks during a gap, and its first report there is 250 m to one side, it pays for those 250 m. The alternative is to leave out more reports, which would also shorten real rides. README.md lists these strays.
+- **Does rule 10 cover a false place that's also stamped ahead?** If a parked car has three reports that are 20 km off and 50 minutes ahead, it pays 36.02 for that gap, and the screen warns that the clock went back. The reports from home are rejected as earlier, and a rejected jump changes nothing. The alternative is to count them as a jump back, but then old lines that are sent again after a real tunnel would make it free.
 
 ## Rules that must always hold
 1. No moment is charged as both travel and waiting, or twice in any other way.
