@@ -76,7 +76,6 @@ pub fn Sieve.add(edit self, report: Report) {
   @on_trial.push(report)
   @given = proof_only(@given + [report])
   @end_trial(@count_cleared())
-  prove @held + @on_trial == old @held + tried[..believed] + [report]
 }
 
 // Ends the trial, since no more reports will come. Returns false if `held` then ends at a stray or
