@@ -1,12 +1,9 @@
 # Notes
 
-## Open questions
-- **Does rule 10 cover a false place that's also stamped ahead?** If a parked car has three reports that are 20 km off and 50 minutes ahead, it pays 36.02 for that gap, and the screen warns that the clock went back. The reports from home are rejected as earlier, and a rejected jump changes nothing. The alternative is to count them as a jump back, but then old lines that are sent again after a real tunnel would make it free.
-
 ## Rules that must always hold
 1. No moment is charged as both travel and waiting, or twice in any other way.
 2. A gap in the signal is charged at no more than the straight distance across it, and the receipt marks it as estimated.
-3. The receipt's lines add up exactly to the final fare, and each line is its quantity times its rate.
+3. The receipt's lines, with any cap, minimum and extras, add up exactly to what I pay, and its foot works out the same receipt again. Each line that has a rate is its quantity times that rate.
 4. I never pay for a jump that no car could make.
 5. I never pay for distance while the car is parked and only its signal wanders.
 6. I pay nothing for what happened before the ride started or after it finished.
@@ -16,11 +13,13 @@
 10. I never pay for the way to a false place that ends a gap, if it lasts under 30 s and the signal jumps back from it.
 11. Lines of 0,0 give the same fare as if the logger had written nothing.
 12. The screen never says "Signal good" while a clock that went back keeps the fare from growing.
+13. Where a cap applies, I never pay more than the cap, my requested stops and my extras.
+14. An extra changes the total by exactly its price, and taking it back leaves the receipt as if it had never been added.
 
 ## Other rules
 **Time**
 - The reports' own times are the meter's only clock. A key takes effect after the lines that were in the file when it was pressed, so the logger has to write each line at once.
-- A ride runs from the first trusted report after `s`, unless that's a stray or a false place, to the last one before `f`. The base fare is due even if there's none.
+- A ride runs from the first trusted report after `s`, unless that's a stray or a false place, to the last one before `f`. The base fare and any minimum are due even if there's none.
 - What isn't yet settled as travel or waiting at the finish, a gap or a jump is free. That's up to 15 s of waiting, or 50 m and one report of travel.
 - A report that's no later than the ride's latest, or than the last one before the ride, is rejected.
 - The warning about the clock has a line of its own, so it stays beside any other notice. If the ride has no report yet, it gives the time of the last one before the ride.
@@ -60,8 +59,16 @@
 - Where zones overlap, the first listed applies. A tariff is refused if a zone spans the 180th meridian, which is taken to mean an edge of over 180° of longitude.
 - Prices have two decimal places, and go up to 1,000,000.
 
+**Caps, extras and tax**
+- For a cap, a ride begins in the zone of its first position, even if the car is waiting there. A wait from before the ride doesn't count.
+- It ends in the zone of its last position, unless that's under 50 m from where the car has come to rest. That's the place that prices its waiting, so a car has none until it has waited 15 s.
+- The fare on the display falls when the car enters a cap's `to` zone, and rises again if it drives out.
+- The extras' keys work on the tariff screen too, during a ride. An extra that costs 0.00 gets its line and its count like any other.
+- `--extras` may be all zeros, and the foot then leaves it out.
+- The tax note is on the receipt alone, even at 0%. Its percent has no trailing zeros.
+
 **Files**
-- If the positions file can't be read during a ride, the screen says so, and the meter catches up later. A ride that's started then begins after all the lines that it catches up on, and one that's finished then ends at the last line that was read.
+- If the positions file can't be read during a ride, the screen says so, and the meter catches up later. A ride that's started then begins after all the lines that it catches up on, with its extras kept, and one that's finished then ends at the last line that was read.
 - If it's emptied or replaced, it's read from its top. Line numbers go on counting, so `--check` then needs the old and new files joined.
 - A recording plays only during a ride, and shortens any silence to two minutes. That changes no fare.
 - The exit code is 1 if a file or the terminal can't be used, 2 for a wrong command line, and 130 after Ctrl-C.
