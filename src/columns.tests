@@ -18,3 +18,19 @@ test "rows are lined up as the library would, however wide their letters" (
   expect line_up(rows).map(line => "{line}\n").join("")
     == unicode.format_table(cells, [:left, :left, :left, :right, :left, :right])
 }
+
+test "a detail runs across the middle columns, and a long one moves only the amounts" {
+  travel = Row {
+    name: "Travel",
+    zone: "Town",
+    period: "day",
+    quantity: "1",
+    rate: "× 2",
+    amount: 2,
+  }
+
+  expect line_up([travel, Row { name: "Cap", detail: "東京 to Town", amount: -1 }])
+    == ["Travel  Town  day  1  × 2   2.00", "Cap     東京 to Town       -1.00"]
+  expect line_up([travel, Row { name: "Cap", detail: "Old Town to New Town", amount: -1 }])
+    == ["Travel  Town  day  1  × 2      2.00", "Cap     Old Town to New Town  -1.00"]
+}

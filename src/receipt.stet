@@ -2,6 +2,7 @@
 import unicode
 import ./bill { Bill, Charge, Line, Statement }
 import ./columns { Row, cents_on }
+import ./fare { Adjustment, Fare }
 import ./geo
 import ./meter { FinishedRide }
 import ./reports { Instant }
@@ -55,16 +56,37 @@ spec fn rate_text(line: Line) -> [u8] {
     + if line.item.charge is :waiting | :stop(_) { "/min" } else { "/km" }
 }
 
-// A row of text for the base fare, one for each line of the statement, and one for the total.
-pub fn fare_table(statement: Statement, tariff: Tariff) -> List<Text> {
-  claim result.size == statement.lines.size + 2
-  claim cents_on(result[0]) == statement.base_fare.units
-  claim every index, line in statement.lines { shows(result[index + 1], line) }
-  claim cents_on(result[result.size - 1]) == statement.total.units
+// A row of text for the base fare, each metered line, each adjustment and the total.
+pub fn fare_table(fare: Fare, tariff: Tariff) -> List<Text> {
+  claim result.size == fare.metered.lines.size + fare.adjustments.size + 2
+  claim cents_on(result[0]) == fare.metered.base_fare.units
+  claim every index, line in fare.metered.lines { shows(result[index + 1], line) }
+  claim every index, line in fare.adjustments {
+    cents_on(result[fare.metered.lines.size + 1 + index]) == line.amount.units
+  }
+
+  claim cents_on(result[result.size - 1]) == fare.total.units
 
   // The amounts as they're printed add up to the total as it's printed.
   claim cents_on(result[result.size - 1])
     == result[..result.size - 1].sum(row => cents_on(row) else 0)
+
+  rows = metered_rows(fare.metered)
+    + fare.adjustments.map(line => adjustment_row(line))
+    + [Row { name: "Total {tariff.currency}", amount: fare.total }]
+  printed = columns.line_up(rows)
+  spec amounts = printed[..printed.size - 1].map(row => cents_on(row) else 0)
+  prove amounts
+    == [fare.metered.base_fare.units]
+      + fare.metered.lines.map(line => line.amount.units)
+      + fare.adjustments.map(line => line.amount.units)
+  prove amounts.sum() == fare.total.units
+  printed
+}
+
+fn metered_rows(statement: Statement) -> List<Row> {
+  claim result.size == statement.lines.size + 1 and result[0].amount == statement.base_fare
+  claim every index, line in statement.lines { is_row_for(line, result[index + 1]) }
 
   var rows: List<Row> = [Row { name: "Base fare", amount: statement.base_fare }]
   var estimates = 0
@@ -76,16 +98,12 @@ pub fn fare_table(statement: Statement, tariff: Tariff) -> List<Text> {
     rows.push(row_for(line, estimates))
   }
 
-  rows.push(Row { name: "Total {tariff.currency}", amount: statement.total })
-  printed = columns.line_up(rows)
-  spec amounts = printed[..printed.size - 1].map(row => cents_on(row) else 0)
-  prove amounts == [statement.base_fare.units] + statement.lines.map(line => line.amount.units)
-  prove amounts.sum() == statement.total.units
-  printed
+  rows
 }
 
 spec fn is_row_for(line: Line, row: Row) -> Bool {
-  row.quantity == quantity_text(line)
+  row.detail is none
+    and row.quantity == quantity_text(line)
     and row.rate == rate_text(line)
     and row.amount == line.amount
     and if line.item.charge is :estimate(_, _) { row.name.starts_with("Estimated") }
@@ -108,20 +126,29 @@ fn row_for(line: Line, note: Int) -> Row {
   }
 }
 
+fn adjustment_row(line: Adjustment) -> Row {
+  claim result.amount == line.amount
+
+  amount = line.amount
+  match line.reason {
+    :minimum(price) => Row { name: "Minimum", detail: "{price}", amount }
+  }
+}
+
 pub fn write(finished: FinishedRide, tariff: Tariff) -> List<Text> {
-  // The receipt has the whole table of this ride's bill, with a rule above the total.
-  spec rows = fare_table(finished.ride.bill.statement(), tariff)
+  // The receipt has the whole table of this ride's fare, with a rule above the total.
+  spec rows = fare_table(Fare.new(finished.ride, tariff), tariff)
   claim any top in 0..result.size { has_table_at(result, top, rows) }
 
   ride = finished.ride
-  statement = ride.bill.statement()
-  var fares = fare_table(statement, tariff)
+  fare = Fare.new(ride, tariff)
+  var fares = fare_table(fare, tariff)
   fares.insert(fares.size - 1, "-".repeat(unicode.display_width(fares[0])))
 
   above = [tariff.name] + heading(ride, tariff) + [""]
   spec table_top = above.size
   notes = [
-    estimate_notes(statement, tariff),
+    estimate_notes(fare.metered, tariff),
     jump_notes(ride, tariff) + clock_notes(ride, tariff) + doubt_note(finished),
     small_print(finished),
   ]

@@ -18,10 +18,10 @@ pub fn every_5s(start: Int, end: Int, north: Int, step: Int = 0) -> List<(Int, I
   List.filled_by((end - start) / 5 + 1, index => (start + index * 5, north + index * step))
 }
 
-pub fn lines_for(points: [(Int, Int)]) -> List<Text> {
+pub fn lines_for(points: [(Int, Int)], longitude: Str = "13.0") -> List<Text> {
   points.map(((second, north)) => {
     stamp = time.format(Moment.from_ms(instant("2027-01-07T11:00:00Z") + second * 1000))
-    "{stamp},{(52.0 + F64(north) / 10_000.0).to_fixed(4)},13.0"
+    "{stamp},{(52.0 + F64(north) / 10_000.0).to_fixed(4)},{longitude}"
   })
 }
 

@@ -58,6 +58,7 @@ data TariffFile {
   zones: List<ZoneInFile> = [],
   elsewhere: Area,
   signal: Thresholds = Thresholds {},
+  minimum_fare: Price? = none,
 }
 
 TariffFile is Json
@@ -71,6 +72,7 @@ pub data Tariff {
   zones: List<Zone>,
   elsewhere: Area,
   signal: Thresholds,
+  minimum_fare: Price?,
 }
 
 pub data Invalid { message: LogLine }
@@ -104,6 +106,7 @@ pub fn parse(source: [u8]) -> Tariff {
     zones: file.zones.map(listed => read_zone(listed)),
     elsewhere: file.elsewhere,
     signal: file.signal,
+    minimum_fare: file.minimum_fare,
   }
 }
 

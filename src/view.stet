@@ -5,6 +5,7 @@ import extra/tui { Style }
 import ./app { App }
 import ./bill { Stretch }
 import ./digits
+import ./fare { Fare }
 import ./receipt
 import ./ride { Ride }
 import ./tariff { Money, Tariff }
@@ -70,8 +71,9 @@ fn header(state: App, current: Ride?) {
 }
 
 fn fare_to_show(state: App, current: Ride?) -> Money {
-  if current is some(ride) { return ride.bill.statement().total }
-  if state.last_ride is some(finished) { return finished.ride.bill.statement().total }
+  tariff = state.meter.tariff
+  if current is some(ride) { return Fare.new(ride, tariff).total }
+  if state.last_ride is some(finished) { return Fare.new(finished.ride, tariff).total }
   0
 }
 
@@ -144,7 +146,7 @@ fn signal_lines(state: App) {
 
 // The fare takes the room that it needs, but leaves some for the latest stretches.
 fn ride_panels(ride: Ride, tariff: Tariff) {
-  rows = receipt.fare_table(ride.bill.statement(), tariff)
+  rows = receipt.fare_table(Fare.new(ride, tariff), tariff)
   stretches = ride.bill.stretches
   ui.with_size((width, height) => ui.column(() => {
     // A row that's too long wraps, since its amount is at the end.
@@ -192,6 +194,7 @@ fn tariff_panel(tariff: Tariff) {
   ui.panel("Tariff, in {tariff.currency}", height: :fill, padding: (1, 0), () => {
     ui.scroll("tariff", () => {
       ui.label("Every ride begins at {tariff.base_fare}.")
+      if tariff.minimum_fare is some(minimum) { ui.label("The minimum fare is {minimum}.") }
       ui.label("Evening is {tariff.evening.in_words()}.")
       ui.label("")
       for line in rate_table(tariff).lines() { ui.label(line) }

@@ -1,12 +1,13 @@
 // A Session runs the view with no terminal.
+import ./full_demo { drives_from, full_tariff, road_lines }
 import ./meter { Meter }
 import ./samples { position_lines, steady, test_tariff }
 import ./suburbs { demo_tariff, every_5s, lines_for, receipt_for }
 
 type Screen { state: App, session: ui.Session }
 
-fn Screen.new() -> Screen {
-  Screen { state: App.new(Meter.new(test_tariff())), session: ui.Session.new((80, 24)) }
+fn Screen.new(prices: Tariff = test_tariff()) -> Screen {
+  Screen { state: App.new(Meter.new(prices)), session: ui.Session.new((80, 24)) }
 }
 
 // Returns the text on the screen after these keys.
@@ -193,4 +194,27 @@ test "each screen can be drawn at any size" {
   }
 
   expect screen.state.receipts.size == 1
+}
+
+fn Screen.drive_road(edit self, points: [(Int, Int)]) -> Text {
+  for line in road_lines(points) { @state.read_line(line) }
+  @press("")
+}
+
+// Whether one row of the screen has these words, however they're spaced.
+fn has_row(text: Str, words: Str) -> Bool {
+  text.lines().any(row => row.words().list().join(" ").contains(words))
+}
+
+fn shows_total(text: Str, total: Str) -> Bool {
+  has_row(text, "Total EUR {total}") and digits.enlarge(total).all(row => text.contains(row))
+}
+
+test "the minimum is on the tariff screen, the display and the receipt" {
+  var screen = Screen.new(full_tariff())
+  expect screen.press("").contains("The minimum fare is 7.00.")
+  expect has_row(screen.press("s"), "Minimum 7.00 3.10")
+  for text in [screen.drive_road(drives_from(4505, 50)), screen.press("f")] {
+    expect has_row(text, "Minimum 7.00 1.30") and shows_total(text, "7.00")
+  }
 }

@@ -1,0 +1,33 @@
+// The whole price of a ride: what was metered, and what the tariff then adds or takes off.
+import ./bill { Statement }
+import ./ride { Ride }
+import ./tariff { Money, Price, Tariff }
+
+pub type Reason = minimum(Price)
+
+// A line that follows the metered ones.
+pub data Adjustment { reason: Reason, amount: Money }
+
+pub type Fare {
+  pub readonly metered: Statement,
+  pub readonly adjustments: List<Adjustment>,
+  pub readonly total: Money,
+}
+  // The lines add up exactly to what's paid.
+  claim @total.units == @metered.total.units + @adjustments.sum(line => line.amount.units)
+
+pub fn Fare.new(ride: Ride, tariff: Tariff) -> Fare {
+  metered = ride.bill.statement()
+  var fare = Fare { total: metered.total, metered, adjustments: [] }
+  if tariff.minimum_fare is some(minimum) { fare.raise_to(minimum) }
+  fare
+}
+
+fn Fare.raise_to(edit self, minimum: Price) {
+  if @total < minimum { @adjust(:minimum(minimum), minimum - @total) }
+}
+
+fn Fare.adjust(edit self, take reason: Reason, amount: Money) {
+  @adjustments.push(Adjustment { reason, amount })
+  @total += amount
+}
