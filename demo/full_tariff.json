@@ -17,5 +17,6 @@
     "day": { "per_km": 1.80, "per_minute": 0.40 },
     "evening": { "per_km": 2.20, "per_minute": 0.45 }
   },
+  "caps": [{ "from": "Suburbs", "to": "Centre", "price": 12.00 }],
   "minimum_fare": 7.00
 }

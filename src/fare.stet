@@ -1,9 +1,9 @@
 // The whole price of a ride: what was metered, and what the tariff then adds or takes off.
 import ./bill { Statement }
 import ./ride { Ride }
-import ./tariff { Money, Price, Tariff }
+import ./tariff { Cap, Money, Price, Tariff }
 
-pub type Reason = minimum(Price)
+pub type Reason = cap(Cap) | minimum(Price)
 
 // A line that follows the metered ones.
 pub data Adjustment { reason: Reason, amount: Money }
@@ -19,8 +19,16 @@ pub type Fare {
 pub fn Fare.new(ride: Ride, tariff: Tariff) -> Fare {
   metered = ride.bill.statement()
   var fare = Fare { total: metered.total, metered, adjustments: [] }
+  if ride.cap(tariff) is some(cap) { fare.lower_to(cap) }
   if tariff.minimum_fare is some(minimum) { fare.raise_to(minimum) }
   fare
+}
+
+// Requested stops are paid on top of a cap.
+fn Fare.lower_to(edit self, cap: Cap) {
+  stops = @metered.lines.filter(line => line.item.charge is :stop(_)).sum(line => line.amount)
+  most = cap.price + stops
+  if @total > most { @adjust(:cap(cap), most - @total) }
 }
 
 fn Fare.raise_to(edit self, minimum: Price) {

@@ -1,4 +1,6 @@
-import ./full_demo { drives_from, full_tariff, table_for }
+import ./full_demo { drives_from, full_tariff, riding, road_lines, table_for, table_in }
+import ./printout { receipt_of }
+import ./suburbs { every_5s }
 
 test "a short ride is raised to the minimum" {
   expect table_for(drives_from(4505, 50)) == [
@@ -17,4 +19,74 @@ test "a fare that just reaches the minimum has no line for it" {
 test "a ride with no position costs the minimum" {
   expect table_for([], full_tariff([("7.00", "7.05")]))
     == ["Base fare 3.90", "Minimum 7.05 3.15", "Total EUR 7.05"]
+}
+
+// The rows after the metered ones, up to the total.
+fn ending(table: [Text]) -> List<Text> {
+  table.filter(row => row.cut(' ').0 is "Cap" | "Minimum" | "Extra" | "Total")
+}
+
+fn capped_by(amount: Str) -> List<Text> {
+  ["Cap 12.00, Suburbs to Centre {amount}", "Total EUR 12.00"]
+}
+
+test "a cap applies in its own direction only" {
+  expect ending(table_for(drives_from(4505, 300))) == capped_by("-4.00")
+  expect ending(table_for(every_5s(0, 300, 5105, -10))) == ["Total EUR 16.06"]
+}
+
+test "a cap with nothing to take off has no line" {
+  expect ending(table_for(drives_from(4905, 100))) == ["Total EUR 8.00"]
+  expect ending(table_for(drives_from(4905, 100), full_tariff([("12.00", "8.00")])))
+    == ["Total EUR 8.00"]
+}
+
+test "a cap goes by a ride's ends, which may be in one zone, and not by the way between them" {
+  through_centre = drives_from(5005, 200)
+  expect ending(table_for(through_centre)) == ["Total EUR 13.70"]
+  expect ending(table_for(through_centre, full_tariff([(`"to": "Centre"`, `"to": "Suburbs"`)])))
+    == ["Cap 12.00, Suburbs to Suburbs -1.70", "Total EUR 12.00"]
+}
+
+test "a ride ends in the zone of its last position, though nothing was charged there yet" {
+  expect ending(table_for(drives_from(4505, 275))) == capped_by("-2.70")
+}
+
+test "a waiting car keeps its cap until it's 50 m from where it came to rest" {
+  parked = drives_from(4501, 275) + every_5s(280, 340, 5051)
+  expect ending(table_for(parked + every_5s(345, 350, 5049))) == capped_by("-3.44")
+  expect table_for(parked + every_5s(500, 510, 5047)).has("Total EUR 12.00")
+  expect ending(table_for(parked + every_5s(345, 350, 5046))).size == 1
+}
+
+test "wander doesn't carry a waiting car into a cap's zone" {
+  parked = drives_from(4509, 265) + every_5s(270, 340, 5049)
+  expect ending(table_for(parked + every_5s(345, 350, 5051))).size == 1
+}
+
+test "a cap covers an estimate, unless a jump back leaves the ride outside its zone" {
+  points = drives_from(4505, 250) + every_5s(400, 410, 5200)
+  var running = riding(points)
+  lines = receipt_of(edit running)
+  expect table_in(lines).has("Estimated *1 Suburbs day 2.168 km × 1.80/km 3.90")
+  expect lines.has("*1 No signal from 12:04:10 to 12:06:40: 2.168 km in a straight line.")
+  expect ending(table_in(lines)) == capped_by("-5.80")
+
+  in_doubt = table_for(points + every_5s(415, 425, 5005))
+  expect ending(in_doubt) == ["Total EUR 13.70"]
+  expect not in_doubt.any(row => row.starts_with("Estimated"))
+}
+
+test "a requested stop is paid on top of a cap, but counts toward the minimum" {
+  (seconds, adjustment, total) = each(
+    (300, "Cap 12.00, Suburbs to Centre -4.26", "Total EUR 12.50"),
+    (50, "Minimum 7.00 0.71", "Total EUR 7.00"),
+  )
+  var running = riding(drives_from(4505, seconds))
+  running.toggle_stop()
+  for line in road_lines(every_5s(seconds + 5, seconds + 70, 4505 + seconds * 2)) {
+    running.read_line(line)
+  }
+
+  expect ending(table_in(receipt_of(edit running))) == [adjustment, total]
 }

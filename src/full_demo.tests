@@ -5,6 +5,7 @@ import ./suburbs { every_5s, lines_for }
 import ./tariff { Tariff }
 
 pub const full_json: [u8] = embed "../demo/full_tariff.json"
+pub const demo_ride: [u8] = embed "../demo/ride.csv"
 
 // Each change is a piece of the tariff's text, and what replaces it.
 pub fn full_tariff(changes: [(Str, Str)] = []) -> Tariff {

@@ -97,6 +97,9 @@ fn Motion.last_nearby(self) -> Report { @nearby[@nearby.size - 1] }
 
 pub fn Motion.latest(self) -> Report { @departure else @last_nearby() }
 
+// Where the car is taken to be. A waiting one stays where it came to rest.
+pub fn Motion.place(self) -> Point { @resting_place_near(@latest()) else @latest().place }
+
 // Returns the legs that this report settles. What's still unsettled at a gap or a jump is in no
 // leg, and so is free.
 pub fn Motion.add(edit self, report: Report) -> List<Leg> {

@@ -7,7 +7,7 @@ import ./geo
 import ./meter { FinishedRide }
 import ./reports { Instant }
 import ./ride { Ride }
-import ./tariff { Tariff }
+import ./tariff { Cap, Tariff }
 
 pub fn kilometers(meters: Int) -> Text { "{meters / 1000}.{(meters % 1000).zero_pad(3)} km" }
 
@@ -29,6 +29,8 @@ pub fn charge_name(charge: Charge) -> Text {
     :stop(number) => "Stop {number}"
   }
 }
+
+pub fn cap_in_words(cap: Cap) -> Text { "{cap.price}, {cap.from} to {cap.to}" }
 
 // `units` is in meters or seconds.
 pub fn quantity(charge: Charge, units: Int) -> Text {
@@ -131,6 +133,7 @@ fn adjustment_row(line: Adjustment) -> Row {
 
   amount = line.amount
   match line.reason {
+    :cap(cap) => Row { name: "Cap", detail: cap_in_words(cap), amount }
     :minimum(price) => Row { name: "Minimum", detail: "{price}", amount }
   }
 }

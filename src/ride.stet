@@ -10,7 +10,7 @@ import ./motion { Kind, Leg, Motion, measured_as }
 import ./pricing
 import ./reports { Instant, Report }
 import ./strays { Sieve }
-import ./tariff { Tariff }
+import ./tariff { Cap, Tariff }
 
 part ride_rules
 
@@ -96,6 +96,11 @@ pub fn Ride.so_far(take self, signal: Filter, tariff: Tariff) -> Ride {
 }
 
 pub fn Ride.latest(self) -> Report? { @motion?.latest() }
+
+// The cap that applies if the ride ends here.
+pub fn Ride.cap(self, tariff: Tariff) -> Cap? {
+  tariff.cap_between(try @first?.place, try @motion?.place())
+}
 
 pub fn Ride.stop_count(self) -> Size { @stops.size }
 

@@ -46,6 +46,9 @@ fn clock_face(at: TimeOfDay) -> Text {
   }
 }
 
+// The most that a ride from one area to another costs, apart from its stops and extras.
+pub data Cap { from: Name, to: Name, price: Price }
+
 // A corner is [latitude, longitude].
 data ZoneInFile { name: Name, day: Rates, evening: Rates, border: List<(F64, F64)> }
 
@@ -58,6 +61,7 @@ data TariffFile {
   zones: List<ZoneInFile> = [],
   elsewhere: Area,
   signal: Thresholds = Thresholds {},
+  caps: List<Cap> = [],
   minimum_fare: Price? = none,
 }
 
@@ -72,8 +76,9 @@ pub data Tariff {
   zones: List<Zone>,
   elsewhere: Area,
   signal: Thresholds,
+  caps: List<Cap>,
   minimum_fare: Price?,
-}
+} where every cap in caps { cap.price >= (minimum_fare else 0) }
 
 pub data Invalid { message: LogLine }
 
@@ -97,6 +102,7 @@ pub fn parse(source: [u8]) -> Tariff {
     names.add(listed.name)
   }
 
+  check_caps(file, names)
   Tariff {
     name: file.name,
     currency: file.currency,
@@ -106,7 +112,29 @@ pub fn parse(source: [u8]) -> Tariff {
     zones: file.zones.map(listed => read_zone(listed)),
     elsewhere: file.elsewhere,
     signal: file.signal,
+    caps: file.caps,
     minimum_fare: file.minimum_fare,
+  }
+}
+
+fn check_caps(file: TariffFile, zone_names: Set<Name>) {
+  var routes = Set<(Name, Name)>()
+  for cap in file.caps {
+    for name in [cap.from, cap.to] {
+      if not zone_names.has(name) {
+        fail Invalid { message: "a cap names an unknown zone, {name}" }
+      }
+    }
+
+    route: LogLine = "from {cap.from} to {cap.to}"
+    if not routes.add((cap.from, cap.to)) { fail Invalid { message: "two caps are {route}" } }
+    if cap.price < file.base_fare {
+      fail Invalid { message: "the cap {route} is under the base fare" }
+    }
+
+    if file.minimum_fare is some(minimum) and cap.price < minimum {
+      fail Invalid { message: "the cap {route} is under the minimum fare" }
+    }
   }
 }
 
@@ -142,6 +170,11 @@ pub fn Tariff.area_at(self, place: Point) -> read Area {
   }
 
   @elsewhere
+}
+
+pub fn Tariff.cap_between(self, start: Point, end: Point) -> Cap? {
+  (from, to) = (@area_at(start).name, @area_at(end).name)
+  @caps.first_where(cap => cap.from == from and cap.to == to)
 }
 
 pub fn Tariff.border_crossings(self, course: Course) -> List<Int> {

@@ -1,7 +1,8 @@
+import ./full_demo { full_json }
 import ./samples { instant, spot, tariff_json, tariff_with, test_tariff }
 
-fn refusal(piece: Str, replacement: Str) -> Text {
-  _ = parse(tariff_json.replace(piece, replacement)) catch e { return "{e.message}" }
+fn refusal(piece: Str, replacement: Str, source: [u8] = tariff_json) -> Text {
+  _ = parse(source.replace(piece, replacement)) catch e { return "{e.message}" }
   "accepted"
 }
 
@@ -26,6 +27,21 @@ test "a mistake in a tariff is refused, and named" {
   expect refusal("Country", "Town").contains("two zones are named Town")
   expect refusal("[0.01, 0.02]", "[91, 0.02]").contains("isn't on the globe")
   expect refusal(", [0.01, 0.02], [-0.01, 0.02]", "").contains("at least three corners")
+}
+
+test "a cap is refused if its zone is unknown, it's repeated or it's too low" {
+  (piece, replacement, reason) = each(
+    (`"to": "Centre"`, `"to": "Airport"`, "unknown zone, Airport"),
+    (`"from": "Suburbs"`, `"from": "suburbs"`, "unknown zone, suburbs"),
+    ("12.00 }", `12.00 }, {"from": "Suburbs", "to": "Centre", "price": 9}`, "two caps are from"),
+    ("12.00 }", `12.00 }, {"from": "Centre", "to": "Suburbs", "price": 9}`, "accepted"),
+    ("12.00", "6.99", "is under the minimum fare"),
+    ("12.00", "7.00", "accepted"),
+    ("3.90", "12.01", "is under the base fare"),
+    ("3.90", "12.00", "accepted"),
+    ("12.00", "1000000.01", "caps[0].price"),
+  )
+  expect refusal(piece, replacement, full_json).contains(reason)
 }
 
 test "a zone that spans the 180th meridian is refused" {

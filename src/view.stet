@@ -198,8 +198,19 @@ fn tariff_panel(tariff: Tariff) {
       ui.label("Evening is {tariff.evening.in_words()}.")
       ui.label("")
       for line in rate_table(tariff).lines() { ui.label(line) }
+      tariff_section(
+        "Caps, with requested stops and extras on top:",
+        tariff.caps.map(cap => receipt.cap_in_words(cap)),
+      )
     })
   })
+}
+
+fn tariff_section(title: Str, lines: [Text]) {
+  if lines.is_empty() { return }
+  ui.label("")
+  ui.text(title)
+  for line in lines { ui.text(line) }
 }
 
 fn rate_table(tariff: Tariff) -> Text {

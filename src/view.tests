@@ -218,3 +218,14 @@ test "the minimum is on the tariff screen, the display and the receipt" {
     expect has_row(text, "Minimum 7.00 1.30") and shows_total(text, "7.00")
   }
 }
+
+test "the display has a cap once finishing would get it" {
+  var screen = Screen.new(full_tariff())
+  expect screen.press("").contains("12.00, Suburbs to Centre")
+  _ = screen.press("s")
+  outside = screen.drive_road(drives_from(4505, 270))
+  expect shows_total(outside, "14.50") and not outside.contains("Cap")
+  for text in [screen.drive_road(every_5s(275, 300, 5055, 10)), screen.press("f")] {
+    expect has_row(text, "Cap 12.00, Suburbs to Centre -4.00") and shows_total(text, "12.00")
+  }
+}
