@@ -18,5 +18,9 @@
     "evening": { "per_km": 2.20, "per_minute": 0.45 }
   },
   "caps": [{ "from": "Suburbs", "to": "Centre", "price": 12.00 }],
-  "minimum_fare": 7.00
+  "minimum_fare": 7.00,
+  "extras": [
+    { "name": "Luggage", "price": 1.00, "most": 4 },
+    { "name": "Toll", "price": 2.50, "most": 2 }
+  ]
 }

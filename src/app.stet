@@ -48,6 +48,10 @@ pub fn App.start(edit self) {
 
 pub fn App.toggle_stop(edit self) { @meter.toggle_stop() }
 
+pub fn App.add_extra(edit self, place: Size) { @meter.add_extra(place) }
+
+pub fn App.take_back_extra(edit self) { @meter.take_back_extra() }
+
 pub fn App.finish(edit self) {
   finished = @meter.finish() else return
   @receipts.push(receipt.write(finished, @meter.tariff))

@@ -1,9 +1,10 @@
 // The whole price of a ride: what was metered, and what the tariff then adds or takes off.
+import ./basket { Basket }
 import ./bill { Statement }
 import ./ride { Ride }
-import ./tariff { Cap, Money, Price, Tariff }
+import ./tariff { Cap, Extra, Money, Price, Tariff }
 
-pub type Reason = cap(Cap) | minimum(Price)
+pub type Reason = cap(Cap) | minimum(Price) | extra(Extra, count: Size)
 
 // A line that follows the metered ones.
 pub data Adjustment { reason: Reason, amount: Money }
@@ -21,6 +22,7 @@ pub fn Fare.new(ride: Ride, tariff: Tariff) -> Fare {
   var fare = Fare { total: metered.total, metered, adjustments: [] }
   if ride.cap(tariff) is some(cap) { fare.lower_to(cap) }
   if tariff.minimum_fare is some(minimum) { fare.raise_to(minimum) }
+  fare.add_extras(ride.extras, tariff.extras)
   fare
 }
 
@@ -33,6 +35,13 @@ fn Fare.lower_to(edit self, cap: Cap) {
 
 fn Fare.raise_to(edit self, minimum: Price) {
   if @total < minimum { @adjust(:minimum(minimum), minimum - @total) }
+}
+
+fn Fare.add_extras(edit self, charged: Basket, listed: [Extra]) {
+  for place, extra in listed {
+    count = charged.count(place)
+    if count > 0 { @adjust(:extra(extra, count), extra.price * count) }
+  }
 }
 
 fn Fare.adjust(edit self, take reason: Reason, amount: Money) {

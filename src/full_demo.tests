@@ -14,6 +14,13 @@ pub fn full_tariff(changes: [(Str, Str)] = []) -> Tariff {
   tariff.parse(source) catch e { panic("{e.message}") }
 }
 
+// The text of more extras, to go at the start of the tariff's list.
+pub fn more_extras(count: Size, name: Str) -> Text {
+  List
+    .filled_by(count, index => "\{\"name\": \"{name} {index + 1}\", \"price\": 1, \"most\": 1}, ")
+    .join("")
+}
+
 // The points are as for `every_5s`, on a road where Centre begins at 5050 and ends at 5350.
 pub fn road_lines(points: [(Int, Int)]) -> List<Text> { lines_for(points, longitude: "13.4") }
 

@@ -83,12 +83,21 @@ pub fn Meter.start_again(edit self) {
   abandoned = @ride.take() else return
   @start()
   for _ in abandoned.stop_keys { @toggle_stop() }
+  if edit @ride is some(ride) { ride.extras = abandoned.extras }
 }
 
 pub fn Meter.toggle_stop(edit self) {
   // A report that's still held may have ended the stop on the display, and the key goes by that.
   begins_stop = @ride_so_far()?.is_at_stop() == false
   if edit @ride is some(ride) { ride.press_stop_key(@lines_read, begins_stop) }
+}
+
+pub fn Meter.add_extra(edit self, place: Size) {
+  if edit @ride is some(ride) { ride.extras.add(place, @tariff.extras) }
+}
+
+pub fn Meter.take_back_extra(edit self) {
+  if edit @ride is some(ride) { ride.extras.take_back() }
 }
 
 // What the display shows.

@@ -73,8 +73,9 @@ pub fn fare_table(fare: Fare, tariff: Tariff) -> List<Text> {
   claim cents_on(result[result.size - 1])
     == result[..result.size - 1].sum(row => cents_on(row) else 0)
 
+  name_width = widest_extra(fare)
   rows = metered_rows(fare.metered)
-    + fare.adjustments.map(line => adjustment_row(line))
+    + fare.adjustments.map(line => adjustment_row(line, name_width))
     + [Row { name: "Total {tariff.currency}", amount: fare.total }]
   printed = columns.line_up(rows)
   spec amounts = printed[..printed.size - 1].map(row => cents_on(row) else 0)
@@ -128,13 +129,28 @@ fn row_for(line: Line, note: Int) -> Row {
   }
 }
 
-fn adjustment_row(line: Adjustment) -> Row {
+fn widest_extra(fare: Fare) -> Int {
+  var width = 0
+  for line in fare.adjustments {
+    if line.reason is :extra(extra, _) { width = max(width, unicode.display_width(extra.name)) }
+  }
+
+  width
+}
+
+// An extra's name is padded to `name_width`, so that the counts line up.
+fn adjustment_row(line: Adjustment, name_width: Int) -> Row {
   claim result.amount == line.amount
 
   amount = line.amount
   match line.reason {
     :cap(cap) => Row { name: "Cap", detail: cap_in_words(cap), amount }
     :minimum(price) => Row { name: "Minimum", detail: "{price}", amount }
+    :extra(extra, count) => Row {
+      name: "Extra",
+      detail: "{unicode.pad_end(extra.name, name_width)}  {count} × {extra.price}",
+      amount,
+    }
   }
 }
 

@@ -3,6 +3,7 @@
 // A key has no time of its own. It's placed by how many lines of the positions file had been read
 // when it was pressed, so the file, the tariff and those numbers are all that a fare depends on.
 import time
+import ./basket { Basket }
 import ./bill { Bill, billed_as, quantity_of }
 import ./filter { Filter }
 import ./geo
@@ -33,6 +34,7 @@ pub type Ride {
   stops: List<Stop> = [],
   // The line at which the stop key was pressed, each time.
   pub readonly stop_keys: List<Size> = [],
+  pub extras: Basket = Basket.new(),
   pub readonly used_lines: Size = 0,
   pub readonly ignored_lines: Size = 0,
 }

@@ -49,6 +49,13 @@ fn clock_face(at: TimeOfDay) -> Text {
 // The most that a ride from one area to another costs, apart from its stops and extras.
 pub data Cap { from: Name, to: Name, price: Price }
 
+pub type Most = Int where 1 <= it <= 99
+
+pub data Extra { name: Name, price: Price, most: Most }
+
+// Each has one of the keys 1 to 9.
+pub type Extras = List<Extra> where it.size <= 9, "can't be more than nine"
+
 // A corner is [latitude, longitude].
 data ZoneInFile { name: Name, day: Rates, evening: Rates, border: List<(F64, F64)> }
 
@@ -63,6 +70,7 @@ data TariffFile {
   signal: Thresholds = Thresholds {},
   caps: List<Cap> = [],
   minimum_fare: Price? = none,
+  extras: Extras = [],
 }
 
 TariffFile is Json
@@ -78,6 +86,7 @@ pub data Tariff {
   signal: Thresholds,
   caps: List<Cap>,
   minimum_fare: Price?,
+  extras: Extras,
 } where every cap in caps { cap.price >= (minimum_fare else 0) }
 
 pub data Invalid { message: LogLine }
@@ -103,6 +112,7 @@ pub fn parse(source: [u8]) -> Tariff {
   }
 
   check_caps(file, names)
+  check_extras(file.extras)
   Tariff {
     name: file.name,
     currency: file.currency,
@@ -114,6 +124,7 @@ pub fn parse(source: [u8]) -> Tariff {
     signal: file.signal,
     caps: file.caps,
     minimum_fare: file.minimum_fare,
+    extras: file.extras,
   }
 }
 
@@ -134,6 +145,15 @@ fn check_caps(file: TariffFile, zone_names: Set<Name>) {
 
     if file.minimum_fare is some(minimum) and cap.price < minimum {
       fail Invalid { message: "the cap {route} is under the minimum fare" }
+    }
+  }
+}
+
+fn check_extras(extras: [Extra]) {
+  var names = Set<Name>()
+  for extra in extras {
+    if not names.add(extra.name) {
+      fail Invalid { message: "two extras are named {extra.name}" }
     }
   }
 }

@@ -1,4 +1,4 @@
-import ./full_demo { full_json }
+import ./full_demo { full_json, more_extras }
 import ./samples { instant, spot, tariff_json, tariff_with, test_tariff }
 
 fn refusal(piece: Str, replacement: Str, source: [u8] = tariff_json) -> Text {
@@ -40,6 +40,21 @@ test "a cap is refused if its zone is unknown, it's repeated or it's too low" {
     ("3.90", "12.01", "is under the base fare"),
     ("3.90", "12.00", "accepted"),
     ("12.00", "1000000.01", "caps[0].price"),
+  )
+  expect refusal(piece, replacement, full_json).contains(reason)
+}
+
+test "extras are refused if there are over nine, two share a name or a most is out of range" {
+  list = `"extras": [`
+  expect refusal(list, list + more_extras(7, "Pet"), full_json) == "accepted"
+  expect refusal(list, list + more_extras(8, "Pet"), full_json).contains("more than nine")
+  (piece, replacement, reason) = each(
+    ("Luggage", "Toll", "two extras are named Toll"),
+    ("Luggage", " ", "can't be blank"),
+    ("1.00", "-1.00", "extras[0].price"),
+    (`"most": 4`, `"most": 0`, "must be 1 to 99"),
+    (`"most": 4`, `"most": 99`, "accepted"),
+    (`"most": 4`, `"most": 100`, "must be 1 to 99"),
   )
   expect refusal(piece, replacement, full_json).contains(reason)
 }

@@ -8,7 +8,7 @@ import ./digits
 import ./fare { Fare }
 import ./receipt
 import ./ride { Ride }
-import ./tariff { Money, Tariff }
+import ./tariff { Extra, Money, Tariff }
 
 const warning = Style { color: :yellow, bold: true }
 
@@ -27,6 +27,7 @@ pub fn show(edit state: App) {
 
   ui.column(padding: (1, 0), () => {
     signal_lines(state)
+    if state.is_riding() { extra_key_help(tariff.extras) }
     ui.key_help()
   })
 
@@ -39,6 +40,7 @@ fn handle_keys(edit state: App, current: Ride?) {
     stop_help = if is_at_stop { "end the stop" } else { "requested stop" }
     if ui.is_pressed(:char('r'), help: stop_help) { state.toggle_stop() }
     if ui.is_pressed(:char('f'), help: "finish") { state.finish() }
+    handle_extra_keys(edit state)
   } else {
     if ui.is_pressed(:char('s'), help: "start a ride") { state.start() }
     if ui.is_pressed(:char('q'), help: "quit") { ui.quit() }
@@ -48,6 +50,37 @@ fn handle_keys(edit state: App, current: Ride?) {
     tariff_help = if state.shows_tariff { "back" } else { "tariff" }
     if ui.is_pressed(:char('t'), help: tariff_help) { state.shows_tariff = not state.shows_tariff }
   }
+}
+
+fn extra_key(place: Size) -> Char { Char('1' + u8(place)) }
+
+fn handle_extra_keys(edit state: App) {
+  listed = state.meter.tariff.extras.size
+  for place in 0..listed {
+    if ui.is_pressed(:char(extra_key(place))) { state.add_extra(place) }
+  }
+
+  if listed > 0 and ui.is_pressed(:char('x'), help: "take back an extra") {
+    state.take_back_extra()
+  }
+}
+
+// A name is only cut short if it needs more than a whole row.
+fn extra_key_help(extras: [Extra]) {
+  if extras.is_empty() { return }
+  ui.with_size(height: :fit, (width, _) => ui.column(() => {
+    var rows = List<Text>()
+    for place, extra in extras {
+      entry = "[{extra_key(place)}] {extra.name}"
+      if edit rows.last() is some(row) and unicode.display_width("{row}  {entry}") <= width {
+        row.add("  {entry}")
+      } else {
+        rows.push(entry)
+      }
+    }
+
+    for row in rows { ui.label(row) }
+  }))
 }
 
 fn header(state: App, current: Ride?) {
@@ -202,6 +235,7 @@ fn tariff_panel(tariff: Tariff) {
         "Caps, with requested stops and extras on top:",
         tariff.caps.map(cap => receipt.cap_in_words(cap)),
       )
+      tariff_section("Extras:", extra_terms(tariff))
     })
   })
 }
@@ -211,6 +245,13 @@ fn tariff_section(title: Str, lines: [Text]) {
   ui.label("")
   ui.text(title)
   for line in lines { ui.text(line) }
+}
+
+fn extra_terms(tariff: Tariff) -> List<Text> {
+  List.filled_by(tariff.extras.size, place => {
+    extra = tariff.extras[place]
+    "{extra_key(place)} {extra.name}: {extra.price} each, at most {extra.most}"
+  })
 }
 
 fn rate_table(tariff: Tariff) -> Text {

@@ -1,5 +1,5 @@
 // A Session runs the view with no terminal.
-import ./full_demo { drives_from, full_tariff, road_lines }
+import ./full_demo { drives_from, full_tariff, more_extras, road_lines, table_in }
 import ./meter { Meter }
 import ./samples { position_lines, steady, test_tariff }
 import ./suburbs { demo_tariff, every_5s, lines_for, receipt_for }
@@ -186,9 +186,9 @@ test "a narrow screen hides no amount" {
 }
 
 test "each screen can be drawn at any size" {
-  var screen = Screen.new()
+  var screen = Screen.new(each(test_tariff(), full_tariff()))
   screen.session.resize(each((0, 0), (1, 1), (20, 5), (300, 100)))
-  for keys in ["", "s", "r", "t", "t", "f"] {
+  for keys in ["", "s", "r", "1", "t", "t", "f"] {
     _ = screen.press(keys)
     _ = screen.drive(steady(0, 21, 0, 13))
   }
@@ -228,4 +228,48 @@ test "the display has a cap once finishing would get it" {
   for text in [screen.drive_road(every_5s(275, 300, 5055, 10)), screen.press("f")] {
     expect has_row(text, "Cap 12.00, Suburbs to Centre -4.00") and shows_total(text, "12.00")
   }
+}
+
+test "keys add extras up to their most, and x takes back the latest that's charged" {
+  var screen = Screen.new(full_tariff())
+  expect screen.press("1").contains("1 Luggage: 1.00 each, at most 4")
+  expect screen.press("s").contains("[1] Luggage  [2] Toll")
+  _ = screen.drive_road(drives_from(4505, 50))
+  expect shows_total(screen.press("1111213xx"), "10.00")
+  finished = screen.press("f")
+  expect table_in(screen.state.receipts[0])[2..5]
+    == ["Minimum 7.00 1.30", "Extra Luggage 3 × 1.00 3.00", "Total EUR 10.00"]
+  expect screen.press("1") == finished and screen.press("x") == finished
+  expect shows_total(screen.press("s"), "7.00")
+}
+
+test "a ride that starts while the file can't be read keeps its extras" {
+  var screen = Screen.new(full_tariff())
+  screen.state.fall_behind()
+  _ = screen.press("s21")
+  expect shows_total(screen.drive_road(drives_from(4505, 300)), "10.50")
+  expect shows_total(screen.press("x"), "9.50")
+}
+
+test "all nine extras' keys are on the screen, with the total and every warning" {
+  name = each("Pet", "Surcharge for a pickup at the airport, terminal", "東京".repeat(100))
+  list = `"extras": [`
+  prices = full_tariff([(list, list + more_extras(7, name))])
+  var screen = Screen.new(prices)
+  _ = screen.press("s123456789")
+  text = screen.drive_road(every_5s(100, 110, 4505) + every_5s(0, 40, 4505))
+
+  // A long name wraps the table's rows, as a zone's does.
+  expect text.contains("17.50") and digits.enlarge("17.50").all(row => text.contains(row))
+  expect ["The clock went back", "Last rejected", "f finish", "x take back", "t tariff"].all(
+    words => text.contains(words)
+  )
+  for shown in [text, screen.press("t")] {
+    for place, extra in prices.extras {
+      expect shown.contains("[{place + 1}] {unicode.truncate(extra.name, 70, "")}")
+    }
+  }
+
+  emptied = screen.press("txxxxxxxxxx")
+  expect shows_total(emptied, "7.00") and emptied.contains("Base fare")
 }
