@@ -1,4 +1,5 @@
 // The extras that one ride is charged for.
+import ./keys { Counts }
 import ./tariff { Extra }
 
 pub type Basket {
@@ -7,6 +8,23 @@ pub type Basket {
 }
 
 pub fn Basket.new() -> Basket { Basket {} }
+
+// Returns none unless there's a count for each extra, of no more than its most.
+pub fn Basket.from_counts(counts: Counts, listed: [Extra]) -> Basket? {
+  if counts.by_place.size != listed.size { return none }
+
+  var added = List<Size>()
+  for place, count in counts.by_place {
+    if count > listed[place].most { return none }
+    added.grow_by(count, place)
+  }
+
+  Basket { added }
+}
+
+pub fn Basket.counts(self, listed: [Extra]) -> Counts {
+  Counts { by_place: List.filled_by(listed.size, place => @count(place)) }
+}
 
 pub fn Basket.count(self, place: Int) -> Size { @added.count(other => other == place) }
 

@@ -3,20 +3,38 @@
 pub data Keys { start: Size, stops: List<Size>, finish: Size }
 
 pub Keys is Shown {
-  fn text(self) -> Text {
-    ([@start] + @stops + [@finish]).map(line => "{line}").join(",")
-  }
+  fn text(self) -> Text { write_numbers([@start] + @stops + [@finish]) }
 }
 
 pub Keys is FromText {
   misfit = "must be the numbers from a receipt, such as 0,120,180,540"
 
   fn read(text: Str) -> Keys? {
-    var lines = List<Size>()
-    for number in text.split(',') { lines.push(try Size.of(try number.to_int())) }
+    lines = try read_numbers(text)
     if lines.size < 2 or not lines.is_sorted() { return none }
     Keys { start: lines[0], stops: copy lines[1..lines.size - 1], finish: lines[lines.size - 1] }
   }
+}
+
+// How many a ride had of each of the tariff's extras, written like `2,1`.
+pub data Counts { by_place: List<Size> = [] }
+
+pub Counts is Shown {
+  fn text(self) -> Text { write_numbers(@by_place) }
+}
+
+pub Counts is FromText {
+  misfit = "must be the counts from a receipt, such as 2,1"
+
+  fn read(text: Str) -> Counts? { Counts { by_place: try read_numbers(text) } }
+}
+
+fn write_numbers(numbers: [Size]) -> Text { numbers.map(number => "{number}").join(",") }
+
+fn read_numbers(text: Str) -> List<Size>? {
+  var numbers = List<Size>()
+  for number in text.split(',') { numbers.push(try Size.of(try number.to_int())) }
+  numbers
 }
 
 expect Keys.read("0,120,120,540") == Keys { start: 0, stops: [120, 120], finish: 540 }

@@ -1,4 +1,4 @@
-// fare-meter TARIFF POSITIONS [--replay SPEED | --check KEYS]
+// fare-meter TARIFF POSITIONS [--replay SPEED | --check KEYS [--extras COUNTS]]
 //
 // Runs the meter on the terminal, or prints a past ride's receipt again.
 import cli
@@ -7,8 +7,9 @@ import screen_io { ScreenIo }
 import terminal
 import extra/term_ui as ui
 import ./app { App }
+import ./basket { Basket }
 import ./feed { Feed }
-import ./keys { Keys }
+import ./keys { Counts, Keys }
 import ./meter { Meter }
 import ./receipt
 import ./replay { Replay }
@@ -21,10 +22,17 @@ data Options {
   positions: cli.File,    // a line for each report: time,latitude,longitude
   replay: replay.Speed?,  // play a recorded file, at this many times its real speed
   check: Keys?,           // work out a past ride's receipt again, from the numbers at its foot
-} where replay is none or check is none, "--replay and --check don't go together"
+  extras: Counts?,        // with --check, how many the ride had of each of the tariff's extras
+}
+  where replay is none or check is none, "--replay and --check don't go together",
+    extras is none or check is not none, "--extras needs --check"
 
 Options is cli.Cli {
-  tariff as "TARIFF", positions as "POSITIONS", replay as "--replay SPEED", check as "--check KEYS"
+  tariff as "TARIFF",
+  positions as "POSITIONS",
+  replay as "--replay SPEED",
+  check as "--check KEYS",
+  extras as "--extras COUNTS"
 }
 
 // How long the program has to finish after a signal such as SIGTERM.
@@ -47,10 +55,22 @@ fn read_positions(path: Path) -> List<u8> {
   io.read(path) catch e { fail Failure { message: "can't read the positions: {e}" } }
 }
 
-fn check_ride(path: Path, pressed: Keys, prices: Tariff) {
-  finished = meter.meter_again(read_positions(path), pressed, prices)
+fn check_ride(path: Path, pressed: Keys, extras: Basket, prices: Tariff) {
+  var finished = meter.meter_again(read_positions(path), pressed, prices)
     else fail Failure { message: "the positions end before line {pressed.finish}" }
+  finished.ride.extras = extras
   Console.print(receipt.write(finished, prices).join("\n"))
+}
+
+fn refuse_extras(prices: Tariff) -> u8 {
+  most = Counts { by_place: prices.extras.map(extra => Size(extra.most)) }
+  message: LogLine = if prices.extras.is_empty() {
+    "--extras needs a tariff that has extras"
+  } else {
+    "--extras needs a count for each of the tariff's extras, of at most {most}"
+  }
+
+  cli.report(cli.invalid("fare-meter", message))
 }
 
 // What's already in a live file is read before the screen opens, so that no ride can include it.
@@ -132,7 +152,12 @@ fn run_on_screen(edit state: App, edit source: Source) -> ui.Ending {
 fn run(options: Options) -> u8 {
   prices = load_tariff(options.tariff.path())
   if options.check is some(pressed) {
-    check_ride(options.positions.path(), pressed, prices)
+    extras = match options.extras {
+      some(counts) => Basket.from_counts(counts, prices.extras) else return refuse_extras(prices)
+      none => Basket.new()
+    }
+
+    check_ride(options.positions.path(), pressed, extras, prices)
     return 0
   }
 

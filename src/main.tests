@@ -4,6 +4,7 @@ import extra/tui
 import server/scenarios {
   HostProcess, becomes_true, main_host, run_command, start_command, write_file,
 }
+import ./full_demo { demo_ride, full_json, table_in }
 import ./samples { position_lines, steady, tariff_json }
 
 fn screen(meter: HostProcess) -> Text {
@@ -190,5 +191,86 @@ test "--check meters just the ride's lines" with scenarios {
     expect run_command("tariff.json gps.csv --check 10,50").exit_code == 0
     expect_refusal("tariff.json gps.csv --check 10,51", "the positions end before line 51")
     expect run_command("tariff.json gps.csv --check 32,10").exit_code == 2
+  })
+}
+
+const check_demo = "tariff.json gps.csv --check 0,130,205,272"
+
+fn write_full_demo() {
+  write_file("tariff.json", full_json)
+  write_file("gps.csv", demo_ride)
+}
+
+test "the demo ride is capped, with its stop on top and no extras in its foot" with scenarios {
+  extras = each("", " --extras 0,0")
+  scenarios.run(main, autostart: false, () => {
+    write_full_demo()
+    printed = run_command(check_demo + extras).stdout
+    expect table_in(printed.lines().map(line => "{line}"))[9..]
+      == ["Cap 12.00, Suburbs to Centre -2.96", "Total EUR 13.21"]
+    expect printed.ends_with("--check 0,130,205,272\n")
+  })
+}
+
+test "the foot of a ride with extras works out the same receipt" with scenarios {
+  scenarios.run(main, autostart: false, () => {
+    write_file("tariff.json", full_json)
+    write_file("gps.csv", "")
+    meter = start_command("tariff.json gps.csv", has_terminal: true)
+    wait_for(meter, "For hire")
+    meter.type_text("s")
+    for (lines, keys) in [(130, "r2"), (205, "1r"), (272, "1fq")] {
+      _ = tasks.sleep(300ms)
+      write_file("gps.csv", demo_ride.utf8_lossy().lines()[..lines].join("\n") + "\n")
+      meter.type_text(keys)
+    }
+
+    expect meter.wait_for_exit(1s) == 0
+    checked = run_command("{check_demo} --extras 2,1").stdout
+    expect meter.terminal_output().replace("\r", "").contains(checked)
+    expect checked.ends_with("--check 0,130,205,272 --extras 2,1\n")
+    expect checked.contains("""
+      Base fare                                                3.90
+      Travel        Suburbs  day        1.444 km  × 1.80/km    2.59
+      Waiting       Suburbs  day      0 min 38 s  × 0.40/min   0.25
+      Travel        Centre   day        0.930 km  × 2.40/km    2.23
+      Waiting       Centre   day      0 min 02 s  × 0.50/min   0.01
+      Stop 1        Centre   day      1 min 52 s  × 0.50/min   0.93
+      Stop 1        Centre   evening  0 min 28 s  × 0.60/min   0.28
+      Travel        Centre   evening    1.334 km  × 2.90/km    3.86
+      Estimated *1  Centre   evening    0.734 km  × 2.90/km    2.12
+      Cap           12.00, Suburbs to Centre                  -2.96
+      Extra         Luggage  2 × 1.00                          2.00
+      Extra         Toll     1 × 2.50                          2.50
+      -------------------------------------------------------------
+      Total EUR                                               17.71
+      """)
+  })
+}
+
+test "--extras is a wrong command line unless it fits --check and the tariff" with scenarios {
+  scenarios.run(main, autostart: false, () => {
+    write_full_demo()
+    write_file("plain.json", tariff_json)
+    misfits = ["2", "2,1,0", "5,0", "0,3", "-1,0", "1,", "1,x"].map(
+      counts => "{check_demo} --extras {counts}"
+    )
+    for arguments in misfits
+        + ["tariff.json gps.csv --extras 2,1", "plain.json gps.csv --check 0,9 --extras 0"] {
+      outcome = run_command(arguments)
+      expect outcome.exit_code == 2 and outcome.stdout == "" and outcome.stderr.contains("--extras")
+    }
+
+    expect run_command("{check_demo} --extras 4,2").exit_code == 0
+  })
+}
+
+test "a tariff with a wrong cap or extra stops the program" with scenarios {
+  (piece, replacement) =
+    each(("12.00", "6.99"), (`"to": "Centre"`, `"to": "Airport"`), (`"most": 4`, `"most": 0`))
+  scenarios.run(main, autostart: false, () => {
+    write_full_demo()
+    write_file("tariff.json", full_json.replace(piece, replacement))
+    expect_refusal(check_demo, "the tariff isn't valid")
   })
 }

@@ -169,7 +169,7 @@ pub fn write(finished: FinishedRide, tariff: Tariff) -> List<Text> {
   notes = [
     estimate_notes(fare.metered, tariff),
     jump_notes(ride, tariff) + clock_notes(ride, tariff) + doubt_note(finished),
-    small_print(finished),
+    small_print(finished, tariff),
   ]
   lines = above + fares + [""] + notes.filter(section => not section.is_empty()).join([""])
   prove has_table_at(lines, table_top, rows)
@@ -237,11 +237,17 @@ fn doubt_note(finished: FinishedRide) -> List<Text> {
   ["The final reports were still in doubt, so the way to them isn't charged."]
 }
 
-fn small_print(finished: FinishedRide) -> List<Text> {
+fn small_print(finished: FinishedRide, tariff: Tariff) -> List<Text> {
   ride = finished.ride
+  extras = if ride.extras.added.is_empty() {
+    ""
+  } else {
+    " --extras {ride.extras.counts(tariff.extras)}"
+  }
+
   [
     "Requested stops: {ride.stop_count()}. Positions used: {ride.used_lines}, rejected: {ride.ignored_lines}.",
     "Each line is rounded down. To work this receipt out again, run:",
-    "fare-meter TARIFF POSITIONS --check {finished.keys()}",
+    "fare-meter TARIFF POSITIONS --check {finished.keys()}{extras}",
   ]
 }

@@ -239,6 +239,7 @@ test "keys add extras up to their most, and x takes back the latest that's charg
   finished = screen.press("f")
   expect table_in(screen.state.receipts[0])[2..5]
     == ["Minimum 7.00 1.30", "Extra Luggage 3 × 1.00 3.00", "Total EUR 10.00"]
+  expect finished.contains("--check 0,11 --extras 3,0 ")
   expect screen.press("1") == finished and screen.press("x") == finished
   expect shows_total(screen.press("s"), "7.00")
 }
