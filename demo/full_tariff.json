@@ -21,6 +21,7 @@
   "minimum_fare": 7.00,
   "extras": [
     { "name": "Luggage", "price": 1.00, "most": 4 },
-    { "name": "Toll", "price": 2.50, "most": 2 }
-  ]
+    { "name": "Toll", "price": 2.50, "most": 2, "taxed": false }
+  ],
+  "tax": { "name": "VAT", "percent": 7 }
 }

@@ -26,6 +26,12 @@ pub fn Fare.new(ride: Ride, tariff: Tariff) -> Fare {
   fare
 }
 
+// The part of the total that includes tax.
+pub fn Fare.taxed(self) -> Money {
+  untaxed = @adjustments.filter(line => line.reason is :extra(extra, _) and not extra.taxed)
+  @total - untaxed.sum(line => line.amount)
+}
+
 // Requested stops are paid on top of a cap.
 fn Fare.lower_to(edit self, cap: Cap) {
   stops = @metered.lines.filter(line => line.item.charge is :stop(_)).sum(line => line.amount)

@@ -8,6 +8,7 @@ test "a short ride is raised to the minimum" {
     "Travel Suburbs day 1.000 km × 1.80/km 1.80",
     "Minimum 7.00 1.30",
     "Total EUR 7.00",
+    "Includes VAT at 7%: 0.46 in 7.00.",
   ]
 }
 
@@ -17,8 +18,12 @@ test "a fare that just reaches the minimum has no line for it" {
 }
 
 test "a ride with no position costs the minimum" {
-  expect table_for([], full_tariff([("7.00", "7.05")]))
-    == ["Base fare 3.90", "Minimum 7.05 3.15", "Total EUR 7.05"]
+  expect table_for([], full_tariff([("7.00", "7.05")])) == [
+    "Base fare 3.90",
+    "Minimum 7.05 3.15",
+    "Total EUR 7.05",
+    "Includes VAT at 7%: 0.46 in 7.05.",
+  ]
 }
 
 // The rows after the metered ones, up to the total.
@@ -89,4 +94,12 @@ test "a requested stop is paid on top of a cap, but counts toward the minimum" {
   }
 
   expect ending(table_in(receipt_of(edit running))) == [adjustment, total]
+}
+
+test "the tax is rounded to the nearest cent, halves up, and changes no amount" {
+  (percent, tax) =
+    each(("20", "1.18"), ("5.5", "0.37"), ("0", "0.00"), ("0.07", "0.00"), ("100", "3.53"))
+  field = `"percent": ` + percent
+  expect table_for([], full_tariff([("7.00", "7.05"), (`"percent": 7`, field)]))[1..]
+    == ["Minimum 7.05 3.15", "Total EUR 7.05", "Includes VAT at {percent}%: {tax} in 7.05."]
 }

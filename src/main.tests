@@ -206,8 +206,11 @@ test "the demo ride is capped, with its stop on top and no extras in its foot" w
   scenarios.run(main, autostart: false, () => {
     write_full_demo()
     printed = run_command(check_demo + extras).stdout
-    expect table_in(printed.lines().map(line => "{line}"))[9..]
-      == ["Cap 12.00, Suburbs to Centre -2.96", "Total EUR 13.21"]
+    expect table_in(printed.lines().map(line => "{line}"))[9..] == [
+      "Cap 12.00, Suburbs to Centre -2.96",
+      "Total EUR 13.21",
+      "Includes VAT at 7%: 0.86 in 13.21.",
+    ]
     expect printed.ends_with("--check 0,130,205,272\n")
   })
 }
@@ -244,6 +247,7 @@ test "the foot of a ride with extras works out the same receipt" with scenarios 
       Extra         Toll     1 × 2.50                          2.50
       -------------------------------------------------------------
       Total EUR                                               17.71
+      Includes VAT at 7%: 1.00 in 15.21.
       """)
   })
 }

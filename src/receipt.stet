@@ -171,7 +171,8 @@ pub fn write(finished: FinishedRide, tariff: Tariff) -> List<Text> {
     jump_notes(ride, tariff) + clock_notes(ride, tariff) + doubt_note(finished),
     small_print(finished, tariff),
   ]
-  lines = above + fares + [""] + notes.filter(section => not section.is_empty()).join([""])
+  below = tax_note(fare, tariff) + [""] + notes.filter(section => not section.is_empty()).join([""])
+  lines = above + fares + below
   prove has_table_at(lines, table_top, rows)
   lines
 }
@@ -199,6 +200,12 @@ fn charged_ms(charged: Bill) -> Int {
   } else {
     0
   })
+}
+
+fn tax_note(fare: Fare, tariff: Tariff) -> List<Text> {
+  tax = tariff.tax else return []
+  taxed = fare.taxed()
+  ["Includes {tax.in_words()}: {tax.included_in(taxed)} in {taxed}."]
 }
 
 fn estimate_notes(statement: Statement, tariff: Tariff) -> List<Text> {

@@ -51,10 +51,22 @@ pub data Cap { from: Name, to: Name, price: Price }
 
 pub type Most = Int where 1 <= it <= 99
 
-pub data Extra { name: Name, price: Price, most: Most }
+pub data Extra { name: Name, price: Price, most: Most, taxed: Bool = true }
 
 // Each has one of the keys 1 to 9.
 pub type Extras = List<Extra> where it.size <= 9, "can't be more than nine"
+
+pub type Percent = Decimal(2) where 0 <= it <= 100
+
+pub data Tax { name: Name, percent: Percent }
+
+pub fn Tax.in_words(self) -> Text { "{@name} at {@percent.text().without_trailing_zeros()}%" }
+
+// To the nearest cent, with halves rounded up.
+pub fn Tax.included_in(self, gross: Money) -> Money {
+  gross.mul_div(@percent.units, 10_000 + @percent.units, :half_up)
+    else panic("a tax is at most half of what includes it")
+}
 
 // A corner is [latitude, longitude].
 data ZoneInFile { name: Name, day: Rates, evening: Rates, border: List<(F64, F64)> }
@@ -71,6 +83,7 @@ data TariffFile {
   caps: List<Cap> = [],
   minimum_fare: Price? = none,
   extras: Extras = [],
+  tax: Tax? = none,
 }
 
 TariffFile is Json
@@ -87,6 +100,7 @@ pub data Tariff {
   caps: List<Cap>,
   minimum_fare: Price?,
   extras: Extras,
+  tax: Tax?,
 } where every cap in caps { cap.price >= (minimum_fare else 0) }
 
 pub data Invalid { message: LogLine }
@@ -125,6 +139,7 @@ pub fn parse(source: [u8]) -> Tariff {
     caps: file.caps,
     minimum_fare: file.minimum_fare,
     extras: file.extras,
+    tax: file.tax,
   }
 }
 

@@ -59,6 +59,20 @@ test "extras are refused if there are over nine, two share a name or a most is o
   expect refusal(piece, replacement, full_json).contains(reason)
 }
 
+test "a percent is from 0 to 100, with at most two decimals" {
+  field = `"percent": `
+  for percent in ["-0.01", "100.01", "7.125"] {
+    expect refusal(field + "7", field + percent, full_json).contains("tax.percent")
+  }
+
+  expect refusal(field + "7", field + "99.99", full_json) == "accepted"
+}
+
+test "the tax on the largest fare doesn't overflow" {
+  expect Tax { name: "VAT", percent: 100 }.included_in(44_000_000_000_000_003)
+    == 22_000_000_000_000_001.50
+}
+
 test "a zone that spans the 180th meridian is refused" {
   town = "[-0.01, 0.01], [0.01, 0.01], [0.01, 0.02], [-0.01, 0.02]"
   expect refusal(town, "[-17, 179.9], [-16, 179.9], [-16, -179.9], [-17, -179.9]")

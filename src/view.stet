@@ -228,6 +228,7 @@ fn tariff_panel(tariff: Tariff) {
     ui.scroll("tariff", () => {
       ui.label("Every ride begins at {tariff.base_fare}.")
       if tariff.minimum_fare is some(minimum) { ui.label("The minimum fare is {minimum}.") }
+      if tariff.tax is some(tax) { ui.text("Prices include {tax.in_words()}.") }
       ui.label("Evening is {tariff.evening.in_words()}.")
       ui.label("")
       for line in rate_table(tariff).lines() { ui.label(line) }
@@ -250,7 +251,8 @@ fn tariff_section(title: Str, lines: [Text]) {
 fn extra_terms(tariff: Tariff) -> List<Text> {
   List.filled_by(tariff.extras.size, place => {
     extra = tariff.extras[place]
-    "{extra_key(place)} {extra.name}: {extra.price} each, at most {extra.most}"
+    exemption = if extra.taxed { "" } else { ", not taxed" }
+    "{extra_key(place)} {extra.name}: {extra.price} each, at most {extra.most}{exemption}"
   })
 }
 

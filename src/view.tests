@@ -237,10 +237,14 @@ test "keys add extras up to their most, and x takes back the latest that's charg
   _ = screen.drive_road(drives_from(4505, 50))
   expect shows_total(screen.press("1111213xx"), "10.00")
   finished = screen.press("f")
-  expect table_in(screen.state.receipts[0])[2..5]
-    == ["Minimum 7.00 1.30", "Extra Luggage 3 × 1.00 3.00", "Total EUR 10.00"]
-  expect finished.contains("--check 0,11 --extras 3,0 ")
+  expect table_in(screen.state.receipts[0])[2..] == [
+    "Minimum 7.00 1.30",
+    "Extra Luggage 3 × 1.00 3.00",
+    "Total EUR 10.00",
+    "Includes VAT at 7%: 0.65 in 10.00.",
+  ]
   expect screen.press("1") == finished and screen.press("x") == finished
+  expect screen.press("\x1b[F").contains("--check 0,11 --extras 3,0 ")
   expect shows_total(screen.press("s"), "7.00")
 }
 
@@ -273,4 +277,11 @@ test "all nine extras' keys are on the screen, with the total and every warning"
 
   emptied = screen.press("txxxxxxxxxx")
   expect shows_total(emptied, "7.00") and emptied.contains("Base fare")
+}
+
+test "the tariff screen gives the tax, and the extras that don't have it" {
+  var screen = Screen.new(full_tariff())
+  text = screen.press("")
+  expect text.contains("Prices include VAT at 7%.") and text.count("not taxed") == 1
+  expect text.contains("2 Toll: 2.50 each, at most 2, not taxed")
 }
