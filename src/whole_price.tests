@@ -1,0 +1,143 @@
+// Generated tariffs, rides and keys, whose printed receipts are compared with a plain model. The
+// model takes the metered rows as they're printed, and works in whole cents.
+import ./basket { Basket }
+import ./full_demo { full_tariff, riding, road_lines, table_in }
+import ./keys { Counts, Keys }
+import ./meter
+import ./printout { receipt_of }
+import ./receipt
+import ./suburbs { demo_tariff, every_5s }
+import ./tariff { Cap, Extra, Money, Percent, Tariff, Tax }
+
+type Cents = Int where 0 <= it <= 1500
+type Few = Int where 1 <= it <= 3
+type DrawnExtras = List<(Cents, Few, Bool)> where it.size <= 9
+
+// Each cap is given by how far it's above the base fare and the minimum.
+data Terms { minimum: Cents, caps: [Cents?; 4], extras: DrawnExtras, percent: Percent }
+
+const routes: List<(Text, Text)> = [
+  ("Suburbs", "Centre"),
+  ("Centre", "Suburbs"),
+  ("Centre", "Centre"),
+  ("Suburbs", "Suburbs"),
+]
+
+fn Terms.tariff(self) -> Tariff {
+  var caps = List<Cap>(), extras = List<Extra>()
+  for index, (from, to) in routes {
+    above = @caps[index] else continue
+    caps.push(Cap { from, to, price: Money.units(max(@minimum, 390) + above) })
+  }
+
+  for place, (cents, most, taxed) in @extras {
+    extras.push(Extra { name: "Thing{place}", price: Money.units(cents), most, taxed })
+  }
+
+  tax = Tax { name: "VAT", percent: @percent }
+  Tariff { ..full_tariff(), caps, minimum_fare: Money.units(@minimum), extras, tax }
+}
+
+type Hops = Int where -20 <= it <= 20
+type Place = Int where 0 <= it <= 8
+type Step = drive(Hops) | wait | stop_key | extra_key(Place) | take_back
+
+fn cents_in(word: Str) -> Int { word.replace(".", "").to_int() else panic("{word}") }
+
+fn sum_of(rows: [Text]) -> Int {
+  rows.sum(row => cents_in(row.cut_last(' ').1 else panic("{row}")))
+}
+
+fn zone_at(north: Int) -> Text {
+  if 5050 <= north < 5350 { "Centre" } else { "Suburbs" }
+}
+
+// The rows that follow the metered ones, up to the total.
+fn model_rows(metered: [Text], route: (Text, Text), held: [Int], prices: Tariff) -> List<Text> {
+  var rows = List<Text>()
+  for cap in prices.caps {
+    excess = sum_of(metered.filter(row => not row.starts_with("Stop"))) - cap.price.units
+    if (cap.from, cap.to) == route and excess > 0 {
+      rows.push("Cap {cap.price}, {route.0} to {route.1} -{Money.units(excess)}")
+    }
+  }
+
+  minimum = prices.minimum_fare else panic("one was drawn")
+  shortfall = minimum.units - sum_of(metered + rows)
+  if shortfall > 0 { rows.push("Minimum {minimum} {Money.units(shortfall)}") }
+  for place, extra in prices.extras {
+    count = held.count(other => other == place)
+    if count > 0 {
+      rows.push("Extra {extra.name} {count} × {extra.price} {extra.price * count}")
+    }
+  }
+
+  rows + ["Total EUR {Money.units(sum_of(metered + rows))}"]
+}
+
+fn receipt_from_foot(foot: Str, file: [Text], prices: Tariff) -> List<Text> {
+  words = foot.words().list()
+  pressed = Keys.read(words[4]) else panic("{foot}")
+  var again = meter.meter_again(file.join("\n"), pressed, prices) else panic("it's the same file")
+  if words.get(6) is some(word) {
+    counts = Counts.read(word) else panic("{foot}")
+    again.ride.extras = Basket.from_counts(counts, prices.extras) else panic("{foot}")
+  }
+
+  receipt.write(again, prices)
+}
+
+test "the whole price is the model's, and the foot works it out again" (
+  terms: Terms,
+  start: Hops,
+  steps: List<Step>,
+) {
+  prices = terms.tariff()
+  var points = every_5s(0, 10, 5055 + start * 10), held = List<Int>()
+  var meters = [riding(points, prices), riding(points, demo_tariff())]
+  for step in steps.first_items(30) {
+    (second, north) = points[points.size - 1]
+    var added = List<(Int, Int)>()
+    match step {
+      :drive(hops) => {
+        pace = hops.sign() * 10
+        added.extend(every_5s(second, second + hops.abs() * 5, north, pace)[1..])
+      }
+      :wait => added = every_5s(second + 5, second + 60, north)
+      :stop_key => for edit running in meters { running.toggle_stop() }
+      :extra_key(place) => {
+        for edit running in meters { running.add_extra(place) }
+        if held.count(other => other == place) < (terms.extras.get(place)?.1 else 0) {
+          held.push(place)
+        }
+      }
+      :take_back => {
+        for edit running in meters { running.take_back_extra() }
+        _ = held.pop()
+      }
+    }
+
+    for line in road_lines(added) {
+      for edit running in meters { running.read_line(line) }
+    }
+
+    points.append(added)
+  }
+
+  // The metered rows come from a meter whose tariff has none of the four fields.
+  plain = table_in(receipt_of(edit meters[1]))
+  metered = plain[..plain.size - 1]
+  printed = receipt_of(edit meters[0])
+  var rows = table_in(printed)
+  note = rows.pop() else panic("there's no table")
+  route = (zone_at(points[0].1), zone_at(points[points.size - 1].1))
+  expect rows == metered + model_rows(metered, route, held, prices)
+
+  untaxed =
+    held.map(place => terms.extras[place]).sum(((cents, _, taxed)) => if taxed { 0 } else { cents })
+  gross = sum_of(rows.last_items(1)) - untaxed
+  whole = 10_000 + terms.percent.units
+  tax = (2 * gross * terms.percent.units + whole) / (2 * whole)
+  expect note.ends_with("%: {Money.units(tax)} in {Money.units(gross)}.")
+  expect receipt_from_foot(printed[printed.size - 1], road_lines(points), prices) == printed
+}
