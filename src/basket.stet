@@ -28,9 +28,38 @@ pub fn Basket.counts(self, listed: [Extra]) -> Counts {
 
 pub fn Basket.count(self, place: Int) -> Size { @added.count(other => other == place) }
 
-// Does nothing if no extra is listed in that place, or the ride already has the most of it.
-pub fn Basket.add(edit self, place: Size, listed: [Extra]) {
-  if listed.get(place) is some(extra) and @count(place) < extra.most { @added.push(place) }
+// In cents.
+pub spec fn Basket.cost(self, listed: [Extra]) -> Int {
+  range_list(0, listed.size).sum(place => @cost_at(place, listed))
 }
 
-pub fn Basket.take_back(edit self) { _ = @added.pop() }
+pub spec fn Basket.cost_at(self, place: Int, listed: [Extra]) -> Int {
+  (listed.get(place)?.price.units else 0) * @added.count(other => other == place)
+}
+
+// Does nothing if no extra is listed in that place, or the ride already has the most of it.
+pub fn Basket.add(edit self, place: Size, listed: [Extra]) {
+  claim if listed.get(place) is some(extra)
+      and (old @added).count(other => other == place) < extra.most {
+    @added == old @added + [place] and @cost(listed) == (old self).cost(listed) + extra.price.units
+  } else {
+    self == old self
+  }
+
+  if listed.get(place) is some(extra) and @count(place) < extra.most {
+    @added.push(place)
+    proof sum_differs_at(
+      range_list(0, listed.size),
+      place,
+      other => @cost_at(other, listed),
+      other => (old self).cost_at(other, listed),
+    )
+  }
+}
+
+pub fn Basket.take_back(edit self) {
+  // This exactly undoes the latest addition.
+  claim @added == (old @added)[..max((old @added).size - 1, 0)]
+
+  _ = @added.pop()
+}

@@ -17,7 +17,32 @@ pub type Fare {
   // The lines add up exactly to what's paid.
   claim @total.units == @metered.total.units + @adjustments.sum(line => line.amount.units)
 
+spec fn stop_cents(metered: Statement) -> Int {
+  metered.lines.sum(line => if line.item.charge is :stop(_) { line.amount.units } else { 0 })
+}
+
+// In cents, after any cap and the minimum.
+spec fn before_extras(metered: Statement, cap: Cap?, minimum: Price?) -> Int {
+  stops = stop_cents(metered)
+  rest = metered.total.units - stops
+  capped = min(rest, cap?.price.units else rest) + stops
+  max(capped, minimum?.units else capped)
+}
+
 pub fn Fare.new(ride: Ride, tariff: Tariff) -> Fare {
+  claim identical(result.metered, ride.bill.statement())
+
+  // Neither a cap nor the minimum takes in any of an extra's price.
+  claim result.total.units
+    == before_extras(result.metered, ride.cap(tariff), tariff.minimum_fare)
+      + ride.extras.cost(tariff.extras)
+
+  // Nobody pays more than the cap, their stops and their extras, even with a minimum.
+  claim if ride.cap(tariff) is some(cap) {
+    result.total.units
+      <= cap.price.units + stop_cents(result.metered) + ride.extras.cost(tariff.extras)
+  }
+
   metered = ride.bill.statement()
   var fare = Fare { total: metered.total, metered, adjustments: [] }
   if ride.cap(tariff) is some(cap) { fare.lower_to(cap) }
@@ -44,7 +69,12 @@ fn Fare.raise_to(edit self, minimum: Price) {
 }
 
 fn Fare.add_extras(edit self, charged: Basket, listed: [Extra]) {
+  claim @total.units == old @total.units + charged.cost(listed)
+
   for place, extra in listed {
+    invariant @total.units
+      == old @total.units + range_list(0, place).sum(done => charged.cost_at(done, listed))
+
     count = charged.count(place)
     if count > 0 { @adjust(:extra(extra, count), extra.price * count) }
   }

@@ -64,6 +64,13 @@ pub fn Tax.in_words(self) -> Text { "{@name} at {@percent.text().without_trailin
 
 // To the nearest cent, with halves rounded up.
 pub fn Tax.included_in(self, gross: Money) -> Money {
+  spec whole = 10_000 + @percent.units
+  claim if gross >= 0 {
+    (2 * result.units - 1) * whole
+      <= 2 * gross.units * @percent.units
+      < (2 * result.units + 1) * whole
+  }
+
   gross.mul_div(@percent.units, 10_000 + @percent.units, :half_up)
     else panic("a tax is at most half of what includes it")
 }
@@ -208,6 +215,12 @@ pub fn Tariff.area_at(self, place: Point) -> read Area {
 }
 
 pub fn Tariff.cap_between(self, start: Point, end: Point) -> Cap? {
+  spec route = (@area_at(start).name, @area_at(end).name)
+  claim match result {
+    some(found) => @caps.has(found) and (found.from, found.to) == route
+    none => every cap in @caps { (cap.from, cap.to) != route }
+  }
+
   (from, to) = (@area_at(start).name, @area_at(end).name)
   @caps.first_where(cap => cap.from == from and cap.to == to)
 }
