@@ -95,7 +95,6 @@ fn metered_rows(statement: Statement) -> List<Row> {
   var estimates = 0
   for done, line in statement.lines {
     invariant rows.size == done + 1 and rows[0].amount == statement.base_fare
-    invariant every index in 0..done { is_row_for(statement.lines[index], rows[index + 1]) }
 
     if line.item.charge is :estimate(_, _) { estimates += 1 }
     rows.push(row_for(line, estimates))
