@@ -65,3 +65,23 @@ assert 4.4 <= kilometers <= 4.5, kilometers
 waited = sum(int(row[-7]) * 60 + int(row[-5]) for row in charges if row[0] == "Waiting") / CYCLES
 assert 135 <= waited <= 150, waited
 assert f"rejected: {CYCLES}." in receipt
+
+# The same week with a cap, the most extras at the highest price, and the highest tax.
+with open("tariff.json") as file:
+    tariff = json.load(file)
+with open("tariff.json", "w") as file:
+    json.dump({
+        **tariff,
+        "caps": [{"from": "Town", "to": "Town", "price": 100}],
+        "minimum_fare": 100,
+        "extras": [{"name": f"Thing {key}", "price": 1_000_000, "most": 99} for key in range(1, 10)],
+        "tax": {"name": "VAT", "percent": 100},
+    }, file)
+
+counts = ",".join(["99"] * 9)
+receipt = subprocess.check_output(command + ["--extras", counts], text=True)
+rows = [" ".join(line.split()) for line in receipt.splitlines()]
+assert f"Cap 100.00, Town to Town {100 - total}" in rows
+assert "Total EUR 891000100.00" in rows
+assert "Includes VAT at 100%: 445500050.00 in 891000100.00." in rows
+assert rows[-1].endswith(f"--extras {counts}")
