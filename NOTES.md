@@ -1,5 +1,9 @@
 # Notes
 
+## Open questions
+- **Should a bad last position cost the passenger their cap?** If a car waits just inside Centre, a single last report that's 56 m off, in Suburbs, can make a ride 15.35 instead of 12.00. A jump out of the zone that lasts 30 s loses the cap too. The way there is free, so rules 4 and 9 hold, and a cap goes by the last position. The alternative is to take the lower of the caps with and without that last move.
+- **Should a wait at a ride's start decide its `from` zone?** It doesn't now, so wander across a border in the first position can win or lose a cap. The alternative is the zone in which the ride's first wait is priced.
+
 ## Rules that must always hold
 1. No moment is charged as both travel and waiting, or twice in any other way.
 2. A gap in the signal is charged at no more than the straight distance across it, and the receipt marks it as estimated.
