@@ -1,13 +1,12 @@
 # Notes
 
 ## Open questions
-- **Should a bad last position cost the passenger their cap?** If a car waits just inside Centre, a single last report that's 56 m off, in Suburbs, can make a ride 15.35 instead of 12.00. A jump out of the zone that lasts 30 s loses the cap too. The way there is free, so rules 4 and 9 hold, and a cap goes by the last position. The alternative is to take the lower of the caps with and without that last move.
-- **Should a wait at a ride's start decide its `from` zone?** It doesn't now, so wander across a border in the first position can win or lose a cap. The alternative is the zone in which the ride's first wait is priced.
+- **May rounding take a capped ride over its cap and its stops?** A cap of 12.00 and a requested stop of 0.26 come to 12.26, and the nearest multiple of 0.10 is 12.30. That breaks rule 13, so such a total is rounded down instead, to 12.20. It costs the driver one step on those rides. The alternative is to let rule 13 allow half a step more.
 
 ## Rules that must always hold
 1. No moment is charged as both travel and waiting, or twice in any other way.
 2. A gap in the signal is charged at no more than the straight distance across it, and the receipt marks it as estimated.
-3. The receipt's lines, with any cap, minimum and extras, add up exactly to what I pay, and its foot works out the same receipt again. Each line that has a rate is its quantity times that rate.
+3. The receipt's lines, with any cap, minimum, extras and rounding, add up exactly to what I pay, and its foot works out the same receipt again. Each line that has a rate is its quantity times that rate.
 4. I never pay for a jump that no car could make.
 5. I never pay for distance while the car is parked and only its signal wanders.
 6. I pay nothing for what happened before the ride started or after it finished.
@@ -19,6 +18,8 @@
 12. The screen never says "Signal good" while a clock that went back keeps the fare from growing.
 13. Where a cap applies, I never pay more than the cap, my requested stops and my extras.
 14. An extra changes the total by exactly its price, and taking it back leaves the receipt as if it had never been added.
+15. If the tariff has a step, what I pay is always a multiple of it.
+16. A tariff without `round_to` has no rounding: I pay the sum of the other lines, to the cent.
 
 ## Other rules
 **Time**
@@ -70,6 +71,10 @@
 - The extras' keys work on the tariff screen too, during a ride. An extra that costs 0.00 gets its line and its count like any other.
 - `--extras` may be all zeros, and the foot then leaves it out.
 - The tax note is on the receipt alone, even at 0%. Its percent has no trailing zeros.
+
+**Rounding**
+- It goes to the nearest multiple of the step, halves up, unless that would break rule 13. It then goes to the multiple below, even if the ride is just under its cap and has no line for it.
+- Without a minimum, a total of under half a step is rounded to 0.00, base fare and all.
 
 **Files**
 - If the positions file can't be read during a ride, the screen says so, and the meter catches up later. A ride that's started then begins after all the lines that it catches up on, with its extras kept, and one that's finished then ends at the last line that was read.
