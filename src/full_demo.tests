@@ -14,6 +14,11 @@ pub fn full_tariff(changes: [(Str, Str)] = []) -> Tariff {
   tariff.parse(source) catch e { panic("{e.message}") }
 }
 
+// A tariff's text, with `round_to` added.
+pub fn with_step(source: [u8], step: Str) -> List<u8> {
+  source.replace(`"base_fare"`, "\"round_to\": {step}, \"base_fare\"")
+}
+
 // The text of more extras, to go at the start of the tariff's list.
 pub fn more_extras(count: Size, name: Str) -> Text {
   List

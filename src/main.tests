@@ -4,8 +4,9 @@ import extra/tui
 import server/scenarios {
   HostProcess, becomes_true, main_host, run_command, start_command, write_file,
 }
-import ./full_demo { demo_ride, full_json, table_in }
+import ./full_demo { demo_ride, full_json, table_in, with_step }
 import ./samples { position_lines, steady, tariff_json }
+import ./suburbs { demo_json }
 
 fn screen(meter: HostProcess) -> Text {
   var pane = tui.Pane.new(80, 24, 0)
@@ -276,5 +277,23 @@ test "a tariff with a wrong cap or extra stops the program" with scenarios {
     write_full_demo()
     write_file("tariff.json", full_json.replace(piece, replacement))
     expect_refusal(check_demo, "the tariff isn't valid")
+  })
+}
+
+test "a wrong step stops the program, as does a promised price that isn't a multiple of it"
+    with scenarios {
+  (source, step, reason) = each(
+    (copy demo_json, "0", `"round_to": can't be zero`),
+    (copy demo_json, "-0.10", `"round_to": must be 0 to 1000000`),
+    (copy demo_json, "0.005", `"round_to": must have at most 2 digits`),
+    (copy demo_json, "1000000.01", `"round_to": must be 0 to 1000000`),
+    (copy full_json, "0.20", "the price of Toll, 2.50, isn't a multiple of round_to, 0.20"),
+    (full_json.replace("7.00", "7.05"), "0.10", "the minimum fare, 7.05, isn't a multiple"),
+    (full_json.replace("12.00", "12.05"), "0.10", "Suburbs to Centre, 12.05, isn't a multiple"),
+  )
+  scenarios.run(main, autostart: false, () => {
+    write_full_demo()
+    write_file("tariff.json", with_step(source, step))
+    expect_refusal(check_demo, reason)
   })
 }

@@ -6,7 +6,7 @@ import ./receipt
 import ./samples { instant }
 import ./tariff { Tariff }
 
-const demo_json: [u8] = embed "../demo/tariff.json"
+pub const demo_json: [u8] = embed "../demo/tariff.json"
 
 pub fn demo_tariff() -> Tariff {
   tariff.parse(demo_json) catch e { panic("{e.message}") }

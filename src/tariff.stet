@@ -15,6 +15,9 @@ pub type Money = Decimal(2)
 // The upper limit keeps the longest possible ride's fare within an Int.
 pub type Price = Money where 0 <= it <= 1_000_000
 
+// What a total is rounded to a multiple of.
+pub type Step = Price where it > 0, "can't be zero"
+
 pub type Name = Text where is_printable_name(it), "can't be blank or hold a control character"
 
 pub data Rates { per_km: Price, per_minute: Price }
@@ -91,6 +94,7 @@ data TariffFile {
   minimum_fare: Price? = none,
   extras: Extras = [],
   tax: Tax? = none,
+  round_to: Step? = none,
 }
 
 TariffFile is Json
@@ -108,6 +112,7 @@ pub data Tariff {
   minimum_fare: Price?,
   extras: Extras,
   tax: Tax?,
+  round_to: Step?,
 } where every cap in caps { cap.price >= (minimum_fare else 0) }
 
 pub data Invalid { message: LogLine }
@@ -134,6 +139,7 @@ pub fn parse(source: [u8]) -> Tariff {
 
   check_caps(file, names)
   check_extras(file.extras)
+  if file.round_to is some(step) { check_multiples(file, step) }
   Tariff {
     name: file.name,
     currency: file.currency,
@@ -147,6 +153,7 @@ pub fn parse(source: [u8]) -> Tariff {
     minimum_fare: file.minimum_fare,
     extras: file.extras,
     tax: file.tax,
+    round_to: file.round_to,
   }
 }
 
@@ -177,6 +184,24 @@ fn check_extras(extras: [Extra]) {
     if not names.add(extra.name) {
       fail Invalid { message: "two extras are named {extra.name}" }
     }
+  }
+}
+
+// Rounding would otherwise change the prices that a passenger is promised exactly.
+fn check_multiples(file: TariffFile, step: Step) {
+  if file.minimum_fare is some(minimum) { check_multiple(minimum, step, "the minimum fare") }
+  for cap in file.caps {
+    check_multiple(cap.price, step, "the cap from {cap.from} to {cap.to}")
+  }
+
+  for extra in file.extras {
+    check_multiple(extra.price, step, "the price of {extra.name}")
+  }
+}
+
+fn check_multiple(price: Price, step: Step, what: LogLine) {
+  if price.units % step.units != 0 {
+    fail Invalid { message: "{what}, {price}, isn't a multiple of round_to, {step}" }
   }
 }
 

@@ -1,4 +1,4 @@
-import ./full_demo { full_json, more_extras }
+import ./full_demo { full_json, more_extras, with_step }
 import ./samples { instant, spot, tariff_json, tariff_with, test_tariff }
 
 fn refusal(piece: Str, replacement: Str, source: [u8] = tariff_json) -> Text {
@@ -66,6 +66,12 @@ test "a percent is from 0 to 100, with at most two decimals" {
   }
 
   expect refusal(field + "7", field + "99.99", full_json) == "accepted"
+}
+
+test "a step is a price above zero, and the base fare and the rates needn't be multiples of it" {
+  expect test_tariff().round_to is none
+  step = each("0.01", "0.07", "1000000.00")
+  expect parse(with_step(tariff_json, step)).round_to == Money.read(step)
 }
 
 test "the tax on the largest fare doesn't overflow" {
