@@ -2,9 +2,9 @@
 import ./basket { Basket }
 import ./bill { Statement }
 import ./ride { Ride }
-import ./tariff { Cap, Extra, Money, Price, Tariff }
+import ./tariff { Cap, Extra, Money, Price, Step, Tariff }
 
-pub type Reason = cap(Cap) | minimum(Price) | extra(Extra, count: Size)
+pub type Reason = cap(Cap) | minimum(Price) | extra(Extra, count: Size) | rounding(Step)
 
 // A line that follows the metered ones.
 pub data Adjustment { reason: Reason, amount: Money }
@@ -45,9 +45,14 @@ pub fn Fare.new(ride: Ride, tariff: Tariff) -> Fare {
 
   metered = ride.bill.statement()
   var fare = Fare { total: metered.total, metered, adjustments: [] }
-  if ride.cap(tariff) is some(cap) { fare.lower_to(cap) }
+  applicable = ride.cap(tariff)
+  if applicable is some(cap) { fare.lower_to(cap) }
   if tariff.minimum_fare is some(minimum) { fare.raise_to(minimum) }
+
+  // Rounding may add only what a cap has left over. Extras are paid on top, so they use none of it.
+  room = applicable.map(cap => fare.most_under(cap) - fare.total)
   fare.add_extras(ride.extras, tariff.extras)
+  if tariff.round_to is some(step) { fare.round_to(step, room) }
   fare
 }
 
@@ -58,9 +63,13 @@ pub fn Fare.taxed(self) -> Money {
 }
 
 // Requested stops are paid on top of a cap.
-fn Fare.lower_to(edit self, cap: Cap) {
+fn Fare.most_under(self, cap: Cap) -> Money {
   stops = @metered.lines.filter(line => line.item.charge is :stop(_)).sum(line => line.amount)
-  most = cap.price + stops
+  cap.price + stops
+}
+
+fn Fare.lower_to(edit self, cap: Cap) {
+  most = @most_under(cap)
   if @total > most { @adjust(:cap(cap), most - @total) }
 }
 
@@ -78,6 +87,16 @@ fn Fare.add_extras(edit self, charged: Basket, listed: [Extra]) {
     count = charged.count(place)
     if count > 0 { @adjust(:extra(extra, count), extra.price * count) }
   }
+}
+
+// To the nearest multiple, halves up, but down if going up would add more than `room`.
+fn Fare.round_to(edit self, step: Step, room: Money?) {
+  down = Money.units(@total.units.floor_mod(step.units))
+  if down == 0 { return }
+
+  up = step - down
+  goes_up = up <= down and up <= (room else up)
+  @adjust(:rounding(step), if goes_up { up } else { -down })
 }
 
 fn Fare.adjust(edit self, take reason: Reason, amount: Money) {

@@ -1,6 +1,8 @@
-import ./full_demo { drives_from, full_tariff, riding, road_lines, table_for, table_in }
+import ./full_demo {
+  drives_from, full_json, full_tariff, riding, road_lines, rounding, table_for, table_in,
+}
 import ./printout { receipt_of }
-import ./suburbs { every_5s }
+import ./suburbs { demo_json, every_5s }
 
 test "a short ride is raised to the minimum" {
   expect table_for(drives_from(4505, 50)) == [
@@ -28,7 +30,7 @@ test "a ride with no position costs the minimum" {
 
 // The rows after the metered ones, up to the total.
 fn ending(table: [Text]) -> List<Text> {
-  table.filter(row => row.cut(' ').0 is "Cap" | "Minimum" | "Extra" | "Total")
+  table.filter(row => row.cut(' ').0 is "Cap" | "Minimum" | "Extra" | "Rounding" | "Total")
 }
 
 fn capped_by(amount: Str) -> List<Text> {
@@ -102,4 +104,52 @@ test "the tax is rounded to the nearest cent, halves up, and changes no amount" 
   field = `"percent": ` + percent
   expect table_for([], full_tariff([("7.00", "7.05"), (`"percent": 7`, field)]))[1..]
     == ["Minimum 7.05 3.15", "Total EUR 7.05", "Includes VAT at {percent}%: {tax} in 7.05."]
+}
+
+test "half a step is rounded up, and a total that's a multiple has no line" {
+  short = drives_from(4505, 50)
+  expect ending(table_for(short, rounding(demo_json, "0.20")))
+    == ["Rounding to 0.20 0.10", "Total EUR 5.80"]
+  expect ending(table_for(short, rounding(demo_json, "0.10"))) == ["Total EUR 5.70"]
+  expect ending(table_for(short, rounding(full_json, "0.50")))
+    == ["Minimum 7.00 1.30", "Total EUR 7.00"]
+}
+
+test "the tax goes by the rounded total" {
+  (step, amount, total) = each(("0.10", "0.04", "16.10"), ("0.50", "-0.06", "16.00"))
+  expect table_for(every_5s(0, 300, 5105, -10), rounding(full_json, step)).last_items(3)
+    == ["Rounding to {step} {amount}", "Total EUR {total}", "Includes VAT at 7%: 1.05 in {total}."]
+}
+
+test "the base fare alone is rounded too, however large the step" {
+  (step, amount, total) =
+    each(("0.50", "0.10", "4.00"), ("7.80", "3.90", "7.80"), ("7.81", "-3.90", "0.00"))
+  expect table_for([], rounding(demo_json, step))
+    == ["Base fare 3.90", "Rounding to {step} {amount}", "Total EUR {total}"]
+}
+
+// A ride from Suburbs to Centre, which ends with a requested stop.
+fn ending_with_stop(north: Int, driven: Int, stopped: Int, prices: Tariff) -> List<Text> {
+  var running = riding(drives_from(north, driven), prices)
+  running.toggle_stop()
+  for line in road_lines(every_5s(driven + 5, driven + stopped, north + driven * 2)) {
+    running.read_line(line)
+  }
+
+  ending(table_in(receipt_of(edit running)))
+}
+
+test "rounding never takes a ride over its cap and its stops" {
+  // The stop costs 0.58, so the nearest multiple, 12.60, is 0.02 too much.
+  expect ending_with_stop(4505, 300, 80, rounding(full_json, "0.10"))
+    == ["Cap 12.00, Suburbs to Centre -4.26", "Rounding to 0.10 -0.08", "Total EUR 12.50"]
+}
+
+test "a ride that's just under its cap is rounded up only as far as the cap and its stops" {
+  // The stop costs 0.58, and the other lines come to 8.26.
+  (cap, step, amount, total) =
+    each(("8.50", "0.50", "0.16", "9.00"), ("8.30", "0.10", "-0.04", "8.80"))
+  prices = rounding(full_json.replace("12.00", cap), step)
+  expect ending_with_stop(4905, 100, 80, prices)
+    == ["Rounding to {step} {amount}", "Total EUR {total}"]
 }

@@ -19,6 +19,10 @@ pub fn with_step(source: [u8], step: Str) -> List<u8> {
   source.replace(`"base_fare"`, "\"round_to\": {step}, \"base_fare\"")
 }
 
+pub fn rounding(source: [u8], step: Str) -> Tariff {
+  tariff.parse(with_step(source, step)) catch e { panic("{e.message}") }
+}
+
 // The text of more extras, to go at the start of the tariff's list.
 pub fn more_extras(count: Size, name: Str) -> Text {
   List

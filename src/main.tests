@@ -297,3 +297,37 @@ test "a wrong step stops the program, as does a promised price that isn't a mult
     expect_refusal(check_demo, reason)
   })
 }
+
+fn demo_receipt(source: [u8], extras: Str = "") -> List<Text> {
+  write_file("tariff.json", source)
+  write_file("gps.csv", demo_ride)
+  run_command(check_demo + extras).stdout.lines().map(line => "{line}")
+}
+
+test "a step adds one line to the demo ride's receipt, and changes only the total" with scenarios {
+  (step, amount, total) =
+    each(("0.10", " 0.03", "16.20"), ("0.05", "-0.02", "16.15"), ("1.00", "-0.17", "16.00"))
+  scenarios.run(main, autostart: false, () => {
+    var expected = demo_receipt(demo_json)
+    expect demo_receipt(with_step(demo_json, "0.01")) == expected
+
+    expected[15] = expected[15].replace("16.17", total)
+    expected.insert(14, "Rounding      to {step}                                   {amount}")
+    expect demo_receipt(with_step(demo_json, step)) == expected
+  })
+}
+
+test "the rounding comes after the extras, and leaves the foot as it is" with scenarios {
+  scenarios.run(main, autostart: false, () => {
+    exact = demo_receipt(full_json, " --extras 2,1")
+    rounded = demo_receipt(with_step(full_json, "0.10"), " --extras 2,1")
+    expect rounded[..17] == exact[..17] and rounded[21..] == exact[20..]
+    expect rounded[16..21].join("\n") == """
+      Extra         Toll     1 × 2.50                          2.50
+      Rounding      to 0.10                                   -0.01
+      -------------------------------------------------------------
+      Total EUR                                               17.70
+      Includes VAT at 7%: 0.99 in 15.20.
+      """
+  })
+}

@@ -150,6 +150,7 @@ fn adjustment_row(line: Adjustment, name_width: Int) -> Row {
       detail: "{unicode.pad_end(extra.name, name_width)}  {count} × {extra.price}",
       amount,
     }
+    :rounding(step) => Row { name: "Rounding", detail: "to {step}", amount }
   }
 }
 
