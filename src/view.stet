@@ -229,6 +229,7 @@ fn tariff_panel(tariff: Tariff) {
       ui.label("Every ride begins at {tariff.base_fare}.")
       if tariff.minimum_fare is some(minimum) { ui.label("The minimum fare is {minimum}.") }
       if tariff.tax is some(tax) { ui.text("Prices include {tax.in_words()}.") }
+      if tariff.round_to is some(step) { ui.label("The total is rounded to {step}.") }
       ui.label("Evening is {tariff.evening.in_words()}.")
       ui.label("")
       for line in rate_table(tariff).lines() { ui.label(line) }

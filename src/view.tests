@@ -1,5 +1,7 @@
 // A Session runs the view with no terminal.
-import ./full_demo { drives_from, full_tariff, more_extras, road_lines, table_in }
+import ./full_demo {
+  drives_from, full_json, full_tariff, more_extras, road_lines, rounding, table_in,
+}
 import ./meter { Meter }
 import ./samples { position_lines, steady, test_tariff }
 import ./suburbs { demo_tariff, every_5s, lines_for, receipt_for }
@@ -284,4 +286,20 @@ test "the tariff screen gives the tax, and the extras that don't have it" {
   text = screen.press("")
   expect text.contains("Prices include VAT at 7%.") and text.count("not taxed") == 1
   expect text.contains("2 Toll: 2.50 each, at most 2, not taxed")
+}
+
+test "the tariff screen gives the step, if there is one" {
+  var stepped = Screen.new(rounding(full_json, "0.1")), exact = Screen.new(full_tariff())
+  expect stepped.press("").contains("The total is rounded to 0.10.")
+  expect not exact.press("").contains("rounded")
+}
+
+test "the display has the rounded total that finishing would give, with or without an extra" {
+  var screen = Screen.new(rounding(full_json, "0.10"))
+  expect not screen.press("s").contains("Rounding")
+  _ = screen.drive_road(every_5s(0, 300, 5105, -10))
+  for (keys, total) in [("", "16.10"), ("2", "18.60"), ("x", "16.10"), ("f", "16.10")] {
+    text = screen.press(keys)
+    expect has_row(text, "Rounding to 0.10 0.04") and shows_total(text, total)
+  }
 }
