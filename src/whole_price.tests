@@ -13,8 +13,13 @@ type Cents = Int where 0 <= it <= 1500
 type Few = Int where 1 <= it <= 3
 type DrawnExtras = List<(Cents, Few, Bool)> where it.size <= 9
 
+type Coin = Int where 1 <= it <= 200
+
 // Each cap is given by how far it's above the base fare and the minimum.
-data Terms { minimum: Cents, caps: [Cents?; 4], extras: DrawnExtras, percent: Percent }
+data Terms { minimum: Cents, caps: [Cents?; 4], extras: DrawnExtras, percent: Percent, coin: Coin? }
+
+// Raises a price to a multiple of any coin, as a tariff has to.
+fn Terms.price(self, cents: Int) -> Money { Money.units(cents.round_up(@coin else 1)) }
 
 const routes: List<(Text, Text)> = [
   ("Suburbs", "Centre"),
@@ -27,15 +32,16 @@ fn Terms.tariff(self) -> Tariff {
   var caps = List<Cap>(), extras = List<Extra>()
   for index, (from, to) in routes {
     above = @caps[index] else continue
-    caps.push(Cap { from, to, price: Money.units(max(@minimum, 390) + above) })
+    caps.push(Cap { from, to, price: @price(max(@minimum, 390) + above) })
   }
 
   for place, (cents, most, taxed) in @extras {
-    extras.push(Extra { name: "Thing{place}", price: Money.units(cents), most, taxed })
+    extras.push(Extra { name: "Thing{place}", price: @price(cents), most, taxed })
   }
 
   tax = Tax { name: "VAT", percent: @percent }
-  Tariff { ..full_tariff(), caps, minimum_fare: Money.units(@minimum), extras, tax }
+  round_to = if @coin is some(cents) { tariff.Step.of(Money.units(cents)) } else { none }
+  Tariff { ..full_tariff(), caps, minimum_fare: @price(@minimum), extras, tax, round_to }
 }
 
 type Hops = Int where -20 <= it <= 20
@@ -72,7 +78,24 @@ fn model_rows(metered: [Text], route: (Text, Text), held: [Int], prices: Tariff)
     }
   }
 
+  if prices.round_to is some(coin) {
+    cap = prices.caps.first_where(listed => (listed.from, listed.to) == route)
+    on_top = sum_of((metered + rows).filter(row => row.cut(' ').0 is "Stop" | "Extra"))
+    exact = sum_of(metered + rows)
+    paid = model_rounding(exact, coin.units, cap.map(listed => listed.price.units + on_top))
+    if paid != exact { rows.push("Rounding to {coin} {Money.units(paid - exact)}") }
+  }
+
   rows + ["Total EUR {Money.units(sum_of(metered + rows))}"]
+}
+
+// Of the multiples that aren't over `most`, the nearest, and the higher of two that are as near.
+fn model_rounding(exact: Int, coin: Int, most: Int?) -> Int {
+  List
+      .filled_by(exact / coin + 2, count => count * coin)
+      .filter(paid => paid <= (most else paid))
+      .min_by(paid => ((paid - exact).abs(), -paid))
+    else panic("zero is never too much")
 }
 
 fn receipt_from_foot(foot: Str, file: [Text], prices: Tariff) -> List<Text> {
@@ -124,7 +147,7 @@ test "the whole price is the model's, and the foot works it out again" (
     points.append(added)
   }
 
-  // The metered rows come from a meter whose tariff has none of the four fields.
+  // The metered rows come from a meter whose tariff has none of the five fields.
   plain = table_in(receipt_of(edit meters[1]))
   metered = plain[..plain.size - 1]
   printed = receipt_of(edit meters[0])
@@ -133,8 +156,9 @@ test "the whole price is the model's, and the foot works it out again" (
   route = (zone_at(points[0].1), zone_at(points[points.size - 1].1))
   expect rows == metered + model_rows(metered, route, held, prices)
 
-  untaxed =
-    held.map(place => terms.extras[place]).sum(((cents, _, taxed)) => if taxed { 0 } else { cents })
+  untaxed = held
+    .map(place => prices.extras[place])
+    .sum(extra => if extra.taxed { 0 } else { extra.price.units })
   gross = sum_of(rows.last_items(1)) - untaxed
   whole = 10_000 + terms.percent.units
   tax = (2 * gross * terms.percent.units + whole) / (2 * whole)
