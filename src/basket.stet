@@ -63,3 +63,11 @@ pub fn Basket.take_back(edit self) {
 
   _ = @added.pop()
 }
+
+pub proof fn cost_is_multiple(charged: Basket, listed: [Extra], step: Int, places: Int) {
+  require step > 0 and 0 <= places <= listed.size
+  require every extra in listed { extra.price.units % step == 0 }
+  claim range_list(0, places).sum(place => charged.cost_at(place, listed)).floor_mod(step) == 0
+
+  if places > 0 { cost_is_multiple(charged, listed, step, places - 1) }
+}

@@ -29,15 +29,35 @@ spec fn before_extras(metered: Statement, cap: Cap?, minimum: Price?) -> Int {
   max(capped, minimum?.units else capped)
 }
 
+// In cents: the nearest multiple of the step, halves up, or the one below if that adds over `room`.
+spec fn rounded(cents: Int, step: Step, room: Int?) -> Int {
+  nearest = (2 * cents + step.units).floor_div(2 * step.units) * step.units
+  if room is some(most) and nearest - cents > most { nearest - step.units } else { nearest }
+}
+
+// In cents, after the rounding too.
+spec fn without_extras(metered: Statement, cap: Cap?, tariff: Tariff) -> Int {
+  exact = before_extras(metered, cap, tariff.minimum_fare)
+  step = tariff.round_to else return exact
+  limit = cap else return rounded(exact, step, none)
+  rounded(exact, step, limit.price.units + stop_cents(metered) - exact)
+}
+
 pub fn Fare.new(ride: Ride, tariff: Tariff) -> Fare {
   claim identical(result.metered, ride.bill.statement())
 
-  // Neither a cap nor the minimum takes in any of an extra's price.
+  // Neither a cap, the minimum nor the rounding takes in any of an extra's price.
   claim result.total.units
-    == before_extras(result.metered, ride.cap(tariff), tariff.minimum_fare)
-      + ride.extras.cost(tariff.extras)
+    == without_extras(result.metered, ride.cap(tariff), tariff) + ride.extras.cost(tariff.extras)
 
-  // Nobody pays more than the cap, their stops and their extras, even with a minimum.
+  claim if tariff.round_to is some(step) { result.total.units.floor_mod(step.units) == 0 }
+
+  // The driver gets at least the minimum and the extras, even if the total is rounded down.
+  claim if tariff.minimum_fare is some(minimum) {
+    result.total.units >= minimum.units + ride.extras.cost(tariff.extras)
+  }
+
+  // Nobody pays more than the cap, their stops and their extras, even with a minimum or a step.
   claim if ride.cap(tariff) is some(cap) {
     result.total.units
       <= cap.price.units + stop_cents(result.metered) + ride.extras.cost(tariff.extras)
@@ -51,8 +71,28 @@ pub fn Fare.new(ride: Ride, tariff: Tariff) -> Fare {
 
   // Rounding may add only what a cap has left over. Extras are paid on top, so they use none of it.
   room = applicable.map(cap => fare.most_under(cap) - fare.total)
+  spec before = fare.total.units
+  prove before == before_extras(fare.metered, applicable, tariff.minimum_fare)
+  prove match applicable {
+    some(cap) =>
+      room is some(left) and left.units == cap.price.units + stop_cents(fare.metered) - before
+    none => room is none
+  }
+
+  prove (room else 0) >= 0
   fare.add_extras(ride.extras, tariff.extras)
-  if tariff.round_to is some(step) { fare.round_to(step, room) }
+  if tariff.round_to is some(step) {
+    proof basket.cost_is_multiple(ride.extras, tariff.extras, step.units, tariff.extras.size)
+    proof multiples_pass_through(before, ride.extras.cost(tariff.extras), step, room?.units)
+    proof rounding_keeps_a_lower_multiple(
+      before,
+      tariff.minimum_fare?.units else 0,
+      step,
+      room?.units,
+    )
+    fare.round_to(step, room)
+  }
+
   fare
 }
 
@@ -64,6 +104,8 @@ pub fn Fare.taxed(self) -> Money {
 
 // Requested stops are paid on top of a cap.
 fn Fare.most_under(self, cap: Cap) -> Money {
+  claim result.units == cap.price.units + stop_cents(@metered)
+
   stops = @metered.lines.filter(line => line.item.charge is :stop(_)).sum(line => line.amount)
   cap.price + stops
 }
@@ -91,6 +133,11 @@ fn Fare.add_extras(edit self, charged: Basket, listed: [Extra]) {
 
 // To the nearest multiple, halves up, but down if going up would add more than `room`.
 fn Fare.round_to(edit self, step: Step, room: Money?) {
+  proved require (room else 0) >= 0
+  claim @total.units == rounded(old @total.units, step, room?.units)
+  claim @total.units.floor_mod(step.units) == 0
+  claim if room is some(most) { @total.units <= old @total.units + most.units }
+
   down = Money.units(@total.units.floor_mod(step.units))
   if down == 0 { return }
 
@@ -102,4 +149,15 @@ fn Fare.round_to(edit self, step: Step, room: Money?) {
 fn Fare.adjust(edit self, take reason: Reason, amount: Money) {
   @adjustments.push(Adjustment { reason, amount })
   @total += amount
+}
+
+// So it makes no difference whether the extras are added before the rounding or after it.
+proof fn multiples_pass_through(cents: Int, added: Int, step: Step, room: Int?) {
+  require added.floor_mod(step.units) == 0
+  claim rounded(cents + added, step, room) == rounded(cents, step, room) + added
+}
+
+proof fn rounding_keeps_a_lower_multiple(cents: Int, lower: Int, step: Step, room: Int?) {
+  require lower.floor_mod(step.units) == 0 and (room else 0) >= 0
+  claim if cents >= lower { rounded(cents, step, room) >= lower }
 }

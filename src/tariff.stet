@@ -113,7 +113,12 @@ pub data Tariff {
   extras: Extras,
   tax: Tax?,
   round_to: Step?,
-} where every cap in caps { cap.price >= (minimum_fare else 0) }
+}
+  where every cap in caps { cap.price >= (minimum_fare else 0) }
+    and if round_to is some(step) {
+      (minimum_fare?.units else 0) % step.units == 0
+        and every extra in extras { extra.price.units % step.units == 0 }
+    }
 
 pub data Invalid { message: LogLine }
 
