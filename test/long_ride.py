@@ -85,3 +85,16 @@ assert f"Cap 100.00, Town to Town {100 - total}" in rows
 assert "Total EUR 891000100.00" in rows
 assert "Includes VAT at 100%: 445500050.00 in 891000100.00." in rows
 assert rows[-1].endswith(f"--extras {counts}")
+
+# The same week with those extras, rounded to a small step and to the largest.
+extras = [{"name": f"Thing {key}", "price": 1_000_000, "most": 99} for key in range(1, 10)]
+for step in [Decimal("0.50"), Decimal("1000000.00")]:
+    with open("tariff.json", "w") as file:
+        json.dump({**tariff, "extras": extras, "round_to": float(step)}, file)
+
+    receipt = subprocess.check_output(command + ["--extras", counts], text=True)
+    rows = [" ".join(line.split()) for line in receipt.splitlines()]
+    exact = total + 891_000_000
+    paid = (exact + step / 2) // step * step
+    assert f"Rounding to {step} {paid - exact}" in rows
+    assert f"Total EUR {paid}" in rows
