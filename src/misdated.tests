@@ -1,5 +1,8 @@
 // Rides in which one line has the wrong time.
+import ./bill { Stretch }
+import ./meter { Meter }
 import ./road { estimates_on, reported_during, road_receipt, stop_and_go }
+import ./samples { drive, instant, test_tariff }
 
 const day = 86_400
 
@@ -31,4 +34,79 @@ test "a ride doesn't begin at last night's fix" {
 test "a logger that reports every 20 s has its distance charged" {
   points = stop_and_go(4000, [600, 700]).filter(((second, _)) => second % 20 == 0)
   expect road_receipt(points).has("Total EUR 15.60")
+}
+
+// The time from one good line to the next. With none, the line is written twice.
+table Pause | seconds: Int {
+  repeat    | 0
+  quick     | 1
+  usual     | 15
+  slow      | 20
+  tunnel    | 120
+  hour      | 3600
+  long      | 8000
+}
+
+type MetersPerSecond = Int where -25 <= it <= 25
+type Trip = List<(Pause, MetersPerSecond)> where it.size <= 10
+
+fn points_of(trip: [(Pause, MetersPerSecond)]) -> List<(Int, Int)> {
+  var second = 0, east = 0
+  trip.map(((pause, speed)) => {
+    (second, east) = (second + pause.seconds, east + pause.seconds * speed)
+    (second, east)
+  })
+}
+
+fn shown_on(running: Meter) -> List<Stretch>? { running.ride_so_far()?.bill.stretches }
+
+// The line takes each place in the file, and the ride may finish anywhere after it.
+test "a line that's over an hour from all the others changes no charge" (
+  trip: Trip,
+  start: u8,
+  beside: u8,
+  meters: i16,
+) {
+  points = points_of([(Pause.repeat, MetersPerSecond(0))] + trip)
+  east = points[beside % points.size].1 + Int(meters) * each(0, 1, 300)
+  times = (points.flat_map(((second, _)) => [second - 3601, second + 3601]) + [-day, day]).filter(
+    wrong => points.all(((second, _)) => (second - wrong).abs() > 3600)
+  )
+
+  var clean = Meter.new(test_tariff()), misled = List<Meter>()
+  for index in 0..=points.size {
+    for wrong in times {
+      misled.push(clean)
+      drive(edit misled[misled.size - 1], [(wrong, east)])
+    }
+
+    if index == start % points.size {
+      clean.start()
+      for edit running in misled { running.start() }
+    }
+
+    for running in misled { expect shown_on(running) == shown_on(clean) }
+    point = points.get(index) else break
+    drive(edit clean, [point])
+    for edit running in misled { drive(edit running, [point]) }
+  }
+}
+
+// The car never turns back, so no report is taken for a stray.
+test "each gap is charged just when it has three reports after it" (trip: Trip) {
+  pauses = [Pause.quick, :quick, :quick] + trip.map(step => step.0)
+  points = points_of(
+    pauses.filter(pause => 0 < pause.seconds <= 3600).map(pause => (pause, MetersPerSecond(10)))
+  )
+
+  var running = Meter.new(test_tariff())
+  running.start()
+  drive(edit running, points)
+  stretches = shown_on(running) else panic("there's no ride")
+  for index in 1..points.size {
+    (from, to) = (points[index - 1].0 * 1000, points[index].0 * 1000)
+    zero = instant("2027-01-07T19:00:00Z")
+    expect stretches.any(part => part.item.charge == :estimate(zero + from, zero + to))
+      == (to - from > 15_000 and points.size - index >= 3)
+  }
 }
