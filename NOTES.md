@@ -1,7 +1,8 @@
 # Notes
 
 ## Open questions
-- **May rounding take a capped ride over its cap and its stops?** A cap of 12.00 and a requested stop of 0.26 come to 12.26, and the nearest multiple of 0.10 is 12.30. That breaks rule 13, so such a total is rounded down instead, to 12.20. It costs the driver one step on those rides. The alternative is to let rule 13 allow half a step more.
+- **May a line that's over an hour from all the others still save a passenger from a stray?** Rule 17 says no, but rule 9 needs it to on the same input, so that wins. If the first report after such a line is 50 m or more from it, and the next two are back within 50 m, that report is rejected. The line itself is never charged for.
+- **Must all three agreeing reports be within one hour?** For now, each has to be within an hour of the next, as in the limit on a wrong first line. So a logger that reports every 40 minutes has its distance charged.
 
 ## Rules that must always hold
 1. No moment is charged as both travel and waiting, or twice in any other way.
@@ -20,6 +21,7 @@
 14. An extra changes the total by exactly its price, and taking it back leaves the receipt as if it had never been added.
 15. If the tariff has a step, what I pay is always a multiple of it.
 16. A tariff without `round_to` has no rounding: I pay the sum of the other lines, to the cent.
+17. Among good reports, one line whose time is over an hour from all the others gives the same fare as if it weren't there, unless that breaks rule 9.
 
 ## Other rules
 **Time**
@@ -31,7 +33,9 @@
 - A clock that goes back again before the ride gets a later report has just one note on the receipt.
 
 **Trust**
-- At first, and after a gap, three reports have to agree before they're trusted. So a gap isn't charged if the ride finishes before that.
+- At first, and after every gap, three reports have to agree before the first of them is trusted. So a gap isn't charged if the ride finishes before that. One of the three that follows another gap stays in doubt until it has three of its own.
+- A report never bears out one that's over an hour before it. So those that are in doubt when such a silence begins are rejected.
+- A line that repeats the time and place of a report in doubt is rejected at once.
 - If one report contradicts those that are in doubt, and the next is back within 50 m of them and not of it, it's that one that's rejected.
 - After a jump, a clock that went back or over an hour of silence, they have to agree for 30 s too. The meter then goes on from there, and the jump is free.
 - A report that the car could have driven to is still part of a jump if it fits a place that the signal has jumped to since the last trusted report, and is nearer to that. Only the first 300 contradicted reports are remembered for this.
@@ -41,7 +45,7 @@
 - A trusted report that ends a gap or begins a ride is measured from the last trusted report before it. It's a stray if it's 50 m or more away, and the next trusted report is either under 50 m away or nearer by 50 m or more. 50 m stands for the tariff's `wander_meters`.
 - A stray is left out: the gap runs on to the next report, or the ride begins there. Only that one report is left out, even if the car really has turned back. With no earlier or no next report, nothing is left out.
 - Rule 9 outranks that. A report is kept if the next one is 50 m or more from it and from the one after, and the two after that are within 50 m of it and of each other. If the ride has only one of those two, it has to end a gap.
-- If the last trusted report ends a gap, one that's still in doubt can make it a stray too. A ride that finishes then isn't charged for that gap, nor for the way to the one or two reports before it, if they were still waiting to be judged.
+- If the last trusted report ends a gap, one that's still in doubt, and isn't over an hour away, can make it a stray too. A ride that finishes then isn't charged for that gap, nor for the way to the one or two reports before it, if they were still waiting to be judged.
 - The display shows what the ride would cost if it finished now. So an estimate is taken back, and the fare may fall, if a later report shows that it ended at a stray or a false place.
 - The receipt counts a stray among the positions used, as it does one in the middle of a wait.
 
@@ -49,7 +53,7 @@
 - They're left out before strays are judged. So a stray at the far end counts toward the 30 s, and the landing, which now ends the gap, can be a stray itself.
 - The 30 s may have another gap in them. If a gap's near end is a stray that ends an earlier gap, "back" is measured from the report before that too.
 - A ride that starts during the gap begins at the landing.
-- A jump back stays in doubt until it's trusted or rejected, even if other bad reports follow it.
+- A jump back stays in doubt until it's trusted or rejected, even if other bad reports follow it. One line that's over an hour from all the others isn't a jump back.
 - The receipt counts a false place's reports among the positions used, and has no note for the jump back.
 
 **Price**

@@ -2,7 +2,8 @@
 //
 // A report that follows closely from the last trusted one is trusted at once. Any other begins a
 // doubtful run, which is trusted if later reports bear it out, and rejected if they don't. So one
-// bad report can't become the point that all the good ones are judged from.
+// bad report can't become the point that all the good ones are judged from. The same goes for a
+// report that ends a gap inside a run, so a run may be trusted only in part.
 import ./geo
 import ./reports { Report }
 import ./thresholds { Thresholds }
@@ -33,7 +34,7 @@ pub type Verdict = trusted(Report) | rejected(Report, Reason)
 pub type Filter {
   pub readonly limits: Thresholds,
   pub readonly trusted: Report? = none,
-  doubtful: List<Report> = [],
+  pub readonly doubtful: List<Report> = [],
   // The run that the latest report broke. It may go on with the next one, or else a receiver that
   // stumbled on every third report would never be believed.
   interrupted: List<Report> = [],
@@ -92,12 +93,25 @@ pub fn Filter.new(limits: Thresholds) -> Filter { Filter { limits } }
 
 pub fn Filter.is_in_doubt(self) -> Bool { not @doubtful.is_empty() }
 
-// The runs that the next report could go on with.
-pub fn Filter.candidates(self) -> List<Report> { @doubtful + @interrupted }
+// The runs that the next report could go on with, less any report that may have the wrong date.
+pub fn Filter.candidates(self) -> List<Report> {
+  trusted = @trusted else return []
+  (@doubtful + @interrupted).filter(report => not is_long_gap(trusted, report))
+}
 
 // The reports in doubt that a trusted run may yet begin with.
 pub fn Filter.landings(self) -> List<Report> {
-  @set_aside + @interrupted.first_items(1) + @doubtful.first_items(1)
+  (@set_aside + @interrupted.first_items(1) + @doubtful.first_items(1)).filter(
+    report => not @looks_misdated(report)
+  )
+}
+
+// Whether the report is over an hour from the track, and from all the others in doubt.
+fn Filter.looks_misdated(self, report: Report) -> Bool {
+  if @trusted is some(trusted) and not is_long_gap(trusted, report) { return false }
+  (@set_aside + @interrupted + @doubtful).all(
+    other => other == report or is_long_gap(other, report)
+  )
 }
 
 // Returns the verdicts that this report settles. Every report gets one, sooner or later.
@@ -144,21 +158,65 @@ pub fn Filter.add(edit self, report: Report) -> List<Verdict> {
   claim every held in believed + @in_doubt() { held == report or (old self).in_doubt().has(held) }
 
   // Some receivers say everything twice, and that mustn't break a run.
-  if @trusted?.time == report.time or @doubtful.last()?.time == report.time {
+  if @trusted?.time == report.time or @is_repeat(report) {
     return [:rejected(report, :out_of_order)]
   }
 
   @choose_run(report)
-  first = @doubtful[0]
-  opening = @opening(first)
-  if @doubtful.size < opening.min_reports or report.time - first.time < opening.min_ms {
-    return @reject_excess()
+  if @begins_with_stray() { @set_aside.push(@doubtful.remove(0)) }
+  count = @count_borne_out()
+  if count == 0 { return @reject_excess() }
+
+  verdicts = @rejections(@set_aside + @interrupted) + confirmations(@doubtful[..count])
+  self = Filter {
+    limits: @limits,
+    trusted: @doubtful[count - 1],
+    doubtful: copy @doubtful[count..],
+    track: proof_only(@track + @doubtful[..count]),
   }
 
-  verdicts = @rejections(@set_aside + @interrupted) + confirmations(@doubtful)
-  prove verdicts.map(verdict => verdict.report()) == @in_doubt()
-  self = Filter { limits: @limits, trusted: report, track: proof_only(@track + @doubtful) }
   verdicts
+}
+
+fn Filter.is_repeat(self, report: Report) -> Bool {
+  @doubtful.last()?.time == report.time
+    or (@set_aside + @interrupted + @doubtful).any(
+      doubted => doubted.time == report.time and doubted.place == report.place
+    )
+}
+
+// Whether the run's first report strayed from where the car was parked before a long silence, and
+// still is. The report from before is never trusted, so a ride couldn't tell.
+fn Filter.begins_with_stray(self) -> Bool {
+  [first, second, third] = @doubtful else return false
+  @set_aside.any(
+    before => before.line < first.line
+      and first.time - before.time > long_gap_ms
+      and @opening(before) is not :jump
+      and not @limits.are_near(before, first)
+      and @limits.are_near(before, second)
+      and @limits.are_near(before, third)
+  )
+}
+
+// How many of the doubtful run's reports can be trusted.
+fn Filter.count_borne_out(self) -> Int {
+  (first, last) = (@doubtful[0], @doubtful[@doubtful.size - 1])
+  opening = @opening(first)
+  if @doubtful.size < opening.min_reports or last.time - first.time < opening.min_ms { return 0 }
+
+  for index in 1..@doubtful.size {
+    ends_gap = @limits.is_gap(@doubtful[index - 1], @doubtful[index])
+    if ends_gap and @doubtful.size - index < Opening.gap.min_reports { return index }
+  }
+
+  @doubtful.size
+}
+
+fn is_long_gap(a: Report, b: Report) -> Bool { (b.time - a.time).abs() > long_gap_ms }
+
+fn Filter.agree(self, earlier: Report, later: Report) -> Bool {
+  @limits.can_follow(earlier, later) and not is_long_gap(earlier, later)
 }
 
 // Puts the report at the end of the run that it belongs to, which becomes the doubtful one.
@@ -186,9 +244,7 @@ fn Filter.choose_run(edit self, report: Report) {
 // A report that the car could have driven to may still be part of a jump. This finds the nearest
 // report that the signal jumped to, that it can follow, and that it's nearer to than to the track.
 fn Filter.find_landing(self, earlier: [Report], report: Report) -> Int? {
-  claim if result is some(index) {
-    0 <= index < earlier.size and @limits.can_follow(earlier[index], report)
-  }
+  claim if result is some(index) { 0 <= index < earlier.size and @agree(earlier[index], report) }
 
   trusted = try @trusted
   if not @limits.can_follow(trusted, report) { return none }
@@ -197,7 +253,7 @@ fn Filter.find_landing(self, earlier: [Report], report: Report) -> Int? {
   for index, doubted in earlier {
     distance = geo.distance(doubted.place, report.place)
     has_jumped = doubted.time > trusted.time and not @limits.can_follow(trusted, doubted)
-    if distance < nearest and has_jumped and @limits.can_follow(doubted, report) {
+    if distance < nearest and has_jumped and @agree(doubted, report) {
       (landing, nearest) = (index, distance)
     }
   }
@@ -215,13 +271,13 @@ fn Filter.reject_excess(edit self) -> List<Verdict> {
 fn Filter.opening(self, first: Report) -> Opening {
   trusted = @trusted else return :first
   if not @limits.can_follow(trusted, first) { return :jump }
-  if first.time - trusted.time > long_gap_ms { return :long_gap }
+  if is_long_gap(trusted, first) { return :long_gap }
   if @limits.is_gap(trusted, first) { :gap } else { :unbroken }
 }
 
 fn Filter.continues(self, run: [Report], report: Report) -> Bool {
   doubted = run.last() else return false
-  if not @limits.can_follow(doubted, report) { return false }
+  if not @agree(doubted, report) { return false }
   trusted = @trusted else return true
   if @opening(run[0]) is not :jump or not @limits.can_follow(trusted, report) { return true }
 
@@ -237,8 +293,8 @@ fn Filter.undoes_stumble(self, report: Report) -> Bool {
   [stumble] = @doubtful else return false
   interrupted = @interrupted.last() else return false
   @continues(@interrupted, report)
-    and @limits.is_wander(geo.distance(interrupted.place, report.place))
-    and not @limits.is_wander(geo.distance(stumble.place, report.place))
+    and @limits.are_near(interrupted, report)
+    and not @limits.are_near(stumble, report)
 }
 
 fn confirmations(run: [Report]) -> List<Verdict> {

@@ -101,6 +101,7 @@ type Event =
   | reports(count: u8, seconds_apart: Interval, meters_apart: i8)
   | leap(seconds: i16, meters: i16)
   | lone_report(meters_off: i8)
+  | false_place(meters_off: i8)
   | damaged_line
   | start_key
   | stop_key
@@ -125,6 +126,10 @@ test "whatever happens, the settled fare never falls, adds up, and can be worked
       :lone_report(meters_off) => {
         second += 20
         lines.append(position_lines([(second, east + Int(meters_off) * 3)]))
+      }
+      :false_place(meters_off) => for delay in [300, 1, 1] {
+        second += delay
+        lines.append(position_lines([(second, east + Int(meters_off) * 100)]))
       }
       :damaged_line => lines.push("2027-01-")
       :start_key => running.start()

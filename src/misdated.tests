@@ -36,6 +36,16 @@ test "a logger that reports every 20 s has its distance charged" {
   expect road_receipt(points).has("Total EUR 15.60")
 }
 
+test "an old line doesn't make a stray of a good report, wherever it is" {
+  (before, after) = (stop_and_go(4000, [60]), [(120, 4120), (140, 4130), (141, 4130)])
+  expect estimates_on(road_receipt(before + [(-day, 4130)] + after)) == ["0.667"]
+}
+
+test "a misdated line isn't a jump back from the end of a gap" {
+  points = stop_and_go(0, [0, 2]) + [(8000, 20_000), (8020, 20_000), (8040, 20_000), (11_700, 0)]
+  expect estimates_on(road_receipt(points)) == ["222.389"]
+}
+
 // The time from one good line to the next. With none, the line is written twice.
 table Pause | seconds: Int {
   repeat    | 0
@@ -60,6 +70,25 @@ fn points_of(trip: [(Pause, MetersPerSecond)]) -> List<(Int, Int)> {
 
 fn shown_on(running: Meter) -> List<Stretch>? { running.ride_so_far()?.bill.stretches }
 
+// Whether the wrong line, put at `index`, makes the first report after a silence look like a parked
+// car's stray. Rule 9 in NOTES.md then applies instead.
+fn frames_stray(points: [(Int, Int)], index: Int, wrong: (Int, Int)) -> Bool {
+  var distinct = copy points
+  distinct.dedup()
+  for at in 2..distinct.size {
+    first = distinct[at - 2]
+    if (at == 2 or first.0 - distinct[at - 3].0 > 3600)
+        and wrong.0 < first.0
+        and not points[..index].has(first)
+        and (first.1 - wrong.1).abs() >= 50
+        and distinct[at - 1..at + 1].all(((_, east)) => (east - wrong.1).abs() <= 50) {
+      return true
+    }
+  }
+
+  false
+}
+
 // The line takes each place in the file, and the ride may finish anywhere after it.
 test "a line that's over an hour from all the others changes no charge" (
   trip: Trip,
@@ -75,7 +104,7 @@ test "a line that's over an hour from all the others changes no charge" (
 
   var clean = Meter.new(test_tariff()), misled = List<Meter>()
   for index in 0..=points.size {
-    for wrong in times {
+    for wrong in times.filter(second => not frames_stray(points, index, (second, east))) {
       misled.push(clean)
       drive(edit misled[misled.size - 1], [(wrong, east)])
     }

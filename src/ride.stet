@@ -140,7 +140,7 @@ pub fn Ride.paused_until(self) -> Instant? {
 
 // Takes a trusted report, which the filter may have held since before the ride began. It trusts
 // reports in the file's order, so such a one never comes after one of the ride's own.
-pub fn Ride.add(edit self, report: Report, tariff: Tariff) {
+pub fn Ride.add(edit self, report: Report, witnesses: [Report], tariff: Tariff) {
   require not @has_passed(report)
   require report.line > @start_line or @used_lines == 0
   claim @goes_on_from(old self) and @sieve.held.size <= 3
@@ -153,7 +153,7 @@ pub fn Ride.add(edit self, report: Report, tariff: Tariff) {
   }
 
   @used_lines += 1
-  @sieve.add(report)
+  @sieve.add(report, witnesses)
   while @move_to_next(tariff, is_final: false) {}
 }
 

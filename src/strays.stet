@@ -24,6 +24,8 @@ pub type Sieve {
   pub readonly held: List<Report> = [],
   // These come after `held`, and the first of them ends a gap.
   pub readonly on_trial: List<Report> = [],
+  // The reports that bore out the latest one, and were left in doubt because they follow a gap.
+  witnesses: List<Report> = [],
   // All that has gone in, and all that has come out.
   pub readonly given: ProofOnly<List<Report>> = proof_only([]),
   pub readonly kept: ProofOnly<List<Report>> = proof_only([]),
@@ -56,7 +58,7 @@ pub fn Sieve.new(preceding: Report?, limits: Thresholds) -> Sieve {
 
 pub fn Sieve.latest(self) -> Report? { @on_trial.last() else @held.last() else @previous }
 
-pub fn Sieve.add(edit self, report: Report) {
+pub fn Sieve.add(edit self, report: Report, witnesses: [Report] = []) {
   claim @latest() == report and @given == old @given + [report] and @kept == old @kept
 
   // All of a false place is left out, and nothing is unless the signal jumps.
@@ -74,6 +76,7 @@ pub fn Sieve.add(edit self, report: Report) {
   believed = @find_false_place(report) else @on_trial.size
   @on_trial.truncate(believed)
   @on_trial.push(report)
+  @witnesses = witnesses
   @given = proof_only(@given + [report])
   @end_trial(@count_cleared())
 }
@@ -83,7 +86,7 @@ pub fn Sieve.add(edit self, report: Report) {
 pub fn Sieve.close(edit self, signal: Filter) -> Bool {
   false_place = signal.landings().filter_map(landing => @find_false_place(landing)).min()
   @end_trial(if false_place is some(start) { start + 1 } else { @on_trial.size })
-  false_place is none and not @may_end_in_stray(signal.candidates())
+  false_place is none and not @may_end_in_stray(@witnesses + signal.candidates())
 }
 
 fn Sieve.end_trial(edit self, count: Int) {
@@ -204,15 +207,11 @@ fn looks_stray(before: Report, held: [Report], limits: Thresholds) -> Bool {
 // out the first would then charge for the way back from the second.
 fn is_parked_at_first(held: [Report], limits: Thresholds) -> Bool {
   [first, second, third, ..] = held else return false
-  if are_near(second, first, limits) or are_near(second, third, limits) { return false }
-  if not are_near(first, third, limits) { return false }
+  if limits.are_near(second, first) or limits.are_near(second, third) { return false }
+  if not limits.are_near(first, third) { return false }
 
   // A moving car may just be passing the first. Until a fourth report tells, the way back could
   // only be charged as a gap.
   fourth = held.get(3) else return limits.is_gap(second, third)
-  are_near(first, fourth, limits) and are_near(third, fourth, limits)
-}
-
-fn are_near(a: Report, b: Report, limits: Thresholds) -> Bool {
-  limits.is_wander(geo.distance(a.place, b.place))
+  limits.are_near(first, fourth) and limits.are_near(third, fourth)
 }

@@ -56,9 +56,9 @@ test "with no earlier report, nothing is left out" {
   expect receipt_for([(0, 20)] + every_5s(5, 20, 0)).has("First position 7 Jan 2027 12:00:00 CET")
 }
 
-test "with no next report, nothing is left out" {
+test "with no next report, a ride's first is kept, but a gap isn't charged" {
   lines = receipt_for(every_5s(0, 10, 0) + every_5s(70, 75, 0) + [(135, 20)])
-  expect lines.has("*2 No signal from 12:01:15 to 12:02:15: 0.222 km in a straight line.")
+  expect lines.has("Last position 7 Jan 2027 12:01:15 CET") and lines.has("Total EUR 3.90")
   expect receipt_for(every_5s(0, 10, 0) + [(15, 20)], start: 3)
     .has("First position 7 Jan 2027 12:00:15 CET")
 }
@@ -81,13 +81,27 @@ test "a parked car's good report isn't left out for a stray that follows it" {
 }
 
 test "a stray isn't charged for while the good reports after it are still in doubt" {
-  // The stray is the third report since a gap, so it's trusted, and the way back from it is a jump.
-  points = every_5s(0, 60, 0) + every_5s(120, 125, 0) + [(240, 270)] + every_5s(245, 270, 0)
+  // They bear the stray out, but follow a gap of their own.
+  points = every_5s(0, 60, 0) + every_5s(120, 125, 0) + [(240, 270)] + every_5s(300, 305, 0)
   expect fare_of(receipt_for(points)) == [
     "Waiting Suburbs day 0 min 50 s × 0.40/min 0.33",
     "Estimated *1 Suburbs day 0.000 km × 1.80/km 0.00",
     "Total EUR 4.23",
   ]
+}
+
+test "a stray that's the third report since a gap gives way to the good ones after it" {
+  points = every_5s(0, 60, 0) + every_5s(120, 125, 0) + [(240, 270)] + every_5s(245, 270, 0)
+  expect fare_of(receipt_for(points)) == [
+    "Waiting Suburbs day 1 min 05 s × 0.40/min 0.43",
+    "Estimated *1 Suburbs day 0.000 km × 1.80/km 0.00",
+    "Estimated *2 Suburbs day 0.000 km × 1.80/km 0.00",
+    "Total EUR 4.33",
+  ]
+}
+
+test "a stray is left out though the only good report before it is over an hour old" {
+  expect receipt_for([(0, 0), (4000, 20)] + every_5s(4060, 4070, 0)).has("Total EUR 3.90")
 }
 
 test "a parked car's stray just before a gap isn't borne out by where the car went later" {

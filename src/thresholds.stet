@@ -22,6 +22,10 @@ pub fn Thresholds.is_wander(self, distance: Millimeters) -> Bool {
   distance < @wander_meters * 1000
 }
 
+pub fn Thresholds.are_near(self, a: Report, b: Report) -> Bool {
+  @is_wander(geo.distance(a.place, b.place))
+}
+
 // Whether a signal that was `distance` from a place, and is now `remaining` from it, is back there
 // or has come nearer than wander could explain.
 pub fn Thresholds.has_come_back(self, distance: Millimeters, remaining: Millimeters) -> Bool {

@@ -161,19 +161,21 @@ test "the fare is shown large, with the rates in force and each stretch" {
 test "a gap is on the display while its end could be a stray, and is taken back if it was" {
   var screen = Screen.new()
   _ = screen.press("s")
-  text = screen.drive(steady(0, 2, 0, 0) + steady(60, 61, 0, 0) + [(120, 205)])
+  text =
+    screen.drive(steady(0, 2, 0, 0) + steady(60, 61, 0, 0) + [(120, 205), (140, 205), (141, 205)])
   expect digits.enlarge("3.20").all(row => text.contains(row))
   expect text.contains("19:01:01 to 19:02:00  Estimated    0.20")
-  expect screen.drive([(125, 0)]).contains("19:01:01 to 19:02:05  Estimated    0.000 km")
+  expect screen.drive(steady(142, 144, 0, 0))
+    .contains("19:01:01 to 19:02:22  Estimated    0.000 km")
 }
 
 test "r begins a new stop once a gap has ended the last one on the display" {
   var screen = Screen.new()
   _ = screen.press("sr")
-  text = screen.drive(steady(0, 20, 0, 0) + steady(60, 61, 0, 0) + [(120, 500)])
+  text = screen.drive(steady(0, 20, 0, 0) + steady(60, 61, 0, 0) + steady(120, 122, 500, 0))
   expect text.contains("r requested stop")
   expect screen.press("r").contains("Requested stop 2")
-  expect screen.drive(steady(121, 160, 500, 0)).contains("Stop 2")
+  expect screen.drive(steady(123, 160, 500, 0)).contains("Stop 2")
 }
 
 test "a narrow screen hides no amount" {
