@@ -51,7 +51,7 @@
 
 **False places**
 - They're left out before strays are judged. So a stray at the far end counts toward the 30 s, and the landing, which now ends the gap, can be a stray itself.
-- The 30 s may have another gap in them. If a gap's near end is a stray that ends an earlier gap, "back" is measured from the report before that too.
+- The 30 s may have another gap in them, and the jump back may be from a report after it that's still in doubt. If a gap's near end is a stray that ends an earlier gap, "back" is measured from the report before that too.
 - A ride that starts during the gap begins at the landing.
 - A jump back stays in doubt until it's trusted or rejected, even if other bad reports follow it. One line that's over an hour from all the others isn't a jump back.
 - The receipt counts a false place's reports among the positions used, and has no note for the jump back.

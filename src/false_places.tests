@@ -83,6 +83,12 @@ test "a stray on either side of a false place is left out too" {
     == fare_of(parked_with_false_place(670, 735))
 }
 
+test "a jump back counts from a false place's last report, though that's still in doubt" {
+  // From the second report, there was time to drive the 500 m back.
+  points = every_5s(0, 60, 0) + [(200, 45), (201, 45), (220, 45)] + every_5s(221, each(221, 281), 0)
+  expect not fare_of(receipt_for(points)).any(line => line.contains("0.500 km"))
+}
+
 type MetersPerSecond = Int where -20 <= it <= 20
 type GapSeconds = Int where 200 <= it <= 3000
 

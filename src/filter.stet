@@ -252,7 +252,7 @@ fn Filter.find_landing(self, earlier: [Report], report: Report) -> Int? {
   var landing: Int? = none, nearest = geo.distance(trusted.place, report.place)
   for index, doubted in earlier {
     distance = geo.distance(doubted.place, report.place)
-    has_jumped = doubted.time > trusted.time and not @limits.can_follow(trusted, doubted)
+    has_jumped = @limits.is_too_fast(trusted, doubted)
     if distance < nearest and has_jumped and @agree(doubted, report) {
       (landing, nearest) = (index, distance)
     }

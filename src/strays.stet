@@ -52,6 +52,13 @@ spec fn Sieve.is_false_from(self, start: Int, landing: Report) -> Bool {
     and (remaining < wander or remaining <= away - wander)
 }
 
+// Whether no car could get to `landing` from `last`, or from an earlier report that bore that out.
+spec fn Sieve.is_jump_after(self, last: Report, landing: Report) -> Bool {
+  not @limits.can_follow(last, landing) or any seen in @witnesses {
+    seen.time < landing.time and not @limits.can_follow(seen, landing)
+  }
+}
+
 pub fn Sieve.new(preceding: Report?, limits: Thresholds) -> Sieve {
   Sieve { limits, previous: preceding }
 }
@@ -69,7 +76,7 @@ pub fn Sieve.add(edit self, report: Report, witnesses: [Report] = []) {
     }
   }
 
-  claim if (old self).latest() is some(last) and @limits.can_follow(last, report) {
+  claim if (old self).latest() is some(last) and not (old self).is_jump_after(last, report) {
     @held + @on_trial == old @held + tried + [report]
   }
 
@@ -112,21 +119,27 @@ fn Sieve.count_cleared(self) -> Int {
 // If the signal jumps to `landing`, the reports on trial are false from this index on.
 fn Sieve.find_false_place(self, landing: Report) -> Int? {
   claim if result is some(found) {
-    0 <= found < @on_trial.size and not @limits.can_follow(@on_trial[@on_trial.size - 1], landing)
+    0 <= found < @on_trial.size and @is_jump_after(@on_trial[@on_trial.size - 1], landing)
   }
 
   claim every start in 0..@on_trial.size {
     if @is_false_from(start, landing) { result is some(found) and found <= start }
   }
 
-  last = try @on_trial.last()
-  if landing.time <= last.time or @limits.can_follow(last, landing) { return none }
-
-  for index in 0..@on_trial.size {
-    if @ends_recent_gap(index) and @is_back_across(index, landing) { return index }
+  last = try @jumped_from(landing)
+  for index, far in @on_trial {
+    is_brief = @ends_recent_gap(index) and last.time - far.time < trial_ms
+    if is_brief and @is_back_across(index, landing) { return index }
   }
 
   none
+}
+
+// The last report on trial, or else one of its witnesses, if it's a jump from there to `landing`.
+fn Sieve.jumped_from(self, landing: Report) -> Report? {
+  last = try @on_trial.last()
+  if @limits.is_too_fast(last, landing) { return last }
+  @witnesses.first_where(witness => @limits.is_too_fast(witness, landing))
 }
 
 // Counts from the first report on trial, so a negative index is one from before the trial.

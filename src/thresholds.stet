@@ -53,3 +53,7 @@ pub fn Thresholds.can_follow(self, from: Report, to: Report) -> Bool {
   distance = geo.distance(from.place, to.place)
   from.time < to.time and (@is_wander(distance) or @is_drivable(distance, from, to))
 }
+
+pub fn Thresholds.is_too_fast(self, from: Report, to: Report) -> Bool {
+  from.time < to.time and not @can_follow(from, to)
+}
