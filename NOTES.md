@@ -35,6 +35,7 @@
 **Trust**
 - At first, and after every gap, three reports have to agree before the first of them is trusted. So a gap isn't charged if the ride finishes before that. One of the three that follows another gap stays in doubt until it has three of its own.
 - A report never bears out one that's over an hour before it. So those that are in doubt when such a silence begins are rejected.
+- A slow logger always has two reports in doubt, with a gap between them. If three later ones jump from both and are trusted instead, the gap to those costs no more than the way to the second of the two.
 - A line that repeats the time and place of a report in doubt is rejected at once.
 - If one report contradicts those that are in doubt, and the next is back within 50 m of them and not of it, it's that one that's rejected.
 - After a jump, a clock that went back or over an hour of silence, they have to agree for 30 s too. The meter then goes on from there, and the jump is free.

@@ -74,6 +74,17 @@ test "a jump isn't paid for because other bad reports interrupt it" {
   expect ride_on(meter).bill.stretches.sum(part => part.millimeters) == 0
 }
 
+test "a slow logger's lasting jump is free, though it outvotes the two reports before it" {
+  // The car could have gone 2.9 km since the last report that was trusted.
+  (speed, length) = (each(0, 5), each(3..8))
+  var meter = started()
+  for tick in 0..20 {
+    drive(edit meter, [(tick * 20, tick * 20 * speed + 2600 * Int(6 <= tick < 6 + length))])
+    measured = meter.ride_so_far()?.bill.stretches.sum(part => part.millimeters) else never
+    expect measured / 1000 <= tick * 20 * speed
+  }
+}
+
 test "the way to the passenger is free, even if it was driven without signal" {
   var meter = Meter.new(test_tariff())
   drive(edit meter, steady(0, 50, 0, 13) + steady(300, 301, 4000, 13))

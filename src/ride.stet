@@ -29,6 +29,8 @@ pub type Ride {
   motion: Motion? = none,
   pub readonly last_leg: Leg? = none,
   pub readonly jumps: List<Leg> = [],
+  // For each gap that has a jump in it, the last report before that jump.
+  before_jumps: List<Report> = [],
   // The time of the latest report, each time that the clock went back from it.
   pub readonly setbacks: List<Instant> = [],
   stops: List<Stop> = [],
@@ -153,6 +155,7 @@ pub fn Ride.add(edit self, report: Report, witnesses: [Report], tariff: Tariff) 
   }
 
   @used_lines += 1
+  if @sieve.seen_before_jump(report) is some(seen) { @before_jumps.push(seen) }
   @sieve.add(report, witnesses)
   while @move_to_next(tariff, is_final: false) {}
 }
@@ -178,7 +181,7 @@ fn Ride.move_to_next(edit self, tariff: Tariff, is_final: Bool) -> Bool {
   }
 
   spec settled = moving.anchor().time
-  legs = moving.add(report)
+  legs = moving.add(report, @before_jumps)
   for index, leg in legs {
     invariant every later in 1..@sieve.kept.size {
       if ends_gap(@sieve, later) and (later < @sieve.kept.size - 1 or index == legs.size) {
