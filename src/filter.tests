@@ -99,6 +99,7 @@ test "each report gets one verdict, or is still in doubt" (steps: List<(i8, u8)>
     }
   }
 
-  lines.extend((filter.doubtful + filter.interrupted + filter.set_aside).map(report => report.line))
+  held = filter.ahead
+  lines.extend((held.doubtful + held.interrupted + held.set_aside).map(report => report.line))
   expect lines.sorted() == List.filled_by(steps.size, index => index + 1)
 }

@@ -63,7 +63,7 @@ fn Meter.charge_for(edit self, report: Report) {
   }
 
   edit ride = @ride else return
-  if not ride.has_passed(report) { return ride.add(report, @filter.doubtful, @tariff) }
+  if not ride.has_passed(report) { return ride.add(report, @filter.ahead.doubtful, @tariff) }
   ride.note_setback(report)
   @reject(report.line, Reason.out_of_order.phrase)
 }

@@ -1,0 +1,199 @@
+// The reports that are in doubt, sorted into runs that agree.
+import ./geo
+import ./reports { Report }
+import ./thresholds { Thresholds }
+
+// After a silence this long, the report's date may be what's wrong.
+const long_gap_ms = 3_600_000
+
+// That's 30 s of reports at ten a second. It limits the work for each later one.
+const most_set_aside = 300
+
+// How a run begins, and so how much it takes to be believed.
+pub table Opening | min_reports: Int | min_ms: Int {
+  unbroken        | 1                | 0
+  first           | 3                | 0
+  gap             | 3                | 0
+  long_gap        | 3                | 30_000
+  jump            | 3                | 30_000
+}
+
+pub type Runs {
+  pub readonly limits: Thresholds,
+  // The report that they're all judged from.
+  pub readonly trusted: Report?,
+  pub readonly doubtful: List<Report> = [],
+  // The run that the latest report broke. It may go on with the next one, or else a receiver that
+  // stumbled on every third report would never be believed.
+  pub readonly interrupted: List<Report> = [],
+  // The reports of earlier runs. They're kept until one is trusted, in case the signal returns to a
+  // place that it jumped to, by when the car could have driven there.
+  pub readonly set_aside: List<Report> = [],
+}
+  claim has_no_jump(@doubtful, @limits) and has_no_jump(@interrupted, @limits)
+
+// Whether the clock didn't move on, or neither wander nor the top speed explains the move.
+pub spec fn is_jump(from: Report, to: Report, limits: Thresholds) -> Bool {
+  ms_per_hour = 3_600_000
+  distance = geo.distance(from.place, to.place)
+  to.time <= from.time
+    or (distance >= limits.wander_meters * 1000
+      and distance * ms_per_hour > limits.top_speed_kmh * 1_000_000 * (to.time - from.time))
+}
+
+pub spec fn has_no_jump(run: [Report], limits: Thresholds) -> Bool {
+  every later in 1..run.size { not is_jump(run[later - 1], run[later], limits) }
+}
+
+pub fn Runs.new(trusted: Report?, limits: Thresholds) -> Runs { Runs { limits, trusted } }
+
+pub spec fn Runs.in_doubt(self) -> [Report] { @set_aside + @interrupted + @doubtful }
+
+// The runs that the next report could go on with, less any report that may have the wrong date.
+pub fn Runs.candidates(self) -> List<Report> {
+  trusted = @trusted else return []
+  (@doubtful + @interrupted).filter(report => not is_long_gap(trusted, report))
+}
+
+// The reports in doubt that a trusted run may yet begin with.
+pub fn Runs.landings(self) -> List<Report> {
+  (@set_aside + @interrupted.first_items(1) + @doubtful.first_items(1)).filter(
+    report => not @looks_misdated(report)
+  )
+}
+
+// Whether the report is over an hour from the track, and from all the others in doubt.
+fn Runs.looks_misdated(self, report: Report) -> Bool {
+  if @trusted is some(trusted) and not is_long_gap(trusted, report) { return false }
+  (@set_aside + @interrupted + @doubtful).all(
+    other => other == report or is_long_gap(other, report)
+  )
+}
+
+pub fn Runs.is_repeat(self, report: Report) -> Bool {
+  @doubtful.last()?.time == report.time
+    or (@set_aside + @interrupted + @doubtful).any(
+      doubted => doubted.time == report.time and doubted.place == report.place
+    )
+}
+
+pub fn Runs.add(edit self, report: Report) {
+  @choose_run(report)
+  if @begins_with_stray() { @set_aside.push(@doubtful.remove(0)) }
+}
+
+// How many of the doubtful run's reports can be trusted.
+pub fn Runs.count_borne_out(self) -> Int {
+  (first, last) = (@doubtful[0], @doubtful[@doubtful.size - 1])
+  opening = @opening(first)
+  if @doubtful.size < opening.min_reports or last.time - first.time < opening.min_ms { return 0 }
+
+  for index in 1..@doubtful.size {
+    ends_gap = @limits.is_gap(@doubtful[index - 1], @doubtful[index])
+    if ends_gap and @doubtful.size - index < Opening.gap.min_reports { return index }
+  }
+
+  @doubtful.size
+}
+
+// What's left in doubt once that many are trusted, and the other runs are rejected.
+pub fn Runs.after(self, count: Int) -> Runs {
+  require 1 <= count <= @doubtful.size
+
+  Runs { limits: @limits, trusted: @doubtful[count - 1], doubtful: copy @doubtful[count..] }
+}
+
+pub fn Runs.take_excess(edit self) -> List<Report> {
+  @set_aside.split_off(min(@set_aside.size, most_set_aside))
+}
+
+// Puts the report at the end of the run that it belongs to, which becomes the doubtful one.
+fn Runs.choose_run(edit self, report: Report) {
+  claim is_permutation(@in_doubt(), (old self).in_doubt() + [report])
+
+  if @continues(@doubtful, report) and not @undoes_stumble(report) {
+    @set_aside.append(replace(edit @interrupted, []))
+  } else if @continues(@interrupted, report) {
+    @set_aside.append(replace(edit @doubtful, replace(edit @interrupted, [])))
+  } else {
+    earlier = @set_aside + @interrupted + @doubtful
+    landing = @find_landing(earlier, report)
+    @set_aside.append(replace(edit @interrupted, replace(edit @doubtful, [])))
+    if landing is some(index) {
+      // The new run begins at the landing, so the run that had it can't go on.
+      if index >= @set_aside.size { @set_aside.append(replace(edit @interrupted, [])) }
+      @doubtful.push(@set_aside.remove(index))
+    }
+  }
+
+  @doubtful.push(report)
+}
+
+// A report that the car could have driven to may still be part of a jump. This finds the nearest
+// report that the signal jumped to, that it can follow, and that it's nearer to than to the track.
+fn Runs.find_landing(self, earlier: [Report], report: Report) -> Int? {
+  claim if result is some(index) { 0 <= index < earlier.size and @agree(earlier[index], report) }
+
+  trusted = try @trusted
+  if not @limits.can_follow(trusted, report) { return none }
+
+  var landing: Int? = none, nearest = geo.distance(trusted.place, report.place)
+  for index, doubted in earlier {
+    distance = geo.distance(doubted.place, report.place)
+    has_jumped = @limits.is_too_fast(trusted, doubted)
+    if distance < nearest and has_jumped and @agree(doubted, report) {
+      (landing, nearest) = (index, distance)
+    }
+  }
+
+  landing
+}
+
+pub fn Runs.opening(self, first: Report) -> Opening {
+  trusted = @trusted else return :first
+  if not @limits.can_follow(trusted, first) { return :jump }
+  if is_long_gap(trusted, first) { return :long_gap }
+  if @limits.is_gap(trusted, first) { :gap } else { :unbroken }
+}
+
+fn Runs.continues(self, run: [Report], report: Report) -> Bool {
+  doubted = run.last() else return false
+  if not @agree(doubted, report) { return false }
+  trusted = @trusted else return true
+  if @opening(run[0]) is not :jump or not @limits.can_follow(trusted, report) { return true }
+
+  // Given time, the car could have reached any place that the signal jumped to. So a report that
+  // fits both goes with the one that it's nearer to.
+  doubted.time > trusted.time
+    and geo.distance(doubted.place, report.place) < geo.distance(trusted.place, report.place)
+}
+
+// Whether the report is back where the interrupted run was, and away from the one report that broke
+// that run. If it comes late enough, it could follow from that one too.
+fn Runs.undoes_stumble(self, report: Report) -> Bool {
+  [stumble] = @doubtful else return false
+  interrupted = @interrupted.last() else return false
+  @continues(@interrupted, report)
+    and @limits.are_near(interrupted, report)
+    and not @limits.are_near(stumble, report)
+}
+
+// Whether the run's first report strayed from where the car was parked before a long silence, and
+// still is. The report from before is never trusted, so a ride couldn't tell.
+fn Runs.begins_with_stray(self) -> Bool {
+  [first, second, third] = @doubtful else return false
+  @set_aside.any(
+    before => before.line < first.line
+      and first.time - before.time > long_gap_ms
+      and @opening(before) is not :jump
+      and not @limits.are_near(before, first)
+      and @limits.are_near(before, second)
+      and @limits.are_near(before, third)
+  )
+}
+
+fn Runs.agree(self, earlier: Report, later: Report) -> Bool {
+  @limits.can_follow(earlier, later) and not is_long_gap(earlier, later)
+}
+
+fn is_long_gap(a: Report, b: Report) -> Bool { (b.time - a.time).abs() > long_gap_ms }
