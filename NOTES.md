@@ -38,6 +38,7 @@
 - A slow logger always has two reports in doubt, with a gap between them. If three later ones jump from both and are trusted instead, the gap to those costs no more than the way to the second of the two.
 - A line that repeats the time and place of a report in doubt is rejected at once.
 - If one report contradicts those that are in doubt, and the next is back within 50 m of them and not of it, it's that one that's rejected.
+- If reports in doubt contradict each other, and the first report after the next gap could follow from either side, the side is kept that makes the way shorter, from the last trusted report to that one. In a tie, it's the side that reported last. The line above outranks this, for rule 9's sake.
 - After a jump, a clock that went back or over an hour of silence, they have to agree for 30 s too. The meter then goes on from there, and the jump is free.
 - A report that the car could have driven to is still part of a jump if it fits a place that the signal has jumped to since the last trusted report, and is nearer to that. Only the first 300 contradicted reports are remembered for this.
 - Leaving a place takes two reports in a row that are 50 m away, with no gap between them unless the car was already under way. A signal that strays that far for that long, at a possible speed, can't be told from driving.

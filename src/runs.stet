@@ -79,6 +79,7 @@ pub fn Runs.is_repeat(self, report: Report) -> Bool {
 
 pub fn Runs.add(edit self, report: Report) {
   @choose_run(report)
+  @keep_shortest_side()
   if @begins_with_stray() { @set_aside.push(@doubtful.remove(0)) }
 }
 
@@ -149,6 +150,74 @@ fn Runs.find_landing(self, earlier: [Report], report: Report) -> Int? {
   landing
 }
 
+// After a gap, the latest report may follow from either side of a contradiction. Nothing shows
+// which is true, so this moves it to the side that makes the way shortest.
+fn Runs.keep_shortest_side(edit self) {
+  [.., before, report] = @doubtful else return
+  if not @limits.is_gap(before, report) { return }
+
+  others = @set_aside + @interrupted
+  (start, end) = @find_shorter_side(others, report) else return
+  set_aside = others[..start] + others[end..] + @doubtful[..@doubtful.size - 1]
+  doubtful = others[start..end] + [report]
+  self = Runs { limits: @limits, trusted: @trusted, doubtful, set_aside }
+}
+
+// Returns where that side starts and ends in `others`.
+fn Runs.find_shorter_side(self, others: [Report], report: Report) -> (Int, Int)? {
+  trusted = try @trusted
+  var found: (Int, Int)? = none, shortest = way_along([trusted] + @doubtful), start = 0
+  while start < others.size {
+    end = @end_of_run(others, start)
+    side = others[start..end]
+    way = way_along([trusted] + side + [report])
+
+    // Each hop is rounded down to a millimeter, and that mustn't break a tie.
+    hops = side.size + 1
+    if way + hops <= shortest and @continues(side, report) and @is_rival(side) {
+      found = (start, end)
+      shortest = way
+    }
+
+    start = end
+  }
+
+  found
+}
+
+fn Runs.end_of_run(self, others: [Report], start: Int) -> Int {
+  for end in start + 1..others.size {
+    next = others[end]
+    if next.line < others[end - 1].line or not @continues(others[start..end], next) { return end }
+  }
+
+  others.size
+}
+
+// Whether the side contradicts the doubtful run, and it's for that run's last report to decide.
+fn Runs.is_rival(self, side: [Report]) -> Bool {
+  (run, report) = (@doubtful[..@doubtful.size - 1], @doubtful[@doubtful.size - 1])
+  for index in 1..run.size {
+    // The side has lost already, at an earlier gap.
+    if @limits.is_gap(run[index - 1], run[index])
+        and @limits.is_gap(side[side.size - 1], run[index]) {
+      return false
+    }
+  }
+
+  not @is_stumble(side, run, report)
+    and side.any(a => run.any(b => not @limits.can_follow(a, b) and not @limits.can_follow(b, a)))
+}
+
+fn way_along(path: [Report]) -> Int {
+  var way = 0
+  for index in 1..path.size {
+    way += geo.distance(path[index - 1].place, path[index].place)
+  }
+
+  way
+}
+
 pub fn Runs.opening(self, first: Report) -> Opening {
   trusted = @trusted else return :first
   if not @limits.can_follow(trusted, first) { return :jump }
@@ -168,14 +237,15 @@ fn Runs.continues(self, run: [Report], report: Report) -> Bool {
     and geo.distance(doubted.place, report.place) < geo.distance(trusted.place, report.place)
 }
 
-// Whether the report is back where the interrupted run was, and away from the one report that broke
-// that run. If it comes late enough, it could follow from that one too.
+// A report that comes late enough could follow from the stumble that broke a run, too.
 fn Runs.undoes_stumble(self, report: Report) -> Bool {
-  [stumble] = @doubtful else return false
-  interrupted = @interrupted.last() else return false
-  @continues(@interrupted, report)
-    and @limits.are_near(interrupted, report)
-    and not @limits.are_near(stumble, report)
+  @continues(@interrupted, report) and @is_stumble(@doubtful, @interrupted, report)
+}
+
+// Whether `side` is just one report, and `next` is back at the run and away from that one.
+fn Runs.is_stumble(self, side: [Report], run: [Report], next: Report) -> Bool {
+  [stumble] = side else return false
+  run.last() is some(last) and @limits.are_near(last, next) and not @limits.are_near(stumble, next)
 }
 
 // Whether the run's first report strayed from where the car was parked before a long silence, and
