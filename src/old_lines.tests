@@ -1,6 +1,9 @@
 // Rides in which a line is written again, or comes late, while the signal jumps.
+import ./filter { Filter }
 import ./road { reported_during, road_receipt, stop_and_go }
+import ./samples { steady, track }
 import ./suburbs { fare_of }
+import ./thresholds { Thresholds }
 
 test "a repeated old line doesn't get a jump of two reports believed" {
   parked = stop_and_go(4500, [0, 180])
@@ -19,4 +22,45 @@ test "a moving car's clock that goes back by under 30 s is noted" {
   lines = road_receipt(points)
   expect lines.has("The clock went back after 12:01:00. The repeated time isn't charged.")
   expect lines.has("Total EUR 7.30")
+}
+
+// For each point, the seconds of the reports that it gets trusted.
+fn trusted_by(points: [(Int, Int)]) -> List<List<Int>> {
+  var signal = Filter.new(Thresholds {})
+  track(points).map(report => signal.add(report).filter_map(verdict => {
+    if verdict is :trusted(believed) { believed.time / 1000 } else { none }
+  }))
+}
+
+type Delay = Int where 1 <= it <= 40
+type Drift = Int where -60 <= it <= 60
+
+table Whereabouts | east: Int {
+  home            | 0
+  nearby          | 300
+  across_town     | 2200
+  far_away        | 70_000
+}
+
+type Signal = List<(Delay, Whereabouts, Drift)> where it.size <= 12
+
+// The line is a repeat of any earlier one, or is anywhere and no later than the last trusted one.
+test "an old line changes nothing about which reports are trusted, or when" (
+  steps: Signal,
+  age: u16,
+  whereabouts: Whereabouts,
+) {
+  var points = steady(-2, 0, 0, 0)
+  for (delay, place, drift) in steps {
+    points.push((points[points.size - 1].0 + delay, place.east + drift))
+  }
+
+  expected = trusted_by(points)
+  for index in 3..points.size {
+    latest = expected[..index].join([]).max() else panic("the first three are trusted")
+    for line in points[..index] + [(latest - age, whereabouts.east)] {
+      var found = trusted_by(points[..index] + [line] + points[index..])
+      expect found.remove(index).is_empty() and found == expected
+    }
+  }
 }
