@@ -22,6 +22,7 @@
 15. If the tariff has a step, what I pay is always a multiple of it.
 16. A tariff without `round_to` has no rounding: I pay the sum of the other lines, to the cent.
 17. Among good reports, one line whose time is over an hour from all the others gives the same fare as if it weren't there, unless that breaks rule 9.
+18. A jump is never believed sooner because of an old line.
 
 ## Other rules
 **Time**
@@ -31,15 +32,17 @@
 - A report that's no later than the ride's latest, or than the last one before the ride, is rejected.
 - The warning about the clock has a line of its own, so it stays beside any other notice. If the ride has no report yet, it gives the time of the last one before the ride.
 - A clock that goes back again before the ride gets a later report has just one note on the receipt.
+- A clock that goes back by under 30 s has a note only if three old lines lead, with no gap, into a jump that's believed.
 
 **Trust**
 - At first, and after every gap, three reports have to agree before the first of them is trusted. So a gap isn't charged if the ride finishes before that. One of the three that follows another gap stays in doubt until it has three of its own.
 - A report never bears out one that's over an hour before it. So those that are in doubt when such a silence begins are rejected.
 - A slow logger always has two reports in doubt, with a gap between them. If three later ones jump from both and are trusted instead, the gap to those costs no more than the way to the second of the two.
-- A line that repeats the time and place of a report in doubt is rejected at once.
+- A line that repeats the time and place of a report in doubt, or of one that lost to those, is rejected at once.
 - If one report contradicts those that are in doubt, and the next is back within 50 m of them and not of it, it's that one that's rejected.
 - If reports in doubt contradict each other, and the first report after the next gap could follow from either side, the side is kept that makes the way shorter, from the last trusted report to that one. In a tie, it's the side that reported last. The line above outranks this, for rule 9's sake.
 - After a jump, a clock that went back or over an hour of silence, they have to agree for 30 s too. The meter then goes on from there, and the jump is free.
+- An old line is one that's no later than the last trusted report. It counts toward neither a jump's 30 s nor its three reports, and doesn't interrupt them. Three that agree for 30 s are a clock that went back.
 - A report that the car could have driven to is still part of a jump if it fits a place that the signal has jumped to since the last trusted report, and is nearer to that. Only the first 300 contradicted reports are remembered for this.
 - Leaving a place takes two reports in a row that are 50 m away, with no gap between them unless the car was already under way. A signal that strays that far for that long, at a possible speed, can't be told from driving.
 

@@ -12,6 +12,8 @@ import ./thresholds { Thresholds }
 pub table Reason | phrase: Str {
   jump           | "an impossible jump"
   out_of_order   | "repeated or out of order"
+  // The report is old because the clock went back.
+  set_back       | "repeated or out of order"
   unconfirmed    | "contradicted by later reports"
 }
 
@@ -20,12 +22,15 @@ pub type Verdict = trusted(Report) | rejected(Report, Reason)
 pub type Filter {
   pub readonly limits: Thresholds,
   pub readonly trusted: Report? = none,
+  // The reports in doubt that are later than the trusted one, and those that are earlier. They're
+  // kept apart so that an old line can neither count toward a later run nor break it.
   pub readonly ahead: Runs,
+  behind: Runs,
   // Every report that it has trusted.
   pub readonly track: ProofOnly<List<Report>> = proof_only([]),
 }
   claim @ahead.limits == @limits and @ahead.trusted == @trusted
-  claim if @ahead.doubtful.is_empty() { @ahead.in_doubt().is_empty() }
+  claim @behind.limits == @limits and @behind.trusted == @trusted
 
 pub spec fn trusted_in(verdicts: [Verdict]) -> [Report] {
   verdicts.filter(verdict => verdict is :trusted(_)).map(verdict => verdict.report())
@@ -37,7 +42,7 @@ pub spec fn Verdict.report(self) -> Report {
   }
 }
 
-pub spec fn Filter.in_doubt(self) -> [Report] { @ahead.in_doubt() }
+pub spec fn Filter.in_doubt(self) -> [Report] { @behind.in_doubt() + @ahead.in_doubt() }
 
 // Whether the report follows the last trusted one with neither a jump nor a gap.
 spec fn Filter.is_on_track(self, report: Report) -> Bool {
@@ -56,9 +61,11 @@ spec fn Filter.stays_with_jump(self, report: Report) -> Bool {
     and geo.distance(doubted.place, report.place) < geo.distance(last.place, report.place)
 }
 
-pub fn Filter.new(limits: Thresholds) -> Filter { Filter { limits, ahead: Runs.new(none, limits) } }
+pub fn Filter.new(limits: Thresholds) -> Filter {
+  Filter { limits, ahead: Runs.new(none, limits), behind: Runs.new(none, limits) }
+}
 
-pub fn Filter.is_in_doubt(self) -> Bool { not @ahead.doubtful.is_empty() }
+pub fn Filter.is_in_doubt(self) -> Bool { not (@ahead.is_empty() and @behind.is_empty()) }
 
 // Returns the verdicts that this report settles. Every report gets one, sooner or later.
 pub fn Filter.add(edit self, report: Report) -> List<Verdict> {
@@ -104,28 +111,28 @@ pub fn Filter.add(edit self, report: Report) -> List<Verdict> {
 
   claim every held in believed + @in_doubt() { held == report or (old self).in_doubt().has(held) }
 
-  // Some receivers say everything twice, and that mustn't break a run.
-  if @trusted?.time == report.time or @ahead.is_repeat(report) {
-    return [:rejected(report, :out_of_order)]
+  is_old = @ahead.is_old(report)
+  edit lane = if is_old { @behind } else { @ahead }
+  if lane.is_repeat(report) { return [:rejected(report, :out_of_order)] }
+
+  lane.add(report)
+  count = lane.count_borne_out()
+  if count == 0 {
+    if not is_old { @behind.interrupt() }
+    excess = @behind.take_excess() + @ahead.take_excess()
+    return refusals(excess, @ahead)
   }
 
-  @ahead.add(report)
-  count = @ahead.count_borne_out()
-  if count == 0 { return @reject_excess() }
-
-  verdicts =
-    @rejections(@ahead.set_aside + @ahead.interrupted) + confirmations(@ahead.doubtful[..count])
+  // If the clock went back, the track goes on from the old lines.
+  if is_old { swap(edit @ahead, edit @behind) }
+  verdicts = losses(@behind, @ahead)
+    + refusals(@ahead.beaten(), @ahead)
+    + confirmations(@ahead.doubtful[..count])
   @track = proof_only(@track + @ahead.doubtful[..count])
-  @ahead = @ahead.after(count)
+  @ahead.advance(count)
   @trusted = @ahead.trusted
+  @behind = Runs.new(@trusted, @limits)
   verdicts
-}
-
-fn Filter.reject_excess(edit self) -> List<Verdict> {
-  claim is_permutation(result.map(verdict => verdict.report()) + @in_doubt(), (old self).in_doubt())
-
-  excess = @ahead.take_excess()
-  @rejections(excess)
 }
 
 fn confirmations(run: [Report]) -> List<Verdict> {
@@ -134,13 +141,21 @@ fn confirmations(run: [Report]) -> List<Verdict> {
   run.map(report => Verdict.trusted(report))
 }
 
-fn Filter.rejections(self, beaten: [Report]) -> List<Verdict> {
-  claim result.map(verdict => verdict.report()) == beaten and trusted_in(result).is_empty()
+fn losses(loser: Runs, winner: Runs) -> List<Verdict> {
+  claim result.map(verdict => verdict.report()) == loser.in_doubt()
+    and trusted_in(result).is_empty()
 
-  beaten.map(report => Verdict.rejected(report, @reason_against(report)))
+  if not loser.leads_into_jump(winner) { return refusals(loser.reports(), loser) }
+  loser.reports().map(report => Verdict.rejected(report, :set_back))
 }
 
-fn Filter.reason_against(self, report: Report) -> Reason {
-  if @trusted is some(trusted) and report.time <= trusted.time { return :out_of_order }
-  if @ahead.opening(report) is :jump { :jump } else { :unconfirmed }
+fn refusals(beaten: [Report], lane: Runs) -> List<Verdict> {
+  claim result.map(verdict => verdict.report()) == beaten and trusted_in(result).is_empty()
+
+  beaten.map(report => Verdict.rejected(report, reason_against(report, lane)))
+}
+
+fn reason_against(report: Report, lane: Runs) -> Reason {
+  if lane.is_old(report) { return :out_of_order }
+  if lane.opening(report) is :jump { :jump } else { :unconfirmed }
 }

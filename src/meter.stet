@@ -43,7 +43,7 @@ pub fn Meter.read_line(edit self, bytes: [u8]) {
     :report(report) => for verdict in @filter.add(report) {
       match verdict {
         :trusted(trusted) => @charge_for(trusted)
-        :rejected(rejected, reason) => @reject(rejected.line, reason.phrase)
+        :rejected(rejected, reason) => @turn_down(rejected, reason)
       }
     }
   }
@@ -64,8 +64,15 @@ fn Meter.charge_for(edit self, report: Report) {
 
   edit ride = @ride else return
   if not ride.has_passed(report) { return ride.add(report, @filter.ahead.doubtful, @tariff) }
-  ride.note_setback(report)
-  @reject(report.line, Reason.out_of_order.phrase)
+  @turn_down(report, :set_back)
+}
+
+fn Meter.turn_down(edit self, report: Report, reason: Reason) {
+  if edit @ride is some(ride) and reason is :set_back and ride.has_passed(report) {
+    ride.note_setback(report)
+  }
+
+  @reject(report.line, reason.phrase)
 }
 
 fn Meter.reject(edit self, line: Int, reason: Str) {

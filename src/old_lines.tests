@@ -32,6 +32,12 @@ fn trusted_by(points: [(Int, Int)]) -> List<List<Int>> {
   }))
 }
 
+test "a repeat of a line that was just rejected doesn't begin a run" {
+  points =
+    steady(0, 2, 0, 0) + [(60, 0), (61, 0), (62, 900), (120, 0), (62, 900), (121, 900), (122, 900)]
+  expect trusted_by(points).join([]) == [0, 1, 2, 60, 61]
+}
+
 type Delay = Int where 1 <= it <= 40
 type Drift = Int where -60 <= it <= 60
 

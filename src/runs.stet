@@ -29,6 +29,8 @@ pub type Runs {
   // The reports of earlier runs. They're kept until one is trusted, in case the signal returns to a
   // place that it jumped to, by when the car could have driven there.
   pub readonly set_aside: List<Report> = [],
+  // Rejected reports that the track has yet to pass, so that a repeat of one isn't taken for new.
+  dismissed: List<Report> = [],
 }
   claim has_no_jump(@doubtful, @limits) and has_no_jump(@interrupted, @limits)
 
@@ -49,6 +51,15 @@ pub fn Runs.new(trusted: Report?, limits: Thresholds) -> Runs { Runs { limits, t
 
 pub spec fn Runs.in_doubt(self) -> [Report] { @set_aside + @interrupted + @doubtful }
 
+pub fn Runs.reports(self) -> List<Report> { @beaten() + @doubtful }
+
+// The reports that are rejected if the doubtful run is trusted.
+pub fn Runs.beaten(self) -> List<Report> { @set_aside + @interrupted }
+
+pub fn Runs.is_empty(self) -> Bool {
+  @doubtful.is_empty() and @interrupted.is_empty() and @set_aside.is_empty()
+}
+
 // The runs that the next report could go on with, less any report that may have the wrong date.
 pub fn Runs.candidates(self) -> List<Report> {
   trusted = @trusted else return []
@@ -65,14 +76,18 @@ pub fn Runs.landings(self) -> List<Report> {
 // Whether the report is over an hour from the track, and from all the others in doubt.
 fn Runs.looks_misdated(self, report: Report) -> Bool {
   if @trusted is some(trusted) and not is_long_gap(trusted, report) { return false }
-  (@set_aside + @interrupted + @doubtful).all(
-    other => other == report or is_long_gap(other, report)
-  )
+  @reports().all(other => other == report or is_long_gap(other, report))
 }
 
+pub fn Runs.is_old(self, report: Report) -> Bool {
+  @trusted is some(trusted) and report.time <= trusted.time
+}
+
+// Some receivers say everything twice, and that mustn't break a run.
 pub fn Runs.is_repeat(self, report: Report) -> Bool {
-  @doubtful.last()?.time == report.time
-    or (@set_aside + @interrupted + @doubtful).any(
+  @trusted?.time == report.time
+    or @doubtful.last()?.time == report.time
+    or (@dismissed + @reports()).any(
       doubted => doubted.time == report.time and doubted.place == report.place
     )
 }
@@ -81,6 +96,10 @@ pub fn Runs.add(edit self, report: Report) {
   @choose_run(report)
   @keep_shortest_side()
   if @begins_with_stray() { @set_aside.push(@doubtful.remove(0)) }
+}
+
+pub fn Runs.interrupt(edit self) {
+  @set_aside.append(replace(edit @interrupted, replace(edit @doubtful, [])))
 }
 
 // How many of the doubtful run's reports can be trusted.
@@ -97,11 +116,27 @@ pub fn Runs.count_borne_out(self) -> Int {
   @doubtful.size
 }
 
-// What's left in doubt once that many are trusted, and the other runs are rejected.
-pub fn Runs.after(self, count: Int) -> Runs {
+// Trusts that many, and drops the other runs.
+pub fn Runs.advance(edit self, count: Int) {
   require 1 <= count <= @doubtful.size
 
-  Runs { limits: @limits, trusted: @doubtful[count - 1], doubtful: copy @doubtful[count..] }
+  (trusted, latest) = (@doubtful[count - 1], @doubtful[@doubtful.size - 1])
+  @dismissed.append(replace(edit @set_aside, []) + replace(edit @interrupted, []))
+  @dismissed.retain(report => trusted.time < report.time < latest.time)
+  @doubtful.remove_range(0, count)
+  @trusted = trusted
+}
+
+// Whether the doubtful run of `later` is a jump, and goes on unbroken from the last three of these.
+// That's how a moving car looks if its clock goes back a little.
+pub fn Runs.leads_into_jump(self, later: Runs) -> Bool {
+  landing = later.doubtful.first() else return false
+  if @is_empty() or later.opening(landing) is not :jump { return false }
+
+  [.., first, second, third] = @reports() else return false
+  [(first, second), (second, third), (third, landing)].all(
+    ((from, to)) => from.line < to.line and @agree(from, to) and not @limits.is_gap(from, to)
+  )
 }
 
 pub fn Runs.take_excess(edit self) -> List<Report> {
@@ -117,9 +152,9 @@ fn Runs.choose_run(edit self, report: Report) {
   } else if @continues(@interrupted, report) {
     @set_aside.append(replace(edit @doubtful, replace(edit @interrupted, [])))
   } else {
-    earlier = @set_aside + @interrupted + @doubtful
+    earlier = @reports()
     landing = @find_landing(earlier, report)
-    @set_aside.append(replace(edit @interrupted, replace(edit @doubtful, [])))
+    @interrupt()
     if landing is some(index) {
       // The new run begins at the landing, so the run that had it can't go on.
       if index >= @set_aside.size { @set_aside.append(replace(edit @interrupted, [])) }
@@ -156,11 +191,11 @@ fn Runs.keep_shortest_side(edit self) {
   [.., before, report] = @doubtful else return
   if not @limits.is_gap(before, report) { return }
 
-  others = @set_aside + @interrupted
+  others = @beaten()
   (start, end) = @find_shorter_side(others, report) else return
   set_aside = others[..start] + others[end..] + @doubtful[..@doubtful.size - 1]
   doubtful = others[start..end] + [report]
-  self = Runs { limits: @limits, trusted: @trusted, doubtful, set_aside }
+  self = Runs { ..self, doubtful, interrupted: [], set_aside }
 }
 
 // Returns where that side starts and ends in `others`.
