@@ -3,6 +3,7 @@ import ./full_demo {
   drives_from, full_json, full_tariff, more_extras, road_lines, rounding, table_in,
 }
 import ./meter { Meter }
+import ./road { stop_and_go }
 import ./samples { position_lines, steady, test_tariff }
 import ./suburbs { demo_tariff, every_5s, lines_for, receipt_for }
 
@@ -304,4 +305,16 @@ test "the display has the rounded total that finishing would give, with or witho
     text = screen.press(keys)
     expect has_row(text, "Rounding to 0.10 0.04") and shows_total(text, total)
   }
+}
+
+test "the screen shows a requested stop until the car drives off, or has gone 500 m" {
+  (drives_off, key, shown, gone) = each((110, 100, 130, 200), (220, 215, 220, 230))
+  points = stop_and_go(4600, [100, drives_off, 410])
+  var screen = Screen.new(full_tariff())
+  _ = screen.press("s")
+  _ = screen.drive_road(points[..key + 1])
+  _ = screen.press("r")
+  expect screen.drive_road(points[key + 1..shown + 1]).contains("Requested stop 1")
+  text = screen.drive_road(points[shown + 1..gone + 1])
+  expect text.contains("Traveling") and text.contains("r requested stop")
 }
