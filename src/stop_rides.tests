@@ -1,12 +1,13 @@
 // Rides with a requested stop that no key ends.
+import ./bill { Charge }
 import ./full_demo { full_tariff, road_lines, table_in }
 import ./meter { Meter }
 import ./printout { receipt_of }
 import ./road { stop_and_go }
-import ./tariff { Tariff }
+import ./samples { instant }
 
-fn with_stop_key(lines: [Text], key: Int, prices: Tariff = full_tariff()) -> Meter {
-  var running = Meter.new(prices)
+fn with_stop_key(lines: [Text], key: Int) -> Meter {
+  var running = Meter.new(full_tariff())
   running.start()
   for index, line in lines {
     if index == key { running.toggle_stop() }
@@ -44,4 +45,59 @@ test "a stop may be marked just before pulling up" {
 test "a stop that's too short to be a wait ends by itself" {
   expect time_rows([100, 110, 410, 710, 810], 101)
     == ["Waiting Suburbs day 4 min 50 s × 0.40/min 1.93", "Total EUR 12.00"]
+}
+
+// The first and last second of each stretch that has this charge.
+fn spans_of(charge: Charge, running: Meter) -> List<(Int, Int)> {
+  zero = instant("2027-01-07T11:00:00Z")
+  ride = running.ride_so_far() else panic("there's no ride")
+  ride.bill.stretches
+    .filter(part => part.item.charge == charge)
+    .map(part => ((part.start - zero) / 1000, (part.end - zero) / 1000))
+}
+
+type DriveSeconds = Int where 10 <= it <= 70
+type WaitSeconds = Int where 20 <= it <= 40
+
+// Each drive may have a tunnel, and ends in a wait.
+type Stages = List<(DriveSeconds, Bool, WaitSeconds)> where 1 <= it.size <= 3
+
+test "a stop is the rest of the wait at its key, or else the next one if that's under 500 m on" (
+  stages: Stages,
+  keys: [u8; 6],
+) {
+  var changes = List<Int>(), tunnels = List<(Int, Int)>(), now = 0
+  for (driving, has_tunnel, waiting) in stages {
+    if has_tunnel and driving >= 35 { tunnels.push((now + 8, now + driving - 8)) }
+    changes.extend([now + driving, now + driving + waiting])
+    now += driving + waiting
+  }
+
+  route = stop_and_go(4000, changes)
+  points = route.filter(((second, _)) => not tunnels.any(((from, to)) => from < second < to))
+  lines = road_lines(points)
+  waits = spans_of(:waiting, with_stop_key(lines, lines.size))
+  expect waits.size == stages.size
+
+  for key in keys.map(drawn => 1 + Int(drawn) % (points.size - 1)) {
+    (pressed_at, north) = points[key - 1]
+
+    // A step north is 11.1 m. The car has left a place after 5 steps, and gone 500 m after 45.
+    steps_to = waits.map(((_, end)) => route[end].1 - north)
+    next = steps_to.find_where(steps => steps > -5) else panic("the ride ends in a wait")
+    (start, end) = (max(waits[next].0, pressed_at), waits[next].1)
+    expected: List<(Int, Int)> = if steps_to[next] < 45 and start < end {
+      [(start, end)]
+    } else {
+      []
+    }
+
+    expect spans_of(:stop(1), with_stop_key(lines, key)) == expected
+  }
+}
+
+test "the 500 m are measured from the key to where the car comes to rest" {
+  arrival = each(100..105)
+  expect time_rows([arrival, 220], arrival - 43)[0].starts_with("Stop 1")
+  expect time_rows([arrival, 220], arrival - 44)[0].starts_with("Waiting")
 }
