@@ -23,6 +23,7 @@
 16. A tariff without `round_to` has no rounding: I pay the sum of the other lines, to the cent.
 17. Among good reports, one line whose time is over an hour from all the others gives the same fare as if it weren't there, unless that breaks rule 9.
 18. A jump is never believed sooner because of an old line.
+19. I never pay as a requested stop for waiting from before its key, or from after the car has driven off from it.
 
 ## Other rules
 **Time**
@@ -69,7 +70,9 @@
 - A gap is charged at the lowest price per kilometer of the zones on its line and the periods that it touches. One of under 50 m is free, but still listed.
 - A border is placed to about a centimeter, or a millisecond of driving. A thinner sliver of a zone may be missed, by a hop or by a gap.
 - A waiting car stays in the zone where it came to rest, until it's 50 m from there.
-- A requested stop ends by itself when the car has waited and then drives off. For that alone, a gap that's crossed at under 12 km/h counts as a wait. Travel is always charged as travel.
+- A requested stop ends by itself when the car drives off from a wait, even one that began before the key, though not before the ride. For that alone, a gap that's crossed at under 12 km/h counts as a wait. Travel is always charged as travel.
+- If the car doesn't wait, the stop ends once it has gone 500 m since the key, with estimates and without jumps. The screen shows either end once that hop is settled.
+- A stop's key is taken to be at the last report that the ride keeps from before it. So one that's pressed in a tunnel has the whole tunnel after it.
 - Where zones overlap, the first listed applies. A tariff is refused if a zone spans the 180th meridian, which is taken to mean an edge of over 180° of longitude.
 - Prices have two decimal places, and go up to 1,000,000.
 

@@ -10,15 +10,11 @@ import ./geo
 import ./motion { Kind, Leg, Motion, measured_as }
 import ./pricing
 import ./reports { Instant, Report }
+import ./stops { Stops }
 import ./strays { Sieve }
 import ./tariff { Cap, Tariff }
 
 part ride_rules
-
-// A requested stop covers the reports after `after_line`, up to and including `last_line`.
-data Stop { after_line: Int, last_line: Int? = none, has_waited: Bool = false }
-
-fn Stop.covers(self, line: Int) -> Bool { @after_line < line <= (@last_line else line) }
 
 pub type Ride {
   pub readonly start_line: Size,
@@ -33,7 +29,7 @@ pub type Ride {
   before_jumps: List<Report> = [],
   // The time of the latest report, each time that the clock went back from it.
   pub readonly setbacks: List<Instant> = [],
-  stops: List<Stop> = [],
+  stops: Stops = Stops.new(),
   // The line at which the stop key was pressed, each time.
   pub readonly stop_keys: List<Size> = [],
   pub extras: Basket = Basket.new(),
@@ -106,15 +102,13 @@ pub fn Ride.cap(self, tariff: Tariff) -> Cap? {
   tariff.cap_between(try @first?.place, try @motion?.place())
 }
 
-pub fn Ride.stop_count(self) -> Size { @stops.size }
+pub fn Ride.stop_count(self) -> Size { @stops.count() }
 
-pub fn Ride.is_at_stop(self) -> Bool { @stops.last() is some(stop) and stop.last_line is none }
+pub fn Ride.is_at_stop(self) -> Bool { @stops.is_open() }
 
-// Ends the requested stop that's open, if any, and may begin another.
 pub fn Ride.press_stop_key(edit self, line: Size, begins_stop: Bool) {
   @stop_keys.push(line)
-  if @is_at_stop() { @stops[@stops.size - 1].last_line = line }
-  if begins_stop { @stops.push(Stop { after_line: line }) }
+  @stops.press_key(line, begins_stop)
 }
 
 // Counts a line that was rejected or couldn't be read.
@@ -181,6 +175,7 @@ fn Ride.move_to_next(edit self, tariff: Tariff, is_final: Bool) -> Bool {
   }
 
   spec settled = moving.anchor().time
+  @stops.locate_key(moving.latest(), report)
   legs = moving.add(report, @before_jumps)
   for index, leg in legs {
     invariant every later in 1..@sieve.kept.size {
@@ -197,7 +192,7 @@ fn Ride.move_to_next(edit self, tariff: Tariff, is_final: Bool) -> Bool {
     invariant @first is some(first)
       and @bill.lies_within(first.time, if index == 0 { settled } else { legs[index - 1].to.time })
 
-    charge(edit @bill, leg, track_stops(edit @stops, leg, tariff), tariff)
+    charge(edit @bill, leg, @stops.follow(leg, tariff.signal), tariff)
     if leg.kind is :jump { @jumps.push(leg) }
     @last_leg = leg
   }
@@ -256,15 +251,4 @@ fn charge(edit charged: Bill, leg: Leg, stop: Int?, tariff: Tariff) {
 
     charged.add(stretch)
   }
-}
-
-// Returns the number of the stop that the leg is in. A stop ends by itself when the car drives off
-// from it, so that a forgotten key doesn't blame the passenger for the next red light.
-fn track_stops(edit stops: List<Stop>, leg: Leg, tariff: Tariff) -> Int? {
-  index = try stops.find_last_where(stop => stop.covers(leg.to.line))
-  edit stop = stops[index]
-  if leg.distance > 0 and stop.has_waited { stop.last_line = leg.from.line }
-  is_slow_gap = leg.kind is :gap and tariff.signal.is_waiting(leg.from, leg.to)
-  if leg.kind is :waiting or is_slow_gap { stop.has_waited = true }
-  index + 1
 }

@@ -101,3 +101,9 @@ test "the 500 m are measured from the key to where the car comes to rest" {
   expect time_rows([arrival, 220], arrival - 43)[0].starts_with("Stop 1")
   expect time_rows([arrival, 220], arrival - 44)[0].starts_with("Waiting")
 }
+
+test "the 500 m include a tunnel, and the few meters from the key to its mouth" {
+  points = stop_and_go(4600, [97, 160]).filter(((second, _)) => not (55 < second < 89))
+  expect spans_of(:stop(1), with_stop_key(road_lines(points), 53)).is_empty()
+  expect spans_of(:stop(1), with_stop_key(road_lines(points), 54)).size == 1
+}
