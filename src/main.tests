@@ -4,7 +4,8 @@ import extra/tui
 import server/scenarios {
   HostProcess, becomes_true, main_host, run_command, start_command, write_file,
 }
-import ./full_demo { demo_ride, full_json, table_in, with_step }
+import ./full_demo { demo_ride, full_json, road_lines, table_in, with_step }
+import ./road { stop_and_go }
 import ./samples { position_lines, steady, tariff_json }
 import ./suburbs { demo_json }
 
@@ -145,6 +146,41 @@ test "whenever the file is out of reach, a ride gets just the lines known to be 
     checked = run_command("tariff.json gps.csv --check {pressed}").stdout
     expect checked.contains("Requested stops: 1. Positions used: {used},")
     expect printed.contains(checked)
+  })
+}
+
+fn begin_on_empty_file(prices: [u8]) -> HostProcess {
+  write_file("tariff.json", prices)
+  write_file("gps.csv", "")
+  meter = start_command("tariff.json gps.csv", has_terminal: true)
+  wait_for(meter, "For hire")
+  meter.type_text("s")
+  wait_for(meter, "Base fare")
+  meter
+}
+
+test "a stop that's marked while the file can't be read doesn't take in an earlier traffic jam"
+    with scenarios {
+  (back_at, stop, total) =
+    each((501, "1 min 50 s × 0.40/min 0.73", "12.73"), (561, "0 min 50 s × 0.40/min 0.33", "12.33"))
+  lines = road_lines(stop_and_go(4600, [100, 400, 500, 620, 920])).map(line => line + "\n")
+  scenarios.run(main, autostart: false, () => {
+    meter = begin_on_empty_file(full_json)
+    write_file("gps.csv", lines[..91].join(""))
+    wait_for(meter, "12:01:30")
+    remove_positions()
+    meter.type_text("r")
+    wait_for(meter, "Requested stop 1")
+    write_file("gps.csv", lines[..back_at].join(""))
+    wait_for(meter, "Signal good")
+    write_file("gps.csv", lines.join(""))
+    meter.type_text("fq")
+    expect meter.wait_for_exit(1s) == 0
+
+    checked = run_command("tariff.json gps.csv --check 0,{back_at},921").stdout
+    rows = table_in(checked.lines().map(line => "{line}"))
+    expect rows.has("Stop 1 Suburbs day {stop}") and rows.has("Total EUR {total}")
+    expect meter.terminal_output().replace("\r", "").contains(checked)
   })
 }
 
