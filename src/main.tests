@@ -5,6 +5,7 @@ import server/scenarios {
   HostProcess, becomes_true, main_host, run_command, start_command, write_file,
 }
 import ./full_demo { demo_ride, full_json, road_lines, table_in, with_step }
+import ./printout { fare_rows, units_of }
 import ./road { stop_and_go }
 import ./samples { position_lines, steady, tariff_json }
 import ./suburbs { demo_json }
@@ -181,6 +182,52 @@ test "a stop that's marked while the file can't be read doesn't take in an earli
     rows = table_in(checked.lines().map(line => "{line}"))
     expect rows.has("Stop 1 Suburbs day {stop}") and rows.has("Total EUR {total}")
     expect meter.terminal_output().replace("\r", "").contains(checked)
+  })
+}
+
+type Presses = Int where 0 <= it <= 3
+
+// In each round a parked car's logger writes ten lines, the file is in or out of reach, and then
+// the driver may press r.
+type Rounds = List<(Bool, Presses)> where it.size <= 5
+
+test "whenever the file is out of reach, a stop gets just the lines known to be between its keys" (
+  rounds: Rounds,
+) with scenarios {
+  // The last three rounds end any stop, and let its waiting be settled.
+  ending: List<(Bool, Presses)> = [
+    (true, rounds.sum(round => Int(round.1)) % 2),
+    (true, 0),
+    (true, 0),
+  ]
+  played = rounds + ending
+  var keys = List<Int>()
+  for round, (_, presses) in played { keys.grow_by(presses, round) }
+
+  scenarios.run(main, autostart: false, () => {
+    meter = begin_on_empty_file(tariff_json)
+    for round, (is_readable, presses) in played {
+      write_positions(steady(0, round * 10 + 9, 0, 0))
+      if not is_readable { remove_positions() }
+      meter.type_text("r".repeat(presses))
+      _ = tasks.sleep(300ms)
+    }
+
+    meter.type_text("fq")
+    expect meter.wait_for_exit(1s) == 0
+    printed = meter.terminal_output().replace("\r", "")
+    pressed = printed.words().list().last() else panic("nothing was printed")
+    checked = run_command("tariff.json gps.csv --check {pressed}").stdout
+    expect printed.contains(checked) and checked.contains("Requested stops: {keys.size / 2}.")
+
+    rows = fare_rows(checked.lines().map(line => "{line}"))
+    for stop in 0..keys.size / 2 {
+      during = played[keys[stop * 2]..keys[stop * 2 + 1] + 1]
+      first_seen = during.find_where(round => round.0) else 0
+      last_seen = during.find_last_where(round => round.0) else 0
+      billed = rows.filter(row => row[0] == "Stop" and row[1] == "{stop + 1}")
+      expect billed.sum(row => units_of(row)) == (last_seen - first_seen) * 10
+    }
   })
 }
 
