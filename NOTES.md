@@ -89,7 +89,7 @@
 - Without a minimum, a total of under half a step is rounded to 0.00, base fare and all.
 
 **Files**
-- If the positions file can't be read during a ride, the screen says so, and the meter catches up later. A ride that's started then begins after all the lines that it catches up on, with its extras kept, and one that's finished then ends at the last line that was read.
+- If the positions file can't be read during a ride, the screen says so, and the meter catches up later. A ride that's started then begins after all the lines that it catches up on, with its extras kept, and one that's finished then ends at the last line that was read. A stop begins and ends in the same way, and one that's both marked and ended then covers nothing, though the receipt counts it.
 - If it's emptied or replaced, it's read from its top. Line numbers go on counting, so `--check` then needs the old and new files joined.
 - A recording plays only during a ride, and shortens any silence to two minutes. That changes no fare.
 - The exit code is 1 if a file or the terminal can't be used, 2 for a wrong command line, and 130 after Ctrl-C.

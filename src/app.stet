@@ -1,6 +1,7 @@
 // The state behind the screen. There are no ports here, so the caller says when time passes.
 import ./meter { FinishedRide, Meter }
 import ./receipt
+import ./ride { Ride }
 
 // Whether the positions file may have lines that couldn't be read yet.
 type Backlog = empty | unread | from_before_ride
@@ -13,6 +14,8 @@ pub type App {
   pub readonly last_ride: FinishedRide? = none,
   pub readonly receipts: List<List<Text>> = [],
   backlog: Backlog = :empty,
+  // Whether a stop has been marked during a backlog, and the meter has yet to be told.
+  has_pending_stop: Bool = false,
   // What's the matter with the positions file, if anything.
   pub file_notice: Text = "",
   pub shows_tariff: Bool = false,
@@ -21,6 +24,15 @@ pub type App {
 pub fn App.new(take meter: Meter) -> App { App { meter } }
 
 pub fn App.is_riding(self) -> Bool { @meter.ride is not none }
+
+// What the display shows.
+pub fn App.ride_so_far(self) -> Ride? {
+  if not @has_pending_stop { return @meter.ride_so_far() }
+
+  var marked = copy @meter
+  marked.begin_stop()
+  marked.ride_so_far()
+}
 
 pub fn App.let_time_pass(edit self, time: Duration) {
   @silence = @silence.map(so_far => so_far + time)
@@ -37,7 +49,10 @@ pub fn App.fall_behind(edit self) {
   if @backlog is :empty { @backlog = :unread }
 }
 
-pub fn App.mark_caught_up(edit self) { @backlog = :empty }
+pub fn App.mark_caught_up(edit self) {
+  @backlog = :empty
+  @begin_pending_stop()
+}
 
 // Any line of a backlog may be older than the key, so the ride begins after all of them.
 pub fn App.start(edit self) {
@@ -46,13 +61,26 @@ pub fn App.start(edit self) {
   @shows_tariff = false
 }
 
-pub fn App.toggle_stop(edit self) { @meter.toggle_stop() }
+// A stop begins after all of a backlog too, but ends before it.
+pub fn App.toggle_stop(edit self) {
+  if @backlog is not :empty and @ride_so_far()?.is_at_stop() == false {
+    @has_pending_stop = true
+  } else {
+    @begin_pending_stop()
+    @meter.toggle_stop()
+  }
+}
+
+fn App.begin_pending_stop(edit self) {
+  if replace(edit @has_pending_stop, false) { @meter.begin_stop() }
+}
 
 pub fn App.add_extra(edit self, place: Size) { @meter.add_extra(place) }
 
 pub fn App.take_back_extra(edit self) { @meter.take_back_extra() }
 
 pub fn App.finish(edit self) {
+  @begin_pending_stop()
   finished = @meter.finish() else return
   @receipts.push(receipt.write(finished, @meter.tariff))
   @last_ride = finished

@@ -99,6 +99,12 @@ pub fn Meter.toggle_stop(edit self) {
   if edit @ride is some(ride) { ride.press_stop_key(@lines_read, begins_stop) }
 }
 
+// Ends any stop that's open by a key of its own, so that the receipt's foot has both.
+pub fn Meter.begin_stop(edit self) {
+  if @ride_so_far()?.is_at_stop() == true { @toggle_stop() }
+  @toggle_stop()
+}
+
 pub fn Meter.add_extra(edit self, place: Size) {
   if edit @ride is some(ride) { ride.extras.add(place, @tariff.extras) }
 }

@@ -15,7 +15,7 @@ const warning = Style { color: :yellow, bold: true }
 // This runs again after every key or timer, so it changes the state only inside a handler.
 pub fn show(edit state: App) {
   tariff = state.meter.tariff
-  current = state.meter.ride_so_far()
+  current = state.ride_so_far()
   header(state, current)
   if not state.shows_tariff and current is some(ride) {
     ride_panels(ride, tariff)

@@ -318,3 +318,18 @@ test "the screen shows a requested stop until the car drives off, or has gone 50
   text = screen.drive_road(points[shown + 1..gone + 1])
   expect text.contains("Traveling") and text.contains("r requested stop")
 }
+
+test "a stop that's marked during a backlog is a new one, even if the backlog reopens the last" {
+  // The signal goes to a false place, which ends the first stop until it's taken back.
+  before = steady(0, 20, 0, 0) + steady(120, 122, 3000, 0)
+  var screen = Screen.new()
+  _ = screen.press("sr")
+  expect screen.drive(before).contains("r requested stop")
+  screen.state.fall_behind()
+  expect screen.press("r").contains("Requested stop 2")
+  _ = screen.drive(steady(123, 160, 0, 0))
+  screen.state.mark_caught_up()
+  expect screen.press("").contains("Requested stop 2")
+  _ = screen.press("f")
+  expect screen.state.receipts[0].has("fare-meter TARIFF POSITIONS --check 0,0,62,62,62")
+}
