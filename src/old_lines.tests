@@ -16,6 +16,12 @@ test "a repeated old line doesn't get a jump of two reports believed" {
   expect not lines.any(line => line.contains("clock"))
 }
 
+test "nor does a third report that follows a gap, and is then rejected" {
+  parked = stop_and_go(4500, [0, 180])
+  jump = [(61, 4700), (62, 4700), (each(119, 3063), 4700)]
+  expect road_receipt(parked[..61] + jump + parked[120..]).has("Total EUR 4.51")
+}
+
 test "a moving car's clock that goes back by under 30 s is noted" {
   var points = stop_and_go(4000, [200])
   for edit point in points[61..] { point.0 -= 20 }

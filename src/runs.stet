@@ -104,13 +104,20 @@ pub fn Runs.interrupt(edit self) {
 
 // How many of the doubtful run's reports can be trusted.
 pub fn Runs.count_borne_out(self) -> Int {
-  (first, last) = (@doubtful[0], @doubtful[@doubtful.size - 1])
+  count = @count_before_open_gap()
+  first = @doubtful[0]
   opening = @opening(first)
-  if @doubtful.size < opening.min_reports or last.time - first.time < opening.min_ms { return 0 }
 
-  for index in 1..@doubtful.size {
-    ends_gap = @limits.is_gap(@doubtful[index - 1], @doubtful[index])
-    if ends_gap and @doubtful.size - index < Opening.gap.min_reports { return index }
+  // A report that stays in doubt may yet be rejected, and then it wasn't one of a jump's own.
+  evidence = if opening is :jump and not @is_old(first) { count } else { @doubtful.size }
+  lasted = @doubtful[evidence - 1].time - first.time
+  if evidence >= opening.min_reports and lasted >= opening.min_ms { count } else { 0 }
+}
+
+// An open gap is one inside the doubtful run that has too few reports after it.
+fn Runs.count_before_open_gap(self) -> Int {
+  for index in max(@doubtful.size - Opening.gap.min_reports + 1, 1)..@doubtful.size {
+    if @limits.is_gap(@doubtful[index - 1], @doubtful[index]) { return index }
   }
 
   @doubtful.size
@@ -205,13 +212,13 @@ fn Runs.find_shorter_side(self, others: [Report], report: Report) -> (Int, Int)?
   while start < others.size {
     end = @end_of_run(others, start)
     side = others[start..end]
-    way = way_along([trusted] + side + [report])
-
-    // Each hop is rounded down to a millimeter, and that mustn't break a tie.
-    hops = side.size + 1
-    if way + hops <= shortest and @continues(side, report) and @is_rival(side) {
-      found = (start, end)
-      shortest = way
+    if @continues(side, report) and @is_rival(side) {
+      // Each hop is rounded down to a millimeter, and that mustn't break a tie.
+      (way, hops) = (way_along([trusted] + side + [report]), side.size + 1)
+      if way + hops <= shortest {
+        found = (start, end)
+        shortest = way
+      }
     }
 
     start = end
