@@ -138,8 +138,9 @@ pub fn Meter.finish(edit self) -> FinishedRide? {
   }
 
   shown = @ride_so_far()
+  ended_in_doubt = @ride?.sieve.is_in_doubt(@filter) == true
   @ride = none
-  FinishedRide { ride: try shown, end_line: @lines_read, ended_in_doubt: @filter.is_in_doubt() }
+  FinishedRide { ride: try shown, end_line: @lines_read, ended_in_doubt }
 }
 
 // Meters a past ride again. Returns none if the file ends before the ride does.

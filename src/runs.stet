@@ -30,9 +30,9 @@ pub type Runs {
   // place that it jumped to, by when the car could have driven there.
   pub readonly set_aside: List<Report> = [],
   // Rejected reports that the track has yet to pass, so that a repeat of one isn't taken for new.
-  dismissed: List<Report> = [],
+  pub readonly dismissed: List<Report> = [],
 }
-  claim has_no_jump(@doubtful, @limits) and has_no_jump(@interrupted, @limits)
+  claim is_agreed(@doubtful, @limits) and is_agreed(@interrupted, @limits)
 
 // Whether the clock didn't move on, or neither wander nor the top speed explains the move.
 pub spec fn is_jump(from: Report, to: Report, limits: Thresholds) -> Bool {
@@ -43,13 +43,32 @@ pub spec fn is_jump(from: Report, to: Report, limits: Thresholds) -> Bool {
       and distance * ms_per_hour > limits.top_speed_kmh * 1_000_000 * (to.time - from.time))
 }
 
-pub spec fn has_no_jump(run: [Report], limits: Thresholds) -> Bool {
-  every later in 1..run.size { not is_jump(run[later - 1], run[later], limits) }
+// Whether each report could follow the one before, and is within an hour of it.
+pub spec fn is_agreed(run: [Report], limits: Thresholds) -> Bool {
+  every later in 1..run.size {
+    not is_jump(run[later - 1], run[later], limits)
+      and run[later].time - run[later - 1].time <= 3_600_000
+  }
 }
 
 pub fn Runs.new(trusted: Report?, limits: Thresholds) -> Runs { Runs { limits, trusted } }
 
 pub spec fn Runs.in_doubt(self) -> [Report] { @set_aside + @interrupted + @doubtful }
+
+// Whether the only run in doubt jumped away from the track, and the report is nearer to that run.
+pub spec fn Runs.stays_with_jump(self, report: Report) -> Bool {
+  (some(last), some(doubted)) = (@trusted, @doubtful.last()) else return false
+  @interrupted.is_empty()
+    and last.time < doubted.time
+    and is_jump(last, @doubtful[0], @limits)
+    and is_agreed([doubted, report], @limits)
+    and geo.distance(doubted.place, report.place) < geo.distance(last.place, report.place)
+}
+
+// Whether the report ends a gap, and `first` is on an earlier side than the doubtful run.
+pub spec fn Runs.may_change_side(self, first: Report, report: Report) -> Bool {
+  @set_aside.has(first) and @doubtful.last() is some(doubted) and @limits.is_gap(doubted, report)
+}
 
 pub fn Runs.reports(self) -> List<Report> { @beaten() + @doubtful }
 
@@ -93,9 +112,20 @@ pub fn Runs.is_repeat(self, report: Report) -> Bool {
 }
 
 pub fn Runs.add(edit self, report: Report) {
+  claim is_permutation(@in_doubt(), (old self).in_doubt() + [report])
+  claim every held in @in_doubt() { held == report or (old self).in_doubt().has(held) }
+  claim @doubtful.last() == report and @limits == old @limits and @trusted == old @trusted
+  claim if every doubted in (old self).in_doubt() { is_jump(doubted, report, @limits) } {
+    @doubtful == [report]
+  }
+
+  claim if (old self).stays_with_jump(report) and report.time - (old @doubtful)[0].time < 30_000 {
+    @count_borne_out() == 0 or (old self).may_change_side(@doubtful[0], report)
+  }
+
   @choose_run(report)
   @keep_shortest_side()
-  if @begins_with_stray() { @set_aside.push(@doubtful.remove(0)) }
+  @drop_stray()
 }
 
 pub fn Runs.interrupt(edit self) {
@@ -104,6 +134,10 @@ pub fn Runs.interrupt(edit self) {
 
 // How many of the doubtful run's reports can be trusted.
 pub fn Runs.count_borne_out(self) -> Int {
+  claim if @doubtful is [report] and @trusted is some(last) {
+    if not is_jump(last, report, @limits) and not @limits.is_gap(last, report) { result == 1 }
+  }
+
   count = @count_before_open_gap()
   first = @doubtful[0]
   opening = @opening(first)
@@ -116,6 +150,8 @@ pub fn Runs.count_borne_out(self) -> Int {
 
 // An open gap is one inside the doubtful run that has too few reports after it.
 fn Runs.count_before_open_gap(self) -> Int {
+  claim min(@doubtful.size, 1) <= result <= @doubtful.size
+
   for index in max(@doubtful.size - Opening.gap.min_reports + 1, 1)..@doubtful.size {
     if @limits.is_gap(@doubtful[index - 1], @doubtful[index]) { return index }
   }
@@ -153,6 +189,10 @@ pub fn Runs.take_excess(edit self) -> List<Report> {
 // Puts the report at the end of the run that it belongs to, which becomes the doubtful one.
 fn Runs.choose_run(edit self, report: Report) {
   claim is_permutation(@in_doubt(), (old self).in_doubt() + [report])
+  claim if (old self).stays_with_jump(report) {
+    identical(self, Runs { ..old self, doubtful: @doubtful })
+      and @doubtful == old @doubtful + [report]
+  }
 
   if @continues(@doubtful, report) and not @undoes_stumble(report) {
     @set_aside.append(replace(edit @interrupted, []))
@@ -195,6 +235,15 @@ fn Runs.find_landing(self, earlier: [Report], report: Report) -> Int? {
 // After a gap, the latest report may follow from either side of a contradiction. Nothing shows
 // which is true, so this moves it to the side that makes the way shortest.
 fn Runs.keep_shortest_side(edit self) {
+  claim is_permutation(@in_doubt(), (old self).in_doubt())
+  claim @doubtful.last() == (old @doubtful).last()
+    and @limits == old @limits
+    and @trusted == old @trusted
+  claim identical(self, old self)
+    or (old @doubtful is [.., before, report]
+      and @limits.is_gap(before, report)
+      and (old @set_aside + old @interrupted).has(@doubtful[0]))
+
   [.., before, report] = @doubtful else return
   if not @limits.is_gap(before, report) { return }
 
@@ -207,6 +256,12 @@ fn Runs.keep_shortest_side(edit self) {
 
 // Returns where that side starts and ends in `others`.
 fn Runs.find_shorter_side(self, others: [Report], report: Report) -> (Int, Int)? {
+  claim if result is some((start, end)) {
+    0 <= start < end <= others.size
+      and is_agreed(others[start..end], @limits)
+      and @agree(others[end - 1], report)
+  }
+
   trusted = try @trusted
   var found: (Int, Int)? = none, shortest = way_along([trusted] + @doubtful), start = 0
   while start < others.size {
@@ -228,6 +283,9 @@ fn Runs.find_shorter_side(self, others: [Report], report: Report) -> (Int, Int)?
 }
 
 fn Runs.end_of_run(self, others: [Report], start: Int) -> Int {
+  require 0 <= start < others.size
+  claim start < result <= others.size and is_agreed(others[start..result], @limits)
+
   for end in start + 1..others.size {
     next = others[end]
     if next.line < others[end - 1].line or not @continues(others[start..end], next) { return end }
@@ -288,6 +346,13 @@ fn Runs.undoes_stumble(self, report: Report) -> Bool {
 fn Runs.is_stumble(self, side: [Report], run: [Report], next: Report) -> Bool {
   [stumble] = side else return false
   run.last() is some(last) and @limits.are_near(last, next) and not @limits.are_near(stumble, next)
+}
+
+fn Runs.drop_stray(edit self) {
+  claim is_permutation(@in_doubt(), (old self).in_doubt())
+  claim identical(self, old self) or @count_borne_out() == 0
+
+  if @begins_with_stray() { @set_aside.push(@doubtful.remove(0)) }
 }
 
 // Whether the run's first report strayed from where the car was parked before a long silence, and

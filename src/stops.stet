@@ -41,6 +41,10 @@ pub fn Stops.count(self) -> Size { @marked.size }
 
 pub fn Stops.is_open(self) -> Bool { @marked.last() is some(stop) and stop.last_line is none }
 
+fn Stops.find_covering(self, line: Int) -> Int? {
+  @marked.find_last_where(stop => stop.covers(line))
+}
+
 // Ends the stop that's open, if any, and may begin another.
 pub fn Stops.press_key(edit self, line: Int, begins_stop: Bool) {
   if @is_open() { @marked[@marked.size - 1].last_line = line }
@@ -49,17 +53,33 @@ pub fn Stops.press_key(edit self, line: Int, begins_stop: Bool) {
 
 // If a stop was marked between these two reports, the car was at the first.
 pub fn Stops.locate_key(edit self, previous: Report, next: Report) {
-  edit stop = @marked.last_where(stop => stop.covers(next.line)) else return
+  index = @find_covering(next.line) else return
+  edit stop = @marked[index]
   if stop.reached is none { stop.reached = previous.place }
 }
 
 // Takes each of the ride's legs in turn, and returns the number of the stop that it's in.
 pub fn Stops.follow(edit self, leg: Leg, limits: Thresholds) -> Int? {
+  // A leg is only in a stop that was marked before the leg's end was read, and hadn't ended.
+  claim if result is some(number) {
+    (old @marked).get(number - 1) is some(stop)
+      and stop.after_line < leg.to.line
+      and if stop.last_line is some(last) { leg.to.line <= last }
+  }
+
+  // A wait lasts until a leg has a distance, and that leg ends its stop.
+  claim if leg.kind is :waiting or (old @is_waiting and leg.distance == 0) { @is_waiting }
+  claim if old @is_waiting
+      and leg.distance > 0
+      and (old self).find_covering(leg.to.line) is some(index) {
+    result is none and @marked[index].last_line == leg.from.line
+  }
+
   was_waiting = @is_waiting
   is_slow_gap = leg.kind is :gap and limits.is_waiting(leg.from, leg.to)
   @is_waiting = leg.kind is :waiting or is_slow_gap or (was_waiting and leg.distance == 0)
 
-  index = try @marked.find_last_where(stop => stop.covers(leg.to.line))
+  index = try @find_covering(leg.to.line)
   edit stop = @marked[index]
   if not was_waiting { stop.approach(leg, limits) }
   if (was_waiting and leg.distance > 0) or stop.approach_mm >= longest_approach_mm {

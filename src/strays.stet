@@ -65,6 +65,11 @@ pub fn Sieve.new(preceding: Report?, limits: Thresholds) -> Sieve {
 
 pub fn Sieve.latest(self) -> Report? { @on_trial.last() else @held.last() else @previous }
 
+// Witnesses stay in doubt for a ride even if the clock then goes back, and the filter drops them.
+pub fn Sieve.is_in_doubt(self, signal: Filter) -> Bool {
+  signal.is_in_doubt() or not @witnesses.is_empty()
+}
+
 // Where the car was last seen, if the report is a jump from two witnesses with a gap between them,
 // as a slow logger's have. One bad spell of signal doesn't explain both.
 pub fn Sieve.seen_before_jump(self, report: Report) -> Report? {

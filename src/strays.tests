@@ -90,6 +90,11 @@ test "a stray isn't charged for while the good reports after it are still in dou
   ]
 }
 
+test "a stray isn't charged for if the clock goes back before the good reports are trusted" {
+  points = every_5s(0, 10, 0) + [(240, 270)] + every_5s(300, 305, 0) + every_5s(100, 140, 0)
+  expect fare_of(receipt_for(points)) == ["Total EUR 3.90"]
+}
+
 test "a stray that's the third report since a gap gives way to the good ones after it" {
   points = every_5s(0, 60, 0) + every_5s(120, 125, 0) + [(240, 270)] + every_5s(245, 270, 0)
   expect fare_of(receipt_for(points)) == [
