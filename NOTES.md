@@ -41,7 +41,7 @@
 - A slow logger always has two reports in doubt, with a gap between them. If three later ones jump from both and are trusted instead, the gap to those costs no more than the way to the second of the two.
 - A line that repeats the time and place of a report in doubt, or of one that lost to those, is rejected at once.
 - If one report contradicts those that are in doubt, and the next is back within 50 m of them and not of it, it's that one that's rejected.
-- If reports in doubt contradict each other, and the first report after the next gap could follow from either side, the side is kept that makes the way shorter, from the last trusted report to that one. In a tie, it's the side that reported last. The line above outranks this, for rule 9's sake.
+- If reports in doubt contradict each other, and the first report after the next gap could follow from either side, the side is kept that makes the way shorter, from the last trusted report to that one. In a tie, it's the side that reported last. For rule 9's sake, a side of one report never wins if the car is still within 50 m of the other, and not of it.
 - After a jump, a clock that went back or over an hour of silence, they have to agree for 30 s too. The meter then goes on from there, and the jump is free. A report that stays in doubt doesn't count toward a jump's three reports or its 30 s.
 - An old line is one that's no later than the last trusted report. It counts toward neither a jump's 30 s nor its three reports, and doesn't interrupt them. Three that agree for 30 s are a clock that went back.
 - A report that the car could have driven to is still part of a jump if it fits a place that the signal has jumped to since the last trusted report, and is nearer to that. Only the first 300 contradicted reports are remembered for this.
