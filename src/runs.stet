@@ -138,6 +138,16 @@ pub fn Runs.count_borne_out(self) -> Int {
     if not is_jump(last, report, @limits) and not @limits.is_gap(last, report) { result == 1 }
   }
 
+  claim if result > 0 and @doubtful.size < 3 {
+    @trusted is some(last)
+      and not is_jump(last, @doubtful[0], @limits)
+      and not @limits.is_gap(last, @doubtful[0])
+  }
+
+  claim if result > 0 and @trusted is some(last) and is_jump(last, @doubtful[0], @limits) {
+    @doubtful[@doubtful.size - 1].time - @doubtful[0].time >= 30_000
+  }
+
   count = @count_before_open_gap()
   first = @doubtful[0]
   opening = @opening(first)
