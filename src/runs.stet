@@ -257,7 +257,16 @@ fn Runs.keep_shortest_side(edit self) {
   [.., before, report] = @doubtful else return
   if not @limits.is_gap(before, report) { return }
 
+  // A run that goes back to a landing has a hole in it, though the signal may have gone on.
   others = @beaten()
+  if others.any(
+    other => other.line > before.line
+      and other.time < report.time
+      and not @limits.is_gap(other, report)
+  ) {
+    return
+  }
+
   (start, end) = @find_shorter_side(others, report) else return
   set_aside = others[..start] + others[end..] + @doubtful[..@doubtful.size - 1]
   doubtful = others[start..end] + [report]
@@ -280,7 +289,7 @@ fn Runs.find_shorter_side(self, others: [Report], report: Report) -> (Int, Int)?
     if @continues(side, report) and @is_rival(side) {
       // Each hop is rounded down to a millimeter, and that mustn't break a tie.
       (way, hops) = (way_along([trusted] + side + [report]), side.size + 1)
-      if way + hops <= shortest {
+      if way + hops <= shortest and not @has_lost_landing(side) {
         found = (start, end)
         shortest = way
       }
@@ -317,6 +326,11 @@ fn Runs.is_rival(self, side: [Report]) -> Bool {
 
   not @is_stumble(side, run, report)
     and side.any(a => run.any(b => not @limits.can_follow(a, b) and not @limits.can_follow(b, a)))
+}
+
+// Whether the side is the rest of a jump, which only looks like driving without its first report.
+fn Runs.has_lost_landing(self, side: [Report]) -> Bool {
+  @find_landing(@reports(), side[0]) is not none
 }
 
 fn way_along(path: [Report]) -> Int {

@@ -3,7 +3,7 @@ import ./filter { Filter }
 import ./full_demo { road_lines }
 import ./reports { Report }
 import ./road { estimates_on, reported_during, stop_and_go }
-import ./samples { spot }
+import ./samples { spot, steady, track }
 import ./suburbs { lines_for, receipt_for_lines }
 import ./thresholds { Thresholds }
 
@@ -85,4 +85,15 @@ test "a parked car's stray isn't kept for making the way shorter" {
   still_there = (2000, 0)
   between: List<Place> = each([good, stray], [stray, good], [good, stray, good])
   expect kept_of(between, [still_there; 3]) == between.filter(place => place == good)
+}
+
+test "a scattering jump doesn't become a side that the car drove to" {
+  var points = steady(0, 2, 0, 0)
+  for (east, count) in [(300, 1), (317, 3), (205, 8), (309, 3), (253, 3)] {
+    points.append(steady(points.size, points.size + count - 1, east, 0))
+  }
+
+  var signal = Filter.new(Thresholds {})
+  for report in track(points + [(each(21, 37), 309)]) { _ = signal.add(report) }
+  expect signal.trusted?.line == 3
 }
