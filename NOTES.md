@@ -1,9 +1,5 @@
 # Notes
 
-## Open questions
-- **May a line that's over an hour from all the others still save a passenger from a stray?** Rule 17 says no, but rule 9 needs it to on the same input, so that wins. If the first report after such a line is 50 m or more from it, and the next two are back within 50 m, that report is rejected. The line itself is never charged for.
-- **Must all three agreeing reports be within one hour?** For now, each has to be within an hour of the next, as in the limit on a wrong first line. So a logger that reports every 40 minutes has its distance charged.
-
 ## Rules that must always hold
 1. No moment is charged as both travel and waiting, or twice in any other way.
 2. A gap in the signal is charged at no more than the straight distance across it, and the receipt marks it as estimated.
@@ -21,7 +17,7 @@
 14. An extra changes the total by exactly its price, and taking it back leaves the receipt as if it had never been added.
 15. If the tariff has a step, what I pay is always a multiple of it.
 16. A tariff without `round_to` has no rounding: I pay the sum of the other lines, to the cent.
-17. Among good reports, one line whose time is over an hour from all the others gives the same fare as if it weren't there, unless that breaks rule 9.
+17. Among good reports, one line whose time is over an hour from all the others gives the same fare as if it weren't there. Rule 9 outranks this: if the first report after such a line is 50 m or more from it, and the next two are back within 50 m, that report is rejected. The line itself is never charged for.
 18. A jump is never believed sooner because of an old line.
 19. I never pay as a requested stop for waiting from before its key, or from after the car has driven off from it.
 
@@ -37,7 +33,7 @@
 
 **Trust**
 - At first, and after every gap, three reports have to agree before the first of them is trusted. So a gap isn't charged if the ride finishes before that. One of the three that follows another gap stays in doubt until it has three of its own.
-- A report never bears out one that's over an hour before it. So those that are in doubt when such a silence begins are rejected.
+- Reports agree only if each is within an hour of the next, however long they last in all. So a logger that reports every 40 minutes has its distance charged, and the reports that are in doubt when a longer silence than an hour begins are rejected.
 - A slow logger always has two reports in doubt, with a gap between them. If three later ones jump from both and are trusted instead, the gap to those costs no more than the way to the second of the two.
 - A line that repeats the time and place of a report in doubt, or of one that lost to those, is rejected at once.
 - If one report contradicts those that are in doubt, and the next is back within 50 m of them and not of it, it's that one that's rejected.
