@@ -4,6 +4,7 @@ import extra/tui
 import server/scenarios {
   HostProcess, becomes_true, main_host, run_command, start_command, write_file,
 }
+import ./digits
 import ./full_demo { demo_ride, full_json, road_lines, table_in, with_step }
 import ./printout { fare_rows, units_of }
 import ./road { stop_and_go }
@@ -333,6 +334,21 @@ test "the foot of a ride with extras works out the same receipt" with scenarios 
       Total EUR                                               17.71
       Includes VAT at 7%: 1.00 in 15.21.
       """)
+  })
+}
+
+test "the extras' keys work on the tariff screen" with scenarios {
+  scenarios.run(main, autostart: false, () => {
+    meter = begin_on_empty_file(full_json)
+    meter.type_text("t21x")
+    for row in digits.enlarge("9.50") { wait_for(meter, row) }
+    expect screen(meter).contains("Every ride begins at 3.90.")
+    meter.type_text("fq")
+    expect meter.wait_for_exit(1s) == 0
+    checked = run_command("tariff.json gps.csv --check 0,0 --extras 0,1").stdout
+    expect meter.terminal_output().replace("\r", "").contains(checked)
+    expect checked.contains("Toll  1 × 2.50") and not checked.contains("Luggage")
+    expect checked.ends_with("--check 0,0 --extras 0,1\n")
   })
 }
 

@@ -36,6 +36,13 @@ test "a logger that reports every 20 s has its distance charged" {
   expect road_receipt(points).has("Total EUR 15.60")
 }
 
+test "reports agree if each is within an hour of the next" {
+  within = road_receipt(List.filled_by(5, index => (index * 2400, index * 2400 - 10_000)))
+  expect within.has("Total EUR 99.96") and estimates_on(within) == ["26.686", "26.686"]
+  over = road_receipt(List.filled_by(5, index => (index * 3601, index * 3601 - 10_000)))
+  expect over.has("Total EUR 3.90") and over.has("No position was trusted during this ride.")
+}
+
 test "an old line doesn't make a stray of a good report, wherever it is" {
   (before, after) = (stop_and_go(4000, [60]), [(120, 4120), (140, 4130), (141, 4130)])
   expect estimates_on(road_receipt(before + [(-day, 4130)] + after)) == ["0.667"]

@@ -30,6 +30,15 @@ test "a moving car's clock that goes back by under 30 s is noted" {
   expect lines.has("Total EUR 7.30")
 }
 
+test "a clock that goes back twice before the ride moves on has one note" {
+  parked = stop_and_go(4500, [0, 1060])
+  lines = road_receipt(parked[1000..] + parked[500..561] + parked[..61])
+  expect lines.has("Total EUR 4.20")
+  expect lines.has("Requested stops: 0. Positions used: 61, rejected: 122.")
+  expect lines.filter(line => line.contains("clock"))
+    == ["The clock went back after 12:17:40. The repeated time isn't charged."]
+}
+
 // For each point, the seconds of the reports that it gets trusted.
 fn trusted_by(points: [(Int, Int)]) -> List<List<Int>> {
   var signal = Filter.new(Thresholds {})

@@ -1,6 +1,8 @@
+import time
 import ./meter { Meter }
 import ./printout { receipt_of, units_where }
-import ./samples { drive, steady, test_tariff }
+import ./samples { drive, instant, steady, test_tariff }
+import ./suburbs { fare_of, receipt_for_lines }
 
 fn receipt_from(edit running: Meter) -> Text {
   write(running.finish() else panic("there's no ride"), test_tariff()).join("\n")
@@ -76,6 +78,20 @@ test "a gap that's free counts as uncharged time" {
   running.start()
   drive(edit running, steady(0, 5, 0, 0) + steady(900, 905, 0, 0))
   expect receipt_from(edit running).contains("15 min 05 s went uncharged")
+}
+
+test "a ride's length is the time that passed, even as summer time begins" {
+  lines = receipt_for_lines(List.filled_by(601, second => {
+    stamp = time.format(Moment.from_ms(instant("2027-03-28T00:55:00Z") + second * 1000))
+    "{stamp},52.45,13.4"
+  }))
+
+  expect lines[1..4] == [
+    "First position 28 Mar 2027 01:55:00 CET",
+    "Last position 28 Mar 2027 03:05:00 CEST",
+    "Of 10 min 00 s between them, 0 min 14 s went uncharged.",
+  ]
+  expect fare_of(lines) == ["Waiting Suburbs evening 9 min 46 s × 0.45/min 4.39", "Total EUR 8.29"]
 }
 
 type Delay = Int where 1 <= it <= 30

@@ -5,9 +5,11 @@ import ./meter { Meter }
 import ./printout { receipt_of }
 import ./road { stop_and_go }
 import ./samples { instant }
+import ./suburbs { demo_tariff }
+import ./tariff { Tariff }
 
-fn with_stop_key(lines: [Text], key: Int) -> Meter {
-  var running = Meter.new(full_tariff())
+fn with_stop_key(lines: [Text], key: Int, prices: Tariff = full_tariff()) -> Meter {
+  var running = Meter.new(prices)
   running.start()
   for index, line in lines {
     if index == key { running.toggle_stop() }
@@ -106,4 +108,17 @@ test "the 500 m include a tunnel, and the few meters from the key to its mouth" 
   points = stop_and_go(4600, [97, 160]).filter(((second, _)) => not (55 < second < 89))
   expect spans_of(:stop(1), with_stop_key(road_lines(points), 53)).is_empty()
   expect spans_of(:stop(1), with_stop_key(road_lines(points), 54)).size == 1
+}
+
+test "the 500 m leave out a jump" {
+  var points = stop_and_go(4000, [100, 220])
+  for edit point in points[90..] { point.1 += 200 }
+  var running = with_stop_key(road_lines(points), 81, demo_tariff())
+  lines = receipt_of(edit running)
+  expect table_in(lines)[1..] == [
+    "Travel Suburbs day 1.056 km × 1.80/km 1.90",
+    "Stop 1 Suburbs day 1 min 46 s × 0.40/min 0.70",
+    "Total EUR 6.50",
+  ]
+  expect lines.has("The signal jumped 2.235 km at 12:01:30. That's not charged.")
 }

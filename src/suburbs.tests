@@ -30,8 +30,11 @@ pub fn receipt_for(points: [(Int, Int)], start: Size = 0) -> List<Text> {
 }
 
 // The receipt that --check prints, with one space between words.
-pub fn receipt_for_lines(lines: [Text], start: Size = 0) -> List<Text> {
-  prices = demo_tariff()
+pub fn receipt_for_lines(
+  lines: [Text],
+  start: Size = 0,
+  prices: Tariff = demo_tariff(),
+) -> List<Text> {
   pressed = Keys { start, stops: [], finish: lines.size }
   finished = meter.meter_again(lines.join("\n"), pressed, prices) else panic("it's the whole file")
   receipt.write(finished, prices).map(line => line.words().list().join(" "))
