@@ -4,8 +4,9 @@
 // doubtful run, which is trusted if later reports bear it out, and rejected if they don't. So one
 // bad report can't become the point that all the good ones are judged from. The same goes for a
 // report that ends a gap inside a run, so a run may be trusted only in part.
+import ./baseline { Baseline, is_agreed, is_jump }
 import ./reports { Report }
-import ./runs { Runs, is_agreed, is_jump }
+import ./runs { Runs }
 import ./thresholds { Thresholds }
 
 pub table Reason | phrase: Str {
@@ -28,10 +29,10 @@ pub type Filter {
   // Every report that it has trusted.
   pub readonly track: ProofOnly<List<Report>> = proof_only([]),
 }
-  claim @ahead.limits == @limits and @ahead.trusted == @trusted
-  claim @behind.limits == @limits and @behind.trusted == @trusted
-  claim every report in @ahead.in_doubt() { not @ahead.is_old(report) }
-  claim every report in @behind.in_doubt() { @behind.is_old(report) }
+  claim @ahead.baseline.limits == @limits and @ahead.baseline.trusted == @trusted
+  claim @behind.baseline.limits == @limits and @behind.baseline.trusted == @trusted
+  claim every report in @ahead.in_doubt() { not @ahead.baseline.is_old(report) }
+  claim every report in @behind.in_doubt() { @behind.baseline.is_old(report) }
 
 pub spec fn trusted_in(verdicts: [Verdict]) -> [Report] {
   verdicts.filter(verdict => verdict is :trusted(_)).map(verdict => verdict.report())
@@ -53,7 +54,7 @@ spec fn Filter.is_on_track(self, report: Report) -> Bool {
 }
 
 pub fn Filter.new(limits: Thresholds) -> Filter {
-  Filter { limits, ahead: Runs.new(none, limits), behind: Runs.new(none, limits) }
+  Filter { limits, ahead: Runs.new(Baseline { limits }), behind: Runs.new(Baseline { limits }) }
 }
 
 pub fn Filter.is_in_doubt(self) -> Bool { not (@ahead.is_empty() and @behind.is_empty()) }
@@ -126,12 +127,12 @@ pub fn Filter.add(edit self, report: Report) -> List<Verdict> {
 
   claim every held in believed + @in_doubt() { held == report or (old self).in_doubt().has(held) }
 
-  is_old = @ahead.is_old(report)
+  is_old = @ahead.baseline.is_old(report)
   edit lane = if is_old { @behind } else { @ahead }
   if lane.is_repeat(report) { return [:rejected(report, :out_of_order)] }
 
   lane.add(report)
-  count = lane.count_borne_out()
+  count = lane.baseline.count_borne_out(lane.doubtful)
   prove is_permutation(@in_doubt(), (old self).in_doubt() + [report])
   prove every held in @in_doubt() { held == report or (old self).in_doubt().has(held) }
   prove if every doubted in (old self).in_doubt() { is_jump(doubted, report, @limits) } {
@@ -172,8 +173,8 @@ fn Filter.trust(edit self, is_old: Bool, count: Int) -> List<Verdict> {
     + confirmations(@ahead.doubtful[..count])
   @track = proof_only(@track + @ahead.doubtful[..count])
   @ahead.advance(count)
-  @trusted = @ahead.trusted
-  @behind = Runs.new(@trusted, @limits)
+  @trusted = @ahead.baseline.trusted
+  @behind = Runs.new(@ahead.baseline)
   verdicts
 }
 
@@ -198,6 +199,6 @@ fn refusals(beaten: [Report], lane: Runs) -> List<Verdict> {
 }
 
 fn reason_against(report: Report, lane: Runs) -> Reason {
-  if lane.is_old(report) { return :out_of_order }
-  if lane.opening(report) is :jump { :jump } else { :unconfirmed }
+  if lane.baseline.is_old(report) { return :out_of_order }
+  if lane.baseline.opening(report) is :jump { :jump } else { :unconfirmed }
 }

@@ -1,27 +1,13 @@
 // The reports that are in doubt, sorted into runs that agree.
+import ./baseline { Baseline, is_agreed, is_jump, is_long_gap }
 import ./geo
 import ./reports { Report }
-import ./thresholds { Thresholds }
-
-// After a silence this long, the report's date may be what's wrong.
-const long_gap_ms = 3_600_000
 
 // That's 30 s of reports at ten a second. It limits the work for each later one.
 const most_set_aside = 300
 
-// How a run begins, and so how much it takes to be believed.
-pub table Opening | min_reports: Int | min_ms: Int {
-  unbroken        | 1                | 0
-  first           | 3                | 0
-  gap             | 3                | 0
-  long_gap        | 3                | 30_000
-  jump            | 3                | 30_000
-}
-
 pub type Runs {
-  pub readonly limits: Thresholds,
-  // The report that they're all judged from.
-  pub readonly trusted: Report?,
+  pub readonly baseline: Baseline,
   pub readonly doubtful: List<Report> = [],
   // The run that the latest report broke. It may go on with the next one, or else a receiver that
   // stumbled on every third report would never be believed.
@@ -32,42 +18,27 @@ pub type Runs {
   // Rejected reports that the track has yet to pass, so that a repeat of one isn't taken for new.
   pub readonly dismissed: List<Report> = [],
 }
-  claim is_agreed(@doubtful, @limits) and is_agreed(@interrupted, @limits)
+  claim is_agreed(@doubtful, @baseline.limits) and is_agreed(@interrupted, @baseline.limits)
 
-// Whether the clock didn't move on, or neither wander nor the top speed explains the move.
-pub spec fn is_jump(from: Report, to: Report, limits: Thresholds) -> Bool {
-  ms_per_hour = 3_600_000
-  distance = geo.distance(from.place, to.place)
-  to.time <= from.time
-    or (distance >= limits.wander_meters * 1000
-      and distance * ms_per_hour > limits.top_speed_kmh * 1_000_000 * (to.time - from.time))
-}
-
-// Whether each report could follow the one before, and is within an hour of it.
-pub spec fn is_agreed(run: [Report], limits: Thresholds) -> Bool {
-  every later in 1..run.size {
-    not is_jump(run[later - 1], run[later], limits)
-      and run[later].time - run[later - 1].time <= 3_600_000
-  }
-}
-
-pub fn Runs.new(trusted: Report?, limits: Thresholds) -> Runs { Runs { limits, trusted } }
+pub fn Runs.new(baseline: Baseline) -> Runs { Runs { baseline } }
 
 pub spec fn Runs.in_doubt(self) -> [Report] { @set_aside + @interrupted + @doubtful }
 
 // Whether the only run in doubt jumped away from the track, and the report is nearer to that run.
 pub spec fn Runs.stays_with_jump(self, report: Report) -> Bool {
-  (some(last), some(doubted)) = (@trusted, @doubtful.last()) else return false
+  (some(last), some(doubted)) = (@baseline.trusted, @doubtful.last()) else return false
   @interrupted.is_empty()
     and last.time < doubted.time
-    and is_jump(last, @doubtful[0], @limits)
-    and is_agreed([doubted, report], @limits)
+    and is_jump(last, @doubtful[0], @baseline.limits)
+    and is_agreed([doubted, report], @baseline.limits)
     and geo.distance(doubted.place, report.place) < geo.distance(last.place, report.place)
 }
 
 // Whether the report ends a gap, and `first` is on an earlier side than the doubtful run.
 pub spec fn Runs.may_change_side(self, first: Report, report: Report) -> Bool {
-  @set_aside.has(first) and @doubtful.last() is some(doubted) and @limits.is_gap(doubted, report)
+  @set_aside.has(first)
+    and @doubtful.last() is some(doubted)
+    and @baseline.limits.is_gap(doubted, report)
 }
 
 pub fn Runs.reports(self) -> List<Report> { @beaten() + @doubtful }
@@ -81,7 +52,7 @@ pub fn Runs.is_empty(self) -> Bool {
 
 // The runs that the next report could go on with, less any report that may have the wrong date.
 pub fn Runs.candidates(self) -> List<Report> {
-  trusted = @trusted else return []
+  trusted = @baseline.trusted else return []
   (@doubtful + @interrupted).filter(report => not is_long_gap(trusted, report))
 }
 
@@ -94,17 +65,13 @@ pub fn Runs.landings(self) -> List<Report> {
 
 // Whether the report is over an hour from the track, and from all the others in doubt.
 fn Runs.looks_misdated(self, report: Report) -> Bool {
-  if @trusted is some(trusted) and not is_long_gap(trusted, report) { return false }
+  if @baseline.trusted is some(trusted) and not is_long_gap(trusted, report) { return false }
   @reports().all(other => other == report or is_long_gap(other, report))
-}
-
-pub fn Runs.is_old(self, report: Report) -> Bool {
-  @trusted is some(trusted) and report.time <= trusted.time
 }
 
 // Some receivers say everything twice, and that mustn't break a run.
 pub fn Runs.is_repeat(self, report: Report) -> Bool {
-  @trusted?.time == report.time
+  @baseline.trusted?.time == report.time
     or @doubtful.last()?.time == report.time
     or (@dismissed + @reports()).any(
       doubted => doubted.time == report.time and doubted.place == report.place
@@ -114,13 +81,13 @@ pub fn Runs.is_repeat(self, report: Report) -> Bool {
 pub fn Runs.add(edit self, report: Report) {
   claim is_permutation(@in_doubt(), (old self).in_doubt() + [report])
   claim every held in @in_doubt() { held == report or (old self).in_doubt().has(held) }
-  claim @doubtful.last() == report and @limits == old @limits and @trusted == old @trusted
-  claim if every doubted in (old self).in_doubt() { is_jump(doubted, report, @limits) } {
+  claim @doubtful.last() == report and @baseline == old @baseline
+  claim if every doubted in (old self).in_doubt() { is_jump(doubted, report, @baseline.limits) } {
     @doubtful == [report]
   }
 
   claim if (old self).stays_with_jump(report) and report.time - (old @doubtful)[0].time < 30_000 {
-    @count_borne_out() == 0 or (old self).may_change_side(@doubtful[0], report)
+    @baseline.count_borne_out(@doubtful) == 0 or (old self).may_change_side(@doubtful[0], report)
   }
 
   @choose_run(report)
@@ -132,43 +99,6 @@ pub fn Runs.interrupt(edit self) {
   @set_aside.append(replace(edit @interrupted, replace(edit @doubtful, [])))
 }
 
-// How many of the doubtful run's reports can be trusted.
-pub fn Runs.count_borne_out(self) -> Int {
-  claim if @doubtful is [report] and @trusted is some(last) {
-    if not is_jump(last, report, @limits) and not @limits.is_gap(last, report) { result == 1 }
-  }
-
-  claim if result > 0 and @doubtful.size < 3 {
-    @trusted is some(last)
-      and not is_jump(last, @doubtful[0], @limits)
-      and not @limits.is_gap(last, @doubtful[0])
-  }
-
-  claim if result > 0 and @trusted is some(last) and is_jump(last, @doubtful[0], @limits) {
-    @doubtful[@doubtful.size - 1].time - @doubtful[0].time >= 30_000
-  }
-
-  count = @count_before_open_gap()
-  first = @doubtful[0]
-  opening = @opening(first)
-
-  // A report that stays in doubt may yet be rejected, and then it wasn't one of a jump's own.
-  evidence = if opening is :jump and not @is_old(first) { count } else { @doubtful.size }
-  lasted = @doubtful[evidence - 1].time - first.time
-  if evidence >= opening.min_reports and lasted >= opening.min_ms { count } else { 0 }
-}
-
-// An open gap is one inside the doubtful run that has too few reports after it.
-fn Runs.count_before_open_gap(self) -> Int {
-  claim min(@doubtful.size, 1) <= result <= @doubtful.size
-
-  for index in max(@doubtful.size - Opening.gap.min_reports + 1, 1)..@doubtful.size {
-    if @limits.is_gap(@doubtful[index - 1], @doubtful[index]) { return index }
-  }
-
-  @doubtful.size
-}
-
 // Trusts that many, and drops the other runs.
 pub fn Runs.advance(edit self, count: Int) {
   require 1 <= count <= @doubtful.size
@@ -177,18 +107,20 @@ pub fn Runs.advance(edit self, count: Int) {
   @dismissed.append(replace(edit @set_aside, []) + replace(edit @interrupted, []))
   @dismissed.retain(report => trusted.time < report.time < latest.time)
   @doubtful.remove_range(0, count)
-  @trusted = trusted
+  @baseline.trusted = trusted
 }
 
 // Whether the doubtful run of `later` is a jump, and goes on unbroken from the last three of these.
 // That's how a moving car looks if its clock goes back a little.
 pub fn Runs.leads_into_jump(self, later: Runs) -> Bool {
   landing = later.doubtful.first() else return false
-  if @is_empty() or later.opening(landing) is not :jump { return false }
+  if @is_empty() or @baseline.opening(landing) is not :jump { return false }
 
   [.., first, second, third] = @reports() else return false
   [(first, second), (second, third), (third, landing)].all(
-    ((from, to)) => from.line < to.line and @agree(from, to) and not @limits.is_gap(from, to)
+    ((from, to)) => from.line < to.line
+      and @baseline.agree(from, to)
+      and not @baseline.limits.is_gap(from, to)
   )
 }
 
@@ -204,13 +136,13 @@ fn Runs.choose_run(edit self, report: Report) {
       and @doubtful == old @doubtful + [report]
   }
 
-  if @continues(@doubtful, report) and not @undoes_stumble(report) {
+  if @baseline.continues(@doubtful, report) and not @undoes_stumble(report) {
     @set_aside.append(replace(edit @interrupted, []))
-  } else if @continues(@interrupted, report) {
+  } else if @baseline.continues(@interrupted, report) {
     @set_aside.append(replace(edit @doubtful, replace(edit @interrupted, [])))
   } else {
     earlier = @reports()
-    landing = @find_landing(earlier, report)
+    landing = @baseline.find_landing(earlier, report)
     @interrupt()
     if landing is some(index) {
       // The new run begins at the landing, so the run that had it can't go on.
@@ -222,47 +154,25 @@ fn Runs.choose_run(edit self, report: Report) {
   @doubtful.push(report)
 }
 
-// A report that the car could have driven to may still be part of a jump. This finds the nearest
-// report that the signal jumped to, that it can follow, and that it's nearer to than to the track.
-fn Runs.find_landing(self, earlier: [Report], report: Report) -> Int? {
-  claim if result is some(index) { 0 <= index < earlier.size and @agree(earlier[index], report) }
-
-  trusted = try @trusted
-  if not @limits.can_follow(trusted, report) { return none }
-
-  var landing: Int? = none, nearest = geo.distance(trusted.place, report.place)
-  for index, doubted in earlier {
-    distance = geo.distance(doubted.place, report.place)
-    has_jumped = @limits.is_too_fast(trusted, doubted)
-    if distance < nearest and has_jumped and @agree(doubted, report) {
-      (landing, nearest) = (index, distance)
-    }
-  }
-
-  landing
-}
-
 // After a gap, the latest report may follow from either side of a contradiction. Nothing shows
 // which is true, so this moves it to the side that makes the way shortest.
 fn Runs.keep_shortest_side(edit self) {
   claim is_permutation(@in_doubt(), (old self).in_doubt())
-  claim @doubtful.last() == (old @doubtful).last()
-    and @limits == old @limits
-    and @trusted == old @trusted
+  claim @doubtful.last() == (old @doubtful).last() and @baseline == old @baseline
   claim identical(self, old self)
     or (old @doubtful is [.., before, report]
-      and @limits.is_gap(before, report)
+      and @baseline.limits.is_gap(before, report)
       and (old @set_aside + old @interrupted).has(@doubtful[0]))
 
   [.., before, report] = @doubtful else return
-  if not @limits.is_gap(before, report) { return }
+  if not @baseline.limits.is_gap(before, report) { return }
 
   // A run that goes back to a landing has a hole in it, though the signal may have gone on.
   others = @beaten()
   if others.any(
     other => other.line > before.line
       and other.time < report.time
-      and not @limits.is_gap(other, report)
+      and not @baseline.limits.is_gap(other, report)
   ) {
     return
   }
@@ -277,16 +187,16 @@ fn Runs.keep_shortest_side(edit self) {
 fn Runs.find_shorter_side(self, others: [Report], report: Report) -> (Int, Int)? {
   claim if result is some((start, end)) {
     0 <= start < end <= others.size
-      and is_agreed(others[start..end], @limits)
-      and @agree(others[end - 1], report)
+      and is_agreed(others[start..end], @baseline.limits)
+      and @baseline.agree(others[end - 1], report)
   }
 
-  trusted = try @trusted
+  trusted = try @baseline.trusted
   var found: (Int, Int)? = none, shortest = way_along([trusted] + @doubtful), start = 0
   while start < others.size {
     end = @end_of_run(others, start)
     side = others[start..end]
-    if @continues(side, report) and @is_rival(side) {
+    if @baseline.continues(side, report) and @is_rival(side) {
       // Each hop is rounded down to a millimeter, and that mustn't break a tie.
       (way, hops) = (way_along([trusted] + side + [report]), side.size + 1)
       if way + hops <= shortest and not @has_lost_landing(side) {
@@ -303,11 +213,13 @@ fn Runs.find_shorter_side(self, others: [Report], report: Report) -> (Int, Int)?
 
 fn Runs.end_of_run(self, others: [Report], start: Int) -> Int {
   require 0 <= start < others.size
-  claim start < result <= others.size and is_agreed(others[start..result], @limits)
+  claim start < result <= others.size and is_agreed(others[start..result], @baseline.limits)
 
   for end in start + 1..others.size {
     next = others[end]
-    if next.line < others[end - 1].line or not @continues(others[start..end], next) { return end }
+    if next.line < others[end - 1].line or not @baseline.continues(others[start..end], next) {
+      return end
+    }
   }
 
   others.size
@@ -318,19 +230,23 @@ fn Runs.is_rival(self, side: [Report]) -> Bool {
   (run, report) = (@doubtful[..@doubtful.size - 1], @doubtful[@doubtful.size - 1])
   for index in 1..run.size {
     // The side has lost already, at an earlier gap.
-    if @limits.is_gap(run[index - 1], run[index])
-        and @limits.is_gap(side[side.size - 1], run[index]) {
+    if @baseline.limits.is_gap(run[index - 1], run[index])
+        and @baseline.limits.is_gap(side[side.size - 1], run[index]) {
       return false
     }
   }
 
   not @is_stumble(side, run, report)
-    and side.any(a => run.any(b => not @limits.can_follow(a, b) and not @limits.can_follow(b, a)))
+    and side.any(
+      a => run.any(
+        b => not @baseline.limits.can_follow(a, b) and not @baseline.limits.can_follow(b, a)
+      )
+    )
 }
 
 // Whether the side is the rest of a jump, which only looks like driving without its first report.
 fn Runs.has_lost_landing(self, side: [Report]) -> Bool {
-  @find_landing(@reports(), side[0]) is not none
+  @baseline.find_landing(@reports(), side[0]) is not none
 }
 
 fn way_along(path: [Report]) -> Int {
@@ -342,39 +258,22 @@ fn way_along(path: [Report]) -> Int {
   way
 }
 
-pub fn Runs.opening(self, first: Report) -> Opening {
-  trusted = @trusted else return :first
-  if not @limits.can_follow(trusted, first) { return :jump }
-  if is_long_gap(trusted, first) { return :long_gap }
-  if @limits.is_gap(trusted, first) { :gap } else { :unbroken }
-}
-
-fn Runs.continues(self, run: [Report], report: Report) -> Bool {
-  doubted = run.last() else return false
-  if not @agree(doubted, report) { return false }
-  trusted = @trusted else return true
-  if @opening(run[0]) is not :jump or not @limits.can_follow(trusted, report) { return true }
-
-  // Given time, the car could have reached any place that the signal jumped to. So a report that
-  // fits both goes with the one that it's nearer to.
-  doubted.time > trusted.time
-    and geo.distance(doubted.place, report.place) < geo.distance(trusted.place, report.place)
-}
-
 // A report that comes late enough could follow from the stumble that broke a run, too.
 fn Runs.undoes_stumble(self, report: Report) -> Bool {
-  @continues(@interrupted, report) and @is_stumble(@doubtful, @interrupted, report)
+  @baseline.continues(@interrupted, report) and @is_stumble(@doubtful, @interrupted, report)
 }
 
 // Whether `side` is just one report, and `next` is back at the run and away from that one.
 fn Runs.is_stumble(self, side: [Report], run: [Report], next: Report) -> Bool {
   [stumble] = side else return false
-  run.last() is some(last) and @limits.are_near(last, next) and not @limits.are_near(stumble, next)
+  run.last() is some(last)
+    and @baseline.limits.are_near(last, next)
+    and not @baseline.limits.are_near(stumble, next)
 }
 
 fn Runs.drop_stray(edit self) {
   claim is_permutation(@in_doubt(), (old self).in_doubt())
-  claim identical(self, old self) or @count_borne_out() == 0
+  claim identical(self, old self) or @baseline.count_borne_out(@doubtful) == 0
 
   if @begins_with_stray() { @set_aside.push(@doubtful.remove(0)) }
 }
@@ -385,16 +284,11 @@ fn Runs.begins_with_stray(self) -> Bool {
   [first, second, third] = @doubtful else return false
   @set_aside.any(
     before => before.line < first.line
-      and first.time - before.time > long_gap_ms
-      and @opening(before) is not :jump
-      and not @limits.are_near(before, first)
-      and @limits.are_near(before, second)
-      and @limits.are_near(before, third)
+      and before.time < first.time
+      and is_long_gap(before, first)
+      and @baseline.opening(before) is not :jump
+      and not @baseline.limits.are_near(before, first)
+      and @baseline.limits.are_near(before, second)
+      and @baseline.limits.are_near(before, third)
   )
 }
-
-fn Runs.agree(self, earlier: Report, later: Report) -> Bool {
-  @limits.can_follow(earlier, later) and not is_long_gap(earlier, later)
-}
-
-fn is_long_gap(a: Report, b: Report) -> Bool { (b.time - a.time).abs() > long_gap_ms }
