@@ -10,8 +10,8 @@ import ./geo
 import ./motion { Kind, Leg, Motion, measured_as }
 import ./pricing
 import ./reports { Instant, Report }
+import ./sieve { Sieve }
 import ./stops { Stops }
-import ./strays { Sieve }
 import ./tariff { Cap, Tariff }
 
 part ride_rules

@@ -2,6 +2,7 @@
 import ./baseline { Baseline, is_agreed, is_jump, is_long_gap }
 import ./geo
 import ./reports { Report }
+import ./strays
 
 // That's 30 s of reports at ten a second. It limits the work for each later one.
 const most_set_aside = 300
@@ -236,7 +237,7 @@ fn Runs.is_rival(self, side: [Report]) -> Bool {
     }
   }
 
-  not @is_stumble(side, run, report)
+  not strays.is_stumble(side, run, report, @baseline.limits)
     and side.any(
       a => run.any(
         b => not @baseline.limits.can_follow(a, b) and not @baseline.limits.can_follow(b, a)
@@ -260,35 +261,15 @@ fn way_along(path: [Report]) -> Int {
 
 // A report that comes late enough could follow from the stumble that broke a run, too.
 fn Runs.undoes_stumble(self, report: Report) -> Bool {
-  @baseline.continues(@interrupted, report) and @is_stumble(@doubtful, @interrupted, report)
-}
-
-// Whether `side` is just one report, and `next` is back at the run and away from that one.
-fn Runs.is_stumble(self, side: [Report], run: [Report], next: Report) -> Bool {
-  [stumble] = side else return false
-  run.last() is some(last)
-    and @baseline.limits.are_near(last, next)
-    and not @baseline.limits.are_near(stumble, next)
+  @baseline.continues(@interrupted, report)
+    and strays.is_stumble(@doubtful, @interrupted, report, @baseline.limits)
 }
 
 fn Runs.drop_stray(edit self) {
   claim is_permutation(@in_doubt(), (old self).in_doubt())
   claim identical(self, old self) or @baseline.count_borne_out(@doubtful) == 0
 
-  if @begins_with_stray() { @set_aside.push(@doubtful.remove(0)) }
-}
-
-// Whether the run's first report strayed from where the car was parked before a long silence, and
-// still is. The report from before is never trusted, so a ride couldn't tell.
-fn Runs.begins_with_stray(self) -> Bool {
-  [first, second, third] = @doubtful else return false
-  @set_aside.any(
-    before => before.line < first.line
-      and before.time < first.time
-      and is_long_gap(before, first)
-      and @baseline.opening(before) is not :jump
-      and not @baseline.limits.are_near(before, first)
-      and @baseline.limits.are_near(before, second)
-      and @baseline.limits.are_near(before, third)
-  )
+  if strays.begins_with_stray(@doubtful, @set_aside, @baseline) {
+    @set_aside.push(@doubtful.remove(0))
+  }
 }
