@@ -2,6 +2,7 @@
 import ./baseline { Baseline, is_agreed, is_jump, is_long_gap }
 import ./geo
 import ./reports { Report }
+import ./sides
 import ./strays
 
 // That's 30 s of reports at ten a second. It limits the work for each later one.
@@ -165,98 +166,12 @@ fn Runs.keep_shortest_side(edit self) {
       and @baseline.limits.is_gap(before, report)
       and (old @set_aside + old @interrupted).has(@doubtful[0]))
 
-  [.., before, report] = @doubtful else return
-  if not @baseline.limits.is_gap(before, report) { return }
-
-  // A run that goes back to a landing has a hole in it, though the signal may have gone on.
   others = @beaten()
-  if others.any(
-    other => other.line > before.line
-      and other.time < report.time
-      and not @baseline.limits.is_gap(other, report)
-  ) {
-    return
-  }
-
-  (start, end) = @find_shorter_side(others, report) else return
+  sides.Span { start, end } = sides.find_shorter(others, @doubtful, @baseline) else return
+  report = @doubtful[@doubtful.size - 1]
   set_aside = others[..start] + others[end..] + @doubtful[..@doubtful.size - 1]
   doubtful = others[start..end] + [report]
   self = Runs { ..self, doubtful, interrupted: [], set_aside }
-}
-
-// Returns where that side starts and ends in `others`.
-fn Runs.find_shorter_side(self, others: [Report], report: Report) -> (Int, Int)? {
-  claim if result is some((start, end)) {
-    0 <= start < end <= others.size
-      and is_agreed(others[start..end], @baseline.limits)
-      and @baseline.agree(others[end - 1], report)
-  }
-
-  trusted = try @baseline.trusted
-  var found: (Int, Int)? = none, shortest = way_along([trusted] + @doubtful), start = 0
-  while start < others.size {
-    end = @end_of_run(others, start)
-    side = others[start..end]
-    if @baseline.continues(side, report) and @is_rival(side) {
-      // Each hop is rounded down to a millimeter, and that mustn't break a tie.
-      (way, hops) = (way_along([trusted] + side + [report]), side.size + 1)
-      if way + hops <= shortest and not @has_lost_landing(side) {
-        found = (start, end)
-        shortest = way
-      }
-    }
-
-    start = end
-  }
-
-  found
-}
-
-fn Runs.end_of_run(self, others: [Report], start: Int) -> Int {
-  require 0 <= start < others.size
-  claim start < result <= others.size and is_agreed(others[start..result], @baseline.limits)
-
-  for end in start + 1..others.size {
-    next = others[end]
-    if next.line < others[end - 1].line or not @baseline.continues(others[start..end], next) {
-      return end
-    }
-  }
-
-  others.size
-}
-
-// Whether the side contradicts the doubtful run, and it's for that run's last report to decide.
-fn Runs.is_rival(self, side: [Report]) -> Bool {
-  (run, report) = (@doubtful[..@doubtful.size - 1], @doubtful[@doubtful.size - 1])
-  for index in 1..run.size {
-    // The side has lost already, at an earlier gap.
-    if @baseline.limits.is_gap(run[index - 1], run[index])
-        and @baseline.limits.is_gap(side[side.size - 1], run[index]) {
-      return false
-    }
-  }
-
-  not strays.is_stumble(side, run, report, @baseline.limits)
-    and side.any(
-      a => run.any(
-        b => not @baseline.limits.can_follow(a, b) and not @baseline.limits.can_follow(b, a)
-      )
-    )
-}
-
-// Whether the side is the rest of a jump, which only looks like driving without its first report.
-fn Runs.has_lost_landing(self, side: [Report]) -> Bool {
-  @baseline.find_landing(@reports(), side[0]) is not none
-}
-
-fn way_along(path: [Report]) -> Int {
-  var way = 0
-  for index in 1..path.size {
-    way += geo.distance(path[index - 1].place, path[index].place)
-  }
-
-  way
 }
 
 // A report that comes late enough could follow from the stumble that broke a run, too.
