@@ -39,9 +39,9 @@ pub fn App.let_time_pass(edit self, time: Duration) {
 }
 
 pub fn App.read_line(edit self, line: [u8]) {
-  trusted = @meter.filter.trusted
+  trusted = @meter.filter.last_trusted()
   @meter.read_line(line)
-  if @meter.filter.trusted != trusted { @silence = 0s }
+  if @meter.filter.last_trusted() != trusted { @silence = 0s }
   if @backlog is :from_before_ride { @meter.start_again() }
 }
 

@@ -4,7 +4,7 @@
 // doubtful run, which is trusted if later reports bear it out, and rejected if they don't. So one
 // bad report can't become the point that all the good ones are judged from. The same goes for a
 // report that ends a gap inside a run, so a run may be trusted only in part.
-import ./baseline { Baseline, is_agreed, is_jump }
+import ./baseline { Baseline, is_agreed, is_jump, is_long_gap }
 import ./reports { Report }
 import ./runs { Runs }
 import ./thresholds { Thresholds }
@@ -20,19 +20,19 @@ pub table Reason | phrase: Str {
 pub type Verdict = trusted(Report) | rejected(Report, Reason)
 
 pub type Filter {
-  pub readonly limits: Thresholds,
-  pub readonly trusted: Report? = none,
-  // The reports in doubt that are later than the trusted one, and those that are earlier. They're
-  // kept apart so that an old line can neither count toward a later run nor break it.
-  pub readonly ahead: Runs,
-  behind: Runs,
+  pub readonly baseline: Baseline,
+  // The reports in doubt that are later than the trusted one, and the old lines, which aren't.
+  // They're kept apart so that an old line can neither count toward a later run nor break it.
+  ahead: Runs = Runs.new(),
+  behind: Runs = Runs.new(),
+  // Rejected reports that the track has yet to pass, so that a repeat of one isn't taken for new.
+  recently_rejected: List<Report> = [],
   // Every report that it has trusted.
   pub readonly track: ProofOnly<List<Report>> = proof_only([]),
 }
-  claim @ahead.baseline.limits == @limits and @ahead.baseline.trusted == @trusted
-  claim @behind.baseline.limits == @limits and @behind.baseline.trusted == @trusted
-  claim every report in @ahead.in_doubt() { not @ahead.baseline.is_old(report) }
-  claim every report in @behind.in_doubt() { @behind.baseline.is_old(report) }
+  claim @ahead.are_agreed(@baseline.limits) and @behind.are_agreed(@baseline.limits)
+  claim every report in @ahead.in_doubt() { not @baseline.is_old(report) }
+  claim every report in @behind.in_doubt() { @baseline.is_old(report) }
 
 pub spec fn trusted_in(verdicts: [Verdict]) -> [Report] {
   verdicts.filter(verdict => verdict is :trusted(_)).map(verdict => verdict.report())
@@ -48,26 +48,49 @@ pub spec fn Filter.in_doubt(self) -> [Report] { @behind.in_doubt() + @ahead.in_d
 
 // Whether the report follows the last trusted one with neither a jump nor a gap.
 spec fn Filter.is_on_track(self, report: Report) -> Bool {
-  @trusted is some(last)
-    and not is_jump(last, report, @limits)
-    and report.time - last.time <= @limits.gap_after_seconds * 1000
+  @baseline.trusted is some(last)
+    and not is_jump(last, report, @baseline.limits)
+    and report.time - last.time <= @baseline.limits.gap_after_seconds * 1000
 }
 
-pub fn Filter.new(limits: Thresholds) -> Filter {
-  Filter { limits, ahead: Runs.new(Baseline { limits }), behind: Runs.new(Baseline { limits }) }
-}
+pub fn Filter.new(limits: Thresholds) -> Filter { Filter { baseline: Baseline { limits } } }
+
+pub fn Filter.last_trusted(self) -> Report? { @baseline.trusted }
 
 pub fn Filter.is_in_doubt(self) -> Bool { not (@ahead.is_empty() and @behind.is_empty()) }
+
+// Just after a report is trusted, these are the ones that bore it out, and that stay in doubt
+// because they follow a gap.
+pub fn Filter.witnesses(self) -> [Report] { @ahead.doubtful }
+
+// The reports of the runs that could still go on, less any that may have the wrong date.
+pub fn Filter.possible_successors(self) -> List<Report> {
+  trusted = @baseline.trusted else return []
+  (@ahead.interrupted + @ahead.doubtful).filter(report => not is_long_gap(trusted, report))
+}
+
+// The reports in doubt that a trusted run may yet begin with.
+pub fn Filter.possible_landings(self) -> List<Report> {
+  firsts = @ahead.set_aside + @ahead.interrupted.first_items(1) + @ahead.doubtful.first_items(1)
+  firsts.filter(report => not @looks_misdated(report))
+}
+
+// Whether the report is over an hour from the track, and from all the others in doubt.
+fn Filter.looks_misdated(self, report: Report) -> Bool {
+  if @baseline.trusted is some(trusted) and not is_long_gap(trusted, report) { return false }
+  @ahead.reports().all(other => other == report or is_long_gap(other, report))
+}
 
 // Returns the verdicts that this report settles. Every report gets one, sooner or later.
 pub fn Filter.add(edit self, report: Report) -> List<Verdict> {
   spec believed = trusted_in(result)
-  claim @track == old @track + believed and @limits == old @limits
-  claim @trusted == (believed.last() else old @trusted)
+  claim @track == old @track + believed and @baseline.limits == old @baseline.limits
+  claim @baseline.trusted == (believed.last() else old @baseline.trusted)
 
   // What's believed is the start of a run that agrees, and ends with this report.
   claim if not believed.is_empty() {
-    is_agreed(believed + @ahead.doubtful, @limits) and (believed + @ahead.doubtful).last() == report
+    is_agreed(believed + @ahead.doubtful, @baseline.limits)
+      and (believed + @ahead.doubtful).last() == report
   }
 
   // It takes three reports to leave the track, and three again after each gap.
@@ -76,28 +99,28 @@ pub fn Filter.add(edit self, report: Report) -> List<Verdict> {
   }
 
   claim every later in 1..believed.size {
-    if believed[later].time - believed[later - 1].time > @limits.gap_after_seconds * 1000 {
+    if believed[later].time - believed[later - 1].time > @baseline.limits.gap_after_seconds * 1000 {
       believed.size - later + @ahead.doubtful.size >= 3
     }
   }
 
   // A jump, a clock that went back or an hour's silence takes 30 s too.
-  claim if believed.first() is some(first) and old @trusted is some(last) {
-    if is_jump(last, first, @limits) or first.time - last.time > 3_600_000 {
+  claim if believed.first() is some(first) and old @baseline.trusted is some(last) {
+    if is_jump(last, first, @baseline.limits) or first.time - last.time > 3_600_000 {
       report.time - first.time >= 30_000
     }
   }
 
   // A jump lasts that long itself, with three reports of its own.
-  claim if believed.first() is some(first) and old @trusted is some(last) {
-    if last.time < first.time and is_jump(last, first, @limits) {
+  claim if believed.first() is some(first) and old @baseline.trusted is some(last) {
+    if last.time < first.time and is_jump(last, first, @baseline.limits) {
       believed.size >= 3 and believed[believed.size - 1].time - first.time >= 30_000
     }
   }
 
   // An old line is never believed along with a later report. Until it's believed, it leaves the
   // later ones just as they were.
-  claim if old @trusted is some(last) {
+  claim if old @baseline.trusted is some(last) {
     (every held in believed { (held.time <= last.time) == (report.time <= last.time) })
       and if report.time <= last.time and believed.is_empty() { identical(@ahead, old @ahead) }
   }
@@ -105,18 +128,18 @@ pub fn Filter.add(edit self, report: Report) -> List<Verdict> {
   // A report that's on the track is trusted at once, unless it's a repeat or bears out a run that's
   // in doubt. All those in doubt are then rejected.
   claim if (old self).is_on_track(report)
-      and (every gone in old @ahead.dismissed { gone.time != report.time })
+      and (every gone in old @recently_rejected { gone.time != report.time })
       and every doubted in (old self).in_doubt() {
-        doubted.time != report.time and is_jump(doubted, report, @limits)
+        doubted.time != report.time and is_jump(doubted, report, @baseline.limits)
       } {
     believed == [report] and @in_doubt().is_empty()
   }
 
   // A jump doesn't become true just by lasting until the car could have got there. After a gap, an
   // earlier side may be believed in its place.
-  claim if (old @ahead).stays_with_jump(report)
+  claim if (old @ahead).stays_with_jump(report, old @baseline)
       and report.time - (old @ahead.doubtful)[0].time < 30_000 {
-    believed.is_empty() or (old @ahead).may_change_side(believed[0], report)
+    believed.is_empty() or (old @ahead).may_change_side(believed[0], report, old @baseline)
   }
 
   // No report is lost, made up or judged twice.
@@ -127,55 +150,92 @@ pub fn Filter.add(edit self, report: Report) -> List<Verdict> {
 
   claim every held in believed + @in_doubt() { held == report or (old self).in_doubt().has(held) }
 
-  is_old = @ahead.baseline.is_old(report)
-  edit lane = if is_old { @behind } else { @ahead }
-  if lane.is_repeat(report) { return [:rejected(report, :out_of_order)] }
+  if @is_repeat(report) { return [:rejected(report, :out_of_order)] }
+  if @baseline.is_old(report) { @add_behind(report) } else { @add_ahead(report) }
+}
 
-  lane.add(report)
-  count = lane.baseline.count_borne_out(lane.doubtful)
-  prove is_permutation(@in_doubt(), (old self).in_doubt() + [report])
-  prove every held in @in_doubt() { held == report or (old self).in_doubt().has(held) }
-  prove if every doubted in (old self).in_doubt() { is_jump(doubted, report, @limits) } {
-    @run(is_old) == [report]
+// Some receivers say everything twice, and that mustn't break a run.
+fn Filter.is_repeat(self, report: Report) -> Bool {
+  @baseline.trusted?.time == report.time
+    or @ahead.doubtful.last()?.time == report.time
+    or @behind.doubtful.last()?.time == report.time
+    or has_copy(@ahead.reports(), report)
+    or has_copy(@behind.reports(), report)
+    or has_copy(@recently_rejected, report)
+}
+
+fn has_copy(reports: [Report], report: Report) -> Bool {
+  reports.any(other => other.time == report.time and other.place == report.place)
+}
+
+fn Filter.add_ahead(edit self, report: Report) -> List<Verdict> {
+  proved require not @baseline.is_old(report)
+
+  @ahead.add(report, @baseline)
+  count = @baseline.count_borne_out(@ahead.doubtful)
+  if count == 0 {
+    // A clock that has gone back writes nothing but old lines. So a later report breaks their run,
+    // or a few late lines among good ones could add up to such a clock.
+    @behind.interrupt()
+    return rejections(@ahead.take_excess(), @baseline)
   }
 
-  if count > 0 { @trust(is_old, count) } else { @keep_doubting(is_old) }
+  (winner, old_lines) = (replace(edit @ahead, Runs.new()), replace(edit @behind, Runs.new()))
+  rejected = if leads_into_jump(old_lines.reports(), winner.doubtful[0], @baseline) {
+    old_lines.reports().map(line => Verdict.rejected(line, :set_back))
+  } else {
+    rejections(old_lines.reports(), @baseline)
+  }
+
+  rejected + @trust(winner, count)
 }
 
-fn Filter.keep_doubting(edit self, is_old: Bool) -> List<Verdict> {
-  claim is_permutation(result.map(verdict => verdict.report()) + @in_doubt(), (old self).in_doubt())
-  claim every held in @in_doubt() { (old self).in_doubt().has(held) }
-  claim trusted_in(result).is_empty() and if is_old { identical(@ahead, old @ahead) }
+fn Filter.add_behind(edit self, report: Report) -> List<Verdict> {
+  proved require @baseline.is_old(report)
 
-  if is_old { return refusals(@behind.take_excess(), @behind) }
-  @behind.interrupt()
-  refusals(@ahead.take_excess(), @ahead)
+  @behind.add(report, @baseline)
+  count = @baseline.count_borne_out(@behind.doubtful)
+  if count == 0 { return rejections(@behind.take_excess(), @baseline) }
+
+  // The clock went back, so the track goes on from the old lines.
+  (winner, later) = (replace(edit @behind, Runs.new()), replace(edit @ahead, Runs.new()))
+  rejected = rejections(later.reports(), @baseline)
+  rejected + @trust(winner, count)
 }
 
-spec fn Filter.run(self, is_old: Bool) -> [Report] {
-  if is_old { @behind.doubtful } else { @ahead.doubtful }
-}
+// Trusts the first `count` reports of the winner's latest run, and rejects its other runs. The rest
+// of that run goes back in doubt.
+fn Filter.trust(edit self, winner: Runs, count: Int) -> List<Verdict> {
+  proved require 1 <= count <= winner.doubtful.size and winner.are_agreed(@baseline.limits)
+  proved require @in_doubt().is_empty()
+  spec believed = trusted_in(result)
+  claim is_permutation(result.map(verdict => verdict.report()) + @in_doubt(), winner.in_doubt())
+  claim every held in believed + @in_doubt() { winner.in_doubt().has(held) }
+  claim believed == winner.doubtful[..count] and believed + @ahead.doubtful == winner.doubtful
+  claim @in_doubt() == @ahead.doubtful and @baseline.trusted == winner.doubtful[count - 1]
+  claim @track == old @track + believed and @baseline.limits == old @baseline.limits
 
-// Trusts the start of one doubtful run, and rejects all the other runs.
-fn Filter.trust(edit self, is_old: Bool, count: Int) -> List<Verdict> {
-  proved require 1 <= count <= @run(is_old).size
-  spec run = (old self).run(is_old)
-  claim is_permutation(result.map(verdict => verdict.report()) + @in_doubt(), (old self).in_doubt())
-  claim every held in trusted_in(result) + @in_doubt() { (old self).in_doubt().has(held) }
-  claim trusted_in(result) == run[..count] and trusted_in(result) + @ahead.doubtful == run
-  claim @in_doubt() == @ahead.doubtful and @trusted == run[count - 1]
-  claim @track == old @track + run[..count] and @limits == old @limits
-
-  // If the clock went back, the track goes on from the old lines.
-  if is_old { swap(edit @ahead, edit @behind) }
-  verdicts = losses(@behind, @ahead)
-    + refusals(@ahead.beaten(), @ahead)
-    + confirmations(@ahead.doubtful[..count])
-  @track = proof_only(@track + @ahead.doubtful[..count])
-  @ahead.advance(count)
-  @trusted = @ahead.baseline.trusted
-  @behind = Runs.new(@ahead.baseline)
+  (run, others) = (winner.doubtful, winner.beaten())
+  (trusted, latest) = (run[count - 1], run[run.size - 1])
+  verdicts = rejections(others, @baseline) + confirmations(run[..count])
+  @recently_rejected.extend(others)
+  @recently_rejected.retain(report => trusted.time < report.time < latest.time)
+  @track = proof_only(@track + run[..count])
+  @baseline.trusted = trusted
+  @ahead = Runs.new(run[count..])
   verdicts
+}
+
+// Whether `landing` is a jump, and goes on unbroken from the last three old lines. That's how a
+// moving car looks if its clock goes back a little.
+fn leads_into_jump(old_lines: [Report], landing: Report, baseline: Baseline) -> Bool {
+  [.., first, second, third] = old_lines else return false
+  baseline.opening(landing) is :jump
+    and [(first, second), (second, third), (third, landing)].all(
+      ((from, to)) => from.line < to.line
+        and baseline.agree(from, to)
+        and not baseline.limits.is_gap(from, to)
+    )
 }
 
 fn confirmations(run: [Report]) -> List<Verdict> {
@@ -184,21 +244,13 @@ fn confirmations(run: [Report]) -> List<Verdict> {
   run.map(report => Verdict.trusted(report))
 }
 
-fn losses(loser: Runs, winner: Runs) -> List<Verdict> {
-  claim result.map(verdict => verdict.report()) == loser.in_doubt()
-    and trusted_in(result).is_empty()
+fn rejections(reports: [Report], baseline: Baseline) -> List<Verdict> {
+  claim result.map(verdict => verdict.report()) == reports and trusted_in(result).is_empty()
 
-  if not loser.leads_into_jump(winner) { return refusals(loser.reports(), loser) }
-  loser.reports().map(report => Verdict.rejected(report, :set_back))
+  reports.map(report => Verdict.rejected(report, reason_against(report, baseline)))
 }
 
-fn refusals(beaten: [Report], lane: Runs) -> List<Verdict> {
-  claim result.map(verdict => verdict.report()) == beaten and trusted_in(result).is_empty()
-
-  beaten.map(report => Verdict.rejected(report, reason_against(report, lane)))
-}
-
-fn reason_against(report: Report, lane: Runs) -> Reason {
-  if lane.baseline.is_old(report) { return :out_of_order }
-  if lane.baseline.opening(report) is :jump { :jump } else { :unconfirmed }
+fn reason_against(report: Report, baseline: Baseline) -> Reason {
+  if baseline.is_old(report) { return :out_of_order }
+  if baseline.opening(report) is :jump { :jump } else { :unconfirmed }
 }

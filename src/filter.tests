@@ -9,7 +9,7 @@ fn trusted_lines(points: [(Int, Int)]) -> List<Int> {
   verdicts_on(points).filter_map(v => if v is :trusted(report) { report.line } else { none })
 }
 
-fn rejections(points: [(Int, Int)]) -> List<(Int, Reason)> {
+fn rejected_lines(points: [(Int, Int)]) -> List<(Int, Reason)> {
   verdicts_on(points)
     .filter_map(v => if v is :rejected(report, why) { (report.line, why) } else { none })
 }
@@ -26,12 +26,12 @@ test "55 meters a second is possible, and 56 isn't" {
 
 test "a jump is rejected, and the track goes on" {
   points = steady(0, 2, 0, 10) + [(3, 5000), (4, 40)]
-  expect rejections(points) == [(4, :jump)] and trusted_lines(points) == [1, 2, 3, 5]
+  expect rejected_lines(points) == [(4, :jump)] and trusted_lines(points) == [1, 2, 3, 5]
 }
 
 test "a bad first report doesn't shut out the good ones" {
   points = steady(0, 0, 900_000, 0) + steady(1, 3, 0, 10)
-  expect rejections(points) == [(1, :unconfirmed)] and trusted_lines(points) == [2, 3, 4]
+  expect rejected_lines(points) == [(1, :unconfirmed)] and trusted_lines(points) == [2, 3, 4]
 }
 
 test "a receiver that stumbles on every other report is still believed" {
@@ -42,7 +42,7 @@ test "a receiver that stumbles on every other report is still believed" {
 test "a stray doesn't take a good report's place because the next one comes late" {
   // The third report could follow either of the first two, and is where the first is.
   expect trusted_lines([(0, 0), (1, 200), (6, 0), (7, 0), (8, 0)]) == [1, 3, 4, 5]
-  expect rejections(steady(0, 2, 0, 0) + [(60, 900), (61, 1100)] + steady(120, 122, 900, 0))
+  expect rejected_lines(steady(0, 2, 0, 0) + [(60, 900), (61, 1100)] + steady(120, 122, 900, 0))
     == [(5, :unconfirmed)]
 }
 
@@ -57,7 +57,7 @@ test "a stumble in the middle of a lasting jump doesn't make it true" {
 }
 
 test "a bad report after a gap is rejected, though there was time to get there" {
-  expect rejections(steady(0, 2, 0, 0) + [(100, 3000)] + steady(101, 103, 0, 0))
+  expect rejected_lines(steady(0, 2, 0, 0) + [(100, 3000)] + steady(101, 103, 0, 0))
     == [(4, :unconfirmed)]
 }
 
@@ -83,7 +83,7 @@ test "a car that was parked overnight is found again" {
 test "repeated and late reports are dropped without harm" {
   points = [(0, 0), (0, 0), (1, 0), (1, 0), (3, 0), (2, 5), (4, 5)]
   expect trusted_lines(points) == [1, 3, 5, 7]
-  expect rejections(points) == [(2, :out_of_order), (4, :out_of_order), (6, :out_of_order)]
+  expect rejected_lines(points) == [(2, :out_of_order), (4, :out_of_order), (6, :out_of_order)]
 }
 
 test "each report gets one verdict, or is still in doubt" (steps: List<(i8, u8)>) {

@@ -15,7 +15,7 @@ pub type Meter {
   pub readonly last_rejection: Rejection? = none,
   pub readonly ride: Ride? = none,
 }
-  claim @filter.limits == @tariff.signal
+  claim @filter.baseline.limits == @tariff.signal
   claim every report in @filter.track + @filter.in_doubt() { report.line <= @lines_read }
   claim if @ride is some(ride) {
     ride.sieve.limits == @tariff.signal and ride.bill.base_fare == @tariff.base_fare
@@ -63,7 +63,7 @@ fn Meter.charge_for(edit self, report: Report) {
   }
 
   edit ride = @ride else return
-  if not ride.has_passed(report) { return ride.add(report, @filter.ahead.doubtful, @tariff) }
+  if not ride.has_passed(report) { return ride.add(report, @filter.witnesses(), @tariff) }
   @turn_down(report, :set_back)
 }
 
@@ -82,7 +82,9 @@ fn Meter.reject(edit self, line: Int, reason: Str) {
 
 // Does nothing during a ride.
 pub fn Meter.start(edit self) {
-  if @ride is none { @ride = Ride.new(@lines_read, @filter.trusted, @tariff) }
+  if @ride is none {
+    @ride = Ride.new(@lines_read, @filter.last_trusted(), @tariff)
+  }
 }
 
 // Moves the ride's keys up to the last line that was read. Does nothing between rides.

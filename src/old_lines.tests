@@ -53,6 +53,12 @@ test "a repeat of a line that was just rejected doesn't begin a run" {
   expect trusted_by(points).join([]) == [0, 1, 2, 60, 61]
 }
 
+test "late lines among later reports in doubt don't add up to a clock that went back" {
+  (parked, jump) = (steady(100, 102, 0, 0), steady(103, 104, 9000, 0))
+  expect trusted_by(parked + jump + [(0, 0), (15, 0), (30, 0)]).last() == [0, 15, 30]
+  expect trusted_by(parked + [(0, 0)] + jump + [(15, 0), (30, 0)]).join([]) == [100, 101, 102]
+}
+
 type Delay = Int where 1 <= it <= 40
 type Drift = Int where -60 <= it <= 60
 

@@ -105,9 +105,9 @@ pub fn Sieve.add(edit self, report: Report, witnesses: [Report] = []) {
 // Ends the trial, since no more reports will come. Returns false if `held` then ends at a stray or
 // at the start of a false place, going by the reports that are still in doubt.
 pub fn Sieve.close(edit self, signal: Filter) -> Bool {
-  false_place = signal.ahead.landings().filter_map(landing => @find_false_place(landing)).min()
+  false_place = signal.possible_landings().filter_map(landing => @find_false_place(landing)).min()
   @end_trial(if false_place is some(start) { start + 1 } else { @on_trial.size })
-  false_place is none and not @may_end_in_stray(@witnesses + signal.ahead.candidates())
+  false_place is none and not @may_end_in_stray(@witnesses + signal.possible_successors())
 }
 
 fn Sieve.end_trial(edit self, count: Int) {

@@ -95,5 +95,5 @@ test "a scattering jump doesn't become a side that the car drove to" {
 
   var signal = Filter.new(Thresholds {})
   for report in track(points + [(each(21, 37), 309)]) { _ = signal.add(report) }
-  expect signal.trusted?.line == 3
+  expect signal.last_trusted()?.line == 3
 }

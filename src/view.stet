@@ -112,7 +112,7 @@ fn fare_to_show(state: App, current: Ride?) -> Money {
 
 fn current_rates(state: App) -> Text {
   tariff = state.meter.tariff
-  here = state.meter.filter.trusted else return ""
+  here = state.meter.filter.last_trusted() else return ""
   band = tariff.area_at(here.place).band(tariff.period_at(here.time))
   rates = "{band.rates.per_km}/km or {band.rates.per_minute}/min"
   "{receipt.clock_time(here.time, tariff)}  {band.zone}, {band.period.name}: {rates}"
@@ -150,7 +150,7 @@ fn signal_lines(state: App) {
 
   if not state.file_notice.is_empty() { return ui.label(state.file_notice, style: warning) }
   silence = state.silence else {
-    is_stale = state.meter.filter.trusted is not none
+    is_stale = state.meter.filter.last_trusted() is not none
     hint = if is_stale { " To play a recorded file, use --replay." } else { "" }
     return ui.label("No new position yet.{hint}", style: warning)
   }
