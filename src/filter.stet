@@ -31,8 +31,8 @@ pub type Filter {
   pub readonly track: ProofOnly<List<Report>> = proof_only([]),
 }
   claim @ahead.are_agreed(@baseline.limits) and @behind.are_agreed(@baseline.limits)
-  claim every report in @ahead.in_doubt() { not @baseline.is_old(report) }
-  claim every report in @behind.in_doubt() { @baseline.is_old(report) }
+  claim every report in @ahead.reports { not @baseline.is_old(report) }
+  claim every report in @behind.reports { @baseline.is_old(report) }
 
 pub spec fn trusted_in(verdicts: [Verdict]) -> [Report] {
   verdicts.filter(verdict => verdict is :trusted(_)).map(verdict => verdict.report())
@@ -44,7 +44,7 @@ pub spec fn Verdict.report(self) -> Report {
   }
 }
 
-pub spec fn Filter.in_doubt(self) -> [Report] { @behind.in_doubt() + @ahead.in_doubt() }
+pub spec fn Filter.in_doubt(self) -> [Report] { @behind.reports + @ahead.reports }
 
 // Whether the report follows the last trusted one with neither a jump nor a gap.
 spec fn Filter.is_on_track(self, report: Report) -> Bool {
@@ -57,28 +57,31 @@ pub fn Filter.new(limits: Thresholds) -> Filter { Filter { baseline: Baseline { 
 
 pub fn Filter.last_trusted(self) -> Report? { @baseline.trusted }
 
-pub fn Filter.is_in_doubt(self) -> Bool { not (@ahead.is_empty() and @behind.is_empty()) }
+pub fn Filter.is_in_doubt(self) -> Bool {
+  not (@ahead.reports.is_empty() and @behind.reports.is_empty())
+}
 
 // Just after a report is trusted, these are the ones that bore it out, and that stay in doubt
 // because they follow a gap.
-pub fn Filter.witnesses(self) -> [Report] { @ahead.doubtful }
+pub fn Filter.witnesses(self) -> [Report] { @ahead.current() }
 
 // The reports of the runs that could still go on, less any that may have the wrong date.
 pub fn Filter.possible_successors(self) -> List<Report> {
   trusted = @baseline.trusted else return []
-  (@ahead.interrupted + @ahead.doubtful).filter(report => not is_long_gap(trusted, report))
+  (@ahead.interrupted() + @ahead.current()).filter(report => not is_long_gap(trusted, report))
 }
 
 // The reports in doubt that a trusted run may yet begin with.
 pub fn Filter.possible_landings(self) -> List<Report> {
-  firsts = @ahead.set_aside + @ahead.interrupted.first_items(1) + @ahead.doubtful.first_items(1)
+  firsts =
+    @ahead.set_aside() + @ahead.interrupted().first_items(1) + @ahead.current().first_items(1)
   firsts.filter(report => not @looks_misdated(report))
 }
 
 // Whether the report is over an hour from the track, and from all the others in doubt.
 fn Filter.looks_misdated(self, report: Report) -> Bool {
   if @baseline.trusted is some(trusted) and not is_long_gap(trusted, report) { return false }
-  @ahead.reports().all(other => other == report or is_long_gap(other, report))
+  @ahead.reports.all(other => other == report or is_long_gap(other, report))
 }
 
 // Returns the verdicts that this report settles. Every report gets one, sooner or later.
@@ -89,18 +92,18 @@ pub fn Filter.add(edit self, report: Report) -> List<Verdict> {
 
   // What's believed is the start of a run that agrees, and ends with this report.
   claim if not believed.is_empty() {
-    is_agreed(believed + @ahead.doubtful, @baseline.limits)
-      and (believed + @ahead.doubtful).last() == report
+    is_agreed(believed + @ahead.current(), @baseline.limits)
+      and (believed + @ahead.current()).last() == report
   }
 
   // It takes three reports to leave the track, and three again after each gap.
   claim if believed.first() is some(first) and not (old self).is_on_track(first) {
-    believed.size + @ahead.doubtful.size >= 3
+    believed.size + @ahead.current().size >= 3
   }
 
   claim every later in 1..believed.size {
     if believed[later].time - believed[later - 1].time > @baseline.limits.gap_after_seconds * 1000 {
-      believed.size - later + @ahead.doubtful.size >= 3
+      believed.size - later + @ahead.current().size >= 3
     }
   }
 
@@ -138,8 +141,8 @@ pub fn Filter.add(edit self, report: Report) -> List<Verdict> {
   // A jump doesn't become true just by lasting until the car could have got there. After a gap, an
   // earlier side may be believed in its place.
   claim if (old @ahead).stays_with_jump(report, old @baseline)
-      and report.time - (old @ahead.doubtful)[0].time < 30_000 {
-    believed.is_empty() or (old @ahead).may_change_side(believed[0], report, old @baseline)
+      and report.time - (old @ahead).current()[0].time < 30_000 {
+    believed.is_empty() or (old @ahead).may_change_side(believed[0], report, @baseline.limits)
   }
 
   // No report is lost, made up or judged twice.
@@ -157,10 +160,10 @@ pub fn Filter.add(edit self, report: Report) -> List<Verdict> {
 // Some receivers say everything twice, and that mustn't break a run.
 fn Filter.is_repeat(self, report: Report) -> Bool {
   @baseline.trusted?.time == report.time
-    or @ahead.doubtful.last()?.time == report.time
-    or @behind.doubtful.last()?.time == report.time
-    or has_copy(@ahead.reports(), report)
-    or has_copy(@behind.reports(), report)
+    or @ahead.current().last()?.time == report.time
+    or @behind.current().last()?.time == report.time
+    or has_copy(@ahead.reports, report)
+    or has_copy(@behind.reports, report)
     or has_copy(@recently_rejected, report)
 }
 
@@ -172,7 +175,7 @@ fn Filter.add_ahead(edit self, report: Report) -> List<Verdict> {
   proved require not @baseline.is_old(report)
 
   @ahead.add(report, @baseline)
-  count = @baseline.count_borne_out(@ahead.doubtful)
+  count = @baseline.count_borne_out(@ahead.current())
   if count == 0 {
     // A clock that has gone back writes nothing but old lines. So a later report breaks their run,
     // or a few late lines among good ones could add up to such a clock.
@@ -181,10 +184,10 @@ fn Filter.add_ahead(edit self, report: Report) -> List<Verdict> {
   }
 
   (winner, old_lines) = (replace(edit @ahead, Runs.new()), replace(edit @behind, Runs.new()))
-  rejected = if leads_into_jump(old_lines.reports(), winner.doubtful[0], @baseline) {
-    old_lines.reports().map(line => Verdict.rejected(line, :set_back))
+  rejected = if leads_into_jump(old_lines.reports, winner.current()[0], @baseline) {
+    old_lines.reports.map(line => Verdict.rejected(line, :set_back))
   } else {
-    rejections(old_lines.reports(), @baseline)
+    rejections(old_lines.reports, @baseline)
   }
 
   rejected + @trust(winner, count)
@@ -194,28 +197,28 @@ fn Filter.add_behind(edit self, report: Report) -> List<Verdict> {
   proved require @baseline.is_old(report)
 
   @behind.add(report, @baseline)
-  count = @baseline.count_borne_out(@behind.doubtful)
+  count = @baseline.count_borne_out(@behind.current())
   if count == 0 { return rejections(@behind.take_excess(), @baseline) }
 
   // The clock went back, so the track goes on from the old lines.
   (winner, later) = (replace(edit @behind, Runs.new()), replace(edit @ahead, Runs.new()))
-  rejected = rejections(later.reports(), @baseline)
+  rejected = rejections(later.reports, @baseline)
   rejected + @trust(winner, count)
 }
 
-// Trusts the first `count` reports of the winner's latest run, and rejects its other runs. The rest
-// of that run goes back in doubt.
+// Trusts the first `count` reports of the winner's current run, and rejects its other runs. The
+// rest of that run goes back in doubt.
 fn Filter.trust(edit self, winner: Runs, count: Int) -> List<Verdict> {
-  proved require 1 <= count <= winner.doubtful.size and winner.are_agreed(@baseline.limits)
+  proved require 1 <= count <= winner.current().size and winner.are_agreed(@baseline.limits)
   proved require @in_doubt().is_empty()
   spec believed = trusted_in(result)
-  claim is_permutation(result.map(verdict => verdict.report()) + @in_doubt(), winner.in_doubt())
-  claim every held in believed + @in_doubt() { winner.in_doubt().has(held) }
-  claim believed == winner.doubtful[..count] and believed + @ahead.doubtful == winner.doubtful
-  claim @in_doubt() == @ahead.doubtful and @baseline.trusted == winner.doubtful[count - 1]
+  claim is_permutation(result.map(verdict => verdict.report()) + @in_doubt(), winner.reports)
+  claim every held in believed + @in_doubt() { winner.reports.has(held) }
+  claim believed == winner.current()[..count] and believed + @ahead.current() == winner.current()
+  claim @in_doubt() == @ahead.current() and @baseline.trusted == winner.current()[count - 1]
   claim @track == old @track + believed and @baseline.limits == old @baseline.limits
 
-  (run, others) = (winner.doubtful, winner.beaten())
+  (run, others) = (winner.current(), winner.all_but_current())
   (trusted, latest) = (run[count - 1], run[run.size - 1])
   verdicts = rejections(others, @baseline) + confirmations(run[..count])
   @recently_rejected.extend(others)

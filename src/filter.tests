@@ -99,6 +99,6 @@ test "each report gets one verdict, or is still in doubt" (steps: List<(i8, u8)>
     }
   }
 
-  lines.extend((filter.ahead.reports() + filter.behind.reports()).map(report => report.line))
+  lines.extend((filter.ahead.reports + filter.behind.reports).map(report => report.line))
   expect lines.sorted() == List.filled_by(steps.size, index => index + 1)
 }

@@ -9,26 +9,25 @@ import ./thresholds { Thresholds }
 // Where a run lies in a list of reports. It includes `start` and not `end`.
 pub data Span { start: Size, end: Size }
 
-// Finds the side in `others` with the shortest way to the run's last report, if that's shorter than
-// the run's own way.
-pub fn find_shorter(others: [Report], run: [Report], baseline: Baseline) -> Span? {
+// The report would go on from `run`. This finds the side in `others` that has the shortest way to
+// it, if that's shorter than the run's.
+pub fn find_shorter(others: [Report], run: [Report], report: Report, baseline: Baseline) -> Span? {
   claim if result is some(side) {
     side.start < side.end <= others.size
       and is_agreed(others[side.start..side.end], baseline.limits)
-      and run is [.., before, latest]
-      and baseline.limits.is_gap(before, latest)
-      and baseline.agree(others[side.end - 1], latest)
+      and run.last() is some(before)
+      and baseline.limits.is_gap(before, report)
+      and baseline.agree(others[side.end - 1], report)
   }
 
   trusted = try baseline.trusted
-  if not ends_with_gap(run, others, baseline.limits) { return none }
+  if not ends_gap(report, run, others, baseline.limits) { return none }
 
-  report = run[run.size - 1]
-  var found: Span? = none, shortest = way_along([trusted] + run), start = 0
+  var found: Span? = none, shortest = way_along([trusted] + run + [report]), start = 0
   while start < others.size {
     end = end_of_side(others, start, baseline)
     side = others[start..end]
-    if baseline.continues(side, report) and is_rival(side, run, baseline.limits) {
+    if baseline.continues(side, report) and is_rival(side, run, report, baseline.limits) {
       // Each hop is rounded down to a millimeter, and that mustn't break a tie.
       (way, hops) = (way_along([trusted] + side + [report]), side.size + 1)
       if way + hops <= shortest and not is_rest_of_jump(side, others + run, baseline) {
@@ -45,8 +44,8 @@ pub fn find_shorter(others: [Report], run: [Report], baseline: Baseline) -> Span
 
 // A run that goes back to a landing has a hole in it, though the signal may have gone on. That's
 // not a gap.
-fn ends_with_gap(run: [Report], others: [Report], limits: Thresholds) -> Bool {
-  [.., before, report] = run else return false
+fn ends_gap(report: Report, run: [Report], others: [Report], limits: Thresholds) -> Bool {
+  before = run.last() else return false
   limits.is_gap(before, report)
     and not others.any(
       other => other.line > before.line
@@ -70,19 +69,18 @@ fn end_of_side(others: [Report], start: Int, baseline: Baseline) -> Int {
   others.size
 }
 
-// Whether the side contradicts the run, and it's for the run's last report to decide.
-fn is_rival(side: [Report], run: [Report], limits: Thresholds) -> Bool {
-  (earlier, report) = (run[..run.size - 1], run[run.size - 1])
-  for index in 1..earlier.size {
+// Whether the side contradicts the run, and it's for this report to decide.
+fn is_rival(side: [Report], run: [Report], report: Report, limits: Thresholds) -> Bool {
+  for index in 1..run.size {
     // The side has lost already, at an earlier gap.
-    if limits.is_gap(earlier[index - 1], earlier[index])
-        and limits.is_gap(side[side.size - 1], earlier[index]) {
+    if limits.is_gap(run[index - 1], run[index])
+        and limits.is_gap(side[side.size - 1], run[index]) {
       return false
     }
   }
 
-  not strays.is_stumble(side, earlier, report, limits)
-    and side.any(a => earlier.any(b => not limits.can_follow(a, b) and not limits.can_follow(b, a)))
+  not strays.is_stumble(side, run, report, limits)
+    and side.any(a => run.any(b => not limits.can_follow(a, b) and not limits.can_follow(b, a)))
 }
 
 // Such a side only looks like driving because it lacks the report where the jump landed.
