@@ -101,8 +101,8 @@ pub fn Motion.latest(self) -> Report { @departure else @last_nearby() }
 pub fn Motion.place(self) -> Point { @resting_place_near(@latest()) else @latest().place }
 
 // Returns the legs that this report settles. What's still unsettled at a gap or a jump is in no
-// leg, and so is free. A gap that has one of `before_jumps` in it is no longer than the way there.
-pub fn Motion.add(edit self, report: Report, before_jumps: [Report] = []) -> List<Leg> {
+// leg, and so is free. If the report ends a gap, that's no longer than `gap_limit`.
+pub fn Motion.add(edit self, report: Report, gap_limit: Millimeters? = none) -> List<Leg> {
   require report.time > @latest().time
   claim @latest() == report and @track == old @track + [report] and @limits == old @limits
   claim @legs == old @legs + result
@@ -134,8 +134,7 @@ pub fn Motion.add(edit self, report: Report, before_jumps: [Report] = []) -> Lis
   if @settle_departure(report) is some(leg) { legs.push(leg) }
 
   if @limits.is_gap(previous, report) {
-    reached = before_jumps.last_where(seen => previous.line < seen.line < report.line) else report
-    legs.push(gap_leg(previous, @last_nearby(), report, reached, @limits))
+    legs.push(gap_leg(previous, @last_nearby(), report, gap_limit, @limits))
     @anchor_at(report)
   } else {
     legs.append(@follow(report))
@@ -209,16 +208,15 @@ fn Motion.settle_waiting(edit self, latest: Report) -> Leg? {
   Leg { kind: :waiting, from: Report { ..from, place }, to: Report { ..@anchor(), place } }
 }
 
-// `from` may have been a stray, so the gap is no longer than it is from `last_sure` either. Nor is
-// it longer than the way to `reached`, which is `to` unless the signal jumped there.
+// `from` may have been a stray, so the gap is no longer than it is from `last_sure` either.
 fn gap_leg(
   from: Report,
   last_sure: Report,
   to: Report,
-  reached: Report,
+  most: Millimeters?,
   limits: Thresholds,
 ) -> Leg {
   across = min(geo.distance(from.place, to.place), geo.distance(last_sure.place, to.place))
-  straight = min(across, geo.distance(from.place, reached.place))
+  straight = min(across, most else across)
   Leg { kind: :gap, from, to, distance: if limits.is_wander(straight) { 0 } else { straight } }
 }

@@ -7,6 +7,7 @@ import ./basket { Basket }
 import ./bill { Bill, billed_as, quantity_of }
 import ./filter { Filter }
 import ./geo
+import ./hidden_jumps { HiddenJumps }
 import ./motion { Kind, Leg, Motion, measured_as }
 import ./pricing
 import ./reports { Instant, Report }
@@ -25,8 +26,7 @@ pub type Ride {
   motion: Motion? = none,
   pub readonly last_leg: Leg? = none,
   pub readonly jumps: List<Leg> = [],
-  // For each gap that has a jump in it, the last report before that jump.
-  before_jumps: List<Report> = [],
+  hidden_jumps: HiddenJumps = HiddenJumps.new(),
   // The time of the latest report, each time that the clock went back from it.
   pub readonly setbacks: List<Instant> = [],
   stops: Stops = Stops.new(),
@@ -149,7 +149,7 @@ pub fn Ride.add(edit self, report: Report, witnesses: [Report], tariff: Tariff) 
   }
 
   @used_lines += 1
-  if @sieve.seen_before_jump(report) is some(seen) { @before_jumps.push(seen) }
+  @hidden_jumps.watch(report, witnesses, @sieve.limits)
   @sieve.add(report, witnesses)
   while @move_to_next(tariff, is_final: false) {}
 }
@@ -176,7 +176,7 @@ fn Ride.move_to_next(edit self, tariff: Tariff, is_final: Bool) -> Bool {
 
   spec settled = moving.anchor().time
   @stops.locate_key(moving.latest(), report)
-  legs = moving.add(report, @before_jumps)
+  legs = moving.add(report, @hidden_jumps.gap_limit(moving.latest(), report, @sieve.limits))
   for index, leg in legs {
     invariant every later in 1..@sieve.kept.size {
       if ends_gap(@sieve, later) and (later < @sieve.kept.size - 1 or index == legs.size) {

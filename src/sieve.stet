@@ -71,14 +71,6 @@ pub fn Sieve.is_in_doubt(self, signal: Filter) -> Bool {
   signal.is_in_doubt() or not @witnesses.is_empty()
 }
 
-// Where the car was last seen, if the report is a jump from two witnesses with a gap between them,
-// as a slow logger's have. One bad spell of signal doesn't explain both.
-pub fn Sieve.seen_before_jump(self, report: Report) -> Report? {
-  [first, second] = @witnesses else return none
-  is_jump = @limits.is_too_fast(first, report) and @limits.is_too_fast(second, report)
-  if is_jump and @limits.is_gap(first, second) { second } else { none }
-}
-
 pub fn Sieve.add(edit self, report: Report, witnesses: [Report] = []) {
   claim @latest() == report and @given == old @given + [report] and @kept == old @kept
 
