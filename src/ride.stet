@@ -78,7 +78,7 @@ pub fn Ride.new(start_line: Size, preceding: Report?, tariff: Tariff) -> Ride {
 // be in doubt for 30 s, since it's a jump, and the way there mustn't be charged meanwhile.
 pub fn Ride.so_far(take self, signal: Filter, tariff: Tariff) -> Ride {
   // It meters no reports but those that are held. With none in doubt, it ends at the last of them.
-  spec unmetered = old @sieve.held + old @sieve.on_trial
+  spec unmetered = old @sieve.held + old @sieve.trial.reports
   claim result.goes_on_from(old self)
   claim every report in result.sieve.kept { (old @sieve.kept + unmetered).has(report) }
   claim result.sieve.given == old @sieve.given
