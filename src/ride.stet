@@ -11,7 +11,7 @@ import ./hidden_jumps { HiddenJumps }
 import ./motion { Kind, Leg, Motion, measured_as }
 import ./pricing
 import ./reports { Instant, Report }
-import ./sieve { Sieve }
+import ./sieve { Judging, Sieve }
 import ./stops { Stops }
 import ./tariff { Cap, Tariff }
 
@@ -85,8 +85,8 @@ pub fn Ride.so_far(take self, signal: Filter, tariff: Tariff) -> Ride {
   claim if not (old @sieve).is_in_doubt(signal) { result.latest() == result.sieve.given.last() }
   claim if unmetered.is_empty() { identical(result, old self) }
 
-  is_final = @sieve.close(signal)
-  while @move_to_next(tariff, is_final) {
+  judging = @sieve.close(signal)
+  while @move_to_next(tariff, judging) {
     invariant every report in @sieve.kept + @sieve.held {
       (old @sieve.kept + unmetered).has(report)
     }
@@ -151,11 +151,11 @@ pub fn Ride.add(edit self, report: Report, witnesses: [Report], tariff: Tariff) 
   @used_lines += 1
   @hidden_jumps.watch(report, witnesses, @sieve.limits)
   @sieve.add(report, witnesses)
-  while @move_to_next(tariff, is_final: false) {}
+  while @move_to_next(tariff, :when_sure) {}
 }
 
 // Meters the next report that the sieve keeps. Returns false if it has none ready.
-fn Ride.move_to_next(edit self, tariff: Tariff, is_final: Bool) -> Bool {
+fn Ride.move_to_next(edit self, tariff: Tariff, judging: Judging) -> Bool {
   claim @goes_on_from(old self) and @sieve.given == old @sieve.given
   claim every report in @sieve.kept + @sieve.held {
     (old @sieve.kept + old @sieve.held).has(report)
@@ -164,10 +164,10 @@ fn Ride.move_to_next(edit self, tariff: Tariff, is_final: Bool) -> Bool {
   claim if result {
     not (old @sieve.held).is_empty()
   } else {
-    identical(self, old self) and @sieve.held.size <= if is_final { 0 } else { 3 }
+    identical(self, old self) and @sieve.held.size <= if judging is :at_once { 0 } else { 3 }
   }
 
-  report = @sieve.next(is_final) else return false
+  report = @sieve.next(judging) else return false
   edit moving = @motion else {
     @first = report
     @motion = Motion.new(report, @sieve.limits)

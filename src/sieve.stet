@@ -13,6 +13,10 @@ import ./thresholds { Thresholds }
 // A report is judged by up to three that follow it.
 const most_needed = 4
 
+// Whether a report is held until it has all the later ones that it's judged by, or is judged at
+// once by those that there are.
+pub type Judging = when_sure | at_once
+
 // Trusted reports go in by `add`, and those to be metered come out by `next`.
 pub type Sieve {
   pub readonly limits: Thresholds,
@@ -68,23 +72,27 @@ pub fn Sieve.add(edit self, report: Report, witnesses: [Report] = []) {
 // The last two reports before the trial.
 fn Sieve.approach(self) -> Approach { Approach { last: @previous }.followed_by(@held) }
 
-// Ends the trial, since no more reports will come. Returns false if `held` then ends at a stray or
-// at the start of a false place, going by the reports that are still in doubt.
-pub fn Sieve.close(edit self, signal: Filter) -> Bool {
-  false_place = signal.possible_landings()
-    .filter_map(landing => @trial.find_false_place(landing, @approach()))
-    .min()
-  count = if false_place is some(start) { start + 1 } else { @trial.reports.size }
-  @trial.release(count, edit @held)
-  false_place is none and not @may_end_in_stray(@trial.witnesses + signal.possible_successors())
+// Ends the trial, since no more reports will come, and returns how to judge those that are held.
+// If the reports in doubt suggest that the last of them is a stray or begins a false place, it's
+// left waiting for reports that never come. So it isn't metered, and nor is any that waits on it.
+pub fn Sieve.close(edit self, signal: Filter) -> Judging {
+  starts =
+    signal.possible_landings().filter_map(landing => @trial.find_false_place(landing, @approach()))
+  if starts.min() is some(false_place) {
+    @trial.release(false_place + 1, edit @held)
+    return :when_sure
+  }
+
+  @trial.release(@trial.reports.size, edit @held)
+  doubted = @trial.witnesses + signal.possible_successors()
+  if @may_end_in_stray(doubted) { :when_sure } else { :at_once }
 }
 
-// Returns none if nothing is held, or if it can't be judged yet. With `is_final`, no more reports
-// will come, so it's judged by those that there are.
-pub fn Sieve.next(edit self, is_final: Bool) -> Report? {
+// Returns none if nothing is held, or if it can't be judged yet.
+pub fn Sieve.next(edit self, judging: Judging) -> Report? {
   claim @kept == if result is some(kept) { old @kept + [kept] } else { old @kept }
   claim if result is none {
-    identical(self, old self) and @held.size <= if is_final { 0 } else { 3 }
+    identical(self, old self) and @held.size <= if judging is :at_once { 0 } else { 3 }
   }
 
   // At most one report is left out. It ends a gap or begins the ride, and has one on each side.
@@ -100,7 +108,9 @@ pub fn Sieve.next(edit self, is_final: Bool) -> Report? {
   report = try @held.first()
   if @previous is some(before) and (not @has_begun or @limits.is_gap(before, report)) {
     is_suspect = looks_stray(before, @held, @limits)
-    if not is_final and @held.size < (if is_suspect { most_needed } else { 2 }) { return none }
+    if judging is :when_sure and @held.size < (if is_suspect { most_needed } else { 2 }) {
+      return none
+    }
 
     // The report after a stray comes out unjudged, so that only one is ever left out.
     if is_suspect and not is_parked_at_first(@held, @limits) { _ = @held.remove(0) }

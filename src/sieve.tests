@@ -6,11 +6,11 @@ fn lines_left_out(points: [(Int, Int)]) -> List<Int> {
   var sieve = Sieve.new(reports[0], Thresholds {}), kept = List<Report>()
   for report in reports[1..] {
     sieve.add(report)
-    while sieve.next(is_final: false) is some(next) { kept.push(next) }
+    while sieve.next(:when_sure) is some(next) { kept.push(next) }
   }
 
-  is_final = sieve.close(Filter.new(Thresholds {}))
-  while sieve.next(is_final) is some(next) { kept.push(next) }
+  judging = sieve.close(Filter.new(Thresholds {}))
+  while sieve.next(judging) is some(next) { kept.push(next) }
   reports[1..].filter(report => not kept.has(report)).map(report => report.line)
 }
 
