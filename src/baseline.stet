@@ -89,6 +89,8 @@ pub fn Baseline.find_landing(self, earlier: [Report], report: Report) -> Int? {
 
 // How many of the run's reports can be trusted.
 pub fn Baseline.count_borne_out(self, run: [Report]) -> Int {
+  proved require is_agreed(run, @limits)
+  claim 0 <= result <= run.size
   claim if run is [report] and @trusted is some(last) {
     if not is_jump(last, report, @limits) and not @limits.is_gap(last, report) { result == 1 }
   }
@@ -101,6 +103,10 @@ pub fn Baseline.count_borne_out(self, run: [Report]) -> Int {
 
   claim if result > 0 and @trusted is some(last) and is_jump(last, run[0], @limits) {
     run[run.size - 1].time - run[0].time >= 30_000
+  }
+
+  claim every later in 1..result {
+    if @limits.is_gap(run[later - 1], run[later]) { run.size - later >= 3 }
   }
 
   count = count_before_open_gap(run, @limits)

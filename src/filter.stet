@@ -154,7 +154,13 @@ pub fn Filter.add(edit self, report: Report) -> List<Verdict> {
   claim every held in believed + @in_doubt() { held == report or (old self).in_doubt().has(held) }
 
   if @is_repeat(report) { return [:rejected(report, :out_of_order)] }
-  if @baseline.is_old(report) { @add_behind(report) } else { @add_ahead(report) }
+  if @baseline.is_old(report) {
+    @behind.add(report, @baseline)
+    @settle_behind(@baseline.count_borne_out(@behind.current()))
+  } else {
+    @ahead.add(report, @baseline)
+    @settle_ahead(@baseline.count_borne_out(@ahead.current()))
+  }
 }
 
 // Some receivers say everything twice, and that mustn't break a run.
@@ -171,12 +177,27 @@ fn has_copy(reports: [Report], report: Report) -> Bool {
   reports.any(other => other.time == report.time and other.place == report.place)
 }
 
-fn Filter.add_ahead(edit self, report: Report) -> List<Verdict> {
-  proved require not @baseline.is_old(report)
+// Whether the verdicts lose no report, and if they trust some of the run, leave just its rest in
+// doubt.
+spec fn Filter.has_settled(self, run: [Report], verdicts: [Verdict], before: Filter) -> Bool {
+  believed = trusted_in(verdicts)
+  is_permutation(verdicts.map(verdict => verdict.report()) + @in_doubt(), before.in_doubt())
+    and (every held in believed + @in_doubt() { before.in_doubt().has(held) })
+    and @track == before.track + believed
+    and @baseline.limits == before.baseline.limits
+    and @baseline.trusted == (believed.last() else before.baseline.trusted)
+    and if not believed.is_empty() {
+      believed + @ahead.current() == run and @in_doubt() == @ahead.current()
+    }
+}
 
-  @ahead.add(report, @baseline)
-  count = @baseline.count_borne_out(@ahead.current())
-  if count == 0 {
+fn Filter.settle_ahead(edit self, borne_out: Int) -> List<Verdict> {
+  proved require 0 <= borne_out <= @ahead.current().size
+  spec run = (old @ahead).current()
+  claim trusted_in(result) == run[..borne_out]
+  claim @has_settled(run, result, old self)
+
+  if borne_out == 0 {
     // A clock that has gone back writes nothing but old lines. So a later report breaks their run,
     // or a few late lines among good ones could add up to such a clock.
     @behind.interrupt()
@@ -184,26 +205,23 @@ fn Filter.add_ahead(edit self, report: Report) -> List<Verdict> {
   }
 
   (winner, old_lines) = (replace(edit @ahead, Runs.new()), replace(edit @behind, Runs.new()))
-  rejected = if leads_into_jump(old_lines.reports, winner.current()[0], @baseline) {
-    old_lines.reports.map(line => Verdict.rejected(line, :set_back))
-  } else {
-    rejections(old_lines.reports, @baseline)
-  }
-
-  rejected + @trust(winner, count)
+  rejected = old_line_rejections(old_lines.reports, winner.current()[0], @baseline)
+  rejected + @trust(winner, borne_out)
 }
 
-fn Filter.add_behind(edit self, report: Report) -> List<Verdict> {
-  proved require @baseline.is_old(report)
+fn Filter.settle_behind(edit self, borne_out: Int) -> List<Verdict> {
+  proved require 0 <= borne_out <= @behind.current().size
+  spec run = (old @behind).current()
+  claim trusted_in(result) == run[..borne_out]
+  claim @has_settled(run, result, old self)
+  claim if trusted_in(result).is_empty() { identical(@ahead, old @ahead) }
 
-  @behind.add(report, @baseline)
-  count = @baseline.count_borne_out(@behind.current())
-  if count == 0 { return rejections(@behind.take_excess(), @baseline) }
+  if borne_out == 0 { return rejections(@behind.take_excess(), @baseline) }
 
   // The clock went back, so the track goes on from the old lines.
   (winner, later) = (replace(edit @behind, Runs.new()), replace(edit @ahead, Runs.new()))
   rejected = rejections(later.reports, @baseline)
-  rejected + @trust(winner, count)
+  rejected + @trust(winner, borne_out)
 }
 
 // Trusts the first `count` reports of the winner's current run, and rejects its other runs. The
@@ -251,6 +269,19 @@ fn rejections(reports: [Report], baseline: Baseline) -> List<Verdict> {
   claim result.map(verdict => verdict.report()) == reports and trusted_in(result).is_empty()
 
   reports.map(report => Verdict.rejected(report, reason_against(report, baseline)))
+}
+
+// Rejects the old lines when a later run is trusted, which begins at `first`.
+fn old_line_rejections(old_lines: [Report], first: Report, baseline: Baseline) -> List<Verdict> {
+  claim result.map(verdict => verdict.report()) == old_lines and trusted_in(result).is_empty()
+
+  reason: Reason = if leads_into_jump(old_lines, first, baseline) {
+    :set_back
+  } else {
+    :out_of_order
+  }
+
+  old_lines.map(report => Verdict.rejected(report, reason))
 }
 
 fn reason_against(report: Report, baseline: Baseline) -> Reason {
