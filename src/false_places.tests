@@ -1,8 +1,9 @@
 // Rides in which a gap ends at a place where the car isn't, and the signal then jumps back.
 import ./bill { Stretch }
 import ./meter { Meter }
-import ./samples { drive, steady, test_tariff }
+import ./samples { drive, steady }
 import ./suburbs { every_5s, fare_of, receipt_for }
+import ./testing/tariffs { tariff_of, town_json }
 
 // A parked car's signal comes back 20 km off after ten minutes, and stays there up to `last`.
 fn parked_with_false_place(last: Int, end: Int) -> List<Text> {
@@ -119,7 +120,7 @@ test "from the jump back on, a false place costs the same as if the signal had s
   starts_in_gap: Bool,
   stumbles: Bool,
 ) {
-  var clean = Meter.new(test_tariff())
+  var clean = Meter.new(tariff_of(town_json))
   if not starts_in_gap { clean.start() }
   drive(edit clean, steady(-30, 0, -30 * speed, speed))
   clean.start()
@@ -147,7 +148,7 @@ test "a tunnel is paid for, whatever jump back is rejected after it" (
   speed: MetersPerSecond,
   delays: List<Delay>,
 ) {
-  var clean = Meter.new(test_tariff())
+  var clean = Meter.new(tariff_of(town_json))
   clean.start()
   after = brief_run(gap + 2, gap * 20, speed, delays.filter(delay => delay <= 15))
   drive(edit clean, steady(-2, 0, 0, 0) + steady(gap, gap + 1, gap * 20, 0) + after)

@@ -4,11 +4,12 @@ import random
 import time
 import ./bill { Item, Statement }
 import ./geo
-import ./reports
 import ./meter { Meter }
 import ./printout { check_arithmetic, fare_rows, receipt_of, units_where }
 import ./receipt
-import ./samples { drive, position_lines, test_tariff }
+import ./reports
+import ./samples { drive, position_lines }
+import ./testing/tariffs { tariff_of, town_json }
 
 type Seconds = Int where 40 <= it <= 150
 type MetersPerSecond = Int where 8 <= it <= 30
@@ -56,7 +57,7 @@ test "a receipt is close to what really happened" (
   interval: Interval,
   seed: u64,
 ) {
-  var journey = Journey {}, rng = random.new(seed), running = Meter.new(test_tariff())
+  var journey = Journey {}, rng = random.new(seed), running = Meter.new(tariff_of(town_json))
   taken = episodes.first_items(6)
   for episode in taken { journey.live(episode, interval, edit rng) }
   running.start()
@@ -113,7 +114,7 @@ fn estimates_in(statement: Statement) -> Set<Item> {
 test "whatever happens, the settled fare never falls, adds up, and can be worked out again" (
   events: List<Event>,
 ) {
-  var running = Meter.new(test_tariff()), file = "", second = 3500, east = 1000, fare = 0
+  var running = Meter.new(tariff_of(town_json)), file = "", second = 3500, east = 1000, fare = 0
   var shown: Statement? = none, began_at: reports.Report? = none
   for event in events.first_items(20) {
     var lines = List<Text>()
@@ -168,7 +169,7 @@ test "whatever happens, the settled fare never falls, adds up, and can be worked
 test "reports from anywhere, at any date, make a receipt that adds up" (
   visits: List<(reports.Instant, geo.Point)>,
 ) {
-  var running = Meter.new(samples.tariff_with("UTC", "Pacific/Kiritimati"))
+  var running = Meter.new(tariff_of(town_json.replace("UTC", "Pacific/Kiritimati")))
   running.start()
   for (at, place) in visits.first_items(8) {
     for later in [0, 15_000, 30_000] {

@@ -5,11 +5,11 @@ import server/scenarios {
   HostProcess, becomes_true, main_host, run_command, start_command, write_file,
 }
 import ./digits
-import ./full_demo { demo_ride, full_json, road_lines, table_in, with_step }
+import ./full_demo { road_lines, table_in }
 import ./printout { fare_rows, units_of }
 import ./road { stop_and_go }
-import ./samples { position_lines, steady, tariff_json }
-import ./suburbs { demo_json }
+import ./samples { position_lines, steady }
+import ./testing/tariffs { demo_json, full_json, town_json, with_step }
 
 fn screen(meter: HostProcess) -> Text {
   var pane = tui.Pane.new(80, 24, 0)
@@ -25,7 +25,7 @@ fn wait_for(meter: HostProcess, expected: Str) {
 test "it shows the tariff until q or Ctrl-C" with scenarios {
   (key, exit_code) = each(("q", 0), ("\x03", 130))
   scenarios.run(main, autostart: false, () => {
-    write_file("tariff.json", tariff_json)
+    write_file("tariff.json", town_json)
     write_file("gps.csv", "")
     meter = start_command("tariff.json gps.csv", has_terminal: true)
     wait_for(meter, "Every ride begins at 3.00.")
@@ -44,7 +44,7 @@ fn remove_positions() {
 
 // Starts a ride after ten seconds of driving, and drives 260 meters more.
 fn begin_ride() -> HostProcess {
-  write_file("tariff.json", tariff_json)
+  write_file("tariff.json", town_json)
   write_positions(steady(0, 4, 0, 13))
   meter = start_command("tariff.json gps.csv", has_terminal: true)
   wait_for(meter, "To play a recorded file, use --replay.")
@@ -129,7 +129,7 @@ test "whenever the file is out of reach, a ride gets just the lines known to be 
   outages = each(0..32)
   readable = List.filled_by(keys.size, round => round).filter(round => (outages >> round) % 2 == 0)
   scenarios.run(main, autostart: false, () => {
-    write_file("tariff.json", tariff_json)
+    write_file("tariff.json", town_json)
     write_file("gps.csv", "")
     meter = start_command("tariff.json gps.csv", has_terminal: true)
     wait_for(meter, "For hire")
@@ -206,7 +206,7 @@ test "whenever the file is out of reach, a stop gets just the lines known to be 
   for round, (_, presses) in played { keys.grow_by(presses, round) }
 
   scenarios.run(main, autostart: false, () => {
-    meter = begin_on_empty_file(tariff_json)
+    meter = begin_on_empty_file(town_json)
     for round, (is_readable, presses) in played {
       write_positions(steady(0, round * 10 + 9, 0, 0))
       if not is_readable { remove_positions() }
@@ -234,7 +234,7 @@ test "whenever the file is out of reach, a stop gets just the lines known to be 
 
 test "a recording waits for the ride, and plays at the speed that's asked for" with scenarios {
   scenarios.run(main, autostart: false, () => {
-    write_file("tariff.json", tariff_json)
+    write_file("tariff.json", town_json)
     write_positions(steady(0, 61, 0, 13))
     meter = start_command("tariff.json gps.csv --replay 10", has_terminal: true)
     _ = tasks.sleep(20s)
@@ -259,7 +259,7 @@ test "it says why it can't start" with scenarios {
     expect_refusal("tariff.json gps.csv", "can't read the tariff")
     write_file("tariff.json", "[]")
     expect_refusal("tariff.json gps.csv", "the tariff isn't valid")
-    write_file("tariff.json", tariff_json)
+    write_file("tariff.json", town_json)
     expect_refusal("tariff.json gps.csv", "can't read the positions")
     write_file("gps.csv", "")
     expect_refusal("tariff.json gps.csv", "can't use the terminal")
@@ -268,7 +268,7 @@ test "it says why it can't start" with scenarios {
 
 test "--check meters just the ride's lines" with scenarios {
   scenarios.run(main, autostart: false, () => {
-    write_file("tariff.json", tariff_json)
+    write_file("tariff.json", town_json)
     expect_refusal("tariff.json gps.csv --check 10,32", "can't read the positions")
     write_file("gps.csv", position_lines(steady(0, 49, 0, 13)).join("\n"))
     outcome = run_command("tariff.json gps.csv --check 10,32")
@@ -279,6 +279,7 @@ test "--check meters just the ride's lines" with scenarios {
   })
 }
 
+const demo_ride: [u8] = embed "../demo/ride.csv"
 const check_demo = "tariff.json gps.csv --check 0,130,205,272"
 
 fn write_full_demo() {
@@ -355,7 +356,7 @@ test "the extras' keys work on the tariff screen" with scenarios {
 test "--extras is a wrong command line unless it fits --check and the tariff" with scenarios {
   scenarios.run(main, autostart: false, () => {
     write_full_demo()
-    write_file("plain.json", tariff_json)
+    write_file("plain.json", town_json)
     misfits = ["2", "2,1,0", "5,0", "0,3", "-1,0", "1,", "1,x"].map(
       counts => "{check_demo} --extras {counts}"
     )

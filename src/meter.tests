@@ -1,8 +1,9 @@
 import ./bill { Charge }
-import ./samples { drive, instant, steady, test_tariff }
+import ./samples { drive, instant, steady }
+import ./testing/tariffs { tariff_of, town_json }
 
 fn started() -> Meter {
-  var meter = Meter.new(test_tariff())
+  var meter = Meter.new(tariff_of(town_json))
   meter.start()
   meter
 }
@@ -86,7 +87,7 @@ test "a slow logger's lasting jump is free, though it outvotes the two reports b
 }
 
 test "the way to the passenger is free, even if it was driven without signal" {
-  var meter = Meter.new(test_tariff())
+  var meter = Meter.new(tariff_of(town_json))
   drive(edit meter, steady(0, 50, 0, 13) + steady(300, 301, 4000, 13))
   meter.start()
   drive(edit meter, steady(302, 311, 4026, 13))
@@ -101,7 +102,7 @@ test "reports that are sent again aren't charged again" {
 }
 
 test "an earlier trip that's sent again isn't charged to this ride" {
-  var meter = Meter.new(test_tariff())
+  var meter = Meter.new(tariff_of(town_json))
   drive(edit meter, steady(0, 60, 0, 13))
   meter.start()
   drive(edit meter, steady(0, 60, 0, 13))

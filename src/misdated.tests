@@ -2,7 +2,8 @@
 import ./bill { Stretch }
 import ./meter { Meter }
 import ./road { estimates_on, reported_during, road_receipt, stop_and_go }
-import ./samples { drive, instant, test_tariff }
+import ./samples { drive, instant }
+import ./testing/tariffs { tariff_of, town_json }
 
 const day = 86_400
 
@@ -109,7 +110,7 @@ test "a line that's over an hour from all the others changes no charge" (
     wrong => points.all(((second, _)) => (second - wrong).abs() > 3600)
   )
 
-  var clean = Meter.new(test_tariff()), misled = List<Meter>()
+  var clean = Meter.new(tariff_of(town_json)), misled = List<Meter>()
   for index in 0..=points.size {
     for wrong in times.filter(second => not frames_stray(points, index, (second, east))) {
       misled.push(clean)
@@ -135,7 +136,7 @@ test "each gap is charged just when it has three reports after it" (trip: Trip) 
     pauses.filter(pause => 0 < pause.seconds <= 3600).map(pause => (pause, MetersPerSecond(10)))
   )
 
-  var running = Meter.new(test_tariff())
+  var running = Meter.new(tariff_of(town_json))
   running.start()
   drive(edit running, points)
   stretches = shown_on(running) else panic("there's no ride")

@@ -1,6 +1,6 @@
 // Rides in which a line is written again, or comes late, while the signal jumps.
 import ./filter { Filter }
-import ./road { reported_during, road_receipt, stop_and_go }
+import ./road { road_receipt, stop_and_go }
 import ./samples { steady, track }
 import ./suburbs { fare_of }
 import ./thresholds { Thresholds }

@@ -1,5 +1,6 @@
 import ./reports { Report }
-import ./samples { instant, spot, test_tariff }
+import ./samples { instant, spot }
+import ./testing/tariffs { tariff_of, town_json }
 
 // A leg that begins this many seconds after 20:00, when the evening does.
 fn leg(kind: motion.Kind, start: Int, seconds: Int, from_east: Int, to_east: Int) -> Leg {
@@ -14,7 +15,7 @@ fn leg(kind: motion.Kind, start: Int, seconds: Int, from_east: Int, to_east: Int
 
 // Each stretch's zone and price, and its meters or seconds to the nearest one.
 fn charges(priced: Leg, stop: Int? = none) -> List<Text> {
-  price(priced, stop, test_tariff())
+  price(priced, stop, tariff_of(town_json))
     .map(part => "{part.item.zone} {part.item.price} x {(part.quantity() + 500) / 1000}")
 }
 
@@ -35,9 +36,9 @@ test "waiting changes price when the evening begins, and when it ends" {
 }
 
 test "a requested stop renames waiting, and nothing else" {
-  expect price(leg(:waiting, 0, 10, 0, 0), 2, test_tariff())[0].item.charge == :stop(2)
+  expect price(leg(:waiting, 0, 10, 0, 0), 2, tariff_of(town_json))[0].item.charge == :stop(2)
   expect charges(leg(:waiting, 0, 10, 0, 0), 2) == ["Country 0.45 x 10"]
-  expect price(leg(:travel, 0, 10, 0, 100), 2, test_tariff())[0].item.charge == :travel
+  expect price(leg(:travel, 0, 10, 0, 100), 2, tariff_of(town_json))[0].item.charge == :travel
 }
 
 test "a gap gets the lowest price along it" {
@@ -48,7 +49,7 @@ test "a gap gets the lowest price along it" {
 }
 
 fn cost(priced: Leg) -> Int {
-  price(priced, none, test_tariff()).sum(part => part.millimeters * part.item.price.units)
+  price(priced, none, tariff_of(town_json)).sum(part => part.millimeters * part.item.price.units)
 }
 
 test "a gap never costs more than driving straight" (start: i16, seconds: u16, from: i8, to: i8) {
@@ -62,9 +63,11 @@ fn grid_point(index: Int) -> geo.Point {
 
 test "a leg that meets a corner or runs along a border is in each stretch's zone throughout" {
   // Town has a notch in its north side, and its corners are on the same grid as the legs' ends.
-  prices = samples.tariff_with(
-    "[-0.01, 0.01], [0.01, 0.01], [0.01, 0.02], [-0.01, 0.02]",
-    "[0.01, 0.01], [0.03, 0.01], [0.02, 0.02], [0.03, 0.03], [0.01, 0.03]",
+  prices = tariff_of(
+    town_json.replace(
+      "[-0.01, 0.01], [0.01, 0.01], [0.01, 0.02], [-0.01, 0.02]",
+      "[0.01, 0.01], [0.03, 0.01], [0.02, 0.02], [0.03, 0.03], [0.01, 0.03]",
+    )
   )
   for ends in 0..25 * 25 {
     from = Report { line: 1, time: 0, place: grid_point(ends / 25) }

@@ -1,15 +1,16 @@
 import time
 import ./meter { Meter }
 import ./printout { receipt_of, units_where }
-import ./samples { drive, instant, steady, test_tariff }
+import ./samples { drive, instant, steady }
 import ./suburbs { fare_of, receipt_for_lines }
+import ./testing/tariffs { tariff_of, town_json }
 
 fn receipt_from(edit running: Meter) -> Text {
-  write(running.finish() else panic("there's no ride"), test_tariff()).join("\n")
+  write(running.finish() else panic("there's no ride"), tariff_of(town_json)).join("\n")
 }
 
 test "a receipt shows how every part of the price arose" {
-  var running = Meter.new(test_tariff())
+  var running = Meter.new(tariff_of(town_json))
   running.start()
   drive(edit running, steady(3400, 3500, 0, 13) + steady(3501, 3560, 1300, 0))
   running.toggle_stop()
@@ -45,7 +46,7 @@ test "a receipt shows how every part of the price arose" {
 }
 
 test "each estimate's row has the number of its own note" {
-  var running = Meter.new(test_tariff())
+  var running = Meter.new(tariff_of(town_json))
   running.start()
   drive(edit running, steady(0, 2, 0, 0) + steady(60, 62, 0, 0) + steady(120, 122, 500, 0))
   lines = receipt_from(edit running).lines().map(line => line.words().list().join(" "))
@@ -58,7 +59,7 @@ test "each estimate's row has the number of its own note" {
 }
 
 test "a ride with no positions costs the base fare" {
-  var running = Meter.new(test_tariff())
+  var running = Meter.new(tariff_of(town_json))
   running.start()
   text = receipt_from(edit running)
   expect text.contains("No position was trusted") and text.contains("Nothing was estimated.")
@@ -66,7 +67,7 @@ test "a ride with no positions costs the base fare" {
 }
 
 test "a ride that ends before a gap's far side is confirmed says so" {
-  var running = Meter.new(test_tariff())
+  var running = Meter.new(tariff_of(town_json))
   running.start()
   drive(edit running, steady(0, 5, 0, 0) + steady(100, 101, 900, 0))
   text = receipt_from(edit running)
@@ -74,7 +75,7 @@ test "a ride that ends before a gap's far side is confirmed says so" {
 }
 
 test "a gap that's free counts as uncharged time" {
-  var running = Meter.new(test_tariff())
+  var running = Meter.new(tariff_of(town_json))
   running.start()
   drive(edit running, steady(0, 5, 0, 0) + steady(900, 905, 0, 0))
   expect receipt_from(edit running).contains("15 min 05 s went uncharged")
@@ -99,7 +100,7 @@ type Delay = Int where 1 <= it <= 30
 test "all of a parked car's time is either in the row for waiting or uncharged" (
   delays: List<Delay>,
 ) {
-  var running = Meter.new(test_tariff()), second = 2
+  var running = Meter.new(tariff_of(town_json)), second = 2
   running.start()
   drive(edit running, steady(0, second, 0, 0))
   for delay in delays + [1, 1] {

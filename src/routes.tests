@@ -6,6 +6,7 @@ import ./meter { Meter }
 import ./printout { check_arithmetic, fare_rows, rate_of, receipt_of, units_of }
 import ./samples { instant }
 import ./tariff { Period, Tariff }
+import ./testing/tariffs { tariff_of }
 
 // Maps are drawn in cells, which are 89 m high and at least 54 m wide.
 const cell_degrees = 0.0008
@@ -71,7 +72,7 @@ fn tariff_for(city: City, borders: Borders) -> Tariff {
       "elsewhere": \{{area_fields(borders.size)}}
     }
     """
-  tariff.parse(source) catch e { panic("{e.message}") }
+  tariff_of(source)
 }
 
 data Spot { east: F64, north: F64 }

@@ -3,34 +3,6 @@ import time
 import ./geo { Point }
 import ./meter { Meter }
 import ./reports { Instant, Report }
-import ./tariff { Tariff }
-
-// Town begins 1,112 m east of the origin, and ends 2,224 m east of it.
-pub const tariff_json = """
-  \{
-    "name": "Test Cabs", "currency": "EUR", "time_zone": "UTC", "base_fare": 3.00,
-    "evening": \{ "from": "20:00", "until": "06:00" },
-    "zones": [\{
-      "name": "Town",
-      "day": \{ "per_km": 2.00, "per_minute": 0.60 },
-      "evening": \{ "per_km": 3.00, "per_minute": 0.90 },
-      "border": [[-0.01, 0.01], [0.01, 0.01], [0.01, 0.02], [-0.01, 0.02]]
-    }],
-    "elsewhere": \{
-      "name": "Country",
-      "day": \{ "per_km": 1.00, "per_minute": 0.30 },
-      "evening": \{ "per_km": 1.50, "per_minute": 0.45 }
-    }
-  }
-  """
-
-pub fn test_tariff() -> Tariff { tariff_with("", "") }
-
-// Returns the test tariff with one piece of its text replaced.
-pub fn tariff_with(piece: Str, replacement: Str) -> Tariff {
-  source = if piece.is_empty() { tariff_json } else { tariff_json.replace(piece, replacement) }
-  tariff.parse(source) catch e { panic("{e.message}") }
-}
 
 const meters_per_degree = 111_194.926_645
 

@@ -1,14 +1,14 @@
 // Rides with a requested stop that no key ends.
 import ./bill { Charge }
-import ./full_demo { full_tariff, road_lines, table_in }
+import ./full_demo { road_lines, table_in }
 import ./meter { Meter }
 import ./printout { receipt_of }
 import ./road { stop_and_go }
 import ./samples { instant }
-import ./suburbs { demo_tariff }
 import ./tariff { Tariff }
+import ./testing/tariffs { demo_json, full_json, tariff_of }
 
-fn with_stop_key(lines: [Text], key: Int, prices: Tariff = full_tariff()) -> Meter {
+fn with_stop_key(lines: [Text], key: Int, prices: Tariff = tariff_of(full_json)) -> Meter {
   var running = Meter.new(prices)
   running.start()
   for index, line in lines {
@@ -113,7 +113,7 @@ test "the 500 m include a tunnel, and the few meters from the key to its mouth" 
 test "the 500 m leave out a jump" {
   var points = stop_and_go(4000, [100, 220])
   for edit point in points[90..] { point.1 += 200 }
-  var running = with_stop_key(road_lines(points), 81, demo_tariff())
+  var running = with_stop_key(road_lines(points), 81, tariff_of(demo_json))
   lines = receipt_of(edit running)
   expect table_in(lines)[1..] == [
     "Travel Suburbs day 1.056 km × 1.80/km 1.90",

@@ -2,8 +2,9 @@
 import math { tau }
 import time
 import ./meter { Meter }
-import ./samples { spot, test_tariff }
+import ./samples { spot }
 import ./suburbs { every_5s, fare_of, receipt_for }
+import ./testing/tariffs { tariff_of, town_json }
 
 test "a parked car's stray report after a gap is left out" {
   lines = receipt_for(every_5s(0, 55, 0) + [(120, 20)] + every_5s(125, 175, 0))
@@ -171,7 +172,7 @@ fn expect_no_distance(ready: Meter, good: GoodReports, stray: (Pause, Int, Int))
 
 // A meter that last saw the car this far to the west, in time for it to arrive by second 0.
 fn seen_arriving(meters: ApproachMeters) -> Meter {
-  var running = Meter.new(test_tariff())
+  var running = Meter.new(tariff_of(town_json))
   for second in -2..=0 {
     running.read_line(line_at(second - meters.ceil_div(40), -meters, 0))
   }
@@ -194,7 +195,7 @@ test "one stray between good reports never makes a parked car pay for distance" 
   bearing: Bearing,
 ) {
   (east, north) = offset(meters, bearing)
-  expect_no_distance(Meter.new(test_tariff()), good, (pause, east, north))
+  expect_no_distance(Meter.new(tariff_of(town_json)), good, (pause, east, north))
   expect_no_distance(seen_arriving(approach), good, (pause, east, north))
 }
 

@@ -5,12 +5,7 @@ import ./meter
 import ./receipt
 import ./samples { instant }
 import ./tariff { Tariff }
-
-pub const demo_json: [u8] = embed "../demo/tariff.json"
-
-pub fn demo_tariff() -> Tariff {
-  tariff.parse(demo_json) catch e { panic("{e.message}") }
-}
+import ./testing/tariffs { demo_json, tariff_of }
 
 // A point every 5 s from `start` to `end`. Each has its seconds after 11:00, and its
 // ten-thousandths of a degree north of 52°, which are 11.1 m each.
@@ -33,7 +28,7 @@ pub fn receipt_for(points: [(Int, Int)], start: Size = 0) -> List<Text> {
 pub fn receipt_for_lines(
   lines: [Text],
   start: Size = 0,
-  prices: Tariff = demo_tariff(),
+  prices: Tariff = tariff_of(demo_json),
 ) -> List<Text> {
   pressed = Keys { start, stops: [], finish: lines.size }
   finished = meter.meter_again(lines.join("\n"), pressed, prices) else panic("it's the whole file")

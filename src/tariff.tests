@@ -1,19 +1,20 @@
-import ./full_demo { full_json, more_extras, with_step }
-import ./samples { instant, spot, tariff_json, tariff_with, test_tariff }
+import ./samples { instant, spot }
+import ./testing/tariffs { full_json, more_extras, tariff_of, town_json, with_step }
 
-fn refusal(piece: Str, replacement: Str, source: [u8] = tariff_json) -> Text {
+fn refusal(piece: Str, replacement: Str, source: [u8] = town_json) -> Text {
   _ = parse(source.replace(piece, replacement)) catch e { return "{e.message}" }
   "accepted"
 }
 
 test "a tariff is read exactly" {
-  tariff = test_tariff()
+  tariff = tariff_of(town_json)
   expect tariff.base_fare == 3.00
   expect tariff.elsewhere.evening == Rates { per_km: 1.50, per_minute: 0.45 }
 }
 
 test "a tariff may change some thresholds, and keep the rest" {
-  tariff = tariff_with(`"base_fare"`, `"signal": {"wander_meters": 30}, "base_fare"`)
+  tariff =
+    tariff_of(town_json.replace(`"base_fare"`, `"signal": {"wander_meters": 30}, "base_fare"`))
   expect tariff.signal == Thresholds { wander_meters: 30 }
 }
 
@@ -69,9 +70,9 @@ test "a percent is from 0 to 100, with at most two decimals" {
 }
 
 test "a step is a price above zero, and the base fare and the rates needn't be multiples of it" {
-  expect test_tariff().round_to is none
+  expect tariff_of(town_json).round_to is none
   step = each("0.01", "0.07", "1000000.00")
-  expect parse(with_step(tariff_json, step)).round_to == Money.read(step)
+  expect parse(with_step(town_json, step)).round_to == Money.read(step)
 }
 
 test "the tax on the largest fare doesn't overflow" {
@@ -90,13 +91,13 @@ test "a place is in the first zone that holds it, or else elsewhere" {
   rates = `{"per_km": 1, "per_minute": 1}`
   border = "[[-0.01, 0.015], [0.01, 0.015], [0, 0.05]]"
   port = `{"name": "Port", ` + `"day": ` + rates + `, "evening": ` + rates + `, "border": ` + border
-  tariff = tariff_with("}],", "}, {port}}],")
+  tariff = tariff_of(town_json.replace("}],", "}, {port}}],"))
   names = [1111, 1113, 2000, 2300].map(east => "{tariff.area_at(spot(east)).name}")
   expect names == ["Country", "Town", "Town", "Port"]
 }
 
 test "evening includes its first instant and not its last" {
-  tariff = test_tariff()
+  tariff = tariff_of(town_json)
   expect tariff.period_at(instant("2027-01-07T19:59:59.999Z")) == :day
   expect tariff.period_at(instant("2027-01-07T20:00:00Z")) == :evening
   expect tariff.period_at(instant("2027-01-08T05:59:59.999Z")) == :evening
@@ -104,14 +105,14 @@ test "evening includes its first instant and not its last" {
 }
 
 test "an evening may end before midnight" {
-  tariff = tariff_with("06:00", "23:00")
+  tariff = tariff_of(town_json.replace("06:00", "23:00"))
   periods =
     ["19", "22", "23", "01"].map(hour => tariff.period_at(instant("2027-01-07T{hour}:00:00Z")))
   expect periods == [:day, :evening, :day, :day]
 }
 
 test "evening follows the tariff's own clocks, in winter and in summer" {
-  berlin = tariff_with("UTC", "Europe/Berlin")
+  berlin = tariff_of(town_json.replace("UTC", "Europe/Berlin"))
   (start, change) = each(
     ("2027-01-07T12:00:00Z", "2027-01-07T19:00:00Z"),
     ("2027-07-07T12:00:00Z", "2027-07-07T18:00:00Z"),
@@ -123,13 +124,13 @@ test "evening follows the tariff's own clocks, in winter and in summer" {
 }
 
 test "an evening whose end the clocks skip ends when they jump" {
-  tariff = parse(tariff_json.replace("UTC", "Europe/Berlin").replace("06:00", "02:30"))
+  tariff = parse(town_json.replace("UTC", "Europe/Berlin").replace("06:00", "02:30"))
   expect tariff.next_period_change(instant("2027-03-27T22:00:00Z"), time.max_millis)
     == instant("2027-03-28T01:00:00Z")
 }
 
 test "the period changes where it's said to, in any year" (start: Instant) {
-  tariff = tariff_with("UTC", "Pacific/Auckland")
+  tariff = tariff_of(town_json.replace("UTC", "Pacific/Auckland"))
   change = tariff.next_period_change(start, time.max_millis) else return
   expect start < change <= start + 15 * 3_600_000
   expect tariff.period_at(change - 1) == tariff.period_at(start)

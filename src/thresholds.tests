@@ -1,12 +1,12 @@
 // Rides under tariffs that change one of the thresholds.
 import ./full_demo { road_lines }
 import ./road { stop_and_go }
-import ./suburbs { demo_json, every_5s, fare_of, receipt_for_lines }
-import ./tariff
+import ./suburbs { every_5s, fare_of, receipt_for_lines }
+import ./testing/tariffs { demo_json, tariff_of, with_field }
 
 fn receipt_under(name: Str, value: Int, points: [(Int, Int)]) -> List<Text> {
-  source = demo_json.replace(`"base_fare"`, "\"signal\": \{\"{name}\": {value}}, \"base_fare\"")
-  receipt_for_lines(road_lines(points), prices: tariff.parse(source))
+  source = with_field(demo_json, "signal", "\{\"{name}\": {value}}")
+  receipt_for_lines(road_lines(points), prices: tariff_of(source))
 }
 
 test "a slow logger's waiting is charged only if its interval isn't a gap" {

@@ -1,15 +1,14 @@
 // A Session runs the view with no terminal.
-import ./full_demo {
-  drives_from, full_json, full_tariff, more_extras, road_lines, rounding, table_in,
-}
+import ./full_demo { drives_from, road_lines, table_in }
 import ./meter { Meter }
 import ./road { stop_and_go }
-import ./samples { position_lines, steady, test_tariff }
-import ./suburbs { demo_tariff, every_5s, lines_for, receipt_for }
+import ./samples { position_lines, steady }
+import ./suburbs { every_5s, lines_for, receipt_for }
+import ./testing/tariffs { demo_json, full_json, more_extras, tariff_of, town_json, with_step }
 
 type Screen { state: App, session: ui.Session }
 
-fn Screen.new(prices: Tariff = test_tariff()) -> Screen {
+fn Screen.new(prices: Tariff = tariff_of(town_json)) -> Screen {
   Screen { state: App.new(Meter.new(prices)), session: ui.Session.new((80, 24)) }
 }
 
@@ -73,7 +72,7 @@ test "reports from before the ride's latest are said to be rejected" {
 
 test "the screen and the receipt say that the clock went back" {
   points = every_5s(0, 30, 0, 5) + every_5s(3035, 3045, 35, 5) + every_5s(50, 300, 50, 5)
-  var screen = Screen { ..Screen.new(), state: App.new(Meter.new(demo_tariff())) }
+  var screen = Screen { ..Screen.new(), state: App.new(Meter.new(tariff_of(demo_json))) }
   _ = screen.press("s")
   for index, line in lines_for(points) {
     screen.state.read_line(line)
@@ -191,7 +190,7 @@ test "a narrow screen hides no amount" {
 }
 
 test "each screen can be drawn at any size" {
-  var screen = Screen.new(each(test_tariff(), full_tariff()))
+  var screen = Screen.new(each(tariff_of(town_json), tariff_of(full_json)))
   screen.session.resize(each((0, 0), (1, 1), (20, 5), (300, 100)))
   for keys in ["", "s", "r", "1", "t", "t", "f"] {
     _ = screen.press(keys)
@@ -216,7 +215,7 @@ fn shows_total(text: Str, total: Str) -> Bool {
 }
 
 test "the minimum is on the tariff screen, the display and the receipt" {
-  var screen = Screen.new(full_tariff())
+  var screen = Screen.new(tariff_of(full_json))
   expect screen.press("").contains("The minimum fare is 7.00.")
   expect has_row(screen.press("s"), "Minimum 7.00 3.10")
   for text in [screen.drive_road(drives_from(4505, 50)), screen.press("f")] {
@@ -225,7 +224,7 @@ test "the minimum is on the tariff screen, the display and the receipt" {
 }
 
 test "the display has a cap once finishing would get it" {
-  var screen = Screen.new(full_tariff())
+  var screen = Screen.new(tariff_of(full_json))
   expect screen.press("").contains("12.00, Suburbs to Centre")
   _ = screen.press("s")
   outside = screen.drive_road(drives_from(4505, 270))
@@ -236,7 +235,7 @@ test "the display has a cap once finishing would get it" {
 }
 
 test "keys add extras up to their most, and x takes back the latest that's charged" {
-  var screen = Screen.new(full_tariff())
+  var screen = Screen.new(tariff_of(full_json))
   expect screen.press("1").contains("1 Luggage: 1.00 each, at most 4")
   expect screen.press("s").contains("[1] Luggage  [2] Toll")
   _ = screen.drive_road(drives_from(4505, 50))
@@ -254,7 +253,7 @@ test "keys add extras up to their most, and x takes back the latest that's charg
 }
 
 test "a ride that starts while the file can't be read keeps its extras" {
-  var screen = Screen.new(full_tariff())
+  var screen = Screen.new(tariff_of(full_json))
   screen.state.fall_behind()
   _ = screen.press("s21")
   expect shows_total(screen.drive_road(drives_from(4505, 300)), "10.50")
@@ -264,7 +263,7 @@ test "a ride that starts while the file can't be read keeps its extras" {
 test "all nine extras' keys are on the screen, with the total and every warning" {
   name = each("Pet", "Surcharge for a pickup at the airport, terminal", "東京".repeat(100))
   list = `"extras": [`
-  prices = full_tariff([(list, list + more_extras(7, name))])
+  prices = tariff_of(full_json.replace(list, list + more_extras(7, name)))
   var screen = Screen.new(prices)
   _ = screen.press("s123456789")
   text = screen.drive_road(every_5s(100, 110, 4505) + every_5s(0, 40, 4505))
@@ -285,20 +284,21 @@ test "all nine extras' keys are on the screen, with the total and every warning"
 }
 
 test "the tariff screen gives the tax, and the extras that don't have it" {
-  var screen = Screen.new(full_tariff())
+  var screen = Screen.new(tariff_of(full_json))
   text = screen.press("")
   expect text.contains("Prices include VAT at 7%.") and text.count("not taxed") == 1
   expect text.contains("2 Toll: 2.50 each, at most 2, not taxed")
 }
 
 test "the tariff screen gives the step, if there is one" {
-  var stepped = Screen.new(rounding(full_json, "0.1")), exact = Screen.new(full_tariff())
+  var stepped = Screen.new(tariff_of(with_step(full_json, "0.1")))
+  var exact = Screen.new(tariff_of(full_json))
   expect stepped.press("").contains("The total is rounded to 0.10.")
   expect not exact.press("").contains("rounded")
 }
 
 test "the display has the rounded total that finishing would give, with or without an extra" {
-  var screen = Screen.new(rounding(full_json, "0.10"))
+  var screen = Screen.new(tariff_of(with_step(full_json, "0.10")))
   expect not screen.press("s").contains("Rounding")
   _ = screen.drive_road(every_5s(0, 300, 5105, -10))
   for (keys, total) in [("", "16.10"), ("2", "18.60"), ("x", "16.10"), ("f", "16.10")] {
@@ -310,7 +310,7 @@ test "the display has the rounded total that finishing would give, with or witho
 test "the screen shows a requested stop until the car drives off, or has gone 500 m" {
   (drives_off, key, shown, gone) = each((110, 100, 130, 200), (220, 215, 220, 230))
   points = stop_and_go(4600, [100, drives_off, 410])
-  var screen = Screen.new(full_tariff())
+  var screen = Screen.new(tariff_of(full_json))
   _ = screen.press("s")
   _ = screen.drive_road(points[..key + 1])
   _ = screen.press("r")

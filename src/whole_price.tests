@@ -1,13 +1,14 @@
 // Generated tariffs, rides and keys, whose printed receipts are compared with a plain model. The
 // model takes the metered rows as they're printed, and works in whole cents.
 import ./basket { Basket }
-import ./full_demo { full_tariff, riding, road_lines, table_in }
+import ./full_demo { riding, road_lines, table_in }
 import ./keys { Counts, Keys }
 import ./meter
 import ./printout { receipt_of }
 import ./receipt
-import ./suburbs { demo_tariff, every_5s }
+import ./suburbs { every_5s }
 import ./tariff { Cap, Extra, Money, Percent, Tariff, Tax }
+import ./testing/tariffs { demo_json, full_json, tariff_of }
 
 type Cents = Int where 0 <= it <= 1500
 type Few = Int where 1 <= it <= 3
@@ -41,7 +42,7 @@ fn Terms.tariff(self) -> Tariff {
 
   tax = Tax { name: "VAT", percent: @percent }
   round_to = if @coin is some(cents) { tariff.Step.of(Money.units(cents)) } else { none }
-  Tariff { ..full_tariff(), caps, minimum_fare: @price(@minimum), extras, tax, round_to }
+  Tariff { ..tariff_of(full_json), caps, minimum_fare: @price(@minimum), extras, tax, round_to }
 }
 
 type Hops = Int where -20 <= it <= 20
@@ -117,7 +118,7 @@ test "the whole price is the model's, and the foot works it out again" (
 ) {
   prices = terms.tariff()
   var points = every_5s(0, 10, 5055 + start * 10), held = List<Int>()
-  var meters = [riding(points, prices), riding(points, demo_tariff())]
+  var meters = [riding(points, prices), riding(points, tariff_of(demo_json))]
   for step in steps.first_items(30) {
     (second, north) = points[points.size - 1]
     var added = List<(Int, Int)>()
