@@ -1,8 +1,9 @@
 // Rides in which a gap ends at a place where the car isn't, and the signal then jumps back.
-import ./bill { Stretch }
 import ./meter { Meter }
 import ./samples { drive, steady }
-import ./suburbs { every_5s, fare_of, receipt_for }
+import ./suburbs { every_5s, receipt_for }
+import ./testing/receipts { fare_of }
+import ./testing/rides { started, stretches_if_finished }
 import ./testing/tariffs { tariff_of, town_json }
 
 // A parked car's signal comes back 20 km off after ten minutes, and stays there up to `last`.
@@ -107,10 +108,6 @@ fn brief_run(start: Int, east: Int, speed: MetersPerSecond, delays: [Delay]) -> 
   points
 }
 
-fn stretches_if_finished(take running: Meter) -> List<Stretch> {
-  (running.finish() else panic("there's no ride")).ride.bill.stretches
-}
-
 test "from the jump back on, a false place costs the same as if the signal had stayed away" (
   speed: MetersPerSecond,
   gap: GapSeconds,
@@ -148,8 +145,7 @@ test "a tunnel is paid for, whatever jump back is rejected after it" (
   speed: MetersPerSecond,
   delays: List<Delay>,
 ) {
-  var clean = Meter.new(tariff_of(town_json))
-  clean.start()
+  var clean = started()
   after = brief_run(gap + 2, gap * 20, speed, delays.filter(delay => delay <= 15))
   drive(edit clean, steady(-2, 0, 0, 0) + steady(gap, gap + 1, gap * 20, 0) + after)
   expect stretches_if_finished(clean).first() is some(tunnel)

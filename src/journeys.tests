@@ -5,10 +5,11 @@ import time
 import ./bill { Item, Statement }
 import ./geo
 import ./meter { Meter }
-import ./printout { check_arithmetic, fare_rows, receipt_of, units_where }
 import ./receipt
 import ./reports
 import ./samples { drive, position_lines }
+import ./testing/receipts { check_arithmetic, fare_rows, units_where }
+import ./testing/rides { receipt_of, started }
 import ./testing/tariffs { tariff_of, town_json }
 
 type Seconds = Int where 40 <= it <= 150
@@ -62,7 +63,7 @@ test "a receipt is close to what really happened" (
   for episode in taken { journey.live(episode, interval, edit rng) }
   running.start()
   drive(edit running, journey.reports)
-  lines = receipt_of(edit running)
+  lines = receipt_of(running)
   check_arithmetic(lines)
 
   // At each end of the ride, up to an interval goes unreported, and the last report, which may
@@ -169,8 +170,7 @@ test "whatever happens, the settled fare never falls, adds up, and can be worked
 test "reports from anywhere, at any date, make a receipt that adds up" (
   visits: List<(reports.Instant, geo.Point)>,
 ) {
-  var running = Meter.new(tariff_of(town_json.replace("UTC", "Pacific/Kiritimati")))
-  running.start()
+  var running = started(tariff_of(town_json.replace("UTC", "Pacific/Kiritimati")))
   for (at, place) in visits.first_items(8) {
     for later in [0, 15_000, 30_000] {
       stamp = time.format(Moment.from_ms(min(at + later, time.max_millis)))
@@ -178,5 +178,5 @@ test "reports from anywhere, at any date, make a receipt that adds up" (
     }
   }
 
-  check_arithmetic(receipt_of(edit running))
+  check_arithmetic(receipt_of(running))
 }

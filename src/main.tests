@@ -5,10 +5,10 @@ import server/scenarios {
   HostProcess, becomes_true, main_host, run_command, start_command, write_file,
 }
 import ./digits
-import ./full_demo { road_lines, table_in }
-import ./printout { fare_rows, units_of }
+import ./full_demo { road_lines }
 import ./road { stop_and_go }
 import ./samples { position_lines, steady }
+import ./testing/receipts { fare_rows, table_in, units_of }
 import ./testing/tariffs { demo_json, full_json, town_json, with_step }
 
 fn screen(meter: HostProcess) -> Text {

@@ -1,12 +1,7 @@
 import ./bill { Charge }
 import ./samples { drive, instant, steady }
+import ./testing/rides { started, stretches_if_finished }
 import ./testing/tariffs { tariff_of, town_json }
-
-fn started() -> Meter {
-  var meter = Meter.new(tariff_of(town_json))
-  meter.start()
-  meter
-}
 
 fn ride_on(meter: Meter) -> Ride { meter.ride else panic("there's no ride") }
 
@@ -81,7 +76,7 @@ test "a slow logger's lasting jump is free, though it outvotes the two reports b
   var meter = started()
   for tick in 0..20 {
     drive(edit meter, [(tick * 20, tick * 20 * speed + 2600 * Int(6 <= tick < 6 + length))])
-    measured = meter.ride_so_far()?.bill.stretches.sum(part => part.millimeters) else never
+    measured = stretches_if_finished(meter).sum(part => part.millimeters)
     expect measured / 1000 <= tick * 20 * speed
   }
 }
@@ -220,7 +215,7 @@ test "a parked car pays nothing for a jump of under 30 s, however its signal sca
   for east in places.first_items(29) { points.push((points.size, east)) }
   for point in points + steady(points.size, points.size + 2, 0, 0) {
     drive(edit meter, [point])
-    expect meter.ride_so_far()?.bill.stretches.sum(part => part.millimeters) == 0
+    expect stretches_if_finished(meter).sum(part => part.millimeters) == 0
   }
 
   // The signal is trusted again when it comes back.

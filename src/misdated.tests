@@ -1,8 +1,9 @@
 // Rides in which one line has the wrong time.
-import ./bill { Stretch }
 import ./meter { Meter }
-import ./road { estimates_on, reported_during, road_receipt, stop_and_go }
+import ./road { reported_during, road_receipt, stop_and_go }
 import ./samples { drive, instant }
+import ./testing/receipts { estimates_on }
+import ./testing/rides { started, stretches_if_finished }
 import ./testing/tariffs { tariff_of, town_json }
 
 const day = 86_400
@@ -76,8 +77,6 @@ fn points_of(trip: [(Pause, MetersPerSecond)]) -> List<(Int, Int)> {
   })
 }
 
-fn shown_on(running: Meter) -> List<Stretch>? { running.ride_so_far()?.bill.stretches }
-
 // Whether the wrong line, put at `index`, makes the first report after a silence look like a parked
 // car's stray. Rule 9 in NOTES.md then applies instead.
 fn frames_stray(points: [(Int, Int)], index: Int, wrong: (Int, Int)) -> Bool {
@@ -122,7 +121,11 @@ test "a line that's over an hour from all the others changes no charge" (
       for edit running in misled { running.start() }
     }
 
-    for running in misled { expect shown_on(running) == shown_on(clean) }
+    if clean.ride is not none {
+      expected = stretches_if_finished(clean)
+      for running in misled { expect stretches_if_finished(running) == expected }
+    }
+
     point = points.get(index) else break
     drive(edit clean, [point])
     for edit running in misled { drive(edit running, [point]) }
@@ -136,10 +139,9 @@ test "each gap is charged just when it has three reports after it" (trip: Trip) 
     pauses.filter(pause => 0 < pause.seconds <= 3600).map(pause => (pause, MetersPerSecond(10)))
   )
 
-  var running = Meter.new(tariff_of(town_json))
-  running.start()
+  var running = started()
   drive(edit running, points)
-  stretches = shown_on(running) else panic("there's no ride")
+  stretches = stretches_if_finished(running)
   for index in 1..points.size {
     (from, to) = (points[index - 1].0 * 1000, points[index].0 * 1000)
     zero = instant("2027-01-07T19:00:00Z")

@@ -1,5 +1,7 @@
 // Rides with a logger that writes 0,0 when it has no fix.
-import ./suburbs { every_5s, fare_of, lines_for, receipt_for_lines }
+import ./suburbs { every_5s, lines_for }
+import ./testing/receipts { fare_of }
+import ./testing/rides { receipt_for_lines }
 
 fn no_fix(start: Int, end: Int, place: Str = "0,0") -> List<Text> {
   lines_for(every_5s(start, end, 0)).map(line => "{line.cut(',').0},{place}")

@@ -2,7 +2,7 @@
 import ./filter { Filter }
 import ./road { road_receipt, stop_and_go }
 import ./samples { steady, track }
-import ./suburbs { fare_of }
+import ./testing/receipts { fare_of }
 import ./thresholds { Thresholds }
 
 test "a repeated old line doesn't get a jump of two reports believed" {

@@ -1,23 +1,16 @@
 import time
-import ./meter { Meter }
-import ./printout { receipt_of, units_where }
 import ./samples { drive, instant, steady }
-import ./suburbs { fare_of, receipt_for_lines }
-import ./testing/tariffs { tariff_of, town_json }
-
-fn receipt_from(edit running: Meter) -> Text {
-  write(running.finish() else panic("there's no ride"), tariff_of(town_json)).join("\n")
-}
+import ./testing/receipts { fare_of, single_spaced, units_where }
+import ./testing/rides { receipt_for_lines, receipt_of, started }
 
 test "a receipt shows how every part of the price arose" {
-  var running = Meter.new(tariff_of(town_json))
-  running.start()
+  var running = started()
   drive(edit running, steady(3400, 3500, 0, 13) + steady(3501, 3560, 1300, 0))
   running.toggle_stop()
   drive(edit running, steady(3561, 3650, 1300, 0) + [(3651, 50_000)] + steady(3652, 3660, 1300, 0))
   running.toggle_stop()
   drive(edit running, steady(3720, 3730, 2100, 0) + steady(3731, 3770, 9000, 0))
-  expect receipt_from(edit running) == """
+  expect receipt_of(running).join("\n") == """
     Test Cabs
     First position  7 Jan 2027 19:56:40 UTC
     Last position   7 Jan 2027 20:02:50 UTC
@@ -46,10 +39,9 @@ test "a receipt shows how every part of the price arose" {
 }
 
 test "each estimate's row has the number of its own note" {
-  var running = Meter.new(tariff_of(town_json))
-  running.start()
+  var running = started()
   drive(edit running, steady(0, 2, 0, 0) + steady(60, 62, 0, 0) + steady(120, 122, 500, 0))
-  lines = receipt_from(edit running).lines().map(line => line.words().list().join(" "))
+  lines = receipt_of(running).map(line => single_spaced(line))
   expect lines.filter(line => line.contains("*")) == [
     "Estimated *1 Country day 0.000 km × 1.00/km 0.00",
     "Estimated *2 Country day 0.499 km × 1.00/km 0.49",
@@ -59,26 +51,23 @@ test "each estimate's row has the number of its own note" {
 }
 
 test "a ride with no positions costs the base fare" {
-  var running = Meter.new(tariff_of(town_json))
-  running.start()
-  text = receipt_from(edit running)
+  var running = started()
+  text = receipt_of(running).join("\n")
   expect text.contains("No position was trusted") and text.contains("Nothing was estimated.")
   expect text.lines().any(line => line.words().list() == ["Total", "EUR", "3.00"])
 }
 
 test "a ride that ends before a gap's far side is confirmed says so" {
-  var running = Meter.new(tariff_of(town_json))
-  running.start()
+  var running = started()
   drive(edit running, steady(0, 5, 0, 0) + steady(100, 101, 900, 0))
-  text = receipt_from(edit running)
+  text = receipt_of(running).join("\n")
   expect text.contains("still in doubt") and not text.contains("Estimated")
 }
 
 test "a gap that's free counts as uncharged time" {
-  var running = Meter.new(tariff_of(town_json))
-  running.start()
+  var running = started()
   drive(edit running, steady(0, 5, 0, 0) + steady(900, 905, 0, 0))
-  expect receipt_from(edit running).contains("15 min 05 s went uncharged")
+  expect receipt_of(running).join("\n").contains("15 min 05 s went uncharged")
 }
 
 test "a ride's length is the time that passed, even as summer time begins" {
@@ -100,15 +89,14 @@ type Delay = Int where 1 <= it <= 30
 test "all of a parked car's time is either in the row for waiting or uncharged" (
   delays: List<Delay>,
 ) {
-  var running = Meter.new(tariff_of(town_json)), second = 2
-  running.start()
+  var running = started(), second = 2
   drive(edit running, steady(0, second, 0, 0))
   for delay in delays + [1, 1] {
     second += delay
     drive(edit running, [(second, 0)])
   }
 
-  lines = receipt_of(edit running)
+  lines = receipt_of(running)
   uncharged = second - units_where(lines, ["Waiting"])
   expect lines.has("Of {minutes(second)} between them, {minutes(uncharged)} went uncharged.")
 }

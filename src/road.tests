@@ -1,7 +1,7 @@
 // Rides due north with a report every second, for the tests of several modules. Points are as for
 // `every_5s`.
 import ./full_demo { road_lines }
-import ./suburbs { receipt_for_lines }
+import ./testing/rides { receipt_for_lines }
 
 // The car drives at 40 km/h until the first of `changes`, stands until the second, and so on.
 pub fn stop_and_go(north: Int, changes: [Int]) -> List<(Int, Int)> {
@@ -21,8 +21,3 @@ pub fn reported_during(points: [(Int, Int)], spans: [(Int, Int)]) -> List<(Int, 
 }
 
 pub fn road_receipt(points: [(Int, Int)]) -> List<Text> { receipt_for_lines(road_lines(points)) }
-
-// The kilometers of each estimate on a receipt.
-pub fn estimates_on(lines: [Text]) -> List<Text> {
-  lines.filter(line => line.starts_with("Estimated")).map(line => "{line.words().list()[4]}")
-}

@@ -2,10 +2,10 @@
 // the printed receipt has to agree with a plain model, which shares no geometry with the meter.
 import math { tau }
 import time
-import ./meter { Meter }
-import ./printout { check_arithmetic, fare_rows, rate_of, receipt_of, units_of }
 import ./samples { instant }
 import ./tariff { Period, Tariff }
+import ./testing/receipts { check_arithmetic, fare_rows, rate_of, units_of }
+import ./testing/rides { receipt_of, started }
 import ./testing/tariffs { tariff_of }
 
 // Maps are drawn in cells, which are 89 m high and at least 54 m wide.
@@ -242,10 +242,9 @@ fn check_estimate(row: [Text], passed: [Piece]) {
 fn check_route(city: City, borders: Borders, moves: [Move], before_edge: Seconds) {
   var route = Route { city, borders, second: -before_edge }
   route.follow(moves)
-  var running = Meter.new(tariff_for(city, borders))
-  running.start()
+  var running = started(tariff_for(city, borders))
   for line in route.lines { running.read_line(line) }
-  lines = receipt_of(edit running)
+  lines = receipt_of(running)
   check_arithmetic(lines)
   check_measured(fare_rows(lines).filter(row => row[0] != "Estimated"), route.pieces)
 

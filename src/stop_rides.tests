@@ -1,16 +1,16 @@
 // Rides with a requested stop that no key ends.
 import ./bill { Charge }
-import ./full_demo { road_lines, table_in }
+import ./full_demo { road_lines }
 import ./meter { Meter }
-import ./printout { receipt_of }
 import ./road { stop_and_go }
 import ./samples { instant }
 import ./tariff { Tariff }
+import ./testing/receipts { table_in }
+import ./testing/rides { receipt_of, started }
 import ./testing/tariffs { demo_json, full_json, tariff_of }
 
 fn with_stop_key(lines: [Text], key: Int, prices: Tariff = tariff_of(full_json)) -> Meter {
-  var running = Meter.new(prices)
-  running.start()
+  var running = started(prices)
   for index, line in lines {
     if index == key { running.toggle_stop() }
     running.read_line(line)
@@ -21,8 +21,8 @@ fn with_stop_key(lines: [Text], key: Int, prices: Tariff = tariff_of(full_json))
 
 // The rows for time, and the total.
 fn time_rows(changes: [Int], key: Int) -> List<Text> {
-  var running = with_stop_key(road_lines(stop_and_go(4600, changes)), key)
-  table_in(receipt_of(edit running)).filter(row => row.contains("/min") or row.starts_with("Total"))
+  running = with_stop_key(road_lines(stop_and_go(4600, changes)), key)
+  table_in(receipt_of(running)).filter(row => row.contains("/min") or row.starts_with("Total"))
 }
 
 test "a stop that's marked late in a wait ends when the car drives off" {
@@ -113,8 +113,8 @@ test "the 500 m include a tunnel, and the few meters from the key to its mouth" 
 test "the 500 m leave out a jump" {
   var points = stop_and_go(4000, [100, 220])
   for edit point in points[90..] { point.1 += 200 }
-  var running = with_stop_key(road_lines(points), 81, tariff_of(demo_json))
-  lines = receipt_of(edit running)
+  running = with_stop_key(road_lines(points), 81, tariff_of(demo_json))
+  lines = receipt_of(running)
   expect table_in(lines)[1..] == [
     "Travel Suburbs day 1.056 km × 1.80/km 1.90",
     "Stop 1 Suburbs day 1 min 46 s × 0.40/min 0.70",

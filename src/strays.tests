@@ -3,7 +3,9 @@ import math { tau }
 import time
 import ./meter { Meter }
 import ./samples { spot }
-import ./suburbs { every_5s, fare_of, receipt_for }
+import ./suburbs { every_5s, receipt_for }
+import ./testing/receipts { fare_of }
+import ./testing/rides { stretches_if_finished }
 import ./testing/tariffs { tariff_of, town_json }
 
 test "a parked car's stray report after a gap is left out" {
@@ -143,11 +145,6 @@ fn line_at(second: Int, east: Int, north: Int) -> Text {
   "{stamp},{F64(place.latitude + 1) / 1e7},{F64(place.longitude) / 1e7}"
 }
 
-fn millimeters_if_finished(take running: Meter) -> Int {
-  finished = running.finish() else panic("there's no ride")
-  finished.ride.bill.stretches.sum(stretch => stretch.millimeters)
-}
-
 // The stray takes each place between two good reports, and the ride starts at each line. It may
 // finish at any line after the stray.
 fn expect_no_distance(ready: Meter, good: GoodReports, stray: (Pause, Int, Int)) {
@@ -164,7 +161,9 @@ fn expect_no_distance(ready: Meter, good: GoodReports, stray: (Pause, Int, Int))
       for index, line in lines {
         if index == start { running.start() }
         running.read_line(line)
-        if index >= start and index > stray_index { expect millimeters_if_finished(running) == 0 }
+        if index >= start and index > stray_index {
+          expect stretches_if_finished(running).sum(part => part.millimeters) == 0
+        }
       }
     }
   }
@@ -223,5 +222,5 @@ test "a parked car's stray adds nothing to the way that it goes later without si
   }
 
   // The gap begins at a good report, which is under 25 m from the car.
-  expect millimeters_if_finished(running) <= (trip.0 + 25) * 1000
+  expect stretches_if_finished(running).sum(part => part.millimeters) <= (trip.0 + 25) * 1000
 }

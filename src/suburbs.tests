@@ -1,11 +1,7 @@
 // Rides through the demo tariff's suburbs by day, for the tests of several modules.
 import time
-import ./keys { Keys }
-import ./meter
-import ./receipt
 import ./samples { instant }
-import ./tariff { Tariff }
-import ./testing/tariffs { demo_json, tariff_of }
+import ./testing/rides { receipt_for_lines }
 
 // A point every 5 s from `start` to `end`. Each has its seconds after 11:00, and its
 // ten-thousandths of a degree north of 52°, which are 11.1 m each.
@@ -22,19 +18,4 @@ pub fn lines_for(points: [(Int, Int)], longitude: Str = "13.0") -> List<Text> {
 
 pub fn receipt_for(points: [(Int, Int)], start: Size = 0) -> List<Text> {
   receipt_for_lines(lines_for(points), start)
-}
-
-// The receipt that --check prints, with one space between words.
-pub fn receipt_for_lines(
-  lines: [Text],
-  start: Size = 0,
-  prices: Tariff = tariff_of(demo_json),
-) -> List<Text> {
-  pressed = Keys { start, stops: [], finish: lines.size }
-  finished = meter.meter_again(lines.join("\n"), pressed, prices) else panic("it's the whole file")
-  receipt.write(finished, prices).map(line => line.words().list().join(" "))
-}
-
-pub fn fare_of(lines: [Text]) -> List<Text> {
-  lines.filter(line => line.contains("×") or line.starts_with("Total"))
 }

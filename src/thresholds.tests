@@ -1,7 +1,9 @@
 // Rides under tariffs that change one of the thresholds.
 import ./full_demo { road_lines }
 import ./road { stop_and_go }
-import ./suburbs { every_5s, fare_of, receipt_for_lines }
+import ./suburbs { every_5s }
+import ./testing/receipts { fare_of }
+import ./testing/rides { receipt_for_lines }
 import ./testing/tariffs { demo_json, tariff_of, with_field }
 
 fn receipt_under(name: Str, value: Int, points: [(Int, Int)]) -> List<Text> {

@@ -2,9 +2,11 @@
 import ./filter { Filter }
 import ./full_demo { road_lines }
 import ./reports { Report }
-import ./road { estimates_on, reported_during, stop_and_go }
+import ./road { reported_during, stop_and_go }
 import ./samples { spot, steady, track }
-import ./suburbs { lines_for, receipt_for_lines }
+import ./suburbs { lines_for }
+import ./testing/receipts { estimates_on }
+import ./testing/rides { receipt_for_lines }
 import ./thresholds { Thresholds }
 
 // The signal is back from `first` to 182, and the lines for `astray` are 3.4 km to the east.

@@ -1,9 +1,10 @@
 // A Session runs the view with no terminal.
-import ./full_demo { drives_from, road_lines, table_in }
+import ./full_demo { drives_from, road_lines }
 import ./meter { Meter }
 import ./road { stop_and_go }
 import ./samples { position_lines, steady }
 import ./suburbs { every_5s, lines_for, receipt_for }
+import ./testing/receipts { single_spaced, table_in }
 import ./testing/tariffs { demo_json, full_json, more_extras, tariff_of, town_json, with_step }
 
 type Screen { state: App, session: ui.Session }
@@ -207,7 +208,7 @@ fn Screen.drive_road(edit self, points: [(Int, Int)]) -> Text {
 
 // Whether one row of the screen has these words, however they're spaced.
 fn has_row(text: Str, words: Str) -> Bool {
-  text.lines().any(row => row.words().list().join(" ").contains(words))
+  text.lines().any(row => single_spaced(row).contains(words))
 }
 
 fn shows_total(text: Str, total: Str) -> Bool {

@@ -1,13 +1,14 @@
 // Generated tariffs, rides and keys, whose printed receipts are compared with a plain model. The
 // model takes the metered rows as they're printed, and works in whole cents.
 import ./basket { Basket }
-import ./full_demo { riding, road_lines, table_in }
+import ./full_demo { riding, road_lines }
 import ./keys { Counts, Keys }
 import ./meter
-import ./printout { receipt_of }
 import ./receipt
 import ./suburbs { every_5s }
 import ./tariff { Cap, Extra, Money, Percent, Tariff, Tax }
+import ./testing/receipts { table_in }
+import ./testing/rides { receipt_of }
 import ./testing/tariffs { demo_json, full_json, tariff_of }
 
 type Cents = Int where 0 <= it <= 1500
@@ -149,9 +150,9 @@ test "the whole price is the model's, and the foot works it out again" (
   }
 
   // The metered rows come from a meter whose tariff has none of the five fields.
-  plain = table_in(receipt_of(edit meters[1]))
+  plain = table_in(receipt_of(meters[1]))
   metered = plain[..plain.size - 1]
-  printed = receipt_of(edit meters[0])
+  printed = receipt_of(meters[0])
   var rows = table_in(printed)
   note = rows.pop() else panic("there's no table")
   route = (zone_at(points[0].1), zone_at(points[points.size - 1].1))

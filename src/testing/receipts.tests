@@ -1,6 +1,25 @@
-// Reads a printed receipt as a passenger would, for the tests of whole rides.
-import ./meter { Meter }
-import ./receipt
+// Reads a printed receipt as a passenger would.
+
+pub fn single_spaced(line: Str) -> Text { line.words().list().join(" ") }
+
+// The table and any note directly under it, with no rule and one space between words.
+pub fn table_in(lines: [Text]) -> List<Text> {
+  lines
+    .split_where(line => line.is_empty())
+    .list()[1]
+    .filter(line => not line.starts_with("-"))
+    .map(line => single_spaced(line))
+}
+
+// The rows that have a rate, and the total.
+pub fn fare_of(lines: [Text]) -> List<Text> {
+  lines.filter(line => line.contains("×") or line.starts_with("Total"))
+}
+
+// The kilometers of each estimate on a receipt.
+pub fn estimates_on(lines: [Text]) -> List<Text> {
+  lines.filter(line => line.starts_with("Estimated")).map(line => "{line.words().list()[4]}")
+}
 
 // A row of the printed fare table, as its words.
 pub fn fare_rows(lines: [Text]) -> List<List<Text>> {
@@ -36,8 +55,4 @@ pub fn check_arithmetic(lines: [Text]) {
 
   total = lines.first_where(line => line.starts_with("Total")) else panic("there's no total")
   expect digits_of(total.words().list()[2]) == cents
-}
-
-pub fn receipt_of(edit running: Meter) -> List<Text> {
-  receipt.write(running.finish() else panic("there's no ride"), running.tariff)
 }

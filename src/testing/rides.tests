@@ -1,0 +1,33 @@
+// Takes a meter through a ride, to its bill or its receipt.
+import ../bill { Stretch }
+import ../keys { Keys }
+import ../meter { FinishedRide, Meter }
+import ../receipt
+import ../tariff { Tariff }
+import ./receipts { single_spaced }
+import ./tariffs { demo_json, tariff_of, town_json }
+
+pub fn started(prices: Tariff = tariff_of(town_json)) -> Meter {
+  var running = Meter.new(prices)
+  running.start()
+  running
+}
+
+fn finished(take running: Meter) -> FinishedRide { running.finish() else panic("there's no ride") }
+
+pub fn stretches_if_finished(running: Meter) -> List<Stretch> {
+  finished(running).ride.bill.stretches
+}
+
+pub fn receipt_of(running: Meter) -> List<Text> { receipt.write(finished(running), running.tariff) }
+
+// The receipt that --check prints, with one space between words.
+pub fn receipt_for_lines(
+  lines: [Text],
+  start: Size = 0,
+  prices: Tariff = tariff_of(demo_json),
+) -> List<Text> {
+  pressed = Keys { start, stops: [], finish: lines.size }
+  again = meter.meter_again(lines.join("\n"), pressed, prices) else panic("it's the whole file")
+  receipt.write(again, prices).map(line => single_spaced(line))
+}
