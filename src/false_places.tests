@@ -1,9 +1,9 @@
 // Rides in which a gap ends at a place where the car isn't, and the signal then jumps back.
 import ./meter { Meter }
-import ./samples { drive, steady }
 import ./suburbs { every_5s, receipt_for }
+import ./testing/equator { East, steady }
 import ./testing/receipts { fare_of }
-import ./testing/rides { started, stretches_if_finished }
+import ./testing/rides { drive, started, stretches_if_finished }
 import ./testing/tariffs { tariff_of, town_json }
 
 // A parked car's signal comes back 20 km off after ten minutes, and stays there up to `last`.
@@ -98,11 +98,11 @@ type GapSeconds = Int where 200 <= it <= 3000
 type Delay = Int where 1 <= it <= 20
 
 // Reports that last under 30 s from `start`.
-fn brief_run(start: Int, east: Int, speed: MetersPerSecond, delays: [Delay]) -> List<(Int, Int)> {
-  var points: List<(Int, Int)> = [(start, east)], elapsed = 0
+fn brief_run(start: Int, east: Int, speed: MetersPerSecond, delays: [Delay]) -> List<East> {
+  var points: List<East> = [East(start, east)], elapsed = 0
   for delay in delays {
     elapsed = min(elapsed + delay, 29)
-    points.push_unique((start + elapsed, east + elapsed * speed))
+    points.push_unique(East(start + elapsed, east + elapsed * speed))
   }
 
   points
@@ -127,9 +127,9 @@ test "from the jump back on, a false place costs the same as if the signal had s
   false_place = brief_run(gap, gap * 40, drift, delays)
   drive(edit misled, false_place)
 
-  landed = false_place[false_place.size - 1].0 + jump_delay
+  landed = false_place[false_place.size - 1].second + jump_delay
   var rest = steady(landed, landed + 40, landed * speed, speed)
-  if stumbles { (rest[1].1, rest[2].1) = (900_000, -900_000) }
+  if stumbles { (rest[1].meters, rest[2].meters) = (900_000, -900_000) }
   for point in rest {
     drive(edit clean, [point])
     drive(edit misled, [point])
@@ -152,9 +152,9 @@ test "a tunnel is paid for, whatever jump back is rejected after it" (
     and (tunnel.millimeters + 500) / 1000 == gap * 20
 
   var noisy = copy clean
-  (second, east) = after[after.size - 1]
+  East { second, meters, .. } = after[after.size - 1]
   drive(edit noisy, steady(second + 1, second + each(1, 14), 0, 0))
-  for point in steady(second + 15, second + 50, east, speed) {
+  for point in steady(second + 15, second + 50, meters, speed) {
     drive(edit clean, [point])
     drive(edit noisy, [point])
     expect stretches_if_finished(noisy) == stretches_if_finished(clean)

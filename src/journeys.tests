@@ -7,9 +7,10 @@ import ./geo
 import ./meter { Meter }
 import ./receipt
 import ./reports
-import ./samples { drive, position_lines }
+import ./testing/equator { East }
+import ./testing/logger { stamp_of }
 import ./testing/receipts { check_arithmetic, fare_rows, units_where }
-import ./testing/rides { receipt_of, started }
+import ./testing/rides { drive, receipt_of, started }
 import ./testing/tariffs { tariff_of, town_json }
 
 type Seconds = Int where 40 <= it <= 150
@@ -24,7 +25,7 @@ type Journey {
   east: Int = 0,
   parked_seconds: Int = 0,
   tunnel_meters: Int = 0,
-  reports: List<(Int, Int)> = [],
+  reports: List<East> = [],
 }
 
 // The signal is off by up to 20 m while the car is parked, and now and then by 80 km or more.
@@ -48,7 +49,7 @@ fn Journey.live(edit self, episode: Episode, interval: Interval, edit rng: rando
         0
       }
 
-      @reports.push((@second, @east + wander + jump))
+      @reports.push(East(@second, @east + wander + jump))
     }
   }
 }
@@ -122,16 +123,16 @@ test "whatever happens, the settled fare never falls, adds up, and can be worked
     match event {
       :reports(count, seconds_apart, meters_apart) => for _ in 0..count % 40 {
         (second, east) = (second + seconds_apart, east + meters_apart)
-        lines.append(position_lines([(second, east)]))
+        lines.push(East(second, east).line())
       }
       :leap(seconds, meters) => (second, east) = (second + seconds, east + meters)
       :lone_report(meters_off) => {
         second += 20
-        lines.append(position_lines([(second, east + Int(meters_off) * 3)]))
+        lines.push(East(second, east + Int(meters_off) * 3).line())
       }
       :false_place(meters_off) => for delay in [300, 1, 1] {
         second += delay
-        lines.append(position_lines([(second, east + Int(meters_off) * 100)]))
+        lines.push(East(second, east + Int(meters_off) * 100).line())
       }
       :damaged_line => lines.push("2027-01-")
       :start_key => running.start()
@@ -173,7 +174,7 @@ test "reports from anywhere, at any date, make a receipt that adds up" (
   var running = started(tariff_of(town_json.replace("UTC", "Pacific/Kiritimati")))
   for (at, place) in visits.first_items(8) {
     for later in [0, 15_000, 30_000] {
-      stamp = time.format(Moment.from_ms(min(at + later, time.max_millis)))
+      stamp = stamp_of(min(at + later, time.max_millis))
       running.read_line("{stamp},{F64(place.latitude) / 1e7},{F64(place.longitude) / 1e7}")
     }
   }

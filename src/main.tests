@@ -7,7 +7,8 @@ import server/scenarios {
 import ./digits
 import ./full_demo { road_lines }
 import ./road { stop_and_go }
-import ./samples { position_lines, steady }
+import ./testing/equator { East, steady }
+import ./testing/logger { lines_for }
 import ./testing/receipts { fare_rows, table_in, units_of }
 import ./testing/tariffs { demo_json, full_json, town_json, with_step }
 
@@ -34,9 +35,7 @@ test "it shows the tariff until q or Ctrl-C" with scenarios {
   })
 }
 
-fn write_positions(points: [(Int, Int)]) {
-  write_file("gps.csv", position_lines(points).join("\n") + "\n")
-}
+fn write_positions(points: [East]) { write_file("gps.csv", lines_for(points).join("\n") + "\n") }
 
 fn remove_positions() {
   main_host().edit_disk(disk => { _ = disk.files.swap_remove("gps.csv") })
@@ -270,7 +269,7 @@ test "--check meters just the ride's lines" with scenarios {
   scenarios.run(main, autostart: false, () => {
     write_file("tariff.json", town_json)
     expect_refusal("tariff.json gps.csv --check 10,32", "can't read the positions")
-    write_file("gps.csv", position_lines(steady(0, 49, 0, 13)).join("\n"))
+    write_file("gps.csv", lines_for(steady(0, 49, 0, 13)).join("\n"))
     outcome = run_command("tariff.json gps.csv --check 10,32")
     expect outcome.exit_code == 0 and outcome.stdout.contains("0.260 km  × 1.00/km  0.26")
     expect run_command("tariff.json gps.csv --check 10,50").exit_code == 0

@@ -1,6 +1,7 @@
 import ./bill { Charge }
-import ./samples { drive, instant, steady }
-import ./testing/rides { started, stretches_if_finished }
+import ./testing/equator { East, steady }
+import ./testing/logger { instant }
+import ./testing/rides { drive, started, stretches_if_finished }
 import ./testing/tariffs { tariff_of, town_json }
 
 fn ride_on(meter: Meter) -> Ride { meter.ride else panic("there's no ride") }
@@ -42,13 +43,13 @@ test "a car that pulls up just past a border waits in that zone" {
 test "a gap doesn't let wander carry a waiting car over a border" {
   var meter = started()
   drive(edit meter, steady(0, 60, 1102, 0) + steady(90, 104, 1102, 0))
-  drive(edit meter, [(105, 1122)] + steady(106, 200, 1102, 0))
+  drive(edit meter, [East(105, 1122)] + steady(106, 200, 1102, 0))
   expect waits(meter) == ["Country 46", "Country 96"]
 }
 
 test "jumps and damaged lines leave the fare as it would have been" {
   var meter = started()
-  drive(edit meter, steady(0, 9, 0, 13) + [(10, 70_000)])
+  drive(edit meter, steady(0, 9, 0, 13) + [East(10, 70_000)])
   meter.read_line("$GPGGA,?")
   drive(edit meter, steady(11, 21, 143, 13))
   expect charges(meter) == [(:travel, 260)] and ride_on(meter).ignored_lines == 2
@@ -62,7 +63,7 @@ test "a signal that moves away for minutes and comes back adds no distance" {
 }
 
 test "a jump isn't paid for because other bad reports interrupt it" {
-  interruption = each([(41, 70_000), (42, 70_000)], [(41, 1060), (42, 1030)])
+  interruption = each([East(41, 70_000), East(42, 70_000)], [East(41, 1060), East(42, 1030)])
   var meter = started()
   drive(edit meter, steady(0, 20, 0, 0) + steady(21, 40, 1000, 0))
   drive(edit meter, interruption)
@@ -75,7 +76,7 @@ test "a slow logger's lasting jump is free, though it outvotes the two reports b
   (speed, length) = (each(0, 5), each(3..8))
   var meter = started()
   for tick in 0..20 {
-    drive(edit meter, [(tick * 20, tick * 20 * speed + 2600 * Int(6 <= tick < 6 + length))])
+    drive(edit meter, [East(tick * 20, tick * 20 * speed + 2600 * Int(6 <= tick < 6 + length))])
     measured = stretches_if_finished(meter).sum(part => part.millimeters)
     expect measured / 1000 <= tick * 20 * speed
   }
@@ -146,7 +147,7 @@ test "whatever part of a stop has no signal, the next red light isn't part of it
   length: StopSeconds,
   silence: (u8, u8),
 ) {
-  stop = steady(5, length, 52, 0).filter(((second, _)) => not (silence.0 <= second <= silence.1))
+  stop = steady(5, length, 52, 0).filter(point => not (silence.0 <= point.second <= silence.1))
   var meter = started()
   meter.toggle_stop()
   drive(edit meter, steady(0, 4, 0, 13) + stop)
@@ -182,12 +183,14 @@ test "a burst of jumps between two good reports changes no charge" (
   var noisy = copy clean
   for (speed, burst) in steps {
     for index, (meters, is_west) in burst {
-      drive(edit noisy, [(second + index + 1, if is_west { east - meters } else { east + meters })])
+      drive(edit noisy, [
+        East(second + index + 1, if is_west { east - meters } else { east + meters }),
+      ])
     }
 
     (second, east) = (second + 5, east + speed * 5)
-    drive(edit clean, [(second, east)])
-    drive(edit noisy, [(second, east)])
+    drive(edit clean, [East(second, east)])
+    drive(edit noisy, [East(second, east)])
     expect ride_on(noisy).bill.stretches == ride_on(clean).bill.stretches
   }
 
@@ -211,8 +214,8 @@ test "a parked car pays nothing for a jump of under 30 s, however its signal sca
     :far_away(further) => 100_000 + Int(further)
   }))
 
-  var points = steady(0, 2, 0, 0) + [(3, Int(meters))], meter = started()
-  for east in places.first_items(29) { points.push((points.size, east)) }
+  var points = steady(0, 2, 0, 0) + [East(3, Int(meters))], meter = started()
+  for east in places.first_items(29) { points.push(East(points.size, east)) }
   for point in points + steady(points.size, points.size + 2, 0, 0) {
     drive(edit meter, [point])
     expect stretches_if_finished(meter).sum(part => part.millimeters) == 0

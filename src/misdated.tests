@@ -1,9 +1,9 @@
 // Rides in which one line has the wrong time.
 import ./meter { Meter }
 import ./road { reported_during, road_receipt, stop_and_go }
-import ./samples { drive, instant }
+import ./testing/equator { East }
 import ./testing/receipts { estimates_on }
-import ./testing/rides { started, stretches_if_finished }
+import ./testing/rides { drive, started, stretches_if_finished }
 import ./testing/tariffs { tariff_of, town_json }
 
 const day = 86_400
@@ -69,26 +69,26 @@ table Pause | seconds: Int {
 type MetersPerSecond = Int where -25 <= it <= 25
 type Trip = List<(Pause, MetersPerSecond)> where it.size <= 10
 
-fn points_of(trip: [(Pause, MetersPerSecond)]) -> List<(Int, Int)> {
+fn points_of(trip: [(Pause, MetersPerSecond)]) -> List<East> {
   var second = 0, east = 0
   trip.map(((pause, speed)) => {
     (second, east) = (second + pause.seconds, east + pause.seconds * speed)
-    (second, east)
+    East(second, east)
   })
 }
 
 // Whether the wrong line, put at `index`, makes the first report after a silence look like a parked
 // car's stray. Rule 9 in NOTES.md then applies instead.
-fn frames_stray(points: [(Int, Int)], index: Int, wrong: (Int, Int)) -> Bool {
+fn frames_stray(points: [East], index: Int, wrong: East) -> Bool {
   var distinct = copy points
   distinct.dedup()
   for at in 2..distinct.size {
     first = distinct[at - 2]
-    if (at == 2 or first.0 - distinct[at - 3].0 > 3600)
-        and wrong.0 < first.0
+    if (at == 2 or first.second - distinct[at - 3].second > 3600)
+        and wrong.second < first.second
         and not points[..index].has(first)
-        and (first.1 - wrong.1).abs() >= 50
-        and distinct[at - 1..at + 1].all(((_, east)) => (east - wrong.1).abs() <= 50) {
+        and (first.meters - wrong.meters).abs() >= 50
+        and distinct[at - 1..at + 1].all(next => (next.meters - wrong.meters).abs() <= 50) {
       return true
     }
   }
@@ -104,16 +104,16 @@ test "a line that's over an hour from all the others changes no charge" (
   meters: i16,
 ) {
   points = points_of([(Pause.repeat, MetersPerSecond(0))] + trip)
-  east = points[beside % points.size].1 + Int(meters) * each(0, 1, 300)
-  times = (points.flat_map(((second, _)) => [second - 3601, second + 3601]) + [-day, day]).filter(
-    wrong => points.all(((second, _)) => (second - wrong).abs() > 3600)
-  )
+  east = points[beside % points.size].meters + Int(meters) * each(0, 1, 300)
+  times = (
+    points.flat_map(point => [point.second - 3601, point.second + 3601]) + [-day, day]
+  ).filter(wrong => points.all(point => (point.second - wrong).abs() > 3600))
 
   var clean = Meter.new(tariff_of(town_json)), misled = List<Meter>()
   for index in 0..=points.size {
-    for wrong in times.filter(second => not frames_stray(points, index, (second, east))) {
+    for wrong in times.filter(second => not frames_stray(points, index, East(second, east))) {
       misled.push(clean)
-      drive(edit misled[misled.size - 1], [(wrong, east)])
+      drive(edit misled[misled.size - 1], [East(wrong, east)])
     }
 
     if index == start % points.size {
@@ -143,9 +143,8 @@ test "each gap is charged just when it has three reports after it" (trip: Trip) 
   drive(edit running, points)
   stretches = stretches_if_finished(running)
   for index in 1..points.size {
-    (from, to) = (points[index - 1].0 * 1000, points[index].0 * 1000)
-    zero = instant("2027-01-07T19:00:00Z")
-    expect stretches.any(part => part.item.charge == :estimate(zero + from, zero + to))
+    (from, to) = (points[index - 1].time(), points[index].time())
+    expect stretches.any(part => part.item.charge == :estimate(from, to))
       == (to - from > 15_000 and points.size - index >= 3)
   }
 }

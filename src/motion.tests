@@ -1,4 +1,4 @@
-import ./samples { spot, steady, track }
+import ./testing/equator { East, second_of, spot, steady, track }
 
 fn legs_of(reports: [Report]) -> List<Leg> {
   var motion = Motion.new(reports[0], Thresholds {})
@@ -6,12 +6,12 @@ fn legs_of(reports: [Report]) -> List<Leg> {
 }
 
 // Each run of legs of one kind, as its first second, its last second and its meters.
-fn summary(points: [(Int, Int)]) -> List<(Kind, Int, Int, Int)> {
+fn summary(points: [East]) -> List<(Kind, Int, Int, Int)> {
   var runs = List<(Kind, Int, Int, Int)>()
   for leg in legs_of(track(points)) {
-    if runs.last()?.0 != leg.kind { runs.push((leg.kind, leg.from.time / 1000, 0, 0)) }
+    if runs.last()?.0 != leg.kind { runs.push((leg.kind, second_of(leg.from), 0, 0)) }
     edit run = runs[runs.size - 1]
-    run.2 = leg.to.time / 1000
+    run.2 = second_of(leg.to)
     run.3 += (leg.distance + 500) / 1000
   }
 
@@ -28,7 +28,8 @@ test "under 12 km/h is waiting, and over it is travel" {
 }
 
 test "under 12 km/h is waiting with a report every 10 s, too" {
-  expect summary(List.filled_by(11, index => (index * 10, index * 26))) == [(:waiting, 0, 90, 0)]
+  expect summary(List.filled_by(11, index => East(index * 10, index * 26)))
+    == [(:waiting, 0, 90, 0)]
 }
 
 type Delay = Int where 1 <= it <= 60
@@ -39,7 +40,7 @@ test "a steady speed is waiting or travel by the 12 km/h rule, whenever its repo
   delays: List<Delay>,
 ) {
   seconds = List.filled_by(delays.size + 1, count => delays[..count].sum(delay => Int(delay)))
-  reports = track(seconds.map(second => (second, second * speed)))
+  reports = track(seconds.map(second => East(second, second * speed)))
   var motion = Motion.new(reports[0], Thresholds { gap_after_seconds: 60 })
   legs = reports[1..].flat_map(report => motion.add(report))
   expect legs.all(leg => leg.kind == if speed * 36 < 120 { Kind.waiting } else { Kind.travel })
@@ -57,7 +58,7 @@ test "a red light is waiting, between two stretches of travel" {
 test "wander is never distance and never moves a waiting car, even across gaps" (
   steps: List<(u8, i8, i8)>,
 ) {
-  var reports = track([(0, 0)])
+  var reports = track([East(0, 0)])
   for (delay, east, north) in steps {
     time = reports[reports.size - 1].time + 100 + Int(delay) * 100
     reports.push(Report { line: reports.size + 1, time, place: spot(east % 18, north % 18) })
@@ -70,22 +71,38 @@ test "wander is never distance and never moves a waiting car, even across gaps" 
 }
 
 test "one stray report isn't a departure, though a car could have made the trip" {
-  points = [(0, 0), (5, 0), (10, 200), (15, 0), (20, 0), (25, 0), (30, 0)]
+  points = [
+    East(0, 0),
+    East(5, 0),
+    East(10, 200),
+    East(15, 0),
+    East(20, 0),
+    East(25, 0),
+    East(30, 0),
+  ]
   expect summary(points) == [(:waiting, 0, 20, 0)]
 }
 
 test "a stray report while driving is left out" {
-  points = [(0, 0), (5, 60), (10, 320), (15, 180), (20, 240)]
+  points = [East(0, 0), East(5, 60), East(10, 320), East(15, 180), East(20, 240)]
   expect summary(points) == [(:travel, 0, 15, 180)]
 }
 
 test "a car that has pulled up is waiting, even if its signal drifts back the way it came" {
-  points = [(0, 0), (5, 120), (10, 115), (15, 110), (20, 105), (25, 100), (30, 95)]
+  points = [
+    East(0, 0),
+    East(5, 120),
+    East(10, 115),
+    East(15, 110),
+    East(20, 105),
+    East(25, 100),
+    East(30, 95),
+  ]
   expect summary(points) == [(:travel, 0, 5, 120), (:waiting, 5, 20, 0)]
 }
 
 test "a waiting car stays in one place" {
-  points = List.filled_by(100, second => (second, second % 2 * 40))
+  points = List.filled_by(100, second => East(second, second % 2 * 40))
   expect Set.of(legs_of(track(points)).flat_map(leg => [leg.from.place, leg.to.place])).size == 1
 }
 
@@ -95,16 +112,16 @@ test "a gap is its straight distance, and never waiting" {
 }
 
 test "15 seconds without a report isn't a gap, and 16 is" {
-  expect summary([(0, 0), (15, 0)]) == [(:waiting, 0, 15, 0)]
-  expect summary([(0, 0), (16, 0)]) == [(:gap, 0, 16, 0)]
+  expect summary([East(0, 0), East(15, 0)]) == [(:waiting, 0, 15, 0)]
+  expect summary([East(0, 0), East(16, 0)]) == [(:gap, 0, 16, 0)]
 }
 
 test "a stray report just before a gap adds nothing to it" {
-  expect summary([(0, 0), (5, 200), (100, 0)]) == [(:gap, 5, 100, 0)]
+  expect summary([East(0, 0), East(5, 200), East(100, 0)]) == [(:gap, 5, 100, 0)]
 }
 
 test "a jump that the filter came to believe has no distance" {
-  expect summary([(0, 0), (1, 9000), (2, 9000)]) == [(:jump, 0, 1, 0)]
+  expect summary([East(0, 0), East(1, 9000), East(2, 9000)]) == [(:jump, 0, 1, 0)]
 }
 
 test "quick reports can't add up to an impossible speed" {

@@ -1,15 +1,15 @@
 // Rides with a logger that writes 0,0 when it has no fix.
-import ./suburbs { every_5s, lines_for }
+import ./suburbs { berlin_lines, every_5s }
 import ./testing/receipts { fare_of }
 import ./testing/rides { receipt_for_lines }
 
 fn no_fix(start: Int, end: Int, place: Str = "0,0") -> List<Text> {
-  lines_for(every_5s(start, end, 0)).map(line => "{line.cut(',').0},{place}")
+  berlin_lines(every_5s(start, end, 0)).map(line => "{line.cut(',').0},{place}")
 }
 
 test "a tunnel full of 0,0 is a gap, and not waiting" {
   lines = receipt_for_lines(
-    lines_for(every_5s(0, 30, 0, 5)) + no_fix(35, 85) + lines_for(every_5s(90, 120, 90, 5))
+    berlin_lines(every_5s(0, 30, 0, 5)) + no_fix(35, 85) + berlin_lines(every_5s(90, 120, 90, 5))
   )
   expect fare_of(lines) == [
     "Travel Suburbs day 0.611 km × 1.80/km 1.09",
@@ -34,7 +34,7 @@ test "lines of 0,0 give the fare of no lines, and the receipt of unreadable ones
   for spell in spells.first_items(12) {
     match spell {
       :fix(count, stride) => {
-        lines = lines_for(every_5s(second + 5, second + count * 5, north + stride, stride))
+        lines = berlin_lines(every_5s(second + 5, second + count * 5, north + stride, stride))
         written.extend(lines)
         damaged.extend(lines)
         (second, north) = (second + count * 5, north + count * stride)

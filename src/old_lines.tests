@@ -1,7 +1,7 @@
 // Rides in which a line is written again, or comes late, while the signal jumps.
 import ./filter { Filter }
 import ./road { road_receipt, stop_and_go }
-import ./samples { steady, track }
+import ./testing/equator { East, second_of, steady, track }
 import ./testing/receipts { fare_of }
 import ./thresholds { Thresholds }
 
@@ -40,23 +40,31 @@ test "a clock that goes back twice before the ride moves on has one note" {
 }
 
 // For each point, the seconds of the reports that it gets trusted.
-fn trusted_by(points: [(Int, Int)]) -> List<List<Int>> {
+fn trusted_by(points: [East]) -> List<List<Int>> {
   var signal = Filter.new(Thresholds {})
   track(points).map(report => signal.add(report).filter_map(verdict => {
-    if verdict is :trusted(believed) { believed.time / 1000 } else { none }
+    if verdict is :trusted(believed) { second_of(believed) } else { none }
   }))
 }
 
 test "a repeat of a line that was just rejected doesn't begin a run" {
-  points =
-    steady(0, 2, 0, 0) + [(60, 0), (61, 0), (62, 900), (120, 0), (62, 900), (121, 900), (122, 900)]
+  points = steady(0, 2, 0, 0) + [
+    East(60, 0),
+    East(61, 0),
+    East(62, 900),
+    East(120, 0),
+    East(62, 900),
+    East(121, 900),
+    East(122, 900),
+  ]
   expect trusted_by(points).join([]) == [0, 1, 2, 60, 61]
 }
 
 test "late lines among later reports in doubt don't add up to a clock that went back" {
   (parked, jump) = (steady(100, 102, 0, 0), steady(103, 104, 9000, 0))
-  expect trusted_by(parked + jump + [(0, 0), (15, 0), (30, 0)]).last() == [0, 15, 30]
-  expect trusted_by(parked + [(0, 0)] + jump + [(15, 0), (30, 0)]).join([]) == [100, 101, 102]
+  expect trusted_by(parked + jump + [East(0, 0), East(15, 0), East(30, 0)]).last() == [0, 15, 30]
+  expect trusted_by(parked + [East(0, 0)] + jump + [East(15, 0), East(30, 0)]).join([])
+    == [100, 101, 102]
 }
 
 type Delay = Int where 1 <= it <= 40
@@ -79,13 +87,13 @@ test "an old line changes nothing about which reports are trusted, or when" (
 ) {
   var points = steady(-2, 0, 0, 0)
   for (delay, place, drift) in steps {
-    points.push((points[points.size - 1].0 + delay, place.east + drift))
+    points.push(East(points[points.size - 1].second + delay, place.east + drift))
   }
 
   expected = trusted_by(points)
   for index in 3..points.size {
     latest = expected[..index].join([]).max() else panic("the first three are trusted")
-    for line in points[..index] + [(latest - age, whereabouts.east)] {
+    for line in points[..index] + [East(latest - age, whereabouts.east)] {
       var found = trusted_by(points[..index] + [line] + points[index..])
       expect found.remove(index).is_empty() and found == expected
     }

@@ -1,5 +1,6 @@
 import ./reports { Report }
-import ./samples { instant, spot }
+import ./testing/equator { spot }
+import ./testing/logger { instant }
 import ./testing/tariffs { tariff_of, town_json }
 
 // A leg that begins this many seconds after 20:00, when the evening does.

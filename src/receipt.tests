@@ -1,13 +1,16 @@
-import time
-import ./samples { drive, instant, steady }
+import ./testing/equator { East, steady }
+import ./testing/logger { instant, stamp_of }
 import ./testing/receipts { fare_of, single_spaced, units_where }
-import ./testing/rides { receipt_for_lines, receipt_of, started }
+import ./testing/rides { drive, receipt_for_lines, receipt_of, started }
 
 test "a receipt shows how every part of the price arose" {
   var running = started()
   drive(edit running, steady(3400, 3500, 0, 13) + steady(3501, 3560, 1300, 0))
   running.toggle_stop()
-  drive(edit running, steady(3561, 3650, 1300, 0) + [(3651, 50_000)] + steady(3652, 3660, 1300, 0))
+  drive(
+    edit running,
+    steady(3561, 3650, 1300, 0) + [East(3651, 50_000)] + steady(3652, 3660, 1300, 0),
+  )
   running.toggle_stop()
   drive(edit running, steady(3720, 3730, 2100, 0) + steady(3731, 3770, 9000, 0))
   expect receipt_of(running).join("\n") == """
@@ -72,7 +75,7 @@ test "a gap that's free counts as uncharged time" {
 
 test "a ride's length is the time that passed, even as summer time begins" {
   lines = receipt_for_lines(List.filled_by(601, second => {
-    stamp = time.format(Moment.from_ms(instant("2027-03-28T00:55:00Z") + second * 1000))
+    stamp = stamp_of(instant("2027-03-28T00:55:00Z") + second * 1000)
     "{stamp},52.45,13.4"
   }))
 
@@ -93,7 +96,7 @@ test "all of a parked car's time is either in the row for waiting or uncharged" 
   drive(edit running, steady(0, second, 0, 0))
   for delay in delays + [1, 1] {
     second += delay
-    drive(edit running, [(second, 0)])
+    drive(edit running, [East(second, 0)])
   }
 
   lines = receipt_of(running)

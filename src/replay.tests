@@ -1,8 +1,9 @@
-import ./samples { position_lines }
+import ./testing/equator { East }
+import ./testing/logger { lines_for }
 
 // How many lines are played in each of the times.
 fn paces(seconds: [Int], times: [Duration]) -> List<Int> {
-  lines = position_lines(seconds.map(second => (second, 0)))
+  lines = lines_for(seconds.map(second => East(second, 0)))
   var replay = Replay.new(lines.join("\n"), 1)
   counts = times.map(time => {
     var count = 0

@@ -1,9 +1,8 @@
 // Routes in any direction, through zones of any shape, as the evening begins or ends. Each row of
 // the printed receipt has to agree with a plain model, which shares no geometry with the meter.
 import math { tau }
-import time
-import ./samples { instant }
 import ./tariff { Period, Tariff }
+import ./testing/logger { instant, stamp_of }
 import ./testing/receipts { check_arithmetic, fare_rows, rate_of, units_of }
 import ./testing/rides { receipt_of, started }
 import ./testing/tariffs { tariff_of }
@@ -124,7 +123,7 @@ fn Route.period_at(self, second: F64) -> Period {
 fn Route.report_after(edit self, seconds: Int, east: Int = 0, north: Int = 0) {
   @second += seconds
   @spot = Spot { east: @spot.east + F64(east), north: @spot.north + F64(north) }
-  stamp = time.format(Moment.from_ms(instant(@city.edge) + @second * 1000))
+  stamp = stamp_of(instant(@city.edge) + @second * 1000)
   @lines.push("{stamp},{@city.degrees(@spot.east, @spot.north)}")
 }
 

@@ -1,7 +1,7 @@
-import ./samples { track }
+import ./testing/equator { East, track }
 
 // The first point is from before the ride.
-fn lines_left_out(points: [(Int, Int)]) -> List<Int> {
+fn lines_left_out(points: [East]) -> List<Int> {
   reports = track(points)
   var sieve = Sieve.new(reports[0], Thresholds {}), kept = List<Report>()
   for report in reports[1..] {
@@ -16,25 +16,25 @@ fn lines_left_out(points: [(Int, Int)]) -> List<Int> {
 
 test lines_left_out {
   // A stray is 50 m away, and the next report is under 50 m away or 50 m nearer.
-  [(0, 0), (5, 49), (10, 0)]                              => []
-  [(0, 0), (5, 51), (10, 49)]                             => [2]
-  [(0, 0), (5, 60), (10, 51)]                             => []
-  [(0, 0), (5, 300), (10, 251)]                           => []
-  [(0, 0), (5, 300), (10, -249)]                          => [2]
+  [East(0, 0), East(5, 49), East(10, 0)]                                      => []
+  [East(0, 0), East(5, 51), East(10, 49)]                                     => [2]
+  [East(0, 0), East(5, 60), East(10, 51)]                                     => []
+  [East(0, 0), East(5, 300), East(10, 251)]                                   => []
+  [East(0, 0), East(5, 300), East(10, -249)]                                  => [2]
 
   // After the ride's first report, only one that ends a gap is judged.
-  [(0, 0), (5, 0), (20, 200), (25, 0)]                    => []
-  [(0, 0), (5, 0), (21, 200), (25, 0)]                    => [3]
+  [East(0, 0), East(5, 0), East(20, 200), East(25, 0)]                        => []
+  [East(0, 0), East(5, 0), East(21, 200), East(25, 0)]                        => [3]
 
   // One report is left out of each gap, even if another silence follows it.
-  [(0, 0), (60, 900), (120, 600), (180, 300), (185, 300)] => [2]
-  [(0, 0), (60, 200), (120, 0), (180, 200), (240, 0)]     => [2, 4]
+  [East(0, 0), East(60, 900), East(120, 600), East(180, 300), East(185, 300)] => [2]
+  [East(0, 0), East(60, 200), East(120, 0), East(180, 200), East(240, 0)]     => [2, 4]
 
   // A report is kept if the car stays there, but not if it only passes or the signal only wandered.
-  [(0, 0), (60, 900), (65, 840), (70, 900), (75, 900)]    => []
-  [(0, 0), (60, 900), (65, 840), (70, 900), (75, 960)]    => [2]
-  [(0, 0), (60, 900), (65, 840), (70, 870), (75, 930)]    => [2]
-  [(0, 0), (60, 900), (65, 840), (70, 900)]               => [2]
-  [(0, 0), (60, 900), (65, 840), (90, 900)]               => []
-  [(0, 0), (60, 55), (65, 45), (70, 55), (75, 55)]        => [2]
+  [East(0, 0), East(60, 900), East(65, 840), East(70, 900), East(75, 900)]    => []
+  [East(0, 0), East(60, 900), East(65, 840), East(70, 900), East(75, 960)]    => [2]
+  [East(0, 0), East(60, 900), East(65, 840), East(70, 870), East(75, 930)]    => [2]
+  [East(0, 0), East(60, 900), East(65, 840), East(70, 900)]                   => [2]
+  [East(0, 0), East(60, 900), East(65, 840), East(90, 900)]                   => []
+  [East(0, 0), East(60, 55), East(65, 45), East(70, 55), East(75, 55)]        => [2]
 }

@@ -3,8 +3,8 @@ import ./bill { Charge }
 import ./full_demo { road_lines }
 import ./meter { Meter }
 import ./road { stop_and_go }
-import ./samples { instant }
 import ./tariff { Tariff }
+import ./testing/logger { instant }
 import ./testing/receipts { table_in }
 import ./testing/rides { receipt_of, started }
 import ./testing/tariffs { demo_json, full_json, tariff_of }

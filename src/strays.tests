@@ -1,11 +1,10 @@
 // Rides in which a report is far from where the car is.
 import math { tau }
-import time
 import ./meter { Meter }
-import ./samples { spot }
 import ./suburbs { every_5s, receipt_for }
+import ./testing/equator { East }
 import ./testing/receipts { fare_of }
-import ./testing/rides { stretches_if_finished }
+import ./testing/rides { drive, stretches_if_finished }
 import ./testing/tariffs { tariff_of, town_json }
 
 test "a parked car's stray report after a gap is left out" {
@@ -138,13 +137,6 @@ type ApproachMeters = Int where 0 <= it <= 2000
 type Bearing = Int where 0 <= it < 8
 type GoodReports = List<(Pause, Wander, Wander)> where 2 <= it.size <= 8
 
-// The line is a centimeter further north, since 0,0 is no position.
-fn line_at(second: Int, east: Int, north: Int) -> Text {
-  place = spot(east, north)
-  stamp = time.format(Moment.from_ms(second * 1000))
-  "{stamp},{F64(place.latitude + 1) / 1e7},{F64(place.longitude) / 1e7}"
-}
-
 // The stray takes each place between two good reports, and the ride starts at each line. It may
 // finish at any line after the stray.
 fn expect_no_distance(ready: Meter, good: GoodReports, stray: (Pause, Int, Int)) {
@@ -153,7 +145,7 @@ fn expect_no_distance(ready: Meter, good: GoodReports, stray: (Pause, Int, Int))
     steps.insert(stray_index, stray)
     lines = steps.map(((pause, east, north)) => {
       second += pause.seconds
-      line_at(second, east, north)
+      East(second, east, north).line()
     })
 
     for start in 0..lines.size {
@@ -173,7 +165,7 @@ fn expect_no_distance(ready: Meter, good: GoodReports, stray: (Pause, Int, Int))
 fn seen_arriving(meters: ApproachMeters) -> Meter {
   var running = Meter.new(tariff_of(town_json))
   for second in -2..=0 {
-    running.read_line(line_at(second - meters.ceil_div(40), -meters, 0))
+    drive(edit running, [East(second - meters.ceil_div(40), -meters, 0)])
   }
 
   running
@@ -214,11 +206,11 @@ test "a parked car's stray adds nothing to the way that it goes later without si
   running.start()
   for (seconds, east, north) in steps {
     second += min(seconds, 15)
-    running.read_line(line_at(second, east, north))
+    drive(edit running, [East(second, east, north)])
   }
 
   for later in 600..640 {
-    running.read_line(line_at(second + later, far_east, far_north))
+    drive(edit running, [East(second + later, far_east, far_north)])
   }
 
   // The gap begins at a good report, which is under 25 m from the car.

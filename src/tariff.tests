@@ -1,4 +1,5 @@
-import ./samples { instant, spot }
+import ./testing/equator { spot }
+import ./testing/logger { instant }
 import ./testing/tariffs { full_json, more_extras, tariff_of, town_json, with_step }
 
 fn refusal(piece: Str, replacement: Str, source: [u8] = town_json) -> Text {

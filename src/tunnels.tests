@@ -1,10 +1,9 @@
 // Rides in which the few reports between two gaps contradict each other.
 import ./filter { Filter }
 import ./full_demo { road_lines }
-import ./reports { Report }
 import ./road { reported_during, stop_and_go }
-import ./samples { spot, steady, track }
-import ./suburbs { lines_for }
+import ./suburbs { berlin_lines }
+import ./testing/equator { East, steady, track }
 import ./testing/receipts { estimates_on }
 import ./testing/rides { receipt_for_lines }
 import ./thresholds { Thresholds }
@@ -13,7 +12,7 @@ import ./thresholds { Thresholds }
 fn between_tunnels(first: Int, astray: [Int]) -> List<Text> {
   points = reported_during(stop_and_go(4000, [600]), [(0, 60), (first, 182), (420, 600)])
   receipt_for_lines(points.flat_map(point => {
-    if astray.has(point.0) { lines_for([point], "13.45") } else { road_lines([point]) }
+    if astray.has(point.0) { berlin_lines([point], "13.45") } else { road_lines([point]) }
   }))
 }
 
@@ -24,34 +23,35 @@ test "a jump between two tunnels isn't paid for" {
   expect between_tunnels(180, [180, 181]).has("Total EUR 15.80")
 }
 
-// Meters east and north.
-type Place = (Int, Int)
+// In meters from the origin.
+data Place { east: Int, north: Int = 0 }
 
 // The car is last seen at 0,0. Returns which of `between` are trusted, if there's a gap on each
 // side of them, and the reports after that are at `later`, `interval` seconds apart.
 fn kept_of(between: [Place], later: [Place], interval: Int = 1) -> List<Place> {
-  var timed: List<(Int, Place)> = [(0, (0, 0)), (1, (0, 0)), (2, (0, 0))]
-  for index, place in between { timed.push((600 + index, place)) }
-  for index, place in later { timed.push((1200 + index * interval, place)) }
+  var points = steady(0, 2, 0, 0)
+  for index, place in between { points.push(East(600 + index, place.east, place.north)) }
+  for index, place in later {
+    points.push(East(1200 + index * interval, place.east, place.north))
+  }
 
   var signal = Filter.new(Thresholds {}), kept = List<Place>()
-  for line, (second, place) in timed {
-    for verdict in signal.add(Report { line, time: second * 1000, place: spot(place.0, place.1) }) {
-      if verdict is :trusted(report) and between.get(report.line - 3) is some(at) { kept.push(at) }
-    }
+  for verdict in track(points).flat_map(report => signal.add(report)) {
+    if verdict is :trusted(report) and between.get(report.line - 4) is some(at) { kept.push(at) }
   }
 
   kept
 }
 
 fn way_through(place: Place, exit: Place) -> F64 {
-  F64(place.0).hypot(F64(place.1)) + F64(exit.0 - place.0).hypot(F64(exit.1 - place.1))
+  F64(place.east).hypot(F64(place.north))
+    + F64(exit.east - place.east).hypot(F64(exit.north - place.north))
 }
 
 type Kilometers = Int where -6 <= it <= 6
 type Corner = (Kilometers, Kilometers)
 
-fn in_meters(corner: Corner) -> Place { (corner.0 * 1000, corner.1 * 1000) }
+fn in_meters(corner: Corner) -> Place { Place { east: corner.0 * 1000, north: corner.1 * 1000 } }
 
 test "the side with the shorter way to the next gap's end is kept, or in a tie the later one" (
   one: Corner,
@@ -68,23 +68,23 @@ test "the side with the shorter way to the next gap's end is kept, or in a tie t
 
   // On a round Earth, only a tie along the equator is sure to be one.
   is_close = (way_through(a, exit) - way_through(b, exit)).abs() < 1.0
-  if is_close and [a, b, exit].any(place => place.1 != 0) { return }
+  if is_close and [a, b, exit].any(place => place.north != 0) { return }
   expect kept_of(between, [exit, exit, exit]) == expected
   expect kept_of(between, [exit, far, far], interval: 600) == expected
 }
 
 test "a tie goes to the later side, however its millimeters are rounded" {
-  near = (each(1000..1020), 0)
-  far = (3001, 0)
-  exit = (5003, 0)
+  near = Place { east: each(1000..1020) }
+  far = Place { east: 3001 }
+  exit = Place { east: 5003 }
   expect kept_of([near, far], [exit, exit, exit]) == [far]
   expect kept_of([far, near], [exit, exit, exit]) == [near]
 }
 
 test "a parked car's stray isn't kept for making the way shorter" {
-  good = (2020, 0)
-  stray = (1500, 0)
-  still_there = (2000, 0)
+  good = Place { east: 2020 }
+  stray = Place { east: 1500 }
+  still_there = Place { east: 2000 }
   between: List<Place> = each([good, stray], [stray, good], [good, stray, good])
   expect kept_of(between, [still_there; 3]) == between.filter(place => place == good)
 }
@@ -96,6 +96,6 @@ test "a scattering jump doesn't become a side that the car drove to" {
   }
 
   var signal = Filter.new(Thresholds {})
-  for report in track(points + [(each(21, 37), 309)]) { _ = signal.add(report) }
+  for report in track(points + [East(each(21, 37), 309)]) { _ = signal.add(report) }
   expect signal.last_trusted()?.line == 3
 }

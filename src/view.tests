@@ -2,8 +2,9 @@
 import ./full_demo { drives_from, road_lines }
 import ./meter { Meter }
 import ./road { stop_and_go }
-import ./samples { position_lines, steady }
-import ./suburbs { every_5s, lines_for, receipt_for }
+import ./suburbs { berlin_lines, every_5s, receipt_for }
+import ./testing/equator { East, steady }
+import ./testing/logger { lines_for }
 import ./testing/receipts { single_spaced, table_in }
 import ./testing/tariffs { demo_json, full_json, more_extras, tariff_of, town_json, with_step }
 
@@ -19,8 +20,8 @@ fn Screen.press(edit self, keys: Str) -> Text {
   @session.render((edit provider) => with ui.View = edit provider { show(edit @state) }).text()
 }
 
-fn Screen.drive(edit self, points: [(Int, Int)]) -> Text {
-  for line in position_lines(points) { @state.read_line(line) }
+fn Screen.drive(edit self, points: [East]) -> Text {
+  for line in lines_for(points) { @state.read_line(line) }
   @press("")
 }
 
@@ -58,8 +59,9 @@ test "q doesn't end a ride" {
 test "the screen says what's wrong with the signal" {
   var screen = Screen.new()
   expect screen.press("s").contains("No new position yet.")
-  expect screen.drive(steady(0, 5, 0, 0) + [(6, 9000)]).contains("Signal in doubt.")
-  expect screen.drive([(7, 0)]).contains("Signal good. Last rejected: line 7, an impossible jump.")
+  expect screen.drive(steady(0, 5, 0, 0) + [East(6, 9000)]).contains("Signal in doubt.")
+  expect screen.drive([East(7, 0)])
+    .contains("Signal good. Last rejected: line 7, an impossible jump.")
   screen.state.let_time_pass(75s)
   expect screen.press("").contains("No trusted position for 1 min 15 s.")
 }
@@ -75,7 +77,7 @@ test "the screen and the receipt say that the clock went back" {
   points = every_5s(0, 30, 0, 5) + every_5s(3035, 3045, 35, 5) + every_5s(50, 300, 50, 5)
   var screen = Screen { ..Screen.new(), state: App.new(Meter.new(tariff_of(demo_json))) }
   _ = screen.press("s")
-  for index, line in lines_for(points) {
+  for index, line in berlin_lines(points) {
     screen.state.read_line(line)
     text = screen.press("")
     is_behind = 80 <= points[index].0 <= 300
@@ -96,7 +98,7 @@ test "no other trouble hides the warning about the clock, but a new ride ends it
   var screen = Screen.new()
   _ = screen.press("s")
   expected = "The clock went back. Nothing is charged until 19:01:45."
-  expect screen.drive(steady(100, 105, 0, 0) + steady(0, 40, 0, 0) + [(41, 9000)])
+  expect screen.drive(steady(100, 105, 0, 0) + steady(0, 40, 0, 0) + [East(41, 9000)])
     .contains(expected)
   screen.state.let_time_pass(75s)
   expect screen.press("").contains(expected)
@@ -124,7 +126,7 @@ test "the screen warns just while a believed clock is behind, and the receipt no
   for (behind, ahead) in setbacks {
     until = "19:{(latest / 60).zero_pad(2)}:{(latest % 60).zero_pad(2)}"
     for tick in 0..behind {
-      text = screen.drive([(latest - (behind - tick) * 5, 0)])
+      text = screen.drive([East(latest - (behind - tick) * 5, 0)])
       expect not text.contains("Signal good")
       expect text.contains("Nothing is charged until {until}.") == (tick * 5 >= 30)
       if tick * 5 == 30 {
@@ -134,7 +136,7 @@ test "the screen warns just while a believed clock is behind, and the receipt no
 
     for _ in 0..ahead {
       latest += 5
-      text = screen.drive([(latest, 0)])
+      text = screen.drive([East(latest, 0)])
       expect text.contains("Signal good") and not text.contains("clock")
     }
   }
@@ -162,8 +164,9 @@ test "the fare is shown large, with the rates in force and each stretch" {
 test "a gap is on the display while its end could be a stray, and is taken back if it was" {
   var screen = Screen.new()
   _ = screen.press("s")
-  text =
-    screen.drive(steady(0, 2, 0, 0) + steady(60, 61, 0, 0) + [(120, 205), (140, 205), (141, 205)])
+  text = screen.drive(
+    steady(0, 2, 0, 0) + steady(60, 61, 0, 0) + [East(120, 205), East(140, 205), East(141, 205)]
+  )
   expect digits.enlarge("3.20").all(row => text.contains(row))
   expect text.contains("19:01:01 to 19:02:00  Estimated    0.20")
   expect screen.drive(steady(142, 144, 0, 0))

@@ -4,6 +4,7 @@ import ../keys { Keys }
 import ../meter { FinishedRide, Meter }
 import ../receipt
 import ../tariff { Tariff }
+import ./logger { Fix }
 import ./receipts { single_spaced }
 import ./tariffs { demo_json, tariff_of, town_json }
 
@@ -11,6 +12,10 @@ pub fn started(prices: Tariff = tariff_of(town_json)) -> Meter {
   var running = Meter.new(prices)
   running.start()
   running
+}
+
+pub fn drive<T: Fix>(edit running: Meter, points: [T]) {
+  for point in points { running.read_line(point.line()) }
 }
 
 fn finished(take running: Meter) -> FinishedRide { running.finish() else panic("there's no ride") }

@@ -1,0 +1,12 @@
+// Writes the lines of a positions file. The fixes come from equator.tests and berlin.tests.
+import time
+import ../reports { Instant }
+
+// Where a made-up car is at one moment.
+pub trait Fix { line(self) -> Text }
+
+pub fn instant(stamp: Str) -> Instant { (time.parse(stamp) else panic("that's a time")).ms() }
+
+pub fn stamp_of(at: Instant) -> Text { time.format(Moment.from_ms(at)) }
+
+pub fn lines_for<T: Fix>(points: [T]) -> List<Text> { points.map(point => point.line()) }
