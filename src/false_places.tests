@@ -1,9 +1,9 @@
 // Rides in which a gap ends at a place where the car isn't, and the signal then jumps back.
 import ./meter { Meter }
-import ./suburbs { every_5s, receipt_for }
+import ./testing/berlin { North, every_5s }
 import ./testing/equator { East, steady }
 import ./testing/receipts { fare_of }
-import ./testing/rides { drive, started, stretches_if_finished }
+import ./testing/rides { drive, receipt_for, started, stretches_if_finished }
 import ./testing/tariffs { tariff_of, town_json }
 
 // A parked car's signal comes back 20 km off after ten minutes, and stays there up to `last`.
@@ -43,11 +43,11 @@ test "a moving car's gap runs on to where the signal landed" {
   expect lines.has("*1 No signal from 12:00:30 to 12:01:45: 0.833 km in a straight line.")
 }
 
-fn through_tunnel() -> List<(Int, Int)> { every_5s(0, 30, 0, 5) + every_5s(90, 100, 90, 5) }
+fn through_tunnel() -> List<North> { every_5s(0, 30, 0, 5) + every_5s(90, 100, 90, 5) }
 
 test "a ride that finishes just after a tunnel pays for it, unless the signal jumps back" {
   // Neither a jump onward nor a late line from before the tunnel is a jump back.
-  doubted: List<(Int, Int)> = each([], [(105, 900)], [(30, 30)])
+  doubted: List<North> = each([], [North(105, 900)], [North(30, 30)])
   expect fare_of(receipt_for(through_tunnel() + doubted)) == [
     "Travel Suburbs day 0.389 km × 1.80/km 0.70",
     "Estimated *1 Suburbs day 0.667 km × 1.80/km 1.20",
@@ -56,7 +56,7 @@ test "a ride that finishes just after a tunnel pays for it, unless the signal ju
 }
 
 test "a jump back that's rejected changes nothing" {
-  expect fare_of(receipt_for(through_tunnel() + [(105, 0)] + every_5s(110, 150, 110, 5))) == [
+  expect fare_of(receipt_for(through_tunnel() + [North(105, 0)] + every_5s(110, 150, 110, 5))) == [
     "Travel Suburbs day 0.945 km × 1.80/km 1.70",
     "Estimated *1 Suburbs day 0.667 km × 1.80/km 1.20",
     "Total EUR 6.80",
@@ -65,14 +65,14 @@ test "a jump back that's rejected changes nothing" {
 
 test "the rule for one stray doesn't cut a false place short" {
   // The first report is 222 m further out than the rest, and counts toward the 30 s.
-  far = every_5s(0, 60, 0) + [(660, 1820)]
+  far = every_5s(0, 60, 0) + [North(660, 1820)]
   expect receipt_for(far + every_5s(665, 685, 1800) + every_5s(690, 735, 0)).has("Total EUR 4.46")
   expect receipt_for(far + every_5s(665, 690, 1800) + every_5s(695, 735, 0))
     .has("*1 No signal from 12:01:00 to 12:11:05: 20.015 km in a straight line.")
 }
 
 test "a false place doesn't make a stray of the good report before it" {
-  points = every_5s(0, 60, 0) + [(200, 270)] + every_5s(300, 320, 0) + every_5s(325, 360, 270)
+  points = every_5s(0, 60, 0) + [North(200, 270)] + every_5s(300, 320, 0) + every_5s(325, 360, 270)
   expect receipt_for(points).filter(line => line.starts_with("*")) == [
     "*1 No signal from 12:01:00 to 12:03:20: 3.002 km in a straight line.",
     "*2 No signal from 12:03:20 to 12:05:25: no movement.",
@@ -80,14 +80,17 @@ test "a false place doesn't make a stray of the good report before it" {
 }
 
 test "a stray on either side of a false place is left out too" {
-  away = each([(600, 1900)] + every_5s(660, 670, 1800), every_5s(660, 670, 1800) + [(675, 20)])
+  away =
+    each([North(600, 1900)] + every_5s(660, 670, 1800), every_5s(660, 670, 1800) + [North(675, 20)])
   expect fare_of(receipt_for(every_5s(0, 60, 0) + away + every_5s(680, 740, 0)))
     == fare_of(parked_with_false_place(670, 735))
 }
 
 test "a jump back counts from a false place's last report, though that's still in doubt" {
   // From the second report, there was time to drive the 500 m back.
-  points = every_5s(0, 60, 0) + [(200, 45), (201, 45), (220, 45)] + every_5s(221, each(221, 281), 0)
+  points = every_5s(0, 60, 0)
+    + [North(200, 45), North(201, 45), North(220, 45)]
+    + every_5s(221, each(221, 281), 0)
   expect not fare_of(receipt_for(points)).any(line => line.contains("0.500 km"))
 }
 

@@ -1,10 +1,9 @@
-import ./full_demo { drives_from, riding, road_lines }
-import ./suburbs { every_5s }
+import ./testing/berlin { North, drives_from, every_5s }
 import ./testing/receipts { table_in }
-import ./testing/rides { receipt_of }
+import ./testing/rides { drive, receipt_of, riding }
 import ./testing/tariffs { demo_json, full_json, tariff_of, with_step }
 
-fn table_for(points: [(Int, Int)], source: [u8] = full_json) -> List<Text> {
+fn table_for(points: [North], source: [u8] = full_json) -> List<Text> {
   table_in(receipt_of(riding(points, tariff_of(source))))
 }
 
@@ -92,10 +91,7 @@ test "a cap covers an estimate, unless a jump back leaves the ride outside its z
 fn ending_with_stop(north: Int, driven: Int, stopped: Int, source: [u8]) -> List<Text> {
   var running = riding(drives_from(north, driven), tariff_of(source))
   running.toggle_stop()
-  for line in road_lines(every_5s(driven + 5, driven + stopped, north + driven * 2)) {
-    running.read_line(line)
-  }
-
+  drive(edit running, every_5s(driven + 5, driven + stopped, north + driven * 2))
   ending(table_in(receipt_of(running)))
 }
 

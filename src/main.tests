@@ -5,8 +5,7 @@ import server/scenarios {
   HostProcess, becomes_true, main_host, run_command, start_command, write_file,
 }
 import ./digits
-import ./full_demo { road_lines }
-import ./road { stop_and_go }
+import ./testing/berlin { stop_and_go }
 import ./testing/equator { East, steady }
 import ./testing/logger { lines_for }
 import ./testing/receipts { fare_rows, table_in, units_of }
@@ -164,7 +163,7 @@ test "a stop that's marked while the file can't be read doesn't take in an earli
     with scenarios {
   (back_at, stop, total) =
     each((501, "1 min 50 s × 0.40/min 0.73", "12.73"), (561, "0 min 50 s × 0.40/min 0.33", "12.33"))
-  lines = road_lines(stop_and_go(4600, [100, 400, 500, 620, 920])).map(line => line + "\n")
+  lines = lines_for(stop_and_go(4600, [100, 400, 500, 620, 920])).map(line => line + "\n")
   scenarios.run(main, autostart: false, () => {
     meter = begin_on_empty_file(full_json)
     write_file("gps.csv", lines[..91].join(""))

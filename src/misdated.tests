@@ -1,58 +1,60 @@
 // Rides in which one line has the wrong time.
 import ./meter { Meter }
-import ./road { reported_during, road_receipt, stop_and_go }
+import ./testing/berlin { North, stop_and_go, with_gap }
 import ./testing/equator { East }
 import ./testing/receipts { estimates_on }
-import ./testing/rides { drive, started, stretches_if_finished }
+import ./testing/rides { drive, receipt_for, started, stretches_if_finished }
 import ./testing/tariffs { tariff_of, town_json }
 
 const day = 86_400
 
 test "a misdated third line after a gap doesn't make the rest of the ride free" {
-  var points = reported_during(stop_and_go(4000, [900]), [(0, 60), (120, 900)])
-  points[63].0 += each(day, 3000, 60)
-  lines = road_receipt(points)
+  var points = with_gap(stop_and_go(4000, [900]), 60, 120)
+  points[63].second += each(day, 3000, 60)
+  lines = receipt_for(points)
   expect lines.has("Total EUR 21.81") and estimates_on(lines) == ["0.667"]
 }
 
 test "a misdated third line of the file doesn't make the ride free" {
   var points = stop_and_go(4000, [900])
-  points[2].0 += each(day, 3000)
-  expect road_receipt(points).has("Total EUR 21.81")
+  points[2].second += each(day, 3000)
+  expect receipt_for(points).has("Total EUR 21.81")
 }
 
 test "a parked car doesn't pay for the way to a misdated line" {
-  var points = reported_during(stop_and_go(4500, [0, 300]), [(0, 60), (120, 300)])
-  points[63] = (122 + each(day, 3000), 6300)
-  expect road_receipt(points).has("Total EUR 5.31")
-  expect road_receipt(points[..64]).has("Total EUR 4.20")
+  var points = with_gap(stop_and_go(4500, [0, 300]), 60, 120)
+  points[63] = North(122 + each(day, 3000), 6300)
+  expect receipt_for(points).has("Total EUR 5.31")
+  expect receipt_for(points[..64]).has("Total EUR 4.20")
 }
 
 test "a ride doesn't begin at last night's fix" {
-  lines = road_receipt([(-14 * 3600, 3600)] + stop_and_go(4500, [0, 300]))
+  lines = receipt_for([North(-14 * 3600, 3600)] + stop_and_go(4500, [0, 300]))
   expect lines.has("Total EUR 5.80") and lines.has("First position 7 Jan 2027 12:00:00 CET")
 }
 
 test "a logger that reports every 20 s has its distance charged" {
-  points = stop_and_go(4000, [600, 700]).filter(((second, _)) => second % 20 == 0)
-  expect road_receipt(points).has("Total EUR 15.60")
+  points = stop_and_go(4000, [600, 700]).filter(point => point.second % 20 == 0)
+  expect receipt_for(points).has("Total EUR 15.60")
 }
 
 test "reports agree if each is within an hour of the next" {
-  within = road_receipt(List.filled_by(5, index => (index * 2400, index * 2400 - 10_000)))
+  within = receipt_for(List.filled_by(5, index => North(index * 2400, index * 2400 - 10_000)))
   expect within.has("Total EUR 99.96") and estimates_on(within) == ["26.686", "26.686"]
-  over = road_receipt(List.filled_by(5, index => (index * 3601, index * 3601 - 10_000)))
+  over = receipt_for(List.filled_by(5, index => North(index * 3601, index * 3601 - 10_000)))
   expect over.has("Total EUR 3.90") and over.has("No position was trusted during this ride.")
 }
 
 test "an old line doesn't make a stray of a good report, wherever it is" {
-  (before, after) = (stop_and_go(4000, [60]), [(120, 4120), (140, 4130), (141, 4130)])
-  expect estimates_on(road_receipt(before + [(-day, 4130)] + after)) == ["0.667"]
+  (before, after) =
+    (stop_and_go(4000, [60]), [North(120, 4120), North(140, 4130), North(141, 4130)])
+  expect estimates_on(receipt_for(before + [North(-day, 4130)] + after)) == ["0.667"]
 }
 
 test "a misdated line isn't a jump back from the end of a gap" {
-  points = stop_and_go(0, [0, 2]) + [(8000, 20_000), (8020, 20_000), (8040, 20_000), (11_700, 0)]
-  expect estimates_on(road_receipt(points)) == ["222.389"]
+  points = stop_and_go(0, [0, 2])
+    + [North(8000, 20_000), North(8020, 20_000), North(8040, 20_000), North(11_700, 0)]
+  expect estimates_on(receipt_for(points)) == ["222.389"]
 }
 
 // The time from one good line to the next. With none, the line is written twice.

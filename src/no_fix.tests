@@ -1,15 +1,16 @@
 // Rides with a logger that writes 0,0 when it has no fix.
-import ./suburbs { berlin_lines, every_5s }
+import ./testing/berlin { every_5s }
+import ./testing/logger { lines_for }
 import ./testing/receipts { fare_of }
-import ./testing/rides { receipt_for_lines }
+import ./testing/rides { checked_receipt }
 
 fn no_fix(start: Int, end: Int, place: Str = "0,0") -> List<Text> {
-  berlin_lines(every_5s(start, end, 0)).map(line => "{line.cut(',').0},{place}")
+  lines_for(every_5s(start, end, 0)).map(line => "{line.cut(',').0},{place}")
 }
 
 test "a tunnel full of 0,0 is a gap, and not waiting" {
-  lines = receipt_for_lines(
-    berlin_lines(every_5s(0, 30, 0, 5)) + no_fix(35, 85) + berlin_lines(every_5s(90, 120, 90, 5))
+  lines = checked_receipt(
+    lines_for(every_5s(0, 30, 0, 5)) + no_fix(35, 85) + lines_for(every_5s(90, 120, 90, 5))
   )
   expect fare_of(lines) == [
     "Travel Suburbs day 0.611 km × 1.80/km 1.09",
@@ -34,7 +35,7 @@ test "lines of 0,0 give the fare of no lines, and the receipt of unreadable ones
   for spell in spells.first_items(12) {
     match spell {
       :fix(count, stride) => {
-        lines = berlin_lines(every_5s(second + 5, second + count * 5, north + stride, stride))
+        lines = lines_for(every_5s(second + 5, second + count * 5, north + stride, stride))
         written.extend(lines)
         damaged.extend(lines)
         (second, north) = (second + count * 5, north + count * stride)
@@ -49,7 +50,7 @@ test "lines of 0,0 give the fare of no lines, and the receipt of unreadable ones
     }
   }
 
-  printed = receipt_for_lines(written)
-  expect fare_of(printed) == fare_of(receipt_for_lines(damaged.filter(line => line != "?")))
-  expect printed == receipt_for_lines(damaged)
+  printed = checked_receipt(written)
+  expect fare_of(printed) == fare_of(checked_receipt(damaged.filter(line => line != "?")))
+  expect printed == checked_receipt(damaged)
 }

@@ -1,13 +1,15 @@
 // Rides in which a line is written again, or comes late, while the signal jumps.
 import ./filter { Filter }
-import ./road { road_receipt, stop_and_go }
+import ./testing/berlin { North, stop_and_go }
 import ./testing/equator { East, second_of, steady, track }
 import ./testing/receipts { fare_of }
+import ./testing/rides { receipt_for }
 import ./thresholds { Thresholds }
 
 test "a repeated old line doesn't get a jump of two reports believed" {
   parked = stop_and_go(4500, [0, 180])
-  lines = road_receipt(parked[..61] + [(0, 4500), (61, 4700), (62, 4700)] + parked[120..])
+  lines =
+    receipt_for(parked[..61] + [North(0, 4500), North(61, 4700), North(62, 4700)] + parked[120..])
   expect fare_of(lines) == [
     "Waiting Suburbs day 1 min 32 s × 0.40/min 0.61",
     "Estimated *1 Suburbs day 0.000 km × 1.80/km 0.00",
@@ -18,21 +20,21 @@ test "a repeated old line doesn't get a jump of two reports believed" {
 
 test "nor does a third report that follows a gap, and is then rejected" {
   parked = stop_and_go(4500, [0, 180])
-  jump = [(61, 4700), (62, 4700), (each(119, 3063), 4700)]
-  expect road_receipt(parked[..61] + jump + parked[120..]).has("Total EUR 4.51")
+  jump = [North(61, 4700), North(62, 4700), North(each(119, 3063), 4700)]
+  expect receipt_for(parked[..61] + jump + parked[120..]).has("Total EUR 4.51")
 }
 
 test "a moving car's clock that goes back by under 30 s is noted" {
   var points = stop_and_go(4000, [200])
-  for edit point in points[61..] { point.0 -= 20 }
-  lines = road_receipt(points)
+  for edit point in points[61..] { point.second -= 20 }
+  lines = receipt_for(points)
   expect lines.has("The clock went back after 12:01:00. The repeated time isn't charged.")
   expect lines.has("Total EUR 7.30")
 }
 
 test "a clock that goes back twice before the ride moves on has one note" {
   parked = stop_and_go(4500, [0, 1060])
-  lines = road_receipt(parked[1000..] + parked[500..561] + parked[..61])
+  lines = receipt_for(parked[1000..] + parked[500..561] + parked[..61])
   expect lines.has("Total EUR 4.20")
   expect lines.has("Requested stops: 0. Positions used: 61, rejected: 122.")
   expect lines.filter(line => line.contains("clock"))

@@ -1,7 +1,7 @@
 import ./testing/equator { East, steady }
 import ./testing/logger { instant, stamp_of }
 import ./testing/receipts { fare_of, single_spaced, units_where }
-import ./testing/rides { drive, receipt_for_lines, receipt_of, started }
+import ./testing/rides { checked_receipt, drive, receipt_of, started }
 
 test "a receipt shows how every part of the price arose" {
   var running = started()
@@ -74,7 +74,7 @@ test "a gap that's free counts as uncharged time" {
 }
 
 test "a ride's length is the time that passed, even as summer time begins" {
-  lines = receipt_for_lines(List.filled_by(601, second => {
+  lines = checked_receipt(List.filled_by(601, second => {
     stamp = stamp_of(instant("2027-03-28T00:55:00Z") + second * 1000)
     "{stamp},52.45,13.4"
   }))

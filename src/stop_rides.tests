@@ -1,19 +1,17 @@
 // Rides with a requested stop that no key ends.
 import ./bill { Charge }
-import ./full_demo { road_lines }
 import ./meter { Meter }
-import ./road { stop_and_go }
 import ./tariff { Tariff }
-import ./testing/logger { instant }
+import ./testing/berlin { North, berlin_start, stop_and_go, with_gap }
 import ./testing/receipts { table_in }
-import ./testing/rides { receipt_of, started }
+import ./testing/rides { receipt_of, started, stretches_if_finished }
 import ./testing/tariffs { demo_json, full_json, tariff_of }
 
-fn with_stop_key(lines: [Text], key: Int, prices: Tariff = tariff_of(full_json)) -> Meter {
+fn with_stop_key(points: [North], key: Int, prices: Tariff = tariff_of(full_json)) -> Meter {
   var running = started(prices)
-  for index, line in lines {
+  for index, point in points {
     if index == key { running.toggle_stop() }
-    running.read_line(line)
+    running.read_line(point.line())
   }
 
   running
@@ -21,7 +19,7 @@ fn with_stop_key(lines: [Text], key: Int, prices: Tariff = tariff_of(full_json))
 
 // The rows for time, and the total.
 fn time_rows(changes: [Int], key: Int) -> List<Text> {
-  running = with_stop_key(road_lines(stop_and_go(4600, changes)), key)
+  running = with_stop_key(stop_and_go(4600, changes), key)
   table_in(receipt_of(running)).filter(row => row.contains("/min") or row.starts_with("Total"))
 }
 
@@ -51,11 +49,9 @@ test "a stop that's too short to be a wait ends by itself" {
 
 // The first and last second of each stretch that has this charge.
 fn spans_of(charge: Charge, running: Meter) -> List<(Int, Int)> {
-  zero = instant("2027-01-07T11:00:00Z")
-  ride = running.ride_so_far() else panic("there's no ride")
-  ride.bill.stretches
+  stretches_if_finished(running)
     .filter(part => part.item.charge == charge)
-    .map(part => ((part.start - zero) / 1000, (part.end - zero) / 1000))
+    .map(part => ((part.start - berlin_start) / 1000, (part.end - berlin_start) / 1000))
 }
 
 type DriveSeconds = Int where 10 <= it <= 70
@@ -76,16 +72,16 @@ test "a stop is the rest of the wait at its key, or else the next one if that's 
   }
 
   route = stop_and_go(4000, changes)
-  points = route.filter(((second, _)) => not tunnels.any(((from, to)) => from < second < to))
-  lines = road_lines(points)
-  waits = spans_of(:waiting, with_stop_key(lines, lines.size))
+  var points = copy route
+  for (from, to) in tunnels { points = with_gap(points, from, to) }
+  waits = spans_of(:waiting, with_stop_key(points, points.size))
   expect waits.size == stages.size
 
   for key in keys.map(drawn => 1 + Int(drawn) % (points.size - 1)) {
-    (pressed_at, north) = points[key - 1]
+    North { second: pressed_at, steps: north, .. } = points[key - 1]
 
     // A step north is 11.1 m. The car has left a place after 5 steps, and gone 500 m after 45.
-    steps_to = waits.map(((_, end)) => route[end].1 - north)
+    steps_to = waits.map(((_, end)) => route[end].steps - north)
     next = steps_to.find_where(steps => steps > -5) else panic("the ride ends in a wait")
     (start, end) = (max(waits[next].0, pressed_at), waits[next].1)
     expected: List<(Int, Int)> = if steps_to[next] < 45 and start < end {
@@ -94,7 +90,7 @@ test "a stop is the rest of the wait at its key, or else the next one if that's 
       []
     }
 
-    expect spans_of(:stop(1), with_stop_key(lines, key)) == expected
+    expect spans_of(:stop(1), with_stop_key(points, key)) == expected
   }
 }
 
@@ -105,15 +101,15 @@ test "the 500 m are measured from the key to where the car comes to rest" {
 }
 
 test "the 500 m include a tunnel, and the few meters from the key to its mouth" {
-  points = stop_and_go(4600, [97, 160]).filter(((second, _)) => not (55 < second < 89))
-  expect spans_of(:stop(1), with_stop_key(road_lines(points), 53)).is_empty()
-  expect spans_of(:stop(1), with_stop_key(road_lines(points), 54)).size == 1
+  points = with_gap(stop_and_go(4600, [97, 160]), 55, 89)
+  expect spans_of(:stop(1), with_stop_key(points, 53)).is_empty()
+  expect spans_of(:stop(1), with_stop_key(points, 54)).size == 1
 }
 
 test "the 500 m leave out a jump" {
   var points = stop_and_go(4000, [100, 220])
-  for edit point in points[90..] { point.1 += 200 }
-  running = with_stop_key(road_lines(points), 81, tariff_of(demo_json))
+  for edit point in points[90..] { point.steps += 200 }
+  running = with_stop_key(points, 81, tariff_of(demo_json))
   lines = receipt_of(running)
   expect table_in(lines)[1..] == [
     "Travel Suburbs day 1.056 km × 1.80/km 1.90",

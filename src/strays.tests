@@ -1,14 +1,14 @@
 // Rides in which a report is far from where the car is.
 import math { tau }
 import ./meter { Meter }
-import ./suburbs { every_5s, receipt_for }
+import ./testing/berlin { North, every_5s }
 import ./testing/equator { East }
 import ./testing/receipts { fare_of }
-import ./testing/rides { drive, stretches_if_finished }
+import ./testing/rides { drive, receipt_for, stretches_if_finished }
 import ./testing/tariffs { tariff_of, town_json }
 
 test "a parked car's stray report after a gap is left out" {
-  lines = receipt_for(every_5s(0, 55, 0) + [(120, 20)] + every_5s(125, 175, 0))
+  lines = receipt_for(every_5s(0, 55, 0) + [North(120, 20)] + every_5s(125, 175, 0))
   expect fare_of(lines) == [
     "Waiting Suburbs day 1 min 25 s × 0.40/min 0.56",
     "Estimated *1 Suburbs day 0.000 km × 1.80/km 0.00",
@@ -17,7 +17,7 @@ test "a parked car's stray report after a gap is left out" {
   expect lines.has("*1 No signal from 12:00:55 to 12:02:05: no movement.")
 }
 
-fn wait_with_stray() -> List<(Int, Int)> { every_5s(0, 55, 0) + [(60, 20)] + every_5s(65, 115, 0) }
+fn wait_with_stray() -> List<North> { every_5s(0, 55, 0) + [North(60, 20)] + every_5s(65, 115, 0) }
 
 test "a ride doesn't begin at a stray report" {
   lines = receipt_for(wait_with_stray(), start: 12)
@@ -31,11 +31,12 @@ test "a stray report in the middle of a wait costs nothing" {
 }
 
 test "a moving car's stray report after a gap adds no distance and no waiting" {
-  expect fare_of(receipt_for(every_5s(0, 30, 0, 5) + [(90, 110)] + every_5s(95, 120, 95, 5))) == [
-    "Travel Suburbs day 0.555 km × 1.80/km 0.99",
-    "Estimated *1 Suburbs day 0.722 km × 1.80/km 1.29",
-    "Total EUR 6.18",
-  ]
+  expect fare_of(receipt_for(every_5s(0, 30, 0, 5) + [North(90, 110)] + every_5s(95, 120, 95, 5)))
+    == [
+      "Travel Suburbs day 0.555 km × 1.80/km 0.99",
+      "Estimated *1 Suburbs day 0.722 km × 1.80/km 1.29",
+      "Total EUR 6.18",
+    ]
 }
 
 test "a good report after a gap is kept" {
@@ -55,24 +56,28 @@ test "a car that turns back after a gap loses only one report" {
 }
 
 test "with no earlier report, nothing is left out" {
-  expect receipt_for([(0, 20)] + every_5s(5, 20, 0)).has("First position 7 Jan 2027 12:00:00 CET")
+  expect receipt_for([North(0, 20)] + every_5s(5, 20, 0))
+    .has("First position 7 Jan 2027 12:00:00 CET")
 }
 
 test "with no next report, a ride's first is kept, but a gap isn't charged" {
-  lines = receipt_for(every_5s(0, 10, 0) + every_5s(70, 75, 0) + [(135, 20)])
+  lines = receipt_for(every_5s(0, 10, 0) + every_5s(70, 75, 0) + [North(135, 20)])
   expect lines.has("Last position 7 Jan 2027 12:01:15 CET") and lines.has("Total EUR 3.90")
-  expect receipt_for(every_5s(0, 10, 0) + [(15, 20)], start: 3)
+  expect receipt_for(every_5s(0, 10, 0) + [North(15, 20)], start: 3)
     .has("First position 7 Jan 2027 12:00:15 CET")
 }
 
 test "a ride's first report is judged from one that was still in doubt at the start key" {
-  lines = receipt_for(every_5s(0, 10, 0) + [(70, 90), (75, 75)] + every_5s(80, 90, 90), start: 4)
+  lines = receipt_for(
+    every_5s(0, 10, 0) + [North(70, 90), North(75, 75)] + every_5s(80, 90, 90),
+    start: 4,
+  )
   expect lines.has("First position 7 Jan 2027 12:01:20 CET")
 }
 
 test "a parked car's good report isn't left out for a stray that follows it" {
   // The car comes 1 km without signal, and its second report there is 222 m short.
-  points = every_5s(0, 10, 0) + [(70, 90), (75, 70)] + every_5s(80, 110, 90)
+  points = every_5s(0, 10, 0) + [North(70, 90), North(75, 70)] + every_5s(80, 110, 90)
   expect fare_of(receipt_for(points, start: 3))
     == ["Waiting Suburbs day 0 min 30 s × 0.40/min 0.20", "Total EUR 4.10"]
   expect fare_of(receipt_for(points)) == [
@@ -84,7 +89,7 @@ test "a parked car's good report isn't left out for a stray that follows it" {
 
 test "a stray isn't charged for while the good reports after it are still in doubt" {
   // They bear the stray out, but follow a gap of their own.
-  points = every_5s(0, 60, 0) + every_5s(120, 125, 0) + [(240, 270)] + every_5s(300, 305, 0)
+  points = every_5s(0, 60, 0) + every_5s(120, 125, 0) + [North(240, 270)] + every_5s(300, 305, 0)
   expect fare_of(receipt_for(points)) == [
     "Waiting Suburbs day 0 min 50 s × 0.40/min 0.33",
     "Estimated *1 Suburbs day 0.000 km × 1.80/km 0.00",
@@ -93,12 +98,12 @@ test "a stray isn't charged for while the good reports after it are still in dou
 }
 
 test "a stray isn't charged for if the clock goes back before the good reports are trusted" {
-  points = every_5s(0, 10, 0) + [(240, 270)] + every_5s(300, 305, 0) + every_5s(100, 140, 0)
+  points = every_5s(0, 10, 0) + [North(240, 270)] + every_5s(300, 305, 0) + every_5s(100, 140, 0)
   expect fare_of(receipt_for(points)) == ["Total EUR 3.90"]
 }
 
 test "a stray that's the third report since a gap gives way to the good ones after it" {
-  points = every_5s(0, 60, 0) + every_5s(120, 125, 0) + [(240, 270)] + every_5s(245, 270, 0)
+  points = every_5s(0, 60, 0) + every_5s(120, 125, 0) + [North(240, 270)] + every_5s(245, 270, 0)
   expect fare_of(receipt_for(points)) == [
     "Waiting Suburbs day 1 min 05 s × 0.40/min 0.43",
     "Estimated *1 Suburbs day 0.000 km × 1.80/km 0.00",
@@ -108,11 +113,11 @@ test "a stray that's the third report since a gap gives way to the good ones aft
 }
 
 test "a stray is left out though the only good report before it is over an hour old" {
-  expect receipt_for([(0, 0), (4000, 20)] + every_5s(4060, 4070, 0)).has("Total EUR 3.90")
+  expect receipt_for([North(0, 0), North(4000, 20)] + every_5s(4060, 4070, 0)).has("Total EUR 3.90")
 }
 
 test "a parked car's stray just before a gap isn't borne out by where the car went later" {
-  points = every_5s(0, 60, 0) + [(65, -22)] + every_5s(600, 660, 90)
+  points = every_5s(0, 60, 0) + [North(65, -22)] + every_5s(600, 660, 90)
   expect fare_of(receipt_for(points)) == [
     "Waiting Suburbs day 1 min 40 s × 0.40/min 0.66",
     "Estimated *1 Suburbs day 1.000 km × 1.80/km 1.80",
@@ -171,6 +176,7 @@ fn seen_arriving(meters: ApproachMeters) -> Meter {
   running
 }
 
+// In meters east and north.
 fn offset(meters: Int, bearing: Bearing) -> (Int, Int) {
   angle = tau * F64(bearing) / 8.0
   east = (F64(meters) * angle.cos()).round().to_int() else never

@@ -1,18 +1,17 @@
 // Rides under tariffs that change one of the thresholds.
-import ./full_demo { road_lines }
-import ./road { stop_and_go }
-import ./suburbs { every_5s }
+import ./testing/berlin { North, every_5s, stop_and_go }
+import ./testing/logger { lines_for }
 import ./testing/receipts { fare_of }
-import ./testing/rides { receipt_for_lines }
+import ./testing/rides { checked_receipt }
 import ./testing/tariffs { demo_json, tariff_of, with_field }
 
-fn receipt_under(name: Str, value: Int, points: [(Int, Int)]) -> List<Text> {
+fn receipt_under(name: Str, value: Int, points: [North]) -> List<Text> {
   source = with_field(demo_json, "signal", "\{\"{name}\": {value}}")
-  receipt_for_lines(road_lines(points), prices: tariff_of(source))
+  checked_receipt(lines_for(points), prices: tariff_of(source))
 }
 
 test "a slow logger's waiting is charged only if its interval isn't a gap" {
-  points = stop_and_go(4000, [600, 700]).filter(((second, _)) => second % 20 == 0)
+  points = stop_and_go(4000, [600, 700]).filter(point => point.second % 20 == 0)
   expect fare_of(receipt_under("gap_after_seconds", 20, points)) == [
     "Travel Suburbs day 6.671 km × 1.80/km 12.00",
     "Waiting Suburbs day 1 min 40 s × 0.40/min 0.66",

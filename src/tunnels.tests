@@ -1,19 +1,19 @@
 // Rides in which the few reports between two gaps contradict each other.
 import ./filter { Filter }
-import ./full_demo { road_lines }
-import ./road { reported_during, stop_and_go }
-import ./suburbs { berlin_lines }
+import ./testing/berlin { stop_and_go, with_gap }
 import ./testing/equator { East, steady, track }
 import ./testing/receipts { estimates_on }
-import ./testing/rides { receipt_for_lines }
+import ./testing/rides { receipt_for }
 import ./thresholds { Thresholds }
 
 // The signal is back from `first` to 182, and the lines for `astray` are 3.4 km to the east.
 fn between_tunnels(first: Int, astray: [Int]) -> List<Text> {
-  points = reported_during(stop_and_go(4000, [600]), [(0, 60), (first, 182), (420, 600)])
-  receipt_for_lines(points.flat_map(point => {
-    if astray.has(point.0) { berlin_lines([point], "13.45") } else { road_lines([point]) }
-  }))
+  var points = with_gap(with_gap(stop_and_go(4000, [600]), 60, first), 182, 420)
+  for edit point in points {
+    if astray.has(point.second) { point.longitude = 13.45 }
+  }
+
+  receipt_for(points)
 }
 
 test "a jump between two tunnels isn't paid for" {

@@ -1,11 +1,10 @@
 // A Session runs the view with no terminal.
-import ./full_demo { drives_from, road_lines }
 import ./meter { Meter }
-import ./road { stop_and_go }
-import ./suburbs { berlin_lines, every_5s, receipt_for }
+import ./testing/berlin { drives_from, every_5s, stop_and_go }
 import ./testing/equator { East, steady }
-import ./testing/logger { lines_for }
+import ./testing/logger { Fix, lines_for }
 import ./testing/receipts { single_spaced, table_in }
+import ./testing/rides { receipt_for }
 import ./testing/tariffs { demo_json, full_json, more_extras, tariff_of, town_json, with_step }
 
 type Screen { state: App, session: ui.Session }
@@ -20,7 +19,7 @@ fn Screen.press(edit self, keys: Str) -> Text {
   @session.render((edit provider) => with ui.View = edit provider { show(edit @state) }).text()
 }
 
-fn Screen.drive(edit self, points: [East]) -> Text {
+fn Screen.drive<T: Fix>(edit self, points: [T]) -> Text {
   for line in lines_for(points) { @state.read_line(line) }
   @press("")
 }
@@ -77,10 +76,10 @@ test "the screen and the receipt say that the clock went back" {
   points = every_5s(0, 30, 0, 5) + every_5s(3035, 3045, 35, 5) + every_5s(50, 300, 50, 5)
   var screen = Screen { ..Screen.new(), state: App.new(Meter.new(tariff_of(demo_json))) }
   _ = screen.press("s")
-  for index, line in berlin_lines(points) {
+  for index, line in lines_for(points) {
     screen.state.read_line(line)
     text = screen.press("")
-    is_behind = 80 <= points[index].0 <= 300
+    is_behind = 80 <= points[index].second <= 300
     expect text.contains("The clock went back. Nothing is charged until 12:50:45.") == is_behind
     expect not (is_behind and text.contains("Signal good"))
   }
@@ -204,11 +203,6 @@ test "each screen can be drawn at any size" {
   expect screen.state.receipts.size == 1
 }
 
-fn Screen.drive_road(edit self, points: [(Int, Int)]) -> Text {
-  for line in road_lines(points) { @state.read_line(line) }
-  @press("")
-}
-
 // Whether one row of the screen has these words, however they're spaced.
 fn has_row(text: Str, words: Str) -> Bool {
   text.lines().any(row => single_spaced(row).contains(words))
@@ -222,7 +216,7 @@ test "the minimum is on the tariff screen, the display and the receipt" {
   var screen = Screen.new(tariff_of(full_json))
   expect screen.press("").contains("The minimum fare is 7.00.")
   expect has_row(screen.press("s"), "Minimum 7.00 3.10")
-  for text in [screen.drive_road(drives_from(4505, 50)), screen.press("f")] {
+  for text in [screen.drive(drives_from(4505, 50)), screen.press("f")] {
     expect has_row(text, "Minimum 7.00 1.30") and shows_total(text, "7.00")
   }
 }
@@ -231,9 +225,9 @@ test "the display has a cap once finishing would get it" {
   var screen = Screen.new(tariff_of(full_json))
   expect screen.press("").contains("12.00, Suburbs to Centre")
   _ = screen.press("s")
-  outside = screen.drive_road(drives_from(4505, 270))
+  outside = screen.drive(drives_from(4505, 270))
   expect shows_total(outside, "14.50") and not outside.contains("Cap")
-  for text in [screen.drive_road(every_5s(275, 300, 5055, 10)), screen.press("f")] {
+  for text in [screen.drive(every_5s(275, 300, 5055, 10)), screen.press("f")] {
     expect has_row(text, "Cap 12.00, Suburbs to Centre -4.00") and shows_total(text, "12.00")
   }
 }
@@ -242,7 +236,7 @@ test "keys add extras up to their most, and x takes back the latest that's charg
   var screen = Screen.new(tariff_of(full_json))
   expect screen.press("1").contains("1 Luggage: 1.00 each, at most 4")
   expect screen.press("s").contains("[1] Luggage  [2] Toll")
-  _ = screen.drive_road(drives_from(4505, 50))
+  _ = screen.drive(drives_from(4505, 50))
   expect shows_total(screen.press("1111213xx"), "10.00")
   finished = screen.press("f")
   expect table_in(screen.state.receipts[0])[2..] == [
@@ -260,7 +254,7 @@ test "a ride that starts while the file can't be read keeps its extras" {
   var screen = Screen.new(tariff_of(full_json))
   screen.state.fall_behind()
   _ = screen.press("s21")
-  expect shows_total(screen.drive_road(drives_from(4505, 300)), "10.50")
+  expect shows_total(screen.drive(drives_from(4505, 300)), "10.50")
   expect shows_total(screen.press("x"), "9.50")
 }
 
@@ -270,7 +264,7 @@ test "all nine extras' keys are on the screen, with the total and every warning"
   prices = tariff_of(full_json.replace(list, list + more_extras(7, name)))
   var screen = Screen.new(prices)
   _ = screen.press("s123456789")
-  text = screen.drive_road(every_5s(100, 110, 4505) + every_5s(0, 40, 4505))
+  text = screen.drive(every_5s(100, 110, 4505) + every_5s(0, 40, 4505))
 
   // A long name wraps the table's rows, as a zone's does.
   expect text.contains("17.50") and digits.enlarge("17.50").all(row => text.contains(row))
@@ -304,7 +298,7 @@ test "the tariff screen gives the step, if there is one" {
 test "the display has the rounded total that finishing would give, with or without an extra" {
   var screen = Screen.new(tariff_of(with_step(full_json, "0.10")))
   expect not screen.press("s").contains("Rounding")
-  _ = screen.drive_road(every_5s(0, 300, 5105, -10))
+  _ = screen.drive(every_5s(0, 300, 5105, -10))
   for (keys, total) in [("", "16.10"), ("2", "18.60"), ("x", "16.10"), ("f", "16.10")] {
     text = screen.press(keys)
     expect has_row(text, "Rounding to 0.10 0.04") and shows_total(text, total)
@@ -316,10 +310,10 @@ test "the screen shows a requested stop until the car drives off, or has gone 50
   points = stop_and_go(4600, [100, drives_off, 410])
   var screen = Screen.new(tariff_of(full_json))
   _ = screen.press("s")
-  _ = screen.drive_road(points[..key + 1])
+  _ = screen.drive(points[..key + 1])
   _ = screen.press("r")
-  expect screen.drive_road(points[key + 1..shown + 1]).contains("Requested stop 1")
-  text = screen.drive_road(points[shown + 1..gone + 1])
+  expect screen.drive(points[key + 1..shown + 1]).contains("Requested stop 1")
+  text = screen.drive(points[shown + 1..gone + 1])
   expect text.contains("Traveling") and text.contains("r requested stop")
 }
 

@@ -1,14 +1,14 @@
 // Generated tariffs, rides and keys, whose printed receipts are compared with a plain model. The
 // model takes the metered rows as they're printed, and works in whole cents.
 import ./basket { Basket }
-import ./full_demo { riding, road_lines }
 import ./keys { Counts, Keys }
 import ./meter
 import ./receipt
-import ./suburbs { every_5s }
 import ./tariff { Cap, Extra, Money, Percent, Tariff, Tax }
+import ./testing/berlin { North, every_5s }
+import ./testing/logger { lines_for }
 import ./testing/receipts { table_in }
-import ./testing/rides { receipt_of }
+import ./testing/rides { drive, receipt_of, riding }
 import ./testing/tariffs { demo_json, full_json, tariff_of }
 
 type Cents = Int where 0 <= it <= 1500
@@ -121,8 +121,8 @@ test "the whole price is the model's, and the foot works it out again" (
   var points = every_5s(0, 10, 5055 + start * 10), held = List<Int>()
   var meters = [riding(points, prices), riding(points, tariff_of(demo_json))]
   for step in steps.first_items(30) {
-    (second, north) = points[points.size - 1]
-    var added = List<(Int, Int)>()
+    North { second, steps: north, .. } = points[points.size - 1]
+    var added = List<North>()
     match step {
       :drive(hops) => {
         pace = hops.sign() * 10
@@ -142,10 +142,7 @@ test "the whole price is the model's, and the foot works it out again" (
       }
     }
 
-    for line in road_lines(added) {
-      for edit running in meters { running.read_line(line) }
-    }
-
+    for edit running in meters { drive(edit running, added) }
     points.append(added)
   }
 
@@ -155,7 +152,7 @@ test "the whole price is the model's, and the foot works it out again" (
   printed = receipt_of(meters[0])
   var rows = table_in(printed)
   note = rows.pop() else panic("there's no table")
-  route = (zone_at(points[0].1), zone_at(points[points.size - 1].1))
+  route = (zone_at(points[0].steps), zone_at(points[points.size - 1].steps))
   expect rows == metered + model_rows(metered, route, held, prices)
 
   untaxed = held
@@ -165,5 +162,5 @@ test "the whole price is the model's, and the foot works it out again" (
   whole = 10_000 + terms.percent.units
   tax = (2 * gross * terms.percent.units + whole) / (2 * whole)
   expect note.ends_with("%: {Money.units(tax)} in {Money.units(gross)}.")
-  expect receipt_from_foot(printed[printed.size - 1], road_lines(points), prices) == printed
+  expect receipt_from_foot(printed[printed.size - 1], lines_for(points), prices) == printed
 }

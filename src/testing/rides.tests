@@ -4,7 +4,8 @@ import ../keys { Keys }
 import ../meter { FinishedRide, Meter }
 import ../receipt
 import ../tariff { Tariff }
-import ./logger { Fix }
+import ./berlin { North }
+import ./logger { Fix, lines_for }
 import ./receipts { single_spaced }
 import ./tariffs { demo_json, tariff_of, town_json }
 
@@ -18,6 +19,12 @@ pub fn drive<T: Fix>(edit running: Meter, points: [T]) {
   for point in points { running.read_line(point.line()) }
 }
 
+pub fn riding(points: [North], prices: Tariff) -> Meter {
+  var running = started(prices)
+  drive(edit running, points)
+  running
+}
+
 fn finished(take running: Meter) -> FinishedRide { running.finish() else panic("there's no ride") }
 
 pub fn stretches_if_finished(running: Meter) -> List<Stretch> {
@@ -27,7 +34,7 @@ pub fn stretches_if_finished(running: Meter) -> List<Stretch> {
 pub fn receipt_of(running: Meter) -> List<Text> { receipt.write(finished(running), running.tariff) }
 
 // The receipt that --check prints, with one space between words.
-pub fn receipt_for_lines(
+pub fn checked_receipt(
   lines: [Text],
   start: Size = 0,
   prices: Tariff = tariff_of(demo_json),
@@ -35,4 +42,8 @@ pub fn receipt_for_lines(
   pressed = Keys { start, stops: [], finish: lines.size }
   again = meter.meter_again(lines.join("\n"), pressed, prices) else panic("it's the whole file")
   receipt.write(again, prices).map(line => single_spaced(line))
+}
+
+pub fn receipt_for(points: [North], start: Size = 0) -> List<Text> {
+  checked_receipt(lines_for(points), start)
 }
