@@ -33,15 +33,15 @@ pub fn is_stumble(side: [Report], run: [Report], next: Report, limits: Threshold
   run.last() is some(last) and limits.are_near(last, next) and not limits.are_near(stumble, next)
 }
 
-// Whether the run's first report strayed from where one of `others` had the car parked before a
-// long silence, and where it still is. That other report is never trusted, so a ride couldn't tell.
+// Whether the run's first report strayed from where one of `others` had the car parked, and where
+// it still is over an hour later. That other report is never trusted, so a ride couldn't tell.
 pub fn begins_with_stray(run: [Report], others: [Report], baseline: Baseline) -> Bool {
   [first, second, third] = run else return false
   limits = baseline.limits
   others.any(
     before => before.line < first.line
       and before.time < first.time
-      and is_long_gap(before, first)
+      and is_long_gap(before, second)
       and baseline.opening(before) is not :jump
       and not limits.are_near(before, first)
       and limits.are_near(before, second)

@@ -116,6 +116,18 @@ test "a stray is left out though the only good report before it is over an hour 
   expect receipt_for([North(0, 0), North(4000, 20)] + every_5s(4060, 4070, 0)).has("Total EUR 3.90")
 }
 
+test "a stray is left out though only it is within an hour of the good reports after it" {
+  points = [North(0, 0), North(15, 80), North(3615, 0), North(3631, 0), North(3647, 0)]
+  expect receipt_for(points).has("Total EUR 3.90")
+
+  // Here the car has just arrived, so the stray could pass for a jump back from a false place.
+  var running = seen_arriving(561)
+  running.start()
+  drive(edit running, [East(1, 0), East(6, 0), East(26, 15), East(31, -263)])
+  drive(edit running, [East(3631, 0), East(3647, 0), East(3667, 0)])
+  expect stretches_if_finished(running).sum(part => part.millimeters) == 0
+}
+
 test "a parked car's stray just before a gap isn't borne out by where the car went later" {
   points = every_5s(0, 60, 0) + [North(65, -22)] + every_5s(600, 660, 90)
   expect fare_of(receipt_for(points)) == [
