@@ -2,6 +2,7 @@
 import ./meter { Meter }
 import ./testing/berlin { North, stop_and_go, with_gap }
 import ./testing/equator { East }
+import ./testing/logger { Pause }
 import ./testing/receipts { estimates_on }
 import ./testing/rides { drive, receipt_for, started, stretches_if_finished }
 import ./testing/tariffs { tariff_of, town_json }
@@ -55,17 +56,6 @@ test "a misdated line isn't a jump back from the end of a gap" {
   points = stop_and_go(0, [0, 2])
     + [North(8000, 20_000), North(8020, 20_000), North(8040, 20_000), North(11_700, 0)]
   expect estimates_on(receipt_for(points)) == ["222.389"]
-}
-
-// The time from one good line to the next. With none, the line is written twice.
-table Pause | seconds: Int {
-  repeat    | 0
-  quick     | 1
-  usual     | 15
-  slow      | 20
-  tunnel    | 120
-  hour      | 3600
-  long      | 8000
 }
 
 type MetersPerSecond = Int where -25 <= it <= 25

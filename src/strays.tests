@@ -3,6 +3,7 @@ import math { tau }
 import ./meter { Meter }
 import ./testing/berlin { North, every_5s }
 import ./testing/equator { East }
+import ./testing/logger { Pause }
 import ./testing/receipts { fare_of }
 import ./testing/rides { drive, receipt_for, stretches_if_finished }
 import ./testing/tariffs { tariff_of, town_json }
@@ -137,26 +138,19 @@ test "a parked car's stray just before a gap isn't borne out by where the car we
   ]
 }
 
-// The time from one report to the next.
-table Pause | seconds: Int {
-  quick     | 1
-  usual     | 5
-  slow      | 15
-  short_gap | 16
-  gap       | 60
-  long_gap  | 4000
-}
+// A line that repeats a time is rejected, so it can't be a good report on one side of a stray.
+type Delay = Pause where it is not :repeat
 
 // A parked car's good reports are under 50 m from each other, and a stray is further from them all.
 type Wander = Int where -17 <= it <= 17
 type StrayMeters = Int where 75 <= it <= 1000
 type ApproachMeters = Int where 0 <= it <= 2000
 type Bearing = Int where 0 <= it < 8
-type GoodReports = List<(Pause, Wander, Wander)> where 2 <= it.size <= 8
+type GoodReports = List<(Delay, Wander, Wander)> where 2 <= it.size <= 8
 
 // The stray takes each place between two good reports, and the ride starts at each line. It may
 // finish at any line after the stray.
-fn expect_no_distance(ready: Meter, good: GoodReports, stray: (Pause, Int, Int)) {
+fn expect_no_distance(ready: Meter, good: GoodReports, stray: (Delay, Int, Int)) {
   for stray_index in 1..good.size {
     var steps = good.map(((pause, east, north)) => (pause, Int(east), Int(north))), second = 0
     steps.insert(stray_index, stray)
@@ -199,7 +193,7 @@ fn offset(meters: Int, bearing: Bearing) -> (Int, Int) {
 test "one stray between good reports never makes a parked car pay for distance" (
   approach: ApproachMeters,
   good: GoodReports,
-  pause: Pause,
+  pause: Delay,
   meters: StrayMeters,
   bearing: Bearing,
 ) {
@@ -210,7 +204,7 @@ test "one stray between good reports never makes a parked car pay for distance" 
 
 test "a parked car's stray adds nothing to the way that it goes later without signal" (
   good: GoodReports,
-  pause: Pause,
+  pause: Delay,
   stray: (StrayMeters, Bearing),
   trip: (ApproachMeters, Bearing),
 ) {
