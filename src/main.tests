@@ -6,8 +6,8 @@ import server/scenarios {
 }
 import ./digits
 import ./testing/berlin { stop_and_go }
-import ./testing/equator { East, steady }
-import ./testing/logger { lines_for }
+import ./testing/equator { steady }
+import ./testing/logger { Fix, lines_for }
 import ./testing/receipts { fare_rows, table_in, units_of }
 import ./testing/tariffs { demo_json, full_json, town_json, with_step }
 
@@ -22,19 +22,28 @@ fn wait_for(meter: HostProcess, expected: Str) {
   expect screen(meter).contains(expected)
 }
 
-test "it shows the tariff until q or Ctrl-C" with scenarios {
-  (key, exit_code) = each(("q", 0), ("\x03", 130))
-  scenarios.run(main, autostart: false, () => {
-    write_file("tariff.json", town_json)
-    write_file("gps.csv", "")
-    meter = start_command("tariff.json gps.csv", has_terminal: true)
-    wait_for(meter, "Every ride begins at 3.00.")
-    meter.type_text(key)
-    expect meter.wait_for_exit(1s) == exit_code
-  })
+fn open_meter(prices: [u8], options: Str = "") -> HostProcess {
+  write_file("tariff.json", prices)
+  start_command("tariff.json gps.csv {options}", has_terminal: true)
 }
 
-fn write_positions(points: [East]) { write_file("gps.csv", lines_for(points).join("\n") + "\n") }
+fn open_on_empty_file(prices: [u8]) -> HostProcess {
+  write_file("gps.csv", "")
+  meter = open_meter(prices)
+  wait_for(meter, "For hire")
+  meter
+}
+
+fn begin_on_empty_file(prices: [u8]) -> HostProcess {
+  meter = open_on_empty_file(prices)
+  meter.type_text("s")
+  wait_for(meter, "Base fare")
+  meter
+}
+
+fn write_positions<T: Fix>(points: [T]) {
+  write_file("gps.csv", lines_for(points).join("\n") + "\n")
+}
 
 fn remove_positions() {
   main_host().edit_disk(disk => { _ = disk.files.swap_remove("gps.csv") })
@@ -42,9 +51,8 @@ fn remove_positions() {
 
 // Starts a ride after ten seconds of driving, and drives 260 meters more.
 fn begin_ride() -> HostProcess {
-  write_file("tariff.json", town_json)
   write_positions(steady(0, 4, 0, 13))
-  meter = start_command("tariff.json gps.csv", has_terminal: true)
+  meter = open_meter(town_json)
   wait_for(meter, "To play a recorded file, use --replay.")
   write_positions(steady(0, 9, 0, 13))
   meter.type_text("s")
@@ -54,15 +62,44 @@ fn begin_ride() -> HostProcess {
   meter
 }
 
+// What the meter leaves on the terminal, once it has quit.
+fn printout(meter: HostProcess) -> Text {
+  expect meter.wait_for_exit(1s) == 0
+  meter.terminal_output().replace("\r", "")
+}
+
+// Returns the receipt that --check gives for these numbers, which the meter has to have printed
+// too.
+fn matching_receipt(meter: HostProcess, numbers: Str) -> Text {
+  printed = printout(meter)
+  checked = run_command("tariff.json gps.csv --check {numbers}").stdout
+  expect checked.ends_with("--check {numbers}\n") and printed.contains(checked)
+  checked
+}
+
+fn numbers_at_foot(meter: HostProcess) -> Text {
+  "{printout(meter).words().list().last() else panic("nothing was printed")}"
+}
+
+fn lines_in(text: Str) -> List<Text> { text.lines().map(row => "{row}") }
+
+test "it shows the tariff until q or Ctrl-C" with scenarios {
+  (key, exit_code) = each(("q", 0), ("\x03", 130))
+  scenarios.run(main, autostart: false, () => {
+    meter = open_on_empty_file(town_json)
+    wait_for(meter, "Every ride begins at 3.00.")
+    meter.type_text(key)
+    expect meter.wait_for_exit(1s) == exit_code
+  })
+}
+
 test "a live ride's receipt is left on the terminal, and --check gives the same one"
     with scenarios {
   scenarios.run(main, autostart: false, () => {
     meter = begin_ride()
     meter.type_text("fq")
-    expect meter.wait_for_exit(1s) == 0
-    checked = run_command("tariff.json gps.csv --check 10,32").stdout
+    checked = matching_receipt(meter, "10,32")
     expect checked.contains("3.26")
-    expect meter.terminal_output().replace("\r", "").contains(checked)
   })
 }
 
@@ -72,10 +109,9 @@ test "a second ride shows its own receipt, and both are left on the terminal" wi
     meter.type_text("fsf")
     wait_for(meter, "--check 32,32")
     meter.type_text("q")
-    expect meter.wait_for_exit(1s) == 0
-    first = run_command("tariff.json gps.csv --check 10,32").stdout
-    second = run_command("tariff.json gps.csv --check 32,32").stdout
-    expect meter.terminal_output().replace("\r", "").contains("{first}\n{second}")
+    first = matching_receipt(meter, "10,32")
+    second = matching_receipt(meter, "32,32")
+    expect printout(meter).contains("{first}\n{second}")
   })
 }
 
@@ -127,10 +163,7 @@ test "whenever the file is out of reach, a ride gets just the lines known to be 
   outages = each(0..32)
   readable = List.filled_by(keys.size, round => round).filter(round => (outages >> round) % 2 == 0)
   scenarios.run(main, autostart: false, () => {
-    write_file("tariff.json", town_json)
-    write_file("gps.csv", "")
-    meter = start_command("tariff.json gps.csv", has_terminal: true)
-    wait_for(meter, "For hire")
+    meter = open_on_empty_file(town_json)
     for round, key in keys {
       write_positions(steady(0, round * 10 + 9, 0, 13))
       if not readable.has(round) { remove_positions() }
@@ -138,49 +171,33 @@ test "whenever the file is out of reach, a ride gets just the lines known to be 
       _ = tasks.sleep(300ms)
     }
 
-    expect meter.wait_for_exit(1s) == 0
-    printed = meter.terminal_output().replace("\r", "")
     seen = readable.filter(round => 1 <= round <= 4)
     used = ((seen.last() else 0) - (seen.first() else 0)) * 10
-    pressed = printed.words().list().last() else panic("nothing was printed")
-    checked = run_command("tariff.json gps.csv --check {pressed}").stdout
+    checked = matching_receipt(meter, numbers_at_foot(meter))
     expect checked.contains("Requested stops: 1. Positions used: {used},")
-    expect printed.contains(checked)
   })
-}
-
-fn begin_on_empty_file(prices: [u8]) -> HostProcess {
-  write_file("tariff.json", prices)
-  write_file("gps.csv", "")
-  meter = start_command("tariff.json gps.csv", has_terminal: true)
-  wait_for(meter, "For hire")
-  meter.type_text("s")
-  wait_for(meter, "Base fare")
-  meter
 }
 
 test "a stop that's marked while the file can't be read doesn't take in an earlier traffic jam"
     with scenarios {
   (back_at, stop, total) =
     each((501, "1 min 50 s × 0.40/min 0.73", "12.73"), (561, "0 min 50 s × 0.40/min 0.33", "12.33"))
-  lines = lines_for(stop_and_go(4600, [100, 400, 500, 620, 920])).map(line => line + "\n")
+  points = stop_and_go(4600, [100, 400, 500, 620, 920])
   scenarios.run(main, autostart: false, () => {
     meter = begin_on_empty_file(full_json)
-    write_file("gps.csv", lines[..91].join(""))
+    write_positions(points[..91])
     wait_for(meter, "12:01:30")
     remove_positions()
     meter.type_text("r")
     wait_for(meter, "Requested stop 1")
-    write_file("gps.csv", lines[..back_at].join(""))
+    write_positions(points[..back_at])
     wait_for(meter, "Signal good")
-    write_file("gps.csv", lines.join(""))
+    write_positions(points)
     meter.type_text("fq")
-    expect meter.wait_for_exit(1s) == 0
 
-    checked = run_command("tariff.json gps.csv --check 0,{back_at},921").stdout
-    rows = table_in(checked.lines().map(line => "{line}"))
+    checked = matching_receipt(meter, "0,{back_at},921")
+    rows = table_in(lines_in(checked))
     expect rows.has("Stop 1 Suburbs day {stop}") and rows.has("Total EUR {total}")
-    expect meter.terminal_output().replace("\r", "").contains(checked)
   })
 }
 
@@ -213,13 +230,10 @@ test "whenever the file is out of reach, a stop gets just the lines known to be 
     }
 
     meter.type_text("fq")
-    expect meter.wait_for_exit(1s) == 0
-    printed = meter.terminal_output().replace("\r", "")
-    pressed = printed.words().list().last() else panic("nothing was printed")
-    checked = run_command("tariff.json gps.csv --check {pressed}").stdout
-    expect printed.contains(checked) and checked.contains("Requested stops: {keys.size / 2}.")
+    checked = matching_receipt(meter, numbers_at_foot(meter))
+    expect checked.contains("Requested stops: {keys.size / 2}.")
 
-    rows = fare_rows(checked.lines().map(line => "{line}"))
+    rows = fare_rows(lines_in(checked))
     for stop in 0..keys.size / 2 {
       during = played[keys[stop * 2]..keys[stop * 2 + 1] + 1]
       first_seen = during.find_where(round => round.0) else 0
@@ -232,9 +246,8 @@ test "whenever the file is out of reach, a stop gets just the lines known to be 
 
 test "a recording waits for the ride, and plays at the speed that's asked for" with scenarios {
   scenarios.run(main, autostart: false, () => {
-    write_file("tariff.json", town_json)
     write_positions(steady(0, 61, 0, 13))
-    meter = start_command("tariff.json gps.csv --replay 10", has_terminal: true)
+    meter = open_meter(town_json, "--replay 10")
     _ = tasks.sleep(20s)
     wait_for(meter, "The recording plays while")
     meter.type_text("s")
@@ -280,17 +293,17 @@ test "--check meters just the ride's lines" with scenarios {
 const demo_ride: [u8] = embed "../demo/ride.csv"
 const check_demo = "tariff.json gps.csv --check 0,130,205,272"
 
-fn write_full_demo() {
-  write_file("tariff.json", full_json)
+fn write_demo(prices: [u8]) {
+  write_file("tariff.json", prices)
   write_file("gps.csv", demo_ride)
 }
 
 test "the demo ride is capped, with its stop on top and no extras in its foot" with scenarios {
   extras = each("", " --extras 0,0")
   scenarios.run(main, autostart: false, () => {
-    write_full_demo()
+    write_demo(full_json)
     printed = run_command(check_demo + extras).stdout
-    expect table_in(printed.lines().map(line => "{line}"))[9..] == [
+    expect table_in(lines_in(printed))[9..] == [
       "Cap 12.00, Suburbs to Centre -2.96",
       "Total EUR 13.21",
       "Includes VAT at 7%: 0.86 in 13.21.",
@@ -301,21 +314,14 @@ test "the demo ride is capped, with its stop on top and no extras in its foot" w
 
 test "the foot of a ride with extras works out the same receipt" with scenarios {
   scenarios.run(main, autostart: false, () => {
-    write_file("tariff.json", full_json)
-    write_file("gps.csv", "")
-    meter = start_command("tariff.json gps.csv", has_terminal: true)
-    wait_for(meter, "For hire")
-    meter.type_text("s")
+    meter = begin_on_empty_file(full_json)
     for (lines, keys) in [(130, "r2"), (205, "1r"), (272, "1fq")] {
       _ = tasks.sleep(300ms)
       write_file("gps.csv", demo_ride.utf8_lossy().lines()[..lines].join("\n") + "\n")
       meter.type_text(keys)
     }
 
-    expect meter.wait_for_exit(1s) == 0
-    checked = run_command("{check_demo} --extras 2,1").stdout
-    expect meter.terminal_output().replace("\r", "").contains(checked)
-    expect checked.ends_with("--check 0,130,205,272 --extras 2,1\n")
+    checked = matching_receipt(meter, "0,130,205,272 --extras 2,1")
     expect checked.contains("""
       Base fare                                                3.90
       Travel        Suburbs  day        1.444 km  × 1.80/km    2.59
@@ -343,17 +349,14 @@ test "the extras' keys work on the tariff screen" with scenarios {
     for row in digits.enlarge("9.50") { wait_for(meter, row) }
     expect screen(meter).contains("Every ride begins at 3.90.")
     meter.type_text("fq")
-    expect meter.wait_for_exit(1s) == 0
-    checked = run_command("tariff.json gps.csv --check 0,0 --extras 0,1").stdout
-    expect meter.terminal_output().replace("\r", "").contains(checked)
+    checked = matching_receipt(meter, "0,0 --extras 0,1")
     expect checked.contains("Toll  1 × 2.50") and not checked.contains("Luggage")
-    expect checked.ends_with("--check 0,0 --extras 0,1\n")
   })
 }
 
 test "--extras is a wrong command line unless it fits --check and the tariff" with scenarios {
   scenarios.run(main, autostart: false, () => {
-    write_full_demo()
+    write_demo(full_json)
     write_file("plain.json", town_json)
     misfits = ["2", "2,1,0", "5,0", "0,3", "-1,0", "1,", "1,x"].map(
       counts => "{check_demo} --extras {counts}"
@@ -372,8 +375,7 @@ test "a tariff with a wrong cap or extra stops the program" with scenarios {
   (piece, replacement) =
     each(("12.00", "6.99"), (`"to": "Centre"`, `"to": "Airport"`), (`"most": 4`, `"most": 0`))
   scenarios.run(main, autostart: false, () => {
-    write_full_demo()
-    write_file("tariff.json", full_json.replace(piece, replacement))
+    write_demo(full_json.replace(piece, replacement))
     expect_refusal(check_demo, "the tariff isn't valid")
   })
 }
@@ -390,16 +392,14 @@ test "a wrong step stops the program, as does a promised price that isn't a mult
     (full_json.replace("12.00", "12.05"), "0.10", "Suburbs to Centre, 12.05, isn't a multiple"),
   )
   scenarios.run(main, autostart: false, () => {
-    write_full_demo()
-    write_file("tariff.json", with_step(source, step))
+    write_demo(with_step(source, step))
     expect_refusal(check_demo, reason)
   })
 }
 
 fn demo_receipt(source: [u8], extras: Str = "") -> List<Text> {
-  write_file("tariff.json", source)
-  write_file("gps.csv", demo_ride)
-  run_command(check_demo + extras).stdout.lines().map(line => "{line}")
+  write_demo(source)
+  lines_in(run_command(check_demo + extras).stdout)
 }
 
 test "a step adds one line to the demo ride's receipt, and changes only the total" with scenarios {
