@@ -14,6 +14,7 @@ import ./meter { Meter }
 import ./receipt
 import ./replay { Replay }
 import ./tariff { Tariff }
+import ./tariff_file
 import ./view
 
 // A taxi meter that shows how every part of the price arose.
@@ -46,7 +47,7 @@ type Source = live(Feed) | recording(Replay)
 
 fn load_tariff(path: Path) -> Tariff {
   source = io.read(path) catch e { fail Failure { message: "can't read the tariff: {e}" } }
-  tariff.parse(source) catch e {
+  tariff_file.parse(source) catch e {
     fail Failure { message: "the tariff isn't valid: {e.message}" }
   }
 }

@@ -1,5 +1,6 @@
 // The tariffs that tests use. To vary one, change its text and then read it.
 import ../tariff { Tariff }
+import ../tariff_file
 
 // For rides on the equator. Town begins 1,112 m east of the origin, and ends at 2,224 m.
 pub const town_json = """
@@ -25,7 +26,7 @@ pub const demo_json: [u8] = embed "../../demo/tariff.json"
 pub const full_json: [u8] = embed "../../demo/full_tariff.json"
 
 pub fn tariff_of(source: [u8]) -> Tariff {
-  tariff.parse(source) catch e { panic("{e.message}") }
+  tariff_file.parse(source) catch e { panic("{e.message}") }
 }
 
 pub fn with_field(source: [u8], name: Str, value: Str) -> List<u8> {
