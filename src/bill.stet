@@ -2,7 +2,8 @@
 import ./geo
 import ./motion { Kind }
 import ./reports { Instant, Report }
-import ./tariff { Money, Name, Period, Price }
+import ./schedule { Period }
+import ./tariff { Money, Name, Price }
 
 // Each requested stop has a number, and each estimate has the times of its gap, so that they get
 // lines of their own.

@@ -3,7 +3,8 @@ import ./bill { Charge, Item, Stretch, billed_as }
 import ./geo { Course }
 import ./motion { Kind, Leg, measured_as }
 import ./reports { Instant }
-import ./tariff { Area, Band, Period, Tariff }
+import ./schedule { Period }
+import ./tariff { Area, Band, Tariff }
 
 // Whether the stretches are in order, don't overlap, and keep to the leg's time.
 pub spec fn fit_within(stretches: [Stretch], leg: Leg) -> Bool {
@@ -24,7 +25,7 @@ spec fn is_listed_in(area: Area, item: Item) -> Bool {
 spec fn has_own_rate(stretch: Stretch, leg: Leg, tariff: Tariff) -> Bool {
   leg.from.time <= stretch.start
     and stretch.end <= leg.to.time
-    and tariff.is_all_in(stretch.item.period, stretch.start, stretch.end)
+    and tariff.schedule.is_all_in(stretch.item.period, stretch.start, stretch.end)
     and is_listed_in(tariff.area_at(middle_of(stretch, leg)), stretch.item)
 }
 
@@ -116,7 +117,8 @@ fn split(leg: Leg, charge: Charge, tariff: Tariff) -> List<Stretch> {
 
 spec fn changes_period(tariff: Tariff, at: Instant) -> Bool {
   opaque
-  Instant.of(at - 1) is some(before) and tariff.period_at(before) != tariff.period_at(at)
+  Instant.of(at - 1) is some(before)
+    and tariff.schedule.period_at(before) != tariff.schedule.period_at(at)
 }
 
 // In order. They may repeat, or be at an end of the leg.
@@ -128,7 +130,7 @@ fn cuts(leg: Leg, tariff: Tariff) -> List<Int> {
 
   var instants = tariff.border_crossings(course_of(leg)).map(step => leg.from.time + step)
   var since = leg.from.time
-  while tariff.next_period_change(since, leg.to.time) is some(change) {
+  while tariff.schedule.next_period_change(since, leg.to.time) is some(change) {
     invariant every at in leg.from.time + 1..=since {
       if changes_period(tariff, at) { instants.has(at) }
     }
@@ -142,11 +144,11 @@ fn cuts(leg: Leg, tariff: Tariff) -> List<Int> {
 
 fn part_of(leg: Leg, start: Instant, end: Instant, charge: Charge, tariff: Tariff) -> Stretch {
   require leg.from.time <= start < end <= leg.to.time
-  proved require tariff.is_all_in(tariff.period_at(start), start, end)
+  proved require tariff.schedule.is_all_in(tariff.schedule.period_at(start), start, end)
   claim has_own_rate(result, leg, tariff)
 
   zone = area_between(course_of(leg), start - leg.from.time, end - leg.from.time, tariff)
-  item = item_in(zone.band(tariff.period_at(start)), charge)
+  item = item_in(zone.band(tariff.schedule.period_at(start)), charge)
   Stretch { item, start, end, millimeters: covered_by(leg, end) - covered_by(leg, start) }
 }
 
@@ -164,9 +166,9 @@ fn covered_by(leg: Leg, at: Instant) -> Int {
 
 // Each zone that the straight line passes through, in each period that the leg's time touches.
 fn bands_across(leg: Leg, tariff: Tariff) -> List<Band> {
-  var periods: List<Period> = [tariff.period_at(leg.from.time)]
-  if tariff.next_period_change(leg.from.time, leg.to.time) is some(change) {
-    periods.push(tariff.period_at(change))
+  var periods: List<Period> = [tariff.schedule.period_at(leg.from.time)]
+  if tariff.schedule.next_period_change(leg.from.time, leg.to.time) is some(change) {
+    periods.push(tariff.schedule.period_at(change))
   }
 
   course = course_of(leg)
@@ -196,7 +198,7 @@ fn estimate(leg: Leg, bands: [Band]) -> Stretch {
 
 proof fn is_one_period(tariff: Tariff, start: Instant, end: Instant) {
   require every at in start + 1..end { not changes_period(tariff, at) }
-  claim tariff.is_all_in(tariff.period_at(start), start, end)
+  claim tariff.schedule.is_all_in(tariff.schedule.period_at(start), start, end)
   decreases end - start
 
   if start + 1 < end { is_one_period(tariff, start, end - 1) }

@@ -14,11 +14,11 @@ pub fn kilometers(meters: Int) -> Text { "{meters / 1000}.{(meters % 1000).zero_
 pub fn minutes(seconds: Int) -> Text { "{seconds / 60} min {(seconds % 60).zero_pad(2)} s" }
 
 pub fn clock_time(at: Instant, tariff: Tariff) -> Text {
-  tariff.clock.format("%H:%M:%S", Moment.from_ms(at))
+  tariff.schedule.clock.format("%H:%M:%S", Moment.from_ms(at))
 }
 
 fn date_and_time(at: Instant, tariff: Tariff) -> Text {
-  tariff.clock.format("%-d %b %Y %H:%M:%S %Z", Moment.from_ms(at))
+  tariff.schedule.clock.format("%-d %b %Y %H:%M:%S %Z", Moment.from_ms(at))
 }
 
 pub fn charge_name(charge: Charge) -> Text {

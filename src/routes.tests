@@ -1,7 +1,8 @@
 // Routes in any direction, through zones of any shape, as the evening begins or ends. Each row of
 // the printed receipt has to agree with a plain model, which shares no geometry with the meter.
 import math { tau }
-import ./tariff { Period, Tariff }
+import ./schedule { Period }
+import ./tariff { Tariff }
 import ./testing/logger { instant, stamp_of }
 import ./testing/receipts { check_arithmetic, fare_rows, rate_of, units_of }
 import ./testing/rides { receipt_of, started }

@@ -2,7 +2,8 @@
 import json { Json }
 import tzdata
 import ./geo { Point }
-import ./tariff { Area, Cap, Extra, Extras, Hours, Name, Price, Rates, Step, Tariff, Tax, Zone }
+import ./schedule { Hours, Schedule }
+import ./tariff { Area, Cap, Extra, Extras, Name, Price, Rates, Step, Tariff, Tax, Zone }
 import ./thresholds { Thresholds }
 
 // A corner is [latitude, longitude].
@@ -50,9 +51,8 @@ pub fn parse(source: [u8]) -> Tariff {
   Tariff {
     name: file.name,
     currency: file.currency,
-    clock,
     base_fare: file.base_fare,
-    evening: file.evening,
+    schedule: Schedule { clock, evening: file.evening },
     zones: file.zones.map(listed => read_zone(listed)),
     elsewhere: file.elsewhere,
     signal: file.signal,

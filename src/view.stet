@@ -113,7 +113,7 @@ fn fare_to_show(state: App, current: Ride?) -> Money {
 fn current_rates(state: App) -> Text {
   tariff = state.meter.tariff
   here = state.meter.filter.last_trusted() else return ""
-  band = tariff.area_at(here.place).band(tariff.period_at(here.time))
+  band = tariff.area_at(here.place).band(tariff.schedule.period_at(here.time))
   rates = "{band.rates.per_km}/km or {band.rates.per_minute}/min"
   "{receipt.clock_time(here.time, tariff)}  {band.zone}, {band.period.name}: {rates}"
 }
@@ -230,7 +230,7 @@ fn tariff_panel(tariff: Tariff) {
       if tariff.minimum_fare is some(minimum) { ui.label("The minimum fare is {minimum}.") }
       if tariff.tax is some(tax) { ui.text("Prices include {tax.in_words()}.") }
       if tariff.round_to is some(step) { ui.label("The total is rounded to {step}.") }
-      ui.label("Evening is {tariff.evening.in_words()}.")
+      ui.label("Evening is {tariff.schedule.evening.in_words()}.")
       ui.label("")
       for line in rate_table(tariff).lines() { ui.label(line) }
       tariff_section(
