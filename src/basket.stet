@@ -1,5 +1,5 @@
 // The extras that one ride is charged for.
-import ./keys { Counts }
+import ./foot { Counts }
 import ./tariff { Extra }
 
 pub type Basket {

@@ -164,7 +164,8 @@ test "whatever happens, the settled fare never falls, adds up, and can be worked
   finished = running.finish() else panic("there's no ride")
   printed = receipt.write(finished, running.tariff)
   check_arithmetic(printed)
-  again = meter.meter_again(file, finished.keys(), running.tariff) else panic("it's the same file")
+  again = meter.meter_again(file, finished.key_lines(), finished.ride.extras, running.tariff)
+    else panic("it's the same file")
   expect receipt.write(again, running.tariff) == printed
 }
 

@@ -9,7 +9,7 @@ import extra/term_ui as ui
 import ./app { App }
 import ./basket { Basket }
 import ./feed { Feed }
-import ./keys { Counts, Keys }
+import ./foot { Counts, KeyLines }
 import ./meter { Meter }
 import ./receipt
 import ./replay { Replay }
@@ -22,7 +22,7 @@ data Options {
   tariff: cli.File,       // the prices, as JSON
   positions: cli.File,    // a line for each report: time,latitude,longitude
   replay: replay.Speed?,  // play a recorded file, at this many times its real speed
-  check: Keys?,           // work out a past ride's receipt again, from the numbers at its foot
+  check: KeyLines?,       // work out a past ride's receipt again, from the numbers at its foot
   extras: Counts?,        // with --check, how many the ride had of each of the tariff's extras
 }
   where replay is none or check is none, "--replay and --check don't go together",
@@ -56,10 +56,9 @@ fn read_positions(path: Path) -> List<u8> {
   io.read(path) catch e { fail Failure { message: "can't read the positions: {e}" } }
 }
 
-fn check_ride(path: Path, pressed: Keys, extras: Basket, prices: Tariff) {
-  var finished = meter.meter_again(read_positions(path), pressed, prices)
+fn check_ride(path: Path, pressed: KeyLines, extras: Basket, prices: Tariff) {
+  finished = meter.meter_again(read_positions(path), pressed, extras, prices)
     else fail Failure { message: "the positions end before line {pressed.finish}" }
-  finished.ride.extras = extras
   Console.print(receipt.write(finished, prices).join("\n"))
 }
 

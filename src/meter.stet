@@ -1,6 +1,7 @@
 // The meter: lines of a positions file go in, and a ride's bill grows.
+import ./basket { Basket }
 import ./filter { Filter, Reason }
-import ./keys { Keys }
+import ./foot { KeyLines }
 import ./reports { Report }
 import ./ride { Ride }
 import ./tariff { Tariff }
@@ -25,10 +26,14 @@ pub type Meter {
     ride.sieve.held.size <= 3 and every report in ride.sieve.given { @filter.track.has(report) }
   }
 
-pub data FinishedRide { ride: Ride, end_line: Size, ended_in_doubt: Bool }
+pub type FinishedRide {
+  pub readonly ride: Ride,
+  pub readonly end_line: Size,
+  pub readonly ended_in_doubt: Bool,
+}
 
-pub fn FinishedRide.keys(self) -> Keys {
-  Keys { start: @ride.start_line, stops: @ride.stop_keys, finish: @end_line }
+pub fn FinishedRide.key_lines(self) -> KeyLines {
+  KeyLines { start: @ride.start_line, stops: @ride.stop_keys, finish: @end_line }
 }
 
 pub fn Meter.new(take tariff: Tariff) -> Meter {
@@ -146,13 +151,19 @@ pub fn Meter.finish(edit self) -> FinishedRide? {
 }
 
 // Meters a past ride again. Returns none if the file ends before the ride does.
-pub fn meter_again(positions: [u8], pressed: Keys, tariff: Tariff) -> FinishedRide? {
+pub fn meter_again(
+  positions: [u8],
+  pressed: KeyLines,
+  extras: Basket,
+  tariff: Tariff,
+) -> FinishedRide? {
   lines = reports.lines_of(positions)
   if lines.size < pressed.finish { return none }
 
   var meter = Meter.new(tariff)
   meter.read_up_to(pressed.start, lines)
   meter.start()
+  for place in extras.added { meter.add_extra(place) }
   for line in pressed.stops {
     meter.read_up_to(line, lines)
     meter.toggle_stop()

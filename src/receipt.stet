@@ -255,6 +255,6 @@ fn small_print(finished: FinishedRide, tariff: Tariff) -> List<Text> {
   [
     "Requested stops: {ride.stop_count()}. Positions used: {ride.used_lines}, rejected: {ride.ignored_lines}.",
     "Each line is rounded down. To work this receipt out again, run:",
-    "fare-meter TARIFF POSITIONS --check {finished.keys()}{extras}",
+    "fare-meter TARIFF POSITIONS --check {finished.key_lines()}{extras}",
   ]
 }

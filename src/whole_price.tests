@@ -1,7 +1,7 @@
 // Generated tariffs, rides and keys, whose printed receipts are compared with a plain model. The
 // model takes the metered rows as they're printed, and works in whole cents.
 import ./basket { Basket }
-import ./keys { Counts, Keys }
+import ./foot as keys { Counts, KeyLines }
 import ./meter
 import ./receipt
 import ./tariff { Cap, Extra, Money, Percent, Tariff, Tax }
@@ -102,13 +102,15 @@ fn model_rounding(exact: Int, coin: Int, most: Int?) -> Int {
 
 fn receipt_from_foot(foot: Str, file: [Text], prices: Tariff) -> List<Text> {
   words = foot.words().list()
-  pressed = Keys.read(words[4]) else panic("{foot}")
-  var again = meter.meter_again(file.join("\n"), pressed, prices) else panic("it's the same file")
+  pressed = KeyLines.read(words[4]) else panic("{foot}")
+  var extras = Basket.new()
   if words.get(6) is some(word) {
     counts = Counts.read(word) else panic("{foot}")
-    again.ride.extras = Basket.from_counts(counts, prices.extras) else panic("{foot}")
+    extras = Basket.from_counts(counts, prices.extras) else panic("{foot}")
   }
 
+  again =
+    meter.meter_again(file.join("\n"), pressed, extras, prices) else panic("it's the same file")
   receipt.write(again, prices)
 }
 

@@ -1,6 +1,7 @@
 // Takes a meter through a ride, to its bill or its receipt.
+import ../basket { Basket }
 import ../bill { Stretch }
-import ../keys { Keys }
+import ../foot { KeyLines }
 import ../meter { FinishedRide, Meter }
 import ../receipt
 import ../tariff { Tariff }
@@ -39,8 +40,9 @@ pub fn checked_receipt(
   start: Size = 0,
   prices: Tariff = tariff_of(demo_json),
 ) -> List<Text> {
-  pressed = Keys { start, stops: [], finish: lines.size }
-  again = meter.meter_again(lines.join("\n"), pressed, prices) else panic("it's the whole file")
+  pressed = KeyLines { start, stops: [], finish: lines.size }
+  again = meter.meter_again(lines.join("\n"), pressed, Basket.new(), prices)
+    else panic("it's the whole file")
   receipt.write(again, prices).map(line => single_spaced(line))
 }
 
