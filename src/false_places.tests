@@ -121,9 +121,9 @@ test "from the jump back on, a false place costs the same as if the signal had s
   stumbles: Bool,
 ) {
   var clean = Meter.new(tariff_of(town_json))
-  if not starts_in_gap { clean.start() }
+  if not starts_in_gap { clean.press(:start) }
   drive(edit clean, steady(-30, 0, -30 * speed, speed))
-  clean.start()
+  clean.press(:start)
   before_gap = stretches_if_finished(clean)
 
   var misled = copy clean

@@ -90,7 +90,7 @@ test "a cap covers an estimate, unless a jump back leaves the ride outside its z
 // A ride that ends with a requested stop.
 fn ending_with_stop(north: Int, driven: Int, stopped: Int, source: [u8]) -> List<Text> {
   var running = riding(drives_from(north, driven), tariff_of(source))
-  running.toggle_stop()
+  running.press(running.stop_key())
   drive(edit running, every_5s(driven + 5, driven + stopped, north + driven * 2))
   ending(table_in(receipt_of(running)))
 }

@@ -62,7 +62,7 @@ test "a receipt is close to what really happened" (
   var journey = Journey {}, rng = random.new(seed), running = Meter.new(tariff_of(town_json))
   taken = episodes.first_items(6)
   for episode in taken { journey.live(episode, interval, edit rng) }
-  running.start()
+  running.press(:start)
   drive(edit running, journey.reports)
   lines = receipt_of(running)
   check_arithmetic(lines)
@@ -135,8 +135,8 @@ test "whatever happens, the settled fare never falls, adds up, and can be worked
         lines.push(East(second, east + Int(meters_off) * 100).line())
       }
       :damaged_line => lines.push("2027-01-")
-      :start_key => running.start()
-      :stop_key => running.toggle_stop()
+      :start_key => running.press(:start)
+      :stop_key => running.press(running.stop_key())
     }
 
     for line in lines {
@@ -160,7 +160,7 @@ test "whatever happens, the settled fare never falls, adds up, and can be worked
     (shown, began_at) = (now, first)
   }
 
-  running.start()
+  running.press(:start)
   finished = running.finish() else panic("there's no ride")
   printed = receipt.write(finished, running.tariff)
   check_arithmetic(printed)

@@ -2,6 +2,7 @@
 import ./basket { Basket }
 import ./filter { Filter, Reason }
 import ./foot { KeyLines }
+import ./keys { KeyQueue, RideKey }
 import ./reports { Report }
 import ./ride { Ride }
 import ./tariff { Tariff }
@@ -14,7 +15,9 @@ pub type Meter {
   pub readonly filter: Filter,
   pub readonly lines_read: Size = 0,
   pub readonly last_rejection: Rejection? = none,
+  // This leaves out any keys that are waiting, which `ride_so_far` takes in.
   pub readonly ride: Ride? = none,
+  keys: KeyQueue = KeyQueue {},
 }
   claim @filter.baseline.limits == @tariff.signal
   claim every report in @filter.track + @filter.in_doubt() { report.line <= @lines_read }
@@ -33,7 +36,7 @@ pub type FinishedRide {
 }
 
 pub fn FinishedRide.key_lines(self) -> KeyLines {
-  KeyLines { start: @ride.start_line, stops: @ride.stop_keys, finish: @end_line }
+  KeyLines { start: @ride.start_line, stops: @ride.stops.key_lines, finish: @end_line }
 }
 
 pub fn Meter.new(take tariff: Tariff) -> Meter {
@@ -45,10 +48,15 @@ pub fn Meter.read_line(edit self, bytes: [u8]) {
   match reports.parse_line(bytes, @lines_read) {
     :remark => {}
     :unreadable => @reject(@lines_read, "unreadable")
-    :report(report) => for verdict in @filter.add(report) {
-      match verdict {
-        :trusted(trusted) => @charge_for(trusted)
-        :rejected(rejected, reason) => @turn_down(rejected, reason)
+    :report(report) => {
+      // A ride that's waiting to start refuses a clock that went back, as any ride does.
+      is_refused = @keys.starts_ride() and @filter.baseline.is_old(report)
+      for verdict in @filter.add(report) {
+        match verdict {
+          :trusted(trusted) if is_refused => @turn_down(trusted, :set_back)
+          :trusted(trusted) => @charge_for(trusted)
+          :rejected(rejected, reason) => @turn_down(rejected, reason)
+        }
       }
     }
   }
@@ -85,44 +93,60 @@ fn Meter.reject(edit self, line: Int, reason: Str) {
   if edit @ride is some(ride) { ride.ignore(line) }
 }
 
-// Does nothing during a ride.
-pub fn Meter.start(edit self) {
-  if @ride is none {
-    @ride = Ride.new(@lines_read, @filter.last_trusted(), @tariff)
+pub fn Meter.is_riding(self) -> Bool { @ride is not none or @keys.starts_ride() }
+
+// The start key does nothing during a ride, and the others do nothing between rides.
+pub fn Meter.press(edit self, key: RideKey) {
+  if (key is :start) == @is_riding() { return }
+  @keys.waiting.push(key)
+  @release_keys()
+}
+
+// Says whether the positions file may have lines that couldn't be read yet.
+pub fn Meter.set_backlog(edit self, has_backlog: Bool) {
+  @keys.has_backlog = has_backlog
+  @release_keys()
+}
+
+fn Meter.release_keys(edit self) {
+  if @keys.must_wait() { return }
+  current = @ride.take()
+  @ride = @after_waiting_keys(current)
+  @keys.waiting.clear()
+}
+
+fn Meter.after_waiting_keys(self, take current: Ride?) -> Ride? {
+  for key in @keys.waiting { current = @after_key(current, key) }
+  current
+}
+
+// What a key makes of the ride, if it takes effect at the last line that was read.
+fn Meter.after_key(self, take current: Ride?, key: RideKey) -> Ride {
+  var ride = current else Ride.new(@lines_read, @filter.last_trusted(), @tariff)
+  match key {
+    :start => {}
+    :begin_stop => {
+      // A backlog may have reopened the last stop. That gets a key of its own, since each of the
+      // numbers in the receipt's foot only begins or ends one.
+      if ride.shows_stop(@filter, @tariff) { ride.stops.end(@lines_read) }
+      ride.stops.begin(@lines_read)
+    }
+    :end_stop => ride.stops.end(@lines_read)
+    :add_extra(place) => ride.extras.add(place, @tariff.extras)
+    :take_back_extra => ride.extras.take_back()
   }
+
+  ride
 }
 
-// Moves the ride's keys up to the last line that was read. Does nothing between rides.
-pub fn Meter.start_again(edit self) {
-  abandoned = @ride.take() else return
-  @start()
-  for _ in abandoned.stop_keys { @toggle_stop() }
-  if edit @ride is some(ride) { ride.extras = abandoned.extras }
-}
-
-pub fn Meter.toggle_stop(edit self) {
-  // A report that's still held may have ended the stop on the display, and the key goes by that.
-  begins_stop = @ride_so_far()?.is_at_stop() == false
-  if edit @ride is some(ride) { ride.press_stop_key(@lines_read, begins_stop) }
-}
-
-// Ends any stop that's open by a key of its own, so that the receipt's foot has both.
-pub fn Meter.begin_stop(edit self) {
-  if @ride_so_far()?.is_at_stop() == true { @toggle_stop() }
-  @toggle_stop()
-}
-
-pub fn Meter.add_extra(edit self, place: Size) {
-  if edit @ride is some(ride) { ride.extras.add(place, @tariff.extras) }
-}
-
-pub fn Meter.take_back_extra(edit self) {
-  if edit @ride is some(ride) { ride.extras.take_back() }
+// What the stop key would do now, going by the display.
+pub fn Meter.stop_key(self) -> RideKey {
+  if @ride_so_far()?.stops.is_open() == true { :end_stop } else { :begin_stop }
 }
 
 // What the display shows.
 pub fn Meter.ride_so_far(self) -> Ride? {
-  ride = try @ride
+  ride = try @after_waiting_keys(@ride)
   ride.so_far(@filter, @tariff)
 }
 
@@ -145,8 +169,9 @@ pub fn Meter.finish(edit self) -> FinishedRide? {
   }
 
   shown = @ride_so_far()
-  ended_in_doubt = @ride?.sieve.is_in_doubt(@filter) == true
+  ended_in_doubt = shown?.sieve.is_in_doubt(@filter) == true
   @ride = none
+  @keys.waiting.clear()
   FinishedRide { ride: try shown, end_line: @lines_read, ended_in_doubt }
 }
 
@@ -162,11 +187,11 @@ pub fn meter_again(
 
   var meter = Meter.new(tariff)
   meter.read_up_to(pressed.start, lines)
-  meter.start()
-  for place in extras.added { meter.add_extra(place) }
+  meter.press(:start)
+  for place in extras.added { meter.press(:add_extra(place)) }
   for line in pressed.stops {
     meter.read_up_to(line, lines)
-    meter.toggle_stop()
+    meter.press(meter.stop_key())
   }
 
   meter.read_up_to(pressed.finish, lines)

@@ -85,7 +85,7 @@ test "a slow logger's lasting jump is free, though it outvotes the two reports b
 test "the way to the passenger is free, even if it was driven without signal" {
   var meter = Meter.new(tariff_of(town_json))
   drive(edit meter, steady(0, 50, 0, 13) + steady(300, 301, 4000, 13))
-  meter.start()
+  meter.press(:start)
   drive(edit meter, steady(302, 311, 4026, 13))
   expect charges(meter) == [(:travel, 104)]
   expect ride_on(meter).first?.time == instant("2027-01-07T19:05:02Z")
@@ -100,7 +100,7 @@ test "reports that are sent again aren't charged again" {
 test "an earlier trip that's sent again isn't charged to this ride" {
   var meter = Meter.new(tariff_of(town_json))
   drive(edit meter, steady(0, 60, 0, 13))
-  meter.start()
+  meter.press(:start)
   drive(edit meter, steady(0, 60, 0, 13))
   expect charges(meter).is_empty()
 }
@@ -108,35 +108,35 @@ test "an earlier trip that's sent again isn't charged to this ride" {
 test "a requested stop is the waiting between its two keys" {
   var meter = started()
   drive(edit meter, steady(0, 20, 0, 0))
-  meter.toggle_stop()
+  meter.press(meter.stop_key())
   drive(edit meter, steady(21, 25, 0, 0))
-  meter.toggle_stop()
+  meter.press(meter.stop_key())
   drive(edit meter, steady(26, 30, 0, 0))
-  meter.toggle_stop()
+  meter.press(meter.stop_key())
   drive(edit meter, steady(31, 100, 0, 0))
   expect charges(meter) == [(:waiting, 20), (:stop(1), 5), (:waiting, 5), (:stop(2), 56)]
 }
 
 test "a stop may be marked while rolling up, and ends when the car drives off" {
   var meter = started()
-  meter.toggle_stop()
+  meter.press(meter.stop_key())
   drive(edit meter, steady(0, 20, 0, 13) + steady(21, 80, 260, 0))
-  expect ride_on(meter).is_at_stop()
+  expect ride_on(meter).stops.is_open()
   drive(edit meter, steady(81, 100, 273, 13) + steady(101, 130, 520, 0))
-  expect not ride_on(meter).is_at_stop()
+  expect not ride_on(meter).stops.is_open()
   expect charges(meter) == [(:travel, 260), (:stop(1), 49), (:travel, 260), (:waiting, 16)]
 }
 
 test "a requested stop without signal is free" {
   var meter = started()
-  meter.toggle_stop()
+  meter.press(meter.stop_key())
   drive(edit meter, steady(0, 5, 0, 0) + steady(900, 905, 20, 0))
   expect ride_on(meter).bill.statement().total == 3.00
 }
 
 test "a stop without signal ends when the car drives off" {
   var meter = started()
-  meter.toggle_stop()
+  meter.press(meter.stop_key())
   drive(edit meter, steady(0, 5, 0, 0) + steady(900, 920, 0, 13) + steady(921, 980, 260, 0))
   expect charges(meter)[1..] == [(:travel, 260), (:waiting, 46)]
 }
@@ -149,23 +149,23 @@ test "whatever part of a stop has no signal, the next red light isn't part of it
 ) {
   stop = steady(5, length, 52, 0).filter(point => not (silence.0 <= point.second <= silence.1))
   var meter = started()
-  meter.toggle_stop()
+  meter.press(meter.stop_key())
   drive(edit meter, steady(0, 4, 0, 13) + stop)
-  expect ride_on(meter).is_at_stop()
+  expect ride_on(meter).stops.is_open()
   drive(
     edit meter,
     steady(length + 1, length + 20, 65, 13) + steady(length + 21, length + 80, 312, 0),
   )
-  expect not ride_on(meter).is_at_stop() and charges(meter).last()?.0 == :waiting
+  expect not ride_on(meter).stops.is_open() and charges(meter).last()?.0 == :waiting
 }
 
 test "starting again during a ride loses nothing, and the next ride starts afresh" {
   var meter = started()
   drive(edit meter, steady(0, 21, 0, 13))
-  meter.start()
+  meter.press(:start)
   expect charges(meter) == [(:travel, 260)]
   expect meter.finish()?.end_line == 22 and meter.finish() is none
-  meter.start()
+  meter.press(:start)
   expect charges(meter).is_empty()
 }
 

@@ -109,8 +109,8 @@ test "a line that's over an hour from all the others changes no charge" (
     }
 
     if index == start % points.size {
-      clean.start()
-      for edit running in misled { running.start() }
+      clean.press(:start)
+      for edit running in misled { running.press(:start) }
     }
 
     if clean.ride is not none {

@@ -253,7 +253,7 @@ fn small_print(finished: FinishedRide, tariff: Tariff) -> List<Text> {
   }
 
   [
-    "Requested stops: {ride.stop_count()}. Positions used: {ride.used_lines}, rejected: {ride.ignored_lines}.",
+    "Requested stops: {ride.stops.count()}. Positions used: {ride.used_lines}, rejected: {ride.ignored_lines}.",
     "Each line is rounded down. To work this receipt out again, run:",
     "fare-meter TARIFF POSITIONS --check {finished.key_lines()}{extras}",
   ]

@@ -6,12 +6,12 @@ import ./testing/rides { checked_receipt, drive, receipt_of, started }
 test "a receipt shows how every part of the price arose" {
   var running = started()
   drive(edit running, steady(3400, 3500, 0, 13) + steady(3501, 3560, 1300, 0))
-  running.toggle_stop()
+  running.press(running.stop_key())
   drive(
     edit running,
     steady(3561, 3650, 1300, 0) + [East(3651, 50_000)] + steady(3652, 3660, 1300, 0),
   )
-  running.toggle_stop()
+  running.press(running.stop_key())
   drive(edit running, steady(3720, 3730, 2100, 0) + steady(3731, 3770, 9000, 0))
   expect receipt_of(running).join("\n") == """
     Test Cabs

@@ -29,9 +29,7 @@ pub type Ride {
   hidden_jumps: HiddenJumps = HiddenJumps.new(),
   // The time of the latest report, each time that the clock went back from it.
   pub readonly setbacks: List<Instant> = [],
-  stops: Stops = Stops.new(),
-  // The line at which the stop key was pressed, each time.
-  pub readonly stop_keys: List<Size> = [],
+  pub stops: Stops = Stops.new(),
   pub extras: Basket = Basket.new(),
   pub readonly used_lines: Size = 0,
   pub readonly ignored_lines: Size = 0,
@@ -102,13 +100,9 @@ pub fn Ride.cap(self, tariff: Tariff) -> Cap? {
   tariff.cap_between(try @first?.place, try @motion?.place())
 }
 
-pub fn Ride.stop_count(self) -> Size { @stops.count() }
-
-pub fn Ride.is_at_stop(self) -> Bool { @stops.is_open() }
-
-pub fn Ride.press_stop_key(edit self, line: Size, begins_stop: Bool) {
-  @stop_keys.push(line)
-  @stops.press_key(line, begins_stop)
+// Whether the display has a requested stop. A report that's still held may have ended it there.
+pub fn Ride.shows_stop(self, signal: Filter, tariff: Tariff) -> Bool {
+  @stops.is_open() and @so_far(signal, tariff).stops.is_open()
 }
 
 // Counts a line that was rejected or couldn't be read.

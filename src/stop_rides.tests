@@ -10,7 +10,7 @@ import ./testing/tariffs { demo_json, full_json, tariff_of }
 fn with_stop_key(points: [North], key: Int, prices: Tariff = tariff_of(full_json)) -> Meter {
   var running = started(prices)
   for index, point in points {
-    if index == key { running.toggle_stop() }
+    if index == key { running.press(running.stop_key()) }
     running.read_line(point.line())
   }
 

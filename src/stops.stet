@@ -31,6 +31,8 @@ fn Stop.approach(edit self, leg: Leg, limits: Thresholds) {
 
 pub type Stops {
   marked: List<Stop> = [],
+  // The line at which the stop key was pressed, each time.
+  pub readonly key_lines: List<Size> = [],
   // Whether the car has waited and not yet driven off, with or without a stop.
   is_waiting: Bool = false,
 }
@@ -45,10 +47,15 @@ fn Stops.find_covering(self, line: Int) -> Int? {
   @marked.find_last_where(stop => stop.covers(line))
 }
 
-// Ends the stop that's open, if any, and may begin another.
-pub fn Stops.press_key(edit self, line: Int, begins_stop: Bool) {
+// Ends the stop that's open, if any.
+pub fn Stops.end(edit self, line: Size) {
+  @key_lines.push(line)
   if @is_open() { @marked[@marked.size - 1].last_line = line }
-  if begins_stop { @marked.push(Stop { after_line: line }) }
+}
+
+pub fn Stops.begin(edit self, line: Size) {
+  @end(line)
+  @marked.push(Stop { after_line: line })
 }
 
 // If a stop was marked between these two reports, the car was at the first.

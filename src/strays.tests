@@ -123,7 +123,7 @@ test "a stray is left out though only it is within an hour of the good reports a
 
   // Here the car has just arrived, so the stray could pass for a jump back from a false place.
   var running = seen_arriving(561)
-  running.start()
+  running.press(:start)
   drive(edit running, [East(1, 0), East(6, 0), East(26, 15), East(31, -263)])
   drive(edit running, [East(3631, 0), East(3647, 0), East(3667, 0)])
   expect stretches_if_finished(running).sum(part => part.millimeters) == 0
@@ -162,7 +162,7 @@ fn expect_no_distance(ready: Meter, good: GoodReports, stray: (Delay, Int, Int))
     for start in 0..lines.size {
       var running = copy ready
       for index, line in lines {
-        if index == start { running.start() }
+        if index == start { running.press(:start) }
         running.read_line(line)
         if index >= start and index > stray_index {
           expect stretches_if_finished(running).sum(part => part.millimeters) == 0
@@ -215,7 +215,7 @@ test "a parked car's stray adds nothing to the way that it goes later without si
 
   // The signal is unbroken until the car leaves.
   var running = seen_arriving(0), second = 0
-  running.start()
+  running.press(:start)
   for (seconds, east, north) in steps {
     second += min(seconds, 15)
     drive(edit running, [East(second, east, north)])

@@ -15,7 +15,7 @@ const warning = Style { color: :yellow, bold: true }
 // This runs again after every key or timer, so it changes the state only inside a handler.
 pub fn show(edit state: App) {
   tariff = state.meter.tariff
-  current = state.ride_so_far()
+  current = state.meter.ride_so_far()
   header(state, current)
   if not state.shows_tariff and current is some(ride) {
     ride_panels(ride, tariff)
@@ -36,13 +36,13 @@ pub fn show(edit state: App) {
 
 // There's no q during a ride, so that a slip of the finger can't end one.
 fn handle_keys(edit state: App, current: Ride?) {
-  if current?.is_at_stop() is some(is_at_stop) {
+  if current?.stops.is_open() is some(is_at_stop) {
     stop_help = if is_at_stop { "end the stop" } else { "requested stop" }
-    if ui.is_pressed(:char('r'), help: stop_help) { state.toggle_stop() }
+    if ui.is_pressed(:char('r'), help: stop_help) { state.press(state.meter.stop_key()) }
     if ui.is_pressed(:char('f'), help: "finish") { state.finish() }
     handle_extra_keys(edit state)
   } else {
-    if ui.is_pressed(:char('s'), help: "start a ride") { state.start() }
+    if ui.is_pressed(:char('s'), help: "start a ride") { state.press(:start) }
     if ui.is_pressed(:char('q'), help: "quit") { ui.quit() }
   }
 
@@ -57,11 +57,11 @@ fn extra_key(place: Size) -> Char { Char('1' + u8(place)) }
 fn handle_extra_keys(edit state: App) {
   listed = state.meter.tariff.extras.size
   for place in 0..listed {
-    if ui.is_pressed(:char(extra_key(place))) { state.add_extra(place) }
+    if ui.is_pressed(:char(extra_key(place))) { state.press(:add_extra(place)) }
   }
 
   if listed > 0 and ui.is_pressed(:char('x'), help: "take back an extra") {
-    state.take_back_extra()
+    state.press(:take_back_extra)
   }
 }
 
@@ -125,8 +125,8 @@ fn activity_of(state: App, current: Ride?) -> (Text, Style) {
       Style { bold: true },
     )
 
-  if ride.is_at_stop() {
-    return ("Requested stop {ride.stop_count()}", Style { color: :magenta, bold: true })
+  if ride.stops.is_open() {
+    return ("Requested stop {ride.stops.count()}", Style { color: :magenta, bold: true })
   }
 
   if ride.first is none or has_lost_signal(state) { return ("Hired, with no position", warning) }

@@ -331,3 +331,11 @@ test "a stop that's marked during a backlog is a new one, even if the backlog re
   _ = screen.press("f")
   expect screen.state.receipts[0].has("fare-meter TARIFF POSITIONS --check 0,0,62,62,62")
 }
+
+test "a ride that starts during a backlog says that it refused a clock that went back in it" {
+  var screen = Screen.new()
+  screen.state.fall_behind()
+  _ = screen.press("s")
+  text = screen.drive(steady(100, 105, 0, 0) + steady(0, 40, 0, 0))
+  expect text.contains("Signal good. Last rejected: line 37, repeated or out of order.")
+}

@@ -131,15 +131,15 @@ test "the whole price is the model's, and the foot works it out again" (
         added.extend(every_5s(second, second + hops.abs() * 5, north, pace)[1..])
       }
       :wait => added = every_5s(second + 5, second + 60, north)
-      :stop_key => for edit running in meters { running.toggle_stop() }
+      :stop_key => for edit running in meters { running.press(running.stop_key()) }
       :extra_key(place) => {
-        for edit running in meters { running.add_extra(place) }
+        for edit running in meters { running.press(:add_extra(place)) }
         if held.count(other => other == place) < (terms.extras.get(place)?.1 else 0) {
           held.push(place)
         }
       }
       :take_back => {
-        for edit running in meters { running.take_back_extra() }
+        for edit running in meters { running.press(:take_back_extra) }
         _ = held.pop()
       }
     }

@@ -12,7 +12,7 @@ import ./tariffs { demo_json, tariff_of, town_json }
 
 pub fn started(prices: Tariff = tariff_of(town_json)) -> Meter {
   var running = Meter.new(prices)
-  running.start()
+  running.press(:start)
   running
 }
 
