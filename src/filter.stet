@@ -191,6 +191,7 @@ spec fn Filter.has_settled(self, run: [Report], verdicts: [Verdict], before: Fil
     }
 }
 
+// Gives the verdicts that are due after a later report, once that many of its run are borne out.
 fn Filter.settle_ahead(edit self, borne_out: Int) -> List<Verdict> {
   proved require 0 <= borne_out <= @ahead.current().size
   spec run = (old @ahead).current()
@@ -209,6 +210,7 @@ fn Filter.settle_ahead(edit self, borne_out: Int) -> List<Verdict> {
   rejected + @trust(winner, borne_out)
 }
 
+// The same, after an old line.
 fn Filter.settle_behind(edit self, borne_out: Int) -> List<Verdict> {
   proved require 0 <= borne_out <= @behind.current().size
   spec run = (old @behind).current()

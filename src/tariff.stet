@@ -1,5 +1,4 @@
-// The tariff: what a kilometer and a minute cost, by place and by hour, and its other prices and
-// tax.
+// The tariff: each zone's rates, the prices that apply to a whole ride, and the tax.
 import printf
 import ./geo { Border, Course, Point }
 import ./schedule { Period, Schedule }
