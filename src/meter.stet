@@ -116,6 +116,15 @@ fn Meter.release_keys(edit self) {
 }
 
 fn Meter.after_waiting_keys(self, take current: Ride?) -> Ride? {
+  // Keys may start a ride, but change nothing that it has metered.
+  claim match old current {
+    some(before) => result is some(after)
+      and identical(after.sieve, before.sieve)
+      and identical(after.bill, before.bill)
+      and after.start_line == before.start_line
+    none => if result is some(fresh) { fresh.sieve.given.is_empty() }
+  }
+
   for key in @keys.waiting { current = @after_key(current, key) }
   current
 }

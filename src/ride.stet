@@ -80,6 +80,7 @@ pub fn Ride.so_far(take self, signal: Filter, tariff: Tariff) -> Ride {
   claim result.goes_on_from(old self)
   claim every report in result.sieve.kept { (old @sieve.kept + unmetered).has(report) }
   claim result.sieve.given == old @sieve.given
+  claim result.sieve.is_in_doubt(signal) == (old @sieve).is_in_doubt(signal)
   claim if not (old @sieve).is_in_doubt(signal) { result.latest() == result.sieve.given.last() }
   claim if unmetered.is_empty() { identical(result, old self) }
 
